@@ -1,0 +1,61 @@
+// One customer's values, checked against the declared fields.
+import json
+import unicode
+import ./fields { Fields, Kind }
+
+pub type Value = text(Text) | count(Int) | flag(Bool) | list(List<Text>)
+
+// A field that was left out, null or blank has no entry.
+pub type Record = Map<Text, Value>
+
+pub fn parse(source: [u8], declared: Fields) -> Record fails json.Error {
+  document = json.parse(source)
+  if json.has_lone_surrogate(source) {
+    fail document.root().error("has half of a surrogate pair")  // It would be read as U+FFFD.
+  }
+
+  var record = Record()
+  for member in document.root().entries() {
+    // If unknown names were skipped, a misspelled optional field would silently leave the letter.
+    field = declared.get(member.name) else fail member.value.error("isn't a declared field")
+    if read_value(member.value, field.kind) is some(value) { record[member.name] = value }
+  }
+
+  record
+}
+
+fn read_value(node: json.Node, kind: Kind) -> Value? fails json.Error {
+  if node.value() is :null { return none }
+
+  match kind {
+    :text => :text(try read_text(node))
+    :count => :count(node.int(min: 0))
+    :flag => :flag(node.bool())
+    :list => :list(node.list(f: item => read_text(item) else fail item.error("is blank")))
+  }
+}
+
+// Returns the text trimmed and on one line, so that data can't add lines to a letter. Returns none
+// if there's nothing to see in it.
+fn read_text(node: json.Node) -> Text? fails json.Error {
+  var line = "", is_visible = false
+  for c in node.text().replace("\r\n", "\n").chars {
+    if is_break(c) {
+      line.push(' ')
+    } else if is_control(c) {
+      fail node.error("has a control character")
+    } else {
+      line.push_char(c)
+      is_visible = is_visible or not (c.is_space() or unicode.is_default_ignorable(c))
+    }
+  }
+
+  if is_visible { unicode.trim(line) } else { none }
+}
+
+fn is_break(c: Char) -> Bool { c is '\t' | '\n' | '\r' | '\u{85}' | '\u{2028}' | '\u{2029}' }
+
+// The last two ranges change the direction of the text that follows, including the template's own.
+fn is_control(c: Char) -> Bool {
+  c is '\u{0}'..='\u{1f}' | '\u{7f}'..='\u{9f}' | '\u{202a}'..='\u{202e}' | '\u{2066}'..='\u{2069}'
+}

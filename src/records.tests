@@ -1,0 +1,52 @@
+fn record_of(source: Str) -> Record {
+  declaration = json.parse(`{"name": "text", "days": "count", "late": "flag", "items": "list"}`)
+  parse(source, fields.from_json(declaration.root()))
+}
+
+fn complaint(source: Str) -> Text {
+  _ = record_of(source) catch e { return e.public_message() }
+  "accepted"
+}
+
+test "each kind of value is read" {
+  record = record_of(`{"name": "Zoë", "days": 0, "late": false, "items": [" gas", "water"]}`)
+  expect record.get("name") == Value.text("Zoë")
+  expect record.get("days") == Value.count(0)
+  expect record.get("late") == Value.flag(false)
+  expect record.get("items") == Value.list(["gas", "water"])
+}
+
+test "null and blank text count as missing" {
+  value = each(`null`, `""`, `" \t\n"`, `"\u00a0"`, `"\u200b \ufeff"`)
+  expect record_of(`{"name": VALUE}`.replace("VALUE", value)).is_empty()
+}
+
+test "text is trimmed and put on one line" {
+  record = record_of(`{"name": " Ann\r\nPay\nto\u2028me\t"}`)
+  expect record.get("name") == Value.text("Ann Pay to me")
+}
+
+test "a value that doesn't fit its field is refused" {
+  source = each(
+    `{"name": 5}`,
+    `{"name": "a\u0000"}`,
+    `{"name": "\u001b[2J"}`,
+    `{"name": "\u202eAnn"}`,
+    `{"name": "\ud800"}`,
+    `{"name": "Ann", "name": "Bob"}`,
+    `{"days": -1}`,
+    `{"days": 1.5}`,
+    `{"days": "1"}`,
+    `{"days": 9223372036854775808}`,
+    `{"late": "false"}`,
+    `{"items": "gas"}`,
+    `{"items": ["gas", null]}`,
+    `{"name": "Ann"`,
+    `[]`,
+    "",
+  )
+  expect record_of(source) fails json.Error { .. }
+}
+
+expect complaint(`{"nmae": "Ann"}`) == `"nmae": isn't a declared field`
+expect complaint(`{"items": ["gas", " "]}`) == `"items[1]": is blank`

@@ -1,0 +1,22 @@
+fn wording(text: Str, at: Size) -> Part { :wording(Wording { text, at }) }
+
+test "a body is split into wording and values" {
+  expect parse("Dear \{ name },\r\nHello")
+    == [wording("Dear ", 0), :value(Mention { field: "name", at: 5 }), wording(",\r\nHello", 13)]
+}
+
+test "a backslash escapes only braces and itself" {
+  expect parse(`\{a\} \\ C:\new\`) == [wording(`{a} \ C:\new\`, 0)]
+}
+
+test "a mistake is reported where it stands" {
+  body = each(`ab{name`, "ab\{name\n}", `ab}`, `ab{}`, `ab{{name}}`, `ab{first name}`, `ab{na-me}`)
+  expect parse(body) fails Problem { at: 2, .. }
+}
+
+test "any body is parsed or refused" (body: Text) {
+  _ = parse(body) catch problem {
+    expect problem.at < body.size
+    return
+  }
+}
