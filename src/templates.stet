@@ -1,0 +1,62 @@
+// A template that has been checked against its fields. No other module can make or change one.
+import json
+import scan
+import ./agreement
+import ./fields { Fields }
+import ./syntax { Part }
+import ./tokens { Problem }
+
+const max_problems = 100  // The most that one refusal lists.
+
+pub type Version = Int where it >= 1
+
+pub type Template {
+  pub readonly version: Version,
+  pub readonly declared: Fields,
+  pub readonly parts: List<Part>,
+  pub readonly unused: List<Text>,  // the declared fields that the body never names
+}
+
+// Why a template was refused. A mistake in the body has a line and a column, counted from 1.
+pub data Mistake { line: Int? = none, column: Int? = none, message: Text }
+pub data Refusal { mistakes: List<Mistake> }
+
+pub fn Refusal.saying(message: Str) -> Refusal { Refusal { mistakes: [Mistake { message }] } }
+
+data Submission { version: Version, declared: Fields, body: Text }
+
+// Reads the argument of a `template` request.
+pub fn parse(source: [u8]) -> Template fails Refusal {
+  submission = read_submission(source) catch e { fail Refusal.saying(e.public_message()) }
+  Submission { version, declared, body } = take submission
+  parts = syntax.parse(body) catch problem { fail locate([problem], body) }
+
+  findings = agreement.check(parts, declared)
+  if not findings.problems.is_empty() { fail locate(findings.problems, body) }
+
+  unused = declared.keys().filter(name => not findings.used.has(name))
+  Template { version, declared, parts, unused }
+}
+
+fn read_submission(source: [u8]) -> Submission fails json.Error {
+  document = json.parse(source)
+  if json.has_lone_surrogate(source) {
+    fail document.root().error("has half of a surrogate pair")  // It would be read as U+FFFD.
+  }
+
+  document.deny_unknown_names(["version", "fields", "body"])
+  Submission {
+    version: document.at("version").int(min: 1),
+    declared: fields.from_json(document.at("fields")),
+    body: document.at("body").text(),
+  }
+}
+
+fn locate(problems: [Problem], body: Str) -> Refusal {
+  mistakes = problems.first_items(max_problems).map(problem => {
+    scan.Position { line, column } = scan.position(body, problem.at)
+    Mistake { line, column, message: problem.message }
+  })
+
+  Refusal { mistakes }
+}

@@ -1,0 +1,41 @@
+import ./helpers { submission }
+
+// Returns each mistake as "LINE:COLUMN MESSAGE", and nothing if the template is accepted.
+fn mistakes(declared: Str, body: Str) -> List<Text> {
+  _ = parse(submission(declared, body)) catch refusal {
+    return refusal.mistakes.map(it => "{it.line else 0}:{it.column else 0} {it.message}")
+  }
+
+  []
+}
+
+test "a template that agrees with its fields is accepted, and unused fields are listed" {
+  template = parse(submission("name:text days:count spare:text", `{name}: {days}`, version: 7))
+  expect template.version == 7
+  expect template.unused == ["spare"]
+}
+
+test "every disagreement is reported, with its line and column" {
+  expect mistakes("name:text late:flag", "Chère \{nmae},\n\{name} \{late}")
+    == ["1:7 nmae isn't a declared field", "2:8 late can't be printed"]
+}
+
+test "a syntax error is reported with its line and column" {
+  expect mistakes("name:text", "Hello\n  \{name!}") == [`2:3 {name!} isn't a tag`]
+}
+
+test "a refusal lists the first hundred mistakes" {
+  expect mistakes("", `{a}`.repeat(150)).size == 100
+}
+
+test "a damaged submission is refused" {
+  source = each(
+    `{"version": 1, "fields": {}}`,
+    `{"version": 0, "fields": {}, "body": ""}`,
+    `{"version": 1, "body": ""}`,
+    `{"version": 1, "fields": {}, "body": "", "ouptut": "html"}`,
+    `{"version": 1, "fields": {}, "body": "\ud800"}`,
+    `{"version": 1,`,
+  )
+  expect parse(source) fails Refusal { .. }
+}
