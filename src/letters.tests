@@ -1,0 +1,36 @@
+import json
+import ./helpers { submission }
+
+fn letter(declared: Str, body: Str, values: Str) -> Text {
+  template = templates.parse(submission(declared, body))
+  write(template, records.parse(values, template.declared))
+}
+
+test "values are filled in" {
+  expect letter("name:text n:count", `{name} used {n} kWh, {name}.`, `{"name": "Ann", "n": 1200}`)
+    == "Ann used 1,200 kWh, Ann."
+}
+
+test "a rejection names each missing value once" {
+  expect letter(
+    "a:text b:text c:count",
+    `{a}{b}{c}{a}`,
+    `{"a": " ", "b": "x"}`,
+  ) fails Unfinished.missing(["a", "c"])
+}
+
+test "a field that the letter doesn't use may be missing" {
+  expect letter("a:text b:text", `{a}`, `{"a": "x"}`) == "x"
+}
+
+test "a value that looks like a tag is only printed" {
+  name = each(`{secret}`, `{if secret}`, `{end}`, `\{`, `}`, `\`)
+  values = json.object().text("name", name).text("secret", "1234").finish()
+  expect letter("name:text secret:text", `[{name}]`, values) == "[{name}]"
+}
+
+test "a letter may be as large as the limit, and no larger" {
+  values = json.object().text("a", "x".repeat(max_letter_size / 8)).finish()
+  expect letter("a:text", `{a}`.repeat(8), values).size == max_letter_size
+  expect letter("a:text", `{a}`.repeat(8) + ".", values) fails Unfinished.too_large
+}
