@@ -1,6 +1,8 @@
 // These tests run the real main on a simulated network and clock.
 import json
+import tasks
 import server/scenarios { checkpoint, send_sigterm, wait, write_bytes }
+import ./helpers { submission }
 
 fn with_server(scenario: fn()) {
   scenarios.run(main, settings: ["--listen", "127.0.0.1:8090"], scenario)
@@ -18,7 +20,7 @@ fn summarize(replies: [Text]) -> List<Text> {
   for reply in replies {
     document = json.parse(reply)
     var words = List<Text>()
-    for name in ["type", "record", "reason"] {
+    for name in ["type", "record", "version", "reason", "text"] {
       if document.root().get(name) is some(node) { words.push(node.as_text() else node.json()) }
     }
 
@@ -26,6 +28,81 @@ fn summarize(replies: [Text]) -> List<Text> {
   }
 
   summaries
+}
+
+// A request that submits a template with one field, `name`.
+fn template(version: Int, body: Str) -> Text { "template {submission("name:text", body, version)}" }
+
+const ann = `record {"name": "Ann"}`
+
+test "each request gets its reply" with scenarios {
+  with_server(() => {
+    requests: List<Text> = [
+      template(1, `Dear {nmae}`),
+      template(1, "Dear \{name},\nHello."),
+      "switch 1",
+      ann,
+      `record {}`,
+    ]
+    expect send("a", requests) == [
+      `{"type":"refused","mistakes":[{"line":1,"column":6,"message":"nmae isn't a declared field"}]}`,
+      `{"type":"accepted","version":1,"unused":[]}`,
+      `{"type":"switched","version":1,"from_record":1}`,
+      `{"type":"letter","record":1,"version":1,"text":"Dear Ann,\nHello."}`,
+      `{"type":"rejected","record":2,"version":1,"reason":"missing","missing":["name"],"message":"the letter needs values that the record lacks"}`,
+    ]
+  })
+}
+
+test "a bad record doesn't disturb the next" with scenarios {
+  bad = each(`record {"name":`, `record`, `record {"name": 1}`, `record {"name": "B", "x": 1}`)
+  with_server(() => {
+    _ = send("a", [template(1, `{name}`), "switch 1"])
+    expect summarize(send("a", [ann, bad, `record {}`, ann]))
+      == ["letter 1 1 Ann", "rejected 2 1 invalid", "rejected 3 1 missing", "letter 4 1 Ann"]
+  })
+}
+
+test "a revision takes over at its marker, and not before" with scenarios {
+  with_server(() => {
+    expect summarize(send("a", [template(1, `Hi {name}`), ann, "switch 1", ann]))
+      == ["accepted 1", "rejected 1 no_template", "switched 1", "letter 2 1 Hi Ann"]
+    expect summarize(send("a", [template(2, `Dear {name}`), ann, "switch 2", ann]))
+      == ["accepted 2", "letter 3 1 Hi Ann", "switched 2", "letter 4 2 Dear Ann"]
+  })
+}
+
+test "the marker of a refused revision halts the stream until one succeeds" with scenarios {
+  (revision, marker) =
+    each((template(2, `{nmae}`), "switch 2"), (template(1, "Reused"), "switch 1"))
+  with_server(() => {
+    _ = send("a", [template(1, `Hi {name}`), "switch 1"])
+    expect summarize(send("a", [revision, ann, marker, ann]))
+      == ["refused", "letter 1 1 Hi Ann", "halted", "rejected 2 no_template"]
+    expect summarize(send("a", [template(2, `Dear {name}`), "switch 2", ann]))
+      == ["accepted 2", "switched 2", "letter 3 2 Dear Ann"]
+  })
+}
+
+test "a marker that names anything but the last submission halts the stream" with scenarios {
+  marker = each("switch 1", "switch 3", "switch", "switch two", "switch 2 3")
+  with_server(() => {
+    _ = send("a", [template(1, `Hi {name}`), "switch 1", template(2, `Dear {name}`)])
+    expect summarize(send("a", [marker, ann])) == ["halted", "rejected 1 no_template"]
+  })
+}
+
+test "streams that run at the same time stay apart" with scenarios {
+  with_server(() => {
+    replies = simulate(only: [], () => tasks.map_index(3, i => {
+      _ = send("client-{i}", [template(1, "team {i}: \{name}"), "switch 1"])
+      send("client-{i}", ["record \{\"name\": \"customer {i}\"}"])
+    }))
+
+    for i, reply in replies {
+      expect summarize(reply) == ["letter 1 1 team {i}: customer {i}"]
+    }
+  })
 }
 
 test "records are rejected, in order, while there's no template" with scenarios {

@@ -1,9 +1,10 @@
 // What goes over the wire. A request is a line that begins with a verb, and a reply is a line of
 // JSON.
 import json { Json }
+import ./templates { Mistake }
 
 // The verb stands outside the JSON, so that a damaged record is still known to be a record.
-pub type Verb = record | end
+pub type Verb = template | switch | record | end
 
 pub data Request { verb: Verb, argument: [u8] }
 
@@ -13,13 +14,37 @@ pub fn parse_request(line: [u8]) -> Request? {
   Request { verb: try Verb.from_name(try word.utf8()), argument: rest else "" }
 }
 
-pub type Reply = rejected(Rejected) | closed(Closed)
+pub type Reply =
+  | accepted(Accepted)
+  | refused(Refused)
+  | switched(Switched)
+  | halted(Halted)
+  | letter(Letter)
+  | rejected(Rejected)
+  | closed(Closed)
+
 pub Reply is Json { tag = :member("type") }
 
-pub type RejectionReason = no_template
+// The answers to a template.
+pub data Accepted { version: Int, unused: List<Text> }
+pub data Refused { mistakes: List<Mistake> }
 
-// Records are numbered from 1 on each connection.
-pub data Rejected { record: Int, reason: RejectionReason, message: Text }
+// The answers to a marker.
+pub data Switched { version: Int, from_record: Int }
+pub data Halted { message: Text }
+
+// The answers to a record. Records are numbered from 1 on each connection.
+pub data Letter { record: Int, version: Int, text: Text }
+
+pub data Rejected {
+  record: Int,
+  version: Int? = none,
+  reason: RejectionReason,
+  missing: List<Text>? = none,
+  message: Text,
+}
+
+pub type RejectionReason = no_template | invalid | missing | too_large
 
 pub type CloseReason = end | unknown_command | idle | shutting_down | full
 

@@ -1,22 +1,95 @@
 // The state of one connection's stream, and its rules. Nothing here waits.
-import ./protocol { Rejected, Reply, Request }
+import ./letters
+import ./protocol { Letter, Refused, Rejected, Reply, Request, Switched }
+import ./records
+import ./templates { Refusal, Template }
 
-pub type Stream { record_count: Int = 0 }
+pub type Stream {
+  // The template that the last marker put in use. It's none if that marker failed.
+  current: Frozen<Template>? = none,
+
+  // The last template that was submitted. It's none if that one was refused.
+  staged: Frozen<Template>? = none,
+
+  newest_version: Int = 0,  // the highest that has been accepted
+  record_count: Int = 0,
+}
 
 pub fn Stream.new() -> Stream { Stream {} }
 
 pub fn Stream.answer(edit self, request: Request) -> Reply {
   match request.verb {
-    :record => @merge()
+    :template => @submit(request.argument)
+    :switch => @switch(request.argument)
+    :record => @merge(request.argument)
     :end => :closed(protocol.Closed { reason: :end })
   }
 }
 
-fn Stream.merge(edit self) -> Reply {
+fn Stream.submit(edit self, source: [u8]) -> Reply {
+  // If this one is refused, its marker mustn't find an earlier submission in its place.
+  @staged = none
+  template = templates.parse(source) catch refusal { return refuse(refusal) }
+  if template.version <= @newest_version {
+    return refuse(Refusal.saying("the version must be higher than {@newest_version}"))
+  }
+
+  accepted = protocol.Accepted { version: template.version, unused: template.unused }
+  @newest_version = template.version
+  @staged = Frozen.of(template)
+  :accepted(accepted)
+}
+
+fn refuse(refusal: Refusal) -> Reply { :refused(Refused { mistakes: refusal.mistakes }) }
+
+fn Stream.switch(edit self, argument: [u8]) -> Reply {
+  if @staged is some(template) and argument.trim().to_int() == template.version {
+    @current = template
+    return :switched(Switched { version: template.version, from_record: @record_count + 1 })
+  }
+
+  // The records that follow were meant for another template, so the old one mustn't be used.
+  @current = none
+  :halted(protocol.Halted {
+    message: "a marker must name the last template submitted, and that must have been accepted",
+  })
+}
+
+fn Stream.merge(edit self, source: [u8]) -> Reply {
   @record_count += 1
-  :rejected(Rejected {
+  template = @current else return :rejected(Rejected {
     record: @record_count,
     reason: :no_template,
     message: "no template is in use",
   })
+
+  merge_record(template, @record_count, source)
+}
+
+fn merge_record(template: Template, number: Int, source: [u8]) -> Reply {
+  version = template.version
+  record = records.parse(source, template.declared) catch e {
+    message = e.public_message()
+    return :rejected(Rejected { record: number, version, reason: :invalid, message })
+  }
+
+  text = letters.write(template, record) catch unfinished {
+    return :rejected(match unfinished {
+      :missing(missing) => Rejected {
+        record: number,
+        version,
+        reason: :missing,
+        missing,
+        message: "the letter needs values that the record lacks",
+      }
+      :too_large => Rejected {
+        record: number,
+        version,
+        reason: :too_large,
+        message: "the letter would be over {letters.max_letter_size} bytes",
+      }
+    })
+  }
+
+  :letter(Letter { record: number, version, text })
 }
