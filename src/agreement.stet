@@ -1,36 +1,50 @@
 // Checks that a template's parts agree with the declared fields.
-import ./fields { Field, Fields, Kind }
-import ./syntax { Mention, Part }
+import ./fields { Fields, Kind }
+import ./syntax { Mention, Part, Passage }
 import ./tokens { Problem }
 
 pub data Findings { problems: List<Problem> = [], used: Set<Text> = Set() }
 
 pub fn check(parts: [Part], declared: Fields) -> Findings {
   var findings = Findings {}
-  findings.check_parts(parts, declared)
+  findings.check_parts(parts, declared, [])
   findings
 }
 
-fn Findings.check_parts(edit self, parts: [Part], declared: Fields) {
+// `present` has the fields that the enclosing passages have found a value for.
+fn Findings.check_parts(edit self, parts: [Part], declared: Fields, present: [Str]) {
   for part in parts {
     match part {
       :wording(_) => {}
-      :value(mention) => @note(mention, objection(declared.get(mention.field)))
+      :value(mention) => @note(mention, declared, :print, present)
+      :passage(Passage { mention, then, otherwise, .. }) => {
+        @note(mention, declared, :test, present)
+        @check_parts(then, declared, present + [mention.field[..]])
+        @check_parts(otherwise, declared, present)
+      }
     }
   }
 }
 
-fn Findings.note(edit self, mention: Mention, complaint: Str?) {
+fn Findings.note(edit self, mention: Mention, declared: Fields, use: Use, present: [Str]) {
   @used.add(mention.field)
+  complaint = if declared.get(mention.field) is some(field) {
+    objection(use, field.kind, field.is_optional and not present.has(mention.field))
+  } else {
+    "isn't a declared field"
+  }
+
   if complaint is some(words) {
     @problems.push(Problem { at: mention.at, message: "{mention.field.first_bytes(80)} {words}" })
   }
 }
 
-// Says why a field can't be printed, if it can't.
-fn objection(declaration: read Field?) -> Str? {
-  field = declaration else return "isn't a declared field"
-  if field.kind is :flag | :list { return "can't be printed" }
-  if field.is_optional { return "is optional" }
-  none
+type Use = print | test
+
+// Says why a field can't be used in this way, if it can't.
+table objection(use: Use, kind: Kind, may_be_absent: Bool) -> Str? {
+  :print | :flag or :list | _     => "can't be printed"
+  :print | _              | true  => `is optional, so it needs an {if} around it`
+  :test  | :text          | false => "is never absent here, so the test can't fail"
+  _      | _              | _     => none
 }

@@ -1,7 +1,8 @@
 // Writes one record's letter. Values are copied into the finished text, which nothing reads again,
 // so they can't act as tags.
+import ./fields { Fields }
 import ./records { Record, Value }
-import ./syntax { Part }
+import ./syntax { Part, Passage }
 import ./templates { Template }
 
 // A short template can repeat a long value many times.
@@ -14,12 +15,12 @@ type Draft { text: Text = "", missing: Set<Text> = Set() }
 
 pub fn write(template: Template, record: Record) -> Text fails Unfinished {
   var draft = Draft {}
-  draft.add_parts(template.parts, record)
+  draft.add_parts(template.parts, template.declared, record)
   if not draft.missing.is_empty() { fail Unfinished.missing(draft.missing.keys()) }
   draft.text
 }
 
-fn Draft.add_parts(edit self, parts: [Part], record: Record) fails Unfinished {
+fn Draft.add_parts(edit self, parts: [Part], declared: Fields, record: Record) fails Unfinished {
   for part in parts {
     match part {
       :wording(wording) => @text.add(wording.text)
@@ -28,9 +29,31 @@ fn Draft.add_parts(edit self, parts: [Part], record: Record) fails Unfinished {
       } else {
         @missing.add(mention.field)
       }
+      :passage(passage) => match decide(passage, declared, record) {
+        some(true) => @add_parts(passage.then, declared, record)
+        some(false) => @add_parts(passage.otherwise, declared, record)
+        none => @missing.add(passage.mention.field)
+      }
     }
 
     if @text.size > max_letter_size { fail Unfinished.too_large }
+  }
+}
+
+// Returns none if the record lacks the value that would decide. Only an optional field's absence
+// means no, so a forgotten flag can't silently drop a passage.
+fn decide(passage: Passage, declared: Fields, record: Record) -> Bool? {
+  name = passage.mention.field
+  if record.get(name) is some(value) { return is_set(value) }
+  if declared.get(name) is some(field) and field.is_optional { false } else { none }
+}
+
+fn is_set(value: Value) -> Bool {
+  match value {
+    :text(_) => true
+    :count(count) => count > 0
+    :flag(flag) => flag
+    :list(items) => not items.is_empty()
   }
 }
 

@@ -34,3 +34,36 @@ test "a letter may be as large as the limit, and no larger" {
   expect letter("a:text", `{a}`.repeat(8), values).size == max_letter_size
   expect letter("a:text", `{a}`.repeat(8) + ".", values) fails Unfinished.too_large
 }
+
+test "a passage depends on its field" {
+  (kind, value, expected) = each(
+    ("flag", "true", "yes"),
+    ("flag", "false", "no"),
+    ("flag?", "null", "no"),
+    ("count", "2", "yes"),
+    ("count", "0", "no"),
+    ("list", `["a"]`, "yes"),
+    ("list", "[]", "no"),
+    ("text?", `"false"`, "yes"),
+    ("text?", `" "`, "no"),
+  )
+  expect letter("x:{kind}", `{if x}yes{else}no{end}`, "\{\"x\": {value}}") == expected
+}
+
+test "a missing flag rejects the record, and isn't taken for false" {
+  expect letter("late:flag", `{if late}Pay now.{end}`, `{}`) fails Unfinished.missing(["late"])
+}
+
+test "a value is needed only if its passage is in the letter" {
+  declared = "late:flag fee:text"
+  body = `Hello.{if late} Pay {fee}.{end}`
+  expect letter(declared, body, `{"late": false}`) == "Hello."
+  expect letter(declared, body, `{"late": true}`) fails Unfinished.missing(["fee"])
+}
+
+test "a line that holds only a passage's tags leaves no gap" {
+  ending = each("\n", "\r\n")
+  body = ["a", `  {if x} `, "b", `{else}`, "c", `{end}`, "", "d"].join(ending)
+  expect letter("x:flag", body, `{"x": true}`) == ["a", "b", "", "d"].join(ending)
+  expect letter("x:flag", body, `{"x": false}`) == ["a", "c", "", "d"].join(ending)
+}

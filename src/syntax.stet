@@ -1,24 +1,68 @@
 // A template's body as a tree of parts.
-import ./tokens { Problem }
+import ./tokens { Problem, Test, Token }
 
 // A place where the template names a field. `at` is a byte offset in the body.
 pub data Mention { field: Text, at: Size }
 
 pub data Wording { text: Text, at: Size }
 
-pub type Part = wording(Wording) | value(Mention)
+// The letter has `then` if the field passes the test, and `otherwise` if it doesn't.
+pub data Passage { test: Test, mention: Mention, then: List<Part>, otherwise: List<Part> }
+
+pub type Part = wording(Wording) | value(Mention) | passage(Passage)
+
+const max_nesting = 64
+
+type Parser { tokens: List<Token>, position: Size = 0 }
 
 pub fn parse(body: Str) -> List<Part> fails Problem {
+  var parser = Parser { tokens: tokens.split(body) }
+  parts = parser.read_parts(0)
+  if parser.peek() is some(token) {
+    fail Problem { at: token.at, message: `this tag has no {if} to belong to` }
+  }
+
+  parts
+}
+
+fn Parser.peek(self) -> read Token? { @tokens.get(@position) }
+
+// Stops before an {else} or an {end} that belongs to the caller.
+fn Parser.read_parts(edit self, depth: Int) -> List<Part> fails Problem {
   var parts = List<Part>()
-  for token in tokens.split(body) {
-    match token.item {
-      :wording(text) => add_wording(edit parts, text, token.at)
-      :line_break => add_wording(edit parts, "\n", token.at)
-      :value(field) => parts.push(:value(Mention { field, at: token.at }))
+  while @peek() is some(token) and token.item is not :otherwise | :close {
+    Token { at, item } = copy token
+    @position += 1
+    match item {
+      :wording(text) => add_wording(edit parts, text, at)
+      :line_break => add_wording(edit parts, "\n", at)
+      :value(field) => parts.push(:value(Mention { field, at }))
+      :open(test, field) => parts.push(@read_passage(test, Mention { field, at }, depth + 1))
+      :otherwise | :close => panic("the loop stops at these")
     }
   }
 
   parts
+}
+
+fn Parser.read_passage(edit self, test: Test, mention: Mention, depth: Int) -> Part fails Problem {
+  if depth > max_nesting {
+    fail Problem { at: mention.at, message: "passages are nested over {max_nesting} deep" }
+  }
+
+  then = @read_parts(depth)
+  otherwise: List<Part> = if @eat(:otherwise) { @read_parts(depth) } else { [] }
+  if not @eat(:close) {
+    fail Problem { at: mention.at, message: `this needs an {end}, after at most one {else}` }
+  }
+
+  :passage(Passage { test, mention, then, otherwise })
+}
+
+fn Parser.eat(edit self, item: tokens.Item) -> Bool {
+  is_next = @peek() is some(token) and token.item == item
+  if is_next { @position += 1 }
+  is_next
 }
 
 // Wording that no tag interrupts is kept as one part.

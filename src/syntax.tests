@@ -20,3 +20,15 @@ test "any body is parsed or refused" (body: Text) {
     return
   }
 }
+
+test "a passage that isn't closed properly is reported" {
+  body = each(`ab{if x}`, `ab{if x}{else}{else}{end}`, `ab{if x}{if y}{end}`, `ab{end}`, `ab{else}`)
+  expect parse(body) fails Problem { at: 2, .. }
+}
+
+test "passages nest as deep as the limit, and no deeper" {
+  expect parse(`{if x}`.repeat(max_nesting) + `{end}`.repeat(max_nesting)).size == 1
+  expect parse(`{if x}`.repeat(max_nesting + 1) + `{end}`.repeat(max_nesting + 1)) fails Problem {
+    ..,
+  }
+}

@@ -5,10 +5,16 @@ import ./fields
 // A mistake in a template, at a byte offset in its body.
 pub data Problem { at: Size, message: Text }
 
+// What a passage asks about its field.
+pub type Test = is_set  // {if late}
+
 pub type Item =
   | wording(Text)
   | line_break
   | value(field: Text)  // {name}
+  | open(test: Test, field: Text)
+  | otherwise  // {else}
+  | close      // {end}
 
 pub data Token { at: Size, item: Item }
 
@@ -16,9 +22,29 @@ const special = ascii_set("\{}\\\n")
 
 pub fn split(body: Str) -> List<Token> fails Problem {
   var input = scan.new(body), tokens = List<Token>()
-  while not input.is_at_end() { tokens.push(read_token(edit input)) }
+  while not input.is_at_end() { tokens.append(read_line(edit input)) }
 
   tokens
+}
+
+// A line that only opens or closes passages leaves no trace in the letter.
+fn read_line(edit input: scan.Scanner) -> List<Token> fails Problem {
+  var line = List<Token>()
+  while not input.is_at_end() and line.last()?.item is not some(:line_break) {
+    line.push(read_token(edit input))
+  }
+
+  if line.any(is_structure) and line.all(token => is_structure(token) or is_spacing(token)) {
+    line.retain(is_structure)
+  }
+
+  line
+}
+
+fn is_structure(token: Token) -> Bool { token.item is :open(_, _) | :otherwise | :close }
+
+fn is_spacing(token: Token) -> Bool {
+  token.item is :line_break or (token.item is :wording(text) and text.is_blank())
 }
 
 fn read_token(edit input: scan.Scanner) -> Token fails Problem {
@@ -62,6 +88,9 @@ fn read_wording(edit input: scan.Scanner) -> Text {
 
 fn parse_tag(inside: Str) -> Item? {
   match inside.words().list() {
+    ["if", field] if fields.is_name(field) => :open(:is_set, field)
+    ["else"] => :otherwise
+    ["end"] => :close
     [field] if fields.is_name(field) => :value(field)
     else => none
   }
