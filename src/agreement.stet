@@ -1,7 +1,7 @@
 // Checks that a template's parts agree with the declared fields.
 import ./fields { Fields, Kind }
 import ./syntax { Mention, Part, Passage }
-import ./tokens { Problem }
+import ./tokens { Problem, Test }
 
 pub data Findings { problems: List<Problem> = [], used: Set<Text> = Set() }
 
@@ -17,8 +17,8 @@ fn Findings.check_parts(edit self, parts: [Part], declared: Fields, present: [St
     match part {
       :wording(_) => {}
       :value(mention) => @note(mention, declared, :print, present)
-      :passage(Passage { mention, then, otherwise, .. }) => {
-        @note(mention, declared, :test, present)
+      :passage(Passage { test, mention, then, otherwise }) => {
+        @note(mention, declared, use_of(test), present)
         @check_parts(then, declared, present + [mention.field[..]])
         @check_parts(otherwise, declared, present)
       }
@@ -39,12 +39,18 @@ fn Findings.note(edit self, mention: Mention, declared: Fields, use: Use, presen
   }
 }
 
-type Use = print | test
+type Use = print | test | count
+
+table use_of(test: Test) -> Use {
+  :is_set => :test
+  :is_one => :count
+}
 
 // Says why a field can't be used in this way, if it can't.
 table objection(use: Use, kind: Kind, may_be_absent: Bool) -> Str? {
-  :print | :flag or :list | _     => "can't be printed"
-  :print | _              | true  => `is optional, so it needs an {if} around it`
-  :test  | :text          | false => "is never absent here, so the test can't fail"
-  _      | _              | _     => none
+  :print           | :flag or :list | _     => "can't be printed"
+  :count           | :text or :flag | _     => "isn't a count or a list, so it has no plural"
+  :print or :count | _              | true  => `is optional, so it needs an {if} around it`
+  :test            | :text          | false => "is never absent here, so the test can't fail"
+  _                | _              | _     => none
 }

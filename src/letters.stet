@@ -44,8 +44,14 @@ fn Draft.add_parts(edit self, parts: [Part], declared: Fields, record: Record) f
 // means no, so a forgotten flag can't silently drop a passage.
 fn decide(passage: Passage, declared: Fields, record: Record) -> Bool? {
   name = passage.mention.field
-  if record.get(name) is some(value) { return is_set(value) }
-  if declared.get(name) is some(field) and field.is_optional { false } else { none }
+  value = record.get(name) else {
+    return if declared.get(name) is some(field) and field.is_optional { false } else { none }
+  }
+
+  match passage.test {
+    :is_set => is_set(value)
+    :is_one => is_one(value)
+  }
 }
 
 fn is_set(value: Value) -> Bool {
@@ -55,6 +61,11 @@ fn is_set(value: Value) -> Bool {
     :flag(flag) => flag
     :list(items) => not items.is_empty()
   }
+}
+
+// English has the singular for exactly one, and the plural for every other count, including none.
+fn is_one(value: Value) -> Bool {
+  value is :count(1) or (value is :list(items) and items.size == 1)
 }
 
 fn spell(value: Value) -> Text {

@@ -67,3 +67,26 @@ test "a line that holds only a passage's tags leaves no gap" {
   expect letter("x:flag", body, `{"x": true}`) == ["a", "b", "", "d"].join(ending)
   expect letter("x:flag", body, `{"x": false}`) == ["a", "c", "", "d"].join(ending)
 }
+
+test "only a count of one is singular" {
+  (n, expected) = each(
+    (0, "0 days are"),
+    (1, "1 day is"),
+    (2, "2 days are"),
+    (21, "21 days are"),
+    (1001, "1,001 days are"),
+  )
+  expect letter("n:count", `{n} day{plural n||s} {plural n | is | are}`, "\{\"n\": {n}}")
+    == expected
+}
+
+test "a list's length can choose a whole passage" {
+  body = `{if one bills}Bill {ref} is{else}Several bills are{end} due.`
+  declared = "bills:list ref:text"
+  expect letter(declared, body, `{"bills": ["a"], "ref": "7"}`) == "Bill 7 is due."
+  expect letter(declared, body, `{"bills": ["a", "b"]}`) == "Several bills are due."
+}
+
+test "a plural isn't guessed when its count is missing" {
+  expect letter("n:count", `{plural n|day|days}`, `{}`) fails Unfinished.missing(["n"])
+}

@@ -37,6 +37,12 @@ fn Parser.read_parts(edit self, depth: Int) -> List<Part> fails Problem {
       :wording(text) => add_wording(edit parts, text, at)
       :line_break => add_wording(edit parts, "\n", at)
       :value(field) => parts.push(:value(Mention { field, at }))
+      :plural(field, one, other) => parts.push(:passage(Passage {
+        test: :is_one,
+        mention: Mention { field, at },
+        then: [:wording(Wording { text: one, at })],
+        otherwise: [:wording(Wording { text: other, at })],
+      }))
       :open(test, field) => parts.push(@read_passage(test, Mention { field, at }, depth + 1))
       :otherwise | :close => panic("the loop stops at these")
     }

@@ -32,3 +32,8 @@ test "passages nest as deep as the limit, and no deeper" {
     ..,
   }
 }
+
+test "a plural needs a field and exactly two forms" {
+  body = each(`{plural n}`, `{plural n|a}`, `{plural n|a|b|c}`, `{plural|a|b}`, `{n|a|b}`)
+  expect parse(body) fails Problem { at: 0, .. }
+}

@@ -52,3 +52,10 @@ test "a passage can't depend on a text that is always supplied, or on an undecla
   expect mistakes("a:text", `{if a}{end}{if b}{end}`)
     == ["1:1 a is never absent here, so the test can't fail", "1:12 b isn't a declared field"]
 }
+
+test "a plural needs a count or a list that is known to be there" {
+  expect mistakes("a:text n:count?", `{plural a|x|y}{if one n}{end}{if n}{plural n|x|y}{end}`) == [
+    "1:1 a isn't a count or a list, so it has no plural",
+    `1:15 n is optional, so it needs an {if} around it`,
+  ]
+}

@@ -6,12 +6,15 @@ import ./fields
 pub data Problem { at: Size, message: Text }
 
 // What a passage asks about its field.
-pub type Test = is_set  // {if late}
+pub type Test =
+  | is_set  // {if late}
+  | is_one  // {if one days}
 
 pub type Item =
   | wording(Text)
   | line_break
-  | value(field: Text)  // {name}
+  | value(field: Text)                           // {name}
+  | plural(field: Text, one: Text, other: Text)  // {plural days|day|days}
   | open(test: Test, field: Text)
   | otherwise  // {else}
   | close      // {end}
@@ -87,7 +90,13 @@ fn read_wording(edit input: scan.Scanner) -> Text {
 }
 
 fn parse_tag(inside: Str) -> Item? {
+  if inside.split('|').list() is [head, one, other] {
+    ["plural", field] = head.words().list() else return none
+    return if fields.is_name(field) { :plural(field, one.trim(), other.trim()) } else { none }
+  }
+
   match inside.words().list() {
+    ["if", "one", field] if fields.is_name(field) => :open(:is_one, field)
     ["if", field] if fields.is_name(field) => :open(:is_set, field)
     ["else"] => :otherwise
     ["end"] => :close
