@@ -16,7 +16,8 @@ fn Findings.check_parts(edit self, parts: [Part], declared: Fields, present: [St
   for part in parts {
     match part {
       :wording(_) => {}
-      :value(mention) => @note(mention, declared, :print, present)
+      :value(mention, :all) => @note(mention, declared, :print, present)
+      :value(mention, :either) => @note(mention, declared, :offer, present)
       :passage(Passage { test, mention, then, otherwise }) => {
         @note(mention, declared, use_of(test), present)
         @check_parts(then, declared, present + [mention.field[..]])
@@ -39,7 +40,7 @@ fn Findings.note(edit self, mention: Mention, declared: Fields, use: Use, presen
   }
 }
 
-type Use = print | test | count
+type Use = print | offer | test | count
 
 table use_of(test: Test) -> Use {
   :is_set => :test
@@ -48,9 +49,10 @@ table use_of(test: Test) -> Use {
 
 // Says why a field can't be used in this way, if it can't.
 table objection(use: Use, kind: Kind, may_be_absent: Bool) -> Str? {
-  :print           | :flag or :list | _     => "can't be printed"
-  :count           | :text or :flag | _     => "isn't a count or a list, so it has no plural"
-  :print or :count | _              | true  => `is optional, so it needs an {if} around it`
-  :test            | :text          | false => "is never absent here, so the test can't fail"
-  _                | _              | _     => none
+  :print                     | :flag                    | _     => "is a flag, so it can't be printed"
+  :offer                     | :text or :count or :flag | _     => "isn't a list, so it has no alternatives"
+  :count                     | :text or :flag           | _     => "isn't a count or a list, so it has no plural"
+  :print or :offer or :count | _                        | true  => `is optional, so it needs an {if} around it`
+  :test                      | :text                    | false => "is never absent here, so the test can't fail"
+  _                          | _                        | _     => none
 }

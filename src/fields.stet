@@ -10,7 +10,7 @@ pub data Field { kind: Kind, is_optional: Bool }
 pub type Fields = Map<Text, Field>
 
 const name_bytes = ascii_set_where(c => c.is_letter() or c.is_digit() or c == '_')
-const keywords: List<Text> = ["if", "one", "else", "end", "plural", "address"]
+const keywords: List<Text> = ["if", "one", "else", "end", "plural", "either", "address"]
 
 pub fn is_name(word: Str) -> Bool {
   not word.is_empty()

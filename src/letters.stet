@@ -1,9 +1,10 @@
 // Writes one record's letter. Values are copied into the finished text, which nothing reads again,
 // so they can't act as tags.
 import ./fields { Fields }
+import ./lists { Conjunction }
 import ./records { Record, Value }
 import ./syntax { Part, Passage }
-import ./templates { Template }
+import ./templates { Style, Template }
 
 // A short template can repeat a long value many times.
 pub const max_letter_size = 4 << 20
@@ -15,23 +16,24 @@ type Draft { text: Text = "", missing: Set<Text> = Set() }
 
 pub fn write(template: Template, record: Record) -> Text fails Unfinished {
   var draft = Draft {}
-  draft.add_parts(template.parts, template.declared, record)
+  draft.add_parts(template.parts, template, record)
   if not draft.missing.is_empty() { fail Unfinished.missing(draft.missing.keys()) }
   draft.text
 }
 
-fn Draft.add_parts(edit self, parts: [Part], declared: Fields, record: Record) fails Unfinished {
+fn Draft.add_parts(edit self, parts: [Part], template: Template, record: Record) fails Unfinished {
   for part in parts {
     match part {
       :wording(wording) => @text.add(wording.text)
-      :value(mention) => if record.get(mention.field) is some(value) {
-        @text.add(spell(value))
+      :value(mention, conjunction) => if record.get(mention.field) is some(value)
+          and is_printable(value) {
+        @text.add(spell(value, conjunction, template.style))
       } else {
         @missing.add(mention.field)
       }
-      :passage(passage) => match decide(passage, declared, record) {
-        some(true) => @add_parts(passage.then, declared, record)
-        some(false) => @add_parts(passage.otherwise, declared, record)
+      :passage(passage) => match decide(passage, template.declared, record) {
+        some(true) => @add_parts(passage.then, template, record)
+        some(false) => @add_parts(passage.otherwise, template, record)
         none => @missing.add(passage.mention.field)
       }
     }
@@ -68,10 +70,14 @@ fn is_one(value: Value) -> Bool {
   value is :count(1) or (value is :list(items) and items.size == 1)
 }
 
-fn spell(value: Value) -> Text {
+// An empty list would leave a hole in its sentence, so it counts as missing.
+fn is_printable(value: Value) -> Bool { not (value is :list(items) and items.is_empty()) }
+
+fn spell(value: Value, conjunction: Conjunction, style: Style) -> Text {
   match value {
     :text(text) => text
     :count(count) => count.with_commas()
-    :flag(_) | :list(_) => panic("a template that prints one is refused")
+    :list(items) => lists.join(items, conjunction, style.has_serial_comma)
+    :flag(_) => panic("a template that prints a flag is refused")
   }
 }

@@ -90,3 +90,19 @@ test "a list's length can choose a whole passage" {
 test "a plural isn't guessed when its count is missing" {
   expect letter("n:count", `{plural n|day|days}`, `{}`) fails Unfinished.missing(["n"])
 }
+
+test "lists are joined with and, or with or" {
+  values = `{"due": ["gas", "water", "power"], "ways": ["card", "cash"]}`
+  expect letter("due:list ways:list", `Pay for {due} by {either ways}.`, values)
+    == "Pay for gas, water, and power by card or cash."
+}
+
+test "a template can turn the serial comma off" {
+  template =
+    templates.parse(`{"version":1, "fields":{"a":"list"}, "serial_comma":false, "body":"{a}"}`)
+  expect write(template, records.parse(`{"a": ["x", "y", "z"]}`, template.declared)) == "x, y and z"
+}
+
+test "an empty list can't be printed" {
+  expect letter("due:list", `Pay for {due}.`, `{"due": []}`) fails Unfinished.missing(["due"])
+}

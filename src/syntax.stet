@@ -1,4 +1,5 @@
 // A template's body as a tree of parts.
+import ./lists { Conjunction }
 import ./tokens { Problem, Test, Token }
 
 // A place where the template names a field. `at` is a byte offset in the body.
@@ -9,7 +10,7 @@ pub data Wording { text: Text, at: Size }
 // The letter has `then` if the field passes the test, and `otherwise` if it doesn't.
 pub data Passage { test: Test, mention: Mention, then: List<Part>, otherwise: List<Part> }
 
-pub type Part = wording(Wording) | value(Mention) | passage(Passage)
+pub type Part = wording(Wording) | value(Mention, Conjunction) | passage(Passage)
 
 const max_nesting = 64
 
@@ -36,7 +37,7 @@ fn Parser.read_parts(edit self, depth: Int) -> List<Part> fails Problem {
     match item {
       :wording(text) => add_wording(edit parts, text, at)
       :line_break => add_wording(edit parts, "\n", at)
-      :value(field) => parts.push(:value(Mention { field, at }))
+      :value(field, conjunction) => parts.push(:value(Mention { field, at }, conjunction))
       :plural(field, one, other) => parts.push(:passage(Passage {
         test: :is_one,
         mention: Mention { field, at },

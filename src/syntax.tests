@@ -1,8 +1,11 @@
 fn wording(text: Str, at: Size) -> Part { :wording(Wording { text, at }) }
 
 test "a body is split into wording and values" {
-  expect parse("Dear \{ name },\r\nHello")
-    == [wording("Dear ", 0), :value(Mention { field: "name", at: 5 }), wording(",\r\nHello", 13)]
+  expect parse("Dear \{ name },\r\nHello") == [
+    wording("Dear ", 0),
+    :value(Mention { field: "name", at: 5 }, :all),
+    wording(",\r\nHello", 13),
+  ]
 }
 
 test "a backslash escapes only braces and itself" {

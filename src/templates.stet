@@ -10,9 +10,13 @@ const max_problems = 100  // The most that one refusal lists.
 
 pub type Version = Int where it >= 1
 
+// The choices that apply to the whole of a letter.
+pub data Style { has_serial_comma: Bool }
+
 pub type Template {
   pub readonly version: Version,
   pub readonly declared: Fields,
+  pub readonly style: Style,
   pub readonly parts: List<Part>,
   pub readonly unused: List<Text>,  // the declared fields that the body never names
 }
@@ -23,19 +27,19 @@ pub data Refusal { mistakes: List<Mistake> }
 
 pub fn Refusal.saying(message: Str) -> Refusal { Refusal { mistakes: [Mistake { message }] } }
 
-data Submission { version: Version, declared: Fields, body: Text }
+data Submission { version: Version, declared: Fields, style: Style, body: Text }
 
 // Reads the argument of a `template` request.
 pub fn parse(source: [u8]) -> Template fails Refusal {
   submission = read_submission(source) catch e { fail Refusal.saying(e.public_message()) }
-  Submission { version, declared, body } = take submission
+  Submission { version, declared, style, body } = take submission
   parts = syntax.parse(body) catch problem { fail locate([problem], body) }
 
   findings = agreement.check(parts, declared)
   if not findings.problems.is_empty() { fail locate(findings.problems, body) }
 
   unused = declared.keys().filter(name => not findings.used.has(name))
-  Template { version, declared, parts, unused }
+  Template { version, declared, style, parts, unused }
 }
 
 fn read_submission(source: [u8]) -> Submission fails json.Error {
@@ -44,10 +48,11 @@ fn read_submission(source: [u8]) -> Submission fails json.Error {
     fail document.root().error("has half of a surrogate pair")  // It would be read as U+FFFD.
   }
 
-  document.deny_unknown_names(["version", "fields", "body"])
+  document.deny_unknown_names(["version", "fields", "serial_comma", "body"])
   Submission {
     version: document.at("version").int(min: 1),
     declared: fields.from_json(document.at("fields")),
+    style: Style { has_serial_comma: document.at("serial_comma").opt_bool() else true },
     body: document.at("body").text(),
   }
 }

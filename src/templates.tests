@@ -17,7 +17,7 @@ test "a template that agrees with its fields is accepted, and unused fields are 
 
 test "every disagreement is reported, with its line and column" {
   expect mistakes("name:text late:flag", "Chère \{nmae},\n\{name} \{late}")
-    == ["1:7 nmae isn't a declared field", "2:8 late can't be printed"]
+    == ["1:7 nmae isn't a declared field", "2:8 late is a flag, so it can't be printed"]
 }
 
 test "a syntax error is reported with its line and column" {
@@ -58,4 +58,9 @@ test "a plural needs a count or a list that is known to be there" {
     "1:1 a isn't a count or a list, so it has no plural",
     `1:15 n is optional, so it needs an {if} around it`,
   ]
+}
+
+test "only a list has alternatives" {
+  expect mistakes("a:text b:list", `{either a}{either b}`)
+    == ["1:1 a isn't a list, so it has no alternatives"]
 }

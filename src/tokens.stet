@@ -1,6 +1,7 @@
 // Splits a template's body into wording, line breaks and the tags that stand in braces.
 import scan
 import ./fields
+import ./lists { Conjunction }
 
 // A mistake in a template, at a byte offset in its body.
 pub data Problem { at: Size, message: Text }
@@ -13,8 +14,8 @@ pub type Test =
 pub type Item =
   | wording(Text)
   | line_break
-  | value(field: Text)                           // {name}
-  | plural(field: Text, one: Text, other: Text)  // {plural days|day|days}
+  | value(field: Text, conjunction: Conjunction)  // {name} or {either methods}
+  | plural(field: Text, one: Text, other: Text)   // {plural days|day|days}
   | open(test: Test, field: Text)
   | otherwise  // {else}
   | close      // {end}
@@ -100,7 +101,8 @@ fn parse_tag(inside: Str) -> Item? {
     ["if", field] if fields.is_name(field) => :open(:is_set, field)
     ["else"] => :otherwise
     ["end"] => :close
-    [field] if fields.is_name(field) => :value(field)
+    [field] if fields.is_name(field) => :value(field, :all)
+    ["either", field] if fields.is_name(field) => :value(field, :either)
     else => none
   }
 }
