@@ -18,8 +18,9 @@ fn Findings.check_parts(edit self, parts: [Part], declared: Fields, present: [St
       :wording(_) => {}
       :value(mention, :all) => @note(mention, declared, :print, present)
       :value(mention, :either) => @note(mention, declared, :offer, present)
+      :address_line(inner) => @check_parts(inner, declared, present)
       :passage(Passage { test, mention, then, otherwise }) => {
-        @note(mention, declared, use_of(test), present)
+        if use_of(test) is some(use) { @note(mention, declared, use, present) }
         @check_parts(then, declared, present + [mention.field[..]])
         @check_parts(otherwise, declared, present)
       }
@@ -42,9 +43,10 @@ fn Findings.note(edit self, mention: Mention, declared: Fields, use: Use, presen
 
 type Use = print | offer | test | count
 
-table use_of(test: Test) -> Use {
-  :is_set => :test
-  :is_one => :count
+table use_of(test: Test) -> Use? {
+  :is_set      => :test
+  :is_one      => :count
+  :is_supplied => none  // The line's own tag is checked.
 }
 
 // Says why a field can't be used in this way, if it can't.

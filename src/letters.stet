@@ -31,6 +31,11 @@ fn Draft.add_parts(edit self, parts: [Part], template: Template, record: Record)
       } else {
         @missing.add(mention.field)
       }
+      :address_line(inner) => {
+        start = @text.size
+        @add_parts(inner, template, record)
+        if @text[start..].is_blank() { @text.truncate(start) }
+      }
       :passage(passage) => match decide(passage, template.declared, record) {
         some(true) => @add_parts(passage.then, template, record)
         some(false) => @add_parts(passage.otherwise, template, record)
@@ -46,13 +51,12 @@ fn Draft.add_parts(edit self, parts: [Part], template: Template, record: Record)
 // means no, so a forgotten flag can't silently drop a passage.
 fn decide(passage: Passage, declared: Fields, record: Record) -> Bool? {
   name = passage.mention.field
-  value = record.get(name) else {
-    return if declared.get(name) is some(field) and field.is_optional { false } else { none }
-  }
-
+  is_optional = declared.get(name) is some(field) and field.is_optional
+  value = record.get(name) else return if is_optional { false } else { none }
   match passage.test {
     :is_set => is_set(value)
     :is_one => is_one(value)
+    :is_supplied => is_printable(value) or not is_optional
   }
 }
 

@@ -106,3 +106,39 @@ test "a template can turn the serial comma off" {
 test "an empty list can't be printed" {
   expect letter("due:list", `Pay for {due}.`, `{"due": []}`) fails Unfinished.missing(["due"])
 }
+
+fn envelope(values: Str) -> Text {
+  lines = [
+    `{address}`,
+    `{name}`,
+    `c/o {host}`,
+    `  {if floor}Floor {floor}{end} {if room}Room {room}{end}`,
+    `{street}`,
+    `{if abroad}`,
+    `{region}`,
+    `BY AIR`,
+    `{end}`,
+    `{end}`,
+    "",
+    "Hello",
+  ]
+  declared = "name:text host:text? floor:text? room:text? street:text abroad:flag? region:list?"
+  letter(declared, lines.join("\n"), values)
+}
+
+test "an address keeps the lines that have values" {
+  expect envelope(
+    `{"name":"Ann", "host":"Bo", "floor":"2", "room":"7", "street":"1 Elm", "abroad":true, "region":["Kent"]}`
+  ) == "Ann\nc/o Bo\n  Floor 2 Room 7\n1 Elm\nKent\nBY AIR\n\nHello"
+}
+
+test "empty address lines close up, with their labels, and other blank lines stay" {
+  expect envelope(`{"name":"Ann", "host":" ", "street":"1 Elm"}`) == "Ann\n1 Elm\n\nHello"
+  expect envelope(`{"name":"Ann", "street":"1 Elm", "abroad":true, "region":[]}`)
+    == "Ann\n1 Elm\nBY AIR\n\nHello"
+}
+
+test "an address doesn't close up over a value that isn't optional" {
+  expect envelope(`{"name":"Ann", "street":""}`) fails Unfinished.missing(["street"])
+  expect letter("a:list", "\{address}\n\{a}\n\{end}", `{"a": []}`) fails Unfinished.missing(["a"])
+}

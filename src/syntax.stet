@@ -10,17 +10,24 @@ pub data Wording { text: Text, at: Size }
 // The letter has `then` if the field passes the test, and `otherwise` if it doesn't.
 pub data Passage { test: Test, mention: Mention, then: List<Part>, otherwise: List<Part> }
 
-pub type Part = wording(Wording) | value(Mention, Conjunction) | passage(Passage)
+pub type Part =
+  | wording(Wording)
+  | value(Mention, Conjunction)
+  | passage(Passage)
+  | address_line(List<Part>)  // with its line break. It's left out if it comes out blank.
 
 const max_nesting = 64
+
+// Where the parser is: in ordinary text, between the lines of an address, or within one of them.
+type Place = prose | address | address_line
 
 type Parser { tokens: List<Token>, position: Size = 0 }
 
 pub fn parse(body: Str) -> List<Part> fails Problem {
   var parser = Parser { tokens: tokens.split(body) }
-  parts = parser.read_parts(0)
+  parts = parser.read_parts(:prose, 0)
   if parser.peek() is some(token) {
-    fail Problem { at: token.at, message: `this tag has no {if} to belong to` }
+    fail Problem { at: token.at, message: `this tag has no {if} or {address} to belong to` }
   }
 
   parts
@@ -28,42 +35,88 @@ pub fn parse(body: Str) -> List<Part> fails Problem {
 
 fn Parser.peek(self) -> read Token? { @tokens.get(@position) }
 
-// Stops before an {else} or an {end} that belongs to the caller.
-fn Parser.read_parts(edit self, depth: Int) -> List<Part> fails Problem {
+// Stops before an {else} or an {end} that belongs to the caller, or at the end of an address line.
+fn Parser.read_parts(edit self, place: Place, depth: Int) -> List<Part> fails Problem {
   var parts = List<Part>()
-  while @peek() is some(token) and token.item is not :otherwise | :close {
-    Token { at, item } = copy token
-    @position += 1
-    match item {
-      :wording(text) => add_wording(edit parts, text, at)
-      :line_break => add_wording(edit parts, "\n", at)
-      :value(field, conjunction) => parts.push(:value(Mention { field, at }, conjunction))
-      :plural(field, one, other) => parts.push(:passage(Passage {
-        test: :is_one,
-        mention: Mention { field, at },
-        then: [:wording(Wording { text: one, at })],
-        otherwise: [:wording(Wording { text: other, at })],
-      }))
-      :open(test, field) => parts.push(@read_passage(test, Mention { field, at }, depth + 1))
-      :otherwise | :close => panic("the loop stops at these")
+  while @peek() is some(token) and not ends_parts(token, place) {
+    if place is :address and not token.stands_alone {
+      parts.push(@read_address_line(token.at, depth))
+    } else {
+      @read_part(edit parts, place, depth)
     }
   }
 
   parts
 }
 
-fn Parser.read_passage(edit self, test: Test, mention: Mention, depth: Int) -> Part fails Problem {
+fn ends_parts(token: Token, place: Place) -> Bool {
+  is_ending = token.item is :otherwise | :close
+  match place {
+    :prose => is_ending
+    :address => is_ending and token.stands_alone
+    :address_line => is_ending or token.item is :line_break
+  }
+}
+
+fn Parser.read_part(edit self, edit parts: List<Part>, place: Place, depth: Int) fails Problem {
+  Token { at, item, stands_alone } = copy @tokens[@position]
+  @position += 1
+  match item {
+    :wording(text) => add_wording(edit parts, text, at)
+    :line_break => add_wording(edit parts, "\n", at)
+    :value(field, conjunction) => parts.push(:value(Mention { field, at }, conjunction))
+    :plural(field, one, other) => parts.push(:passage(Passage {
+      test: :is_one,
+      mention: Mention { field, at },
+      then: [:wording(Wording { text: one, at })],
+      otherwise: [:wording(Wording { text: other, at })],
+    }))
+    :open(test, field) => parts.push(@read_passage(test, Mention { field, at }, place, depth + 1))
+    :address => {
+      if not stands_alone or place is not :prose {
+        fail Problem { at, message: `{address} needs a line of its own, outside any other address` }
+      }
+
+      parts.append(@read_parts(:address, depth))
+      if not @eat(:close) { fail Problem { at, message: `this needs an {end}` } }
+    }
+    :otherwise | :close => panic("read_parts stops before these")
+  }
+}
+
+fn Parser.read_passage(edit self, test: Test, mention: Mention, place: Place, depth: Int) -> Part
+    fails Problem {
   if depth > max_nesting {
     fail Problem { at: mention.at, message: "passages are nested over {max_nesting} deep" }
   }
 
-  then = @read_parts(depth)
-  otherwise: List<Part> = if @eat(:otherwise) { @read_parts(depth) } else { [] }
+  then = @read_parts(place, depth)
+  otherwise: List<Part> = if @eat(:otherwise) { @read_parts(place, depth) } else { [] }
   if not @eat(:close) {
-    fail Problem { at: mention.at, message: `this needs an {end}, after at most one {else}` }
+    message = if place is :address_line {
+      `this needs an {end} on the same address line, after at most one {else}`
+    } else {
+      `this needs an {end}, after at most one {else}`
+    }
+
+    fail Problem { at: mention.at, message }
   }
 
   :passage(Passage { test, mention, then, otherwise })
+}
+
+// A line whose only tag is a value depends on that value, along with any wording such as "c/o".
+fn Parser.read_address_line(edit self, at: Size, depth: Int) -> Part fails Problem {
+  var parts = @read_parts(:address_line, depth)
+  if not @eat(:line_break) {
+    fail Problem { at, message: `an address needs an {end} on a line of its own` }
+  }
+
+  add_wording(edit parts, "\n", at)
+  tags = parts.filter(part => part is not :wording(_))
+  line: Part = :address_line(parts)
+  [:value(mention, _)] = tags else return line
+  :passage(Passage { test: :is_supplied, mention, then: [line], otherwise: [] })
 }
 
 fn Parser.eat(edit self, item: tokens.Item) -> Bool {

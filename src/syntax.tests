@@ -40,3 +40,17 @@ test "a plural needs a field and exactly two forms" {
   body = each(`{plural n}`, `{plural n|a}`, `{plural n|a|b|c}`, `{plural|a|b}`, `{n|a|b}`)
   expect parse(body) fails Problem { at: 0, .. }
 }
+
+test "an address has to be laid out in whole lines" {
+  lines = each(
+    `{address}{a}{end}`,
+    `{address}|{a}`,
+    `{address}|{a}|`,
+    `{address}|{a}{end}`,
+    `{address}|{a}|{end}Dear`,
+    `{address}|{else}|{end}`,
+    `{address}|{address}|{end}|{end}`,
+    `{address}|{if a}x|y{end}|{end}`,
+  )
+  expect parse(lines.replace("|", "\n")) fails Problem { .. }
+}

@@ -64,3 +64,9 @@ test "only a list has alternatives" {
   expect mistakes("a:text b:list", `{either a}{either b}`)
     == ["1:1 a isn't a list, so it has no alternatives"]
 }
+
+test "an address line may depend on an optional field only if that's its only tag" {
+  expect mistakes("a:text?", "\{address}\nc/o \{a}\n\{end}") == []
+  expect mistakes("a:text? b:text", "\{address}\n\{a}, \{b}\n\{c}\n\{end}")
+    == [`2:1 a is optional, so it needs an {if} around it`, "3:1 c isn't a declared field"]
+}

@@ -8,8 +8,9 @@ pub data Problem { at: Size, message: Text }
 
 // What a passage asks about its field.
 pub type Test =
-  | is_set  // {if late}
-  | is_one  // {if one days}
+  | is_set       // {if late}
+  | is_one       // {if one days}
+  | is_supplied  // It has no tag. An address line asks this about its only value.
 
 pub type Item =
   | wording(Text)
@@ -17,10 +18,12 @@ pub type Item =
   | value(field: Text, conjunction: Conjunction)  // {name} or {either methods}
   | plural(field: Text, one: Text, other: Text)   // {plural days|day|days}
   | open(test: Test, field: Text)
+  | address    // {address}
   | otherwise  // {else}
   | close      // {end}
 
-pub data Token { at: Size, item: Item }
+// A tag stands alone if its line does nothing but open or close passages and addresses.
+pub data Token { at: Size, item: Item, stands_alone: Bool = false }
 
 const special = ascii_set("\{}\\\n")
 
@@ -31,7 +34,7 @@ pub fn split(body: Str) -> List<Token> fails Problem {
   tokens
 }
 
-// A line that only opens or closes passages leaves no trace in the letter.
+// A line that only opens or closes passages and addresses leaves no trace in the letter.
 fn read_line(edit input: scan.Scanner) -> List<Token> fails Problem {
   var line = List<Token>()
   while not input.is_at_end() and line.last()?.item is not some(:line_break) {
@@ -40,12 +43,13 @@ fn read_line(edit input: scan.Scanner) -> List<Token> fails Problem {
 
   if line.any(is_structure) and line.all(token => is_structure(token) or is_spacing(token)) {
     line.retain(is_structure)
+    for edit token in line { token.stands_alone = true }
   }
 
   line
 }
 
-fn is_structure(token: Token) -> Bool { token.item is :open(_, _) | :otherwise | :close }
+fn is_structure(token: Token) -> Bool { token.item is :open(_, _) | :address | :otherwise | :close }
 
 fn is_spacing(token: Token) -> Bool {
   token.item is :line_break or (token.item is :wording(text) and text.is_blank())
@@ -99,6 +103,7 @@ fn parse_tag(inside: Str) -> Item? {
   match inside.words().list() {
     ["if", "one", field] if fields.is_name(field) => :open(:is_one, field)
     ["if", field] if fields.is_name(field) => :open(:is_set, field)
+    ["address"] => :address
     ["else"] => :otherwise
     ["end"] => :close
     [field] if fields.is_name(field) => :value(field, :all)
