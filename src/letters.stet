@@ -4,7 +4,7 @@ import ./fields { Fields }
 import ./lists { Conjunction }
 import ./records { Record, Value }
 import ./syntax { Part, Passage }
-import ./templates { Style, Template }
+import ./templates { Output, Style, Template }
 
 // A short template can repeat a long value many times.
 pub const max_letter_size = 4 << 20
@@ -27,7 +27,7 @@ fn Draft.add_parts(edit self, parts: [Part], template: Template, record: Record)
       :wording(wording) => @text.add(wording.text)
       :value(mention, conjunction) => if record.get(mention.field) is some(value)
           and is_printable(value) {
-        @text.add(spell(value, conjunction, template.style))
+        add_escaped(edit @text, spell(value, conjunction, template.style), template.style.output)
       } else {
         @missing.add(mention.field)
       }
@@ -83,5 +83,13 @@ fn spell(value: Value, conjunction: Conjunction, style: Style) -> Text {
     :count(count) => count.with_commas()
     :list(items) => lists.join(items, conjunction, style.has_serial_comma)
     :flag(_) => panic("a template that prints a flag is refused")
+  }
+}
+
+// Plain text needs no escapes, since a record's values have no line breaks or control characters.
+fn add_escaped(edit letter: Text, value: Str, output: Output) {
+  match output {
+    :text => letter.add(value)
+    :html => letter.add_html_escaped(value)
   }
 }

@@ -1,8 +1,8 @@
 import json
 import ./helpers { submission }
 
-fn letter(declared: Str, body: Str, values: Str) -> Text {
-  template = templates.parse(submission(declared, body))
+fn letter(declared: Str, body: Str, values: Str, output: Str = "text") -> Text {
+  template = templates.parse(submission(declared, body, output: output))
   write(template, records.parse(values, template.declared))
 }
 
@@ -98,8 +98,9 @@ test "lists are joined with and, or with or" {
 }
 
 test "a template can turn the serial comma off" {
-  template =
-    templates.parse(`{"version":1, "fields":{"a":"list"}, "serial_comma":false, "body":"{a}"}`)
+  template = templates.parse(
+    `{"version":1, "fields":{"a":"list"}, "output":"text", "serial_comma":false, "body":"{a}"}`
+  )
   expect write(template, records.parse(`{"a": ["x", "y", "z"]}`, template.declared)) == "x, y and z"
 }
 
@@ -141,4 +142,18 @@ test "empty address lines close up, with their labels, and other blank lines sta
 test "an address doesn't close up over a value that isn't optional" {
   expect envelope(`{"name":"Ann", "street":""}`) fails Unfinished.missing(["street"])
   expect letter("a:list", "\{address}\n\{a}\n\{end}", `{"a": []}`) fails Unfinished.missing(["a"])
+}
+
+test "values are escaped for the chosen output, and the template's wording isn't" {
+  body = `<p>{name} &amp; {items}</p>`
+  values = `{"name": "<b>O'Neil & \"Sons\"", "items": ["<i>", "&lt;"]}`
+  expect letter("name:text items:list", body, values, output: "html")
+    == "<p>&lt;b&gt;O&#39;Neil &amp; &quot;Sons&quot; &amp; &lt;i&gt; and &amp;lt;</p>"
+  expect letter("name:text items:list", body, values)
+    == `<p><b>O'Neil & "Sons" &amp; <i> and &lt;</p>`
+}
+
+test "an empty address line takes its HTML with it" {
+  body = "\{address}\n\{a}<br>\n\{b}<br>\n\{end}"
+  expect letter("a:text? b:text", body, `{"b": "Ely"}`, output: "html") == "Ely<br>\n"
 }

@@ -1,8 +1,9 @@
 // A template that has been checked against its fields. No other module can make or change one.
-import json
+import json { Json }
 import scan
 import ./agreement
 import ./fields { Fields }
+import ./open_markup
 import ./syntax { Part }
 import ./tokens { Problem }
 
@@ -10,8 +11,13 @@ const max_problems = 100  // The most that one refusal lists.
 
 pub type Version = Int where it >= 1
 
+// The body is written in this too. Only values are escaped.
+pub type Output = text | html
+
+Output is Json
+
 // The choices that apply to the whole of a letter.
-pub data Style { has_serial_comma: Bool }
+pub data Style { output: Output, has_serial_comma: Bool }
 
 pub type Template {
   pub readonly version: Version,
@@ -36,7 +42,9 @@ pub fn parse(source: [u8]) -> Template fails Refusal {
   parts = syntax.parse(body) catch problem { fail locate([problem], body) }
 
   findings = agreement.check(parts, declared)
-  if not findings.problems.is_empty() { fail locate(findings.problems, body) }
+  var problems = findings.problems
+  if style.output is :html { open_markup.report(parts, edit problems) }
+  if not problems.is_empty() { fail locate(problems.sorted_by(problem => problem.at), body) }
 
   unused = declared.keys().filter(name => not findings.used.has(name))
   Template { version, declared, style, parts, unused }
@@ -48,11 +56,14 @@ fn read_submission(source: [u8]) -> Submission fails json.Error {
     fail document.root().error("has half of a surrogate pair")  // It would be read as U+FFFD.
   }
 
-  document.deny_unknown_names(["version", "fields", "serial_comma", "body"])
+  document.deny_unknown_names(["version", "fields", "output", "serial_comma", "body"])
   Submission {
     version: document.at("version").int(min: 1),
     declared: fields.from_json(document.at("fields")),
-    style: Style { has_serial_comma: document.at("serial_comma").opt_bool() else true },
+    style: Style {
+      output: document.at("output").decode<Output>(),
+      has_serial_comma: document.at("serial_comma").opt_bool() else true,
+    },
     body: document.at("body").text(),
   }
 }

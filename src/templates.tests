@@ -1,8 +1,8 @@
 import ./helpers { submission }
 
 // Returns each mistake as "LINE:COLUMN MESSAGE", and nothing if the template is accepted.
-fn mistakes(declared: Str, body: Str) -> List<Text> {
-  _ = parse(submission(declared, body)) catch refusal {
+fn mistakes(declared: Str, body: Str, output: Str = "text") -> List<Text> {
+  _ = parse(submission(declared, body, output: output)) catch refusal {
     return refusal.mistakes.map(it => "{it.line else 0}:{it.column else 0} {it.message}")
   }
 
@@ -30,11 +30,13 @@ test "a refusal lists the first hundred mistakes" {
 
 test "a damaged submission is refused" {
   source = each(
-    `{"version": 1, "fields": {}}`,
-    `{"version": 0, "fields": {}, "body": ""}`,
-    `{"version": 1, "body": ""}`,
-    `{"version": 1, "fields": {}, "body": "", "ouptut": "html"}`,
-    `{"version": 1, "fields": {}, "body": "\ud800"}`,
+    `{"version": 1, "output": "text", "fields": {}}`,
+    `{"version": 0, "output": "text", "fields": {}, "body": ""}`,
+    `{"version": 1, "output": "text", "body": ""}`,
+    `{"version": 1, "output": "text", "fields": {}, "body": "", "serial_coma": false}`,
+    `{"version": 1, "output": "text", "fields": {}, "body": "\ud800"}`,
+    `{"version": 1, "output": "pdf", "fields": {}, "body": ""}`,
+    `{"version": 1, "fields": {}, "body": ""}`,
     `{"version": 1,`,
   )
   expect parse(source) fails Refusal { .. }
@@ -70,3 +72,18 @@ test "an address line may depend on an optional field only if that's its only ta
   expect mistakes("a:text? b:text", "\{address}\n\{a}, \{b}\n\{c}\n\{end}")
     == [`2:1 a is optional, so it needs an {if} around it`, "3:1 c isn't a declared field"]
 }
+
+test "an HTML template can't put a value where escaping wouldn't protect it" {
+  body = each(
+    `<a href="{a}">`,
+    `<script>x = {a}</script>`,
+    `{if n}<b {end}{a}`,
+    `{plural n|x|<}{a}`,
+    "\{address}\n<b\n>\{a}\n\{end}",
+  )
+  expect mistakes("a:text n:count", body) == []
+  expect mistakes("a:text n:count", body, output: "html").size == 1
+}
+
+expect mistakes("a:text", `<img src={a}>`, output: "html")
+  == ["1:1 the HTML that begins <img src= must be closed before the next tag in braces"]
