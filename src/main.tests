@@ -3,6 +3,7 @@ import json
 import tasks
 import server/scenarios { checkpoint, send_sigterm, wait, write_bytes }
 import ./helpers { submission }
+import ./protocol
 
 fn with_server(scenario: fn()) {
   scenarios.run(main, settings: ["--listen", "127.0.0.1:8090"], scenario)
@@ -89,6 +90,26 @@ test "a marker that names anything but the last submission halts the stream" wit
   with_server(() => {
     _ = send("a", [template(1, `Hi {name}`), "switch 1", template(2, `Dear {name}`)])
     expect summarize(send("a", [marker, ann])) == ["halted", "rejected 1 no_template"]
+  })
+}
+
+test "a line that's too long gets the reply for its verb, and the stream goes on" with scenarios {
+  (request, expected) = each(
+    (ann, "rejected 1 1 invalid, letter 2 1 Ann"),
+    (template(2, "New"), "refused, letter 1 1 Ann"),
+    ("switch 1", "halted, rejected 1 no_template"),
+  )
+  with_server(() => {
+    _ = send("a", [template(1, `{name}`), "switch 1"])
+    too_long = request.pad_end(protocol.max_line_size + 1)
+    expect summarize(send("a", [too_long, ann])).join(", ") == expected
+  })
+}
+
+test "a browser's request gets no answer" with scenarios {
+  with_server(() => {
+    reply = write_bytes("a", "POST / HTTP/1.1\r\nHost: x\r\n\r\nrecord \{}\n", 1s)
+    expect reply.bytes() == "" and reply.is_closed()
   })
 }
 

@@ -6,12 +6,23 @@ import ./templates { Mistake }
 // The verb stands outside the JSON, so that a damaged record is still known to be a record.
 pub type Verb = template | switch | record | end
 
-pub data Request { verb: Verb, argument: [u8] }
+pub const max_line_size = 1 << 20
+
+// Why only the start of a line could be read.
+pub table Damage | message: Str {
+  too_long       | "the line is over {max_line_size} bytes"
+  cut_off        | "the stream ended in the middle of the line"
+}
+
+pub data Line { bytes: List<u8>, damage: Damage? = none }
+
+pub data Request { verb: Verb, argument: [u8], damage: Damage? }
 
 // Returns none if the line doesn't begin with a verb.
-pub fn parse_request(line: [u8]) -> Request? {
-  (word, rest) = line.cut(' ')
-  Request { verb: try Verb.from_name(try word.utf8()), argument: rest else "" }
+pub fn parse_request(line: Line) -> Request? {
+  (word, rest) = line.bytes.cut(' ')
+  verb = try Verb.from_name(try word.utf8())
+  Request { verb, argument: rest else "", damage: line.damage }
 }
 
 pub type Reply =

@@ -19,17 +19,19 @@ pub fn Stream.new() -> Stream { Stream {} }
 
 pub fn Stream.answer(edit self, request: Request) -> Reply {
   match request.verb {
-    :template => @submit(request.argument)
-    :switch => @switch(request.argument)
-    :record => @merge(request.argument)
+    :template => @submit(request)
+    :switch => @switch(request)
+    :record => @merge(request)
     :end => :closed(protocol.Closed { reason: :end })
   }
 }
 
-fn Stream.submit(edit self, source: [u8]) -> Reply {
+fn Stream.submit(edit self, request: Request) -> Reply {
   // If this one is refused, its marker mustn't find an earlier submission in its place.
   @staged = none
-  template = templates.parse(source) catch refusal { return refuse(refusal) }
+  if request.damage is some(damage) { return refuse(Refusal.saying(damage.message)) }
+
+  template = templates.parse(request.argument) catch refusal { return refuse(refusal) }
   if template.version <= @newest_version {
     return refuse(Refusal.saying("the version must be higher than {@newest_version}"))
   }
@@ -42,8 +44,9 @@ fn Stream.submit(edit self, source: [u8]) -> Reply {
 
 fn refuse(refusal: Refusal) -> Reply { :refused(Refused { mistakes: refusal.mistakes }) }
 
-fn Stream.switch(edit self, argument: [u8]) -> Reply {
-  if @staged is some(template) and argument.trim().to_int() == template.version {
+fn Stream.switch(edit self, request: Request) -> Reply {
+  version: Int? = if request.damage is none { request.argument.trim().to_int() } else { none }
+  if @staged is some(template) and version == template.version {
     @current = template
     return :switched(Switched { version: template.version, from_record: @record_count + 1 })
   }
@@ -55,7 +58,7 @@ fn Stream.switch(edit self, argument: [u8]) -> Reply {
   })
 }
 
-fn Stream.merge(edit self, source: [u8]) -> Reply {
+fn Stream.merge(edit self, request: Request) -> Reply {
   @record_count += 1
   template = @current else return :rejected(Rejected {
     record: @record_count,
@@ -63,12 +66,21 @@ fn Stream.merge(edit self, source: [u8]) -> Reply {
     message: "no template is in use",
   })
 
-  merge_record(template, @record_count, source)
+  merge_record(template, @record_count, request)
 }
 
-fn merge_record(template: Template, number: Int, source: [u8]) -> Reply {
+fn merge_record(template: Template, number: Int, request: Request) -> Reply {
   version = template.version
-  record = records.parse(source, template.declared) catch e {
+  if request.damage is some(damage) {
+    return :rejected(Rejected {
+      record: number,
+      version,
+      reason: :invalid,
+      message: damage.message,
+    })
+  }
+
+  record = records.parse(request.argument, template.declared) catch e {
     message = e.public_message()
     return :rejected(Rejected { record: number, version, reason: :invalid, message })
   }

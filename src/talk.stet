@@ -2,22 +2,25 @@
 import net
 import tasks
 import server/listener
-import ./protocol { CloseReason, Closed, Reply }
+import ./protocol { CloseReason, Closed, Line, Reply, max_line_size }
 import ./stream { Stream }
 
-const max_line_size = 1 << 20
+// How far a client that sends without reading may get ahead of its replies.
+const max_read_ahead = 16 << 20
 
 pub const options: listener.Options = listener.Options {
   shutdown_timeout: 4s,
+  request_read_timeout: 60s,
   files_per_connection: 0,
-  limits: tasks.Limits { cpu: :per_slice(10s), memory: 16 * max_line_size },
+  memory_per_connection: 64 << 20,  // the read-ahead, two templates and a reply, at their largest
+  limits: tasks.Limits { cpu: :per_slice(10s), memory: 256 << 20 },
 }
 
 pub fn handle_connection(edit connection: listener.Connection) {
   var state = Stream.new()
   loop {
     connection.mark_idle()  // A shutdown doesn't wait for a connection that is between requests.
-    line = connection.read_line(max_line_size)
+    line = read_line(edit connection)
 
     // A line with no verb may have been meant as a marker, so it isn't safe to carry on after it.
     reply = if protocol.parse_request(line) is some(request) {
@@ -26,8 +29,34 @@ pub fn handle_connection(edit connection: listener.Connection) {
       closing(:unknown_command)
     }
 
-    connection.send(reply.line())
+    connection.send_while_reading(reply.line(), max_read_ahead)
     if reply is :closed(_) { return }
+  }
+}
+
+// A line that can't be read whole still gets its reply, so its start is kept for the verb.
+fn read_line(edit connection: listener.Connection) -> Line fails listener.EndReason {
+  bytes = connection.read_line(max_line_size) catch reason {
+    if reason is :too_long {
+      start = copy connection.buffered().first_items(64)
+      skip_line(edit connection)
+      return Line { bytes: start, damage: :too_long }
+    }
+
+    if reason is not :closed or connection.buffered_size() == 0 { fail reason }
+    return Line { bytes: connection.read_some(max_line_size + 1), damage: :cut_off }
+  }
+
+  Line { bytes }
+}
+
+// If the stream ends in the line, the library's skip_line resets the connection, and that would
+// lose the line's reply.
+fn skip_line(edit connection: listener.Connection) fails listener.EndReason {
+  loop {
+    if connection.buffered().find('\n') is some(at) { return connection.skip(at + 1) }
+    connection.skip(connection.buffered_size())
+    connection.fill_buffer() catch :closed { return }
   }
 }
 

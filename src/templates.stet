@@ -7,6 +7,9 @@ import ./open_markup
 import ./syntax { Part }
 import ./tokens { Problem }
 
+// A body that's all tags takes a few hundred times its size to check.
+const max_body_size = 256 << 10
+
 const max_problems = 100  // The most that one refusal lists.
 
 pub type Version = Int where it >= 1
@@ -39,6 +42,10 @@ data Submission { version: Version, declared: Fields, style: Style, body: Text }
 pub fn parse(source: [u8]) -> Template fails Refusal {
   submission = read_submission(source) catch e { fail Refusal.saying(e.public_message()) }
   Submission { version, declared, style, body } = take submission
+  if body.size > max_body_size {
+    fail Refusal.saying("the body is over {max_body_size} bytes")
+  }
+
   parts = syntax.parse(body) catch problem { fail locate([problem], body) }
 
   findings = agreement.check(parts, declared)

@@ -28,6 +28,11 @@ test "a refusal lists the first hundred mistakes" {
   expect mistakes("", `{a}`.repeat(150)).size == 100
 }
 
+test "a body may be as large as the limit, and no larger" {
+  expect mistakes("", "x".repeat(max_body_size)) == []
+  expect mistakes("", "x".repeat(max_body_size + 1)) == ["0:0 the body is over 262144 bytes"]
+}
+
 test "a damaged submission is refused" {
   source = each(
     `{"version": 1, "output": "text", "fields": {}}`,

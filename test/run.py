@@ -1,0 +1,121 @@
+#!/usr/bin/env python3
+# Runs the built server, for what a simulation can't show: real sockets, many clients and the
+# largest requests. PROGRAM is its path, and PORT is a free port.
+import json
+import os
+import socket
+import subprocess
+import time
+from concurrent.futures import ThreadPoolExecutor
+
+PORT = int(os.environ["PORT"])
+MAX_LINE = 1 << 20
+MAX_BODY = 256 << 10
+
+
+def request(verb, argument):
+    return f"{verb} {json.dumps(argument, separators=(',', ':'))}\n"
+
+
+def start(fields, body, version=1, output="text"):
+    template = {"version": version, "output": output, "fields": fields, "body": body}
+    return request("template", template) + f"switch {version}\n"
+
+
+def exchange(text):
+    """Sends all of the text before it reads anything, as a simple client would."""
+    with socket.create_connection(("127.0.0.1", PORT), timeout=50) as client:
+        client.sendall(text.encode())
+        client.shutdown(socket.SHUT_WR)
+        return [json.loads(line) for line in client.makefile("rb")]
+
+
+def outcomes(text):
+    return [reply.get("reason", reply["type"]) for reply in exchange(text)]
+
+
+def check_batch(team, count):
+    """Every record is answered once, in order, by the version on its side of the marker."""
+    fields = {"name": "text", "bills": "list"}
+    wording = "Please pay promptly. " * 20
+    text, expected = [], []
+    for version in (1, 2):
+        text.append(start(fields, f"{team} v{version} {{name}}: {{bills}}. {wording}", version))
+        for _ in range(count // 2):
+            number = len(expected) + 1
+            name = f"Customer {number}" if number % 10 else None
+            text.append(request("record", {"name": name, "bills": ["gas", "water", "x" * 80]}))
+            letter = f"{team} v{version} {name}: gas, water, and {'x' * 80}. {wording}"
+            expected.append((number, version, letter if name else None))
+
+    answers = [reply for reply in exchange("".join(text)) if "record" in reply]
+    assert [(it["record"], it["version"], it.get("text")) for it in answers] == expected
+
+
+def check_large_batch():
+    check_batch("one", 100_000)
+
+
+def check_many_clients():
+    with ThreadPoolExecutor(10) as pool:
+        list(pool.map(lambda team: check_batch(team, 1000), range(40)))
+
+
+def check_cut_off_lines():
+    ready = start({"a": "text"}, "{a}")
+    assert outcomes(ready + 'record {"a":"x"}')[2:] == ["invalid"]
+    assert outcomes(ready + "record " + "x" * (3 * MAX_LINE))[2:] == ["invalid"]
+    assert outcomes(ready + "switch 1")[2:] == ["halted"]
+
+
+def check_largest_records():
+    size = MAX_LINE - len('record {"a":""}')
+    longest = request("record", {"a": "&" * size})
+    assert exchange(start({"a": "text"}, "{a}" * 4) + longest)[2]["text"] == "&" * (4 * size)
+    assert outcomes(start({"a": "text"}, "{a}", output="html") + longest)[2] == "too_large"
+
+    items = request("record", {"a": ["x"] * (MAX_LINE // 4 - 10)})
+    assert exchange(start({"a": "list"}, "{a}") + items)[2]["text"].endswith("x, x, and x")
+
+
+def check_largest_templates():
+    room = MAX_BODY - 20
+    crowded = "{a}" * (room // 3)
+    records = request("record", {"a": "x"}) + request("record", {"a": "x" * room}) + "record {}\n"
+    revised = "".join(start({"a": "text"}, crowded, version) for version in (1, 2, 3))
+    assert outcomes(revised + records)[6:] == ["letter", "too_large", "missing"]
+    assert len(exchange(start({}, crowded))[0]["mistakes"]) == 100
+    assert outcomes(start({"a": "flag"}, "{if a}" * (room // 6))) == ["refused", "halted"]
+
+    address = "{address}\n" + "{a}\n" * (room // 4) + "{end}"
+    revised = "".join(start({"a": "text?"}, address, version, "html") for version in (1, 2, 3))
+    assert exchange(revised + "record {}\n")[6]["text"] == ""
+
+    names = [f"f{n}" for n in range(33_000)]
+    wide = start(dict.fromkeys(names, "text"), "".join(f"{{{name}}}" for name in names))
+    replies = exchange(wide + "record {}\n" + request("record", dict.fromkeys(names, "x")))
+    assert replies[2]["missing"] == names and replies[3]["text"] == "x" * len(names)
+
+
+def main():
+    command = [os.environ["PROGRAM"], "--listen", f"127.0.0.1:{PORT}"]
+    with subprocess.Popen(command, stdout=subprocess.PIPE) as server:
+        try:
+            assert server.stdout.readline().startswith(b"listening")
+            for check in (
+                check_large_batch,
+                check_many_clients,
+                check_cut_off_lines,
+                check_largest_records,
+                check_largest_templates,
+            ):
+                began = time.monotonic()
+                check()
+                print(f"{check.__name__}: {time.monotonic() - began:.2f} s")
+        finally:
+            server.terminate()
+
+    assert server.returncode == 0
+
+
+main()
