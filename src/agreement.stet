@@ -31,7 +31,7 @@ fn Findings.check_parts(edit self, parts: [Part], declared: Fields, present: [St
 fn Findings.note(edit self, mention: Mention, declared: Fields, use: Use, present: [Str]) {
   @used.add(mention.field)
   complaint = if declared.get(mention.field) is some(field) {
-    objection(use, field.kind, field.is_optional and not present.has(mention.field))
+    objection(use, field.kind, field.is_optional, present.has(mention.field))
   } else {
     "isn't a declared field"
   }
@@ -50,11 +50,11 @@ table use_of(test: Test) -> Use? {
 }
 
 // Says why a field can't be used in this way, if it can't.
-table objection(use: Use, kind: Kind, may_be_absent: Bool) -> Str? {
-  :print                     | :flag                    | _     => "is a flag, so it can't be printed"
-  :offer                     | :text or :count or :flag | _     => "isn't a list, so it has no alternatives"
-  :count                     | :text or :flag           | _     => "isn't a count or a list, so it has no plural"
-  :print or :offer or :count | _                        | true  => `is optional, so it needs an {if} around it`
-  :test                      | :text                    | false => "is never absent here, so the test can't fail"
-  _                          | _                        | _     => none
+table objection(use: Use, kind: Kind, is_optional: Bool, is_present: Bool) -> Str? {
+  :print                     | :flag                    | _     | _     => "is a flag, so it can't be printed"
+  :offer                     | :text or :count or :flag | _     | _     => "isn't a list, so it has no alternatives"
+  :count                     | :text or :flag           | _     | _     => "isn't a count or a list, so it has no plural"
+  :print or :offer or :count | _                        | true  | false => `is optional, so it needs an {if} around it`
+  :test                      | :text                    | false | _     => "isn't optional, so the test can't fail"
+  _                          | _                        | _     | _     => none
 }

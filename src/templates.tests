@@ -49,6 +49,7 @@ test "a damaged submission is refused" {
 
 test "an optional field may be printed only where a passage has found it" {
   expect mistakes("a:text? b:flag", `{if a}{if b}{a}{end}{end}`) == []
+  expect mistakes("a:text?", `{if a}{if a}{a}{end}{end}`) == []
 
   body = each(`{a}`, `{if b}{a}{end}`, `{if a}{else}{a}{end}`, `{if a}{end}{a}`)
   [mistake] = mistakes("a:text? b:flag", body) else panic("there should be one mistake")
@@ -57,7 +58,7 @@ test "an optional field may be printed only where a passage has found it" {
 
 test "a passage can't depend on a text that is always supplied, or on an undeclared field" {
   expect mistakes("a:text", `{if a}{end}{if b}{end}`)
-    == ["1:1 a is never absent here, so the test can't fail", "1:12 b isn't a declared field"]
+    == ["1:1 a isn't optional, so the test can't fail", "1:12 b isn't a declared field"]
 }
 
 test "a plural needs a count or a list that is known to be there" {
