@@ -2,6 +2,7 @@
 import ./letters
 import ./protocol { Letter, Refused, Rejected, Reply, Request, Switched }
 import ./records
+import ./syntax
 import ./templates { Refusal, Template }
 
 pub type Stream {
@@ -14,10 +15,59 @@ pub type Stream {
   newest_version: Int = 0,  // the highest that has been accepted
   record_count: Int = 0,
 }
+  // A new template's version is above these, so no version ever stands for two templates.
+  claim if @current is some(template) { template.version <= @newest_version }
+  claim if @staged is some(template) { template.version == @newest_version }
 
-pub fn Stream.new() -> Stream { Stream {} }
+pub fn Stream.new() -> Stream {
+  claim result.current is none and result.staged is none and result.record_count == 0
+
+  Stream {}
+}
+
+spec fn record_number(reply: Reply) -> Int? {
+  match reply {
+    :letter(letter) => letter.record
+    :rejected(rejected) => rejected.record
+    else => none
+  }
+}
 
 pub fn Stream.answer(edit self, request: Request) -> Reply {
+  // **One answer each.** A record gets a letter or a rejection, with the next number, and no other
+  // request gets either.
+  claim @record_count == old @record_count + if request.verb is :record { 1 } else { 0 }
+  claim (record_number(result) is not none) == (request.verb is :record)
+  claim if record_number(result) is some(number) { number == @record_count }
+
+  // **One version.** A letter is made from the template in use and this record, and nothing else.
+  claim if result is :letter(letter) {
+    old @current is some(template)
+      and request.damage is none
+      and letter.version == template.version
+      and letter.text == letters.write(template, records.parse(request.argument, template.declared))
+  }
+
+  // Only a marker changes the template in use. It brings in the one that it names, or else none.
+  claim if request.verb is not :switch { identical(@current, old @current) }
+  claim if request.verb is :switch and @current is some(template) {
+    identical(@current, old @staged) and request.argument.trim().to_int() == template.version
+  }
+
+  claim (result is :switched(_)) == (request.verb is :switch and @current is not none)
+
+  // Only an accepted template is kept for a marker, and its version is a new one.
+  claim if request.verb is not :template { identical(@staged, old @staged) }
+  claim if request.verb is :template { (result is :accepted(_)) == (@staged is not none) }
+  claim if result is :accepted(_) {
+    @newest_version > old @newest_version
+  } else {
+    @newest_version == old @newest_version
+  }
+
+  // **Data isn't instructions.** No record is ever read as a template.
+  claim if request.verb is not :template { syntax.parse never called }
+
   match request.verb {
     :template => @submit(request)
     :switch => @switch(request)

@@ -36,6 +36,7 @@ pub fn parse(body: Str) -> List<Part> fails Problem {
 fn Parser.peek(self) -> read Token? { @tokens.get(@position) }
 
 // Stops before an {else} or an {end} that belongs to the caller, or at the end of an address line.
+// allow(may-not-terminate): Each round takes a token, and read_passage limits the depth.
 fn Parser.read_parts(edit self, place: Place, depth: Int) -> List<Part> fails Problem {
   var parts = List<Part>()
   while @peek() is some(token) and not ends_parts(token, place) {

@@ -17,6 +17,15 @@ pub const options: listener.Options = listener.Options {
 }
 
 pub fn handle_connection(edit connection: listener.Connection) {
+  // Each line that's read gets one reply, before the next is read.
+  claim before read_line(_) {
+    read_line.calls.size == listener.Connection.send_while_reading.calls.size
+  }
+
+  claim before listener.Connection.send_while_reading(_, _, _) {
+    read_line.calls.size == listener.Connection.send_while_reading.calls.size + 1
+  }
+
   var state = Stream.new()
   loop {
     connection.mark_idle()  // A shutdown doesn't wait for a connection that is between requests.
