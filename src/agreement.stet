@@ -5,7 +5,36 @@ import ./tokens { Problem, Test }
 
 pub data Findings { problems: List<Problem> = [], used: Set<Text> = Set() }
 
+// True if each tag names a declared field of a kind that suits it, and an optional field is printed
+// or counted only within a passage that depends on it. `present` has those passages' fields.
+pub spec fn agrees(parts: [Part], declared: Fields, present: [Str]) -> Bool {
+  every part in parts {
+    match part {
+      :wording(_) => true
+      :value(mention, conjunction) => declared.get(mention.field) is some(field)
+        and (if conjunction is :either { field.kind is :list } else { field.kind is not :flag })
+        and (not field.is_optional or present.has(mention.field))
+      :address_line(inner) => agrees(inner, declared, present)
+      :passage(passage) => may_ask(passage.test, passage.mention.field, declared, present)
+        and agrees(passage.then, declared, present + [passage.mention.field[..]])
+        and agrees(passage.otherwise, declared, present)
+    }
+  }
+}
+
+spec fn may_ask(test: Test, name: Str, declared: Fields, present: [Str]) -> Bool {
+  match test {
+    :is_set => declared.get(name) is some(field) and (field.is_optional or field.kind is not :text)
+    :is_one => declared.get(name) is some(field)
+      and field.kind is :count | :list
+      and (not field.is_optional or present.has(name))
+    :is_supplied => true
+  }
+}
+
 pub fn check(parts: [Part], declared: Fields) -> Findings {
+  claim result.problems.is_empty() == agrees(parts, declared, [])
+
   var findings = Findings {}
   findings.check_parts(parts, declared, [])
   findings
@@ -13,6 +42,8 @@ pub fn check(parts: [Part], declared: Fields) -> Findings {
 
 // `present` has the fields that the enclosing passages have found a value for.
 fn Findings.check_parts(edit self, parts: [Part], declared: Fields, present: [Str]) {
+  claim @problems.is_empty() == (old @problems.is_empty() and agrees(parts, declared, present))
+
   for part in parts {
     match part {
       :wording(_) => {}

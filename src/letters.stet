@@ -14,7 +14,34 @@ pub type Unfinished = missing(fields: List<Text>) | too_large
 // The writing goes on after a missing value, so that a rejection can name them all.
 type Draft { text: Text = "", missing: Set<Text> = Set() }
 
+// True if the record has every value that its letter needs: each one that's printed, and each one
+// that chooses a passage, in the passages that are chosen.
+spec fn is_complete(parts: [Part], declared: Fields, record: Record) -> Bool {
+  every part in parts {
+    match part {
+      :wording(_) => true
+      :value(mention, _) => match record.get(mention.field) {
+        none => false
+        some(:list(items)) => items.size > 0
+        else => true
+      }
+      :address_line(inner) => is_complete(inner, declared, record)
+      :passage(passage) => match decide(passage, declared, record) {
+        none => false
+        some(true) => is_complete(passage.then, declared, record)
+        some(false) => is_complete(passage.otherwise, declared, record)
+      }
+    }
+  }
+}
+
 pub fn write(template: Template, record: Record) -> Text fails Unfinished {
+  // **No half-filled letter.** Nor is a record said to lack something when it doesn't.
+  claim if succeeds { is_complete(template.parts, template.declared, record) }
+  claim if fails Unfinished.missing(_) {
+    not is_complete(template.parts, template.declared, record)
+  }
+
   var draft = Draft {}
   draft.add_parts(template.parts, template, record)
   if not draft.missing.is_empty() { fail Unfinished.missing(draft.missing.keys()) }
@@ -22,6 +49,13 @@ pub fn write(template: Template, record: Record) -> Text fails Unfinished {
 }
 
 fn Draft.add_parts(edit self, parts: [Part], template: Template, record: Record) fails Unfinished {
+  claim if succeeds {
+    @missing.is_empty()
+      == (old @missing.is_empty() and is_complete(parts, template.declared, record))
+  }
+
+  claim if fails { fails Unfinished.too_large and @text.size > max_letter_size }
+
   for part in parts {
     match part {
       :wording(wording) => @text.add(wording.text)
@@ -50,6 +84,17 @@ fn Draft.add_parts(edit self, parts: [Part], template: Template, record: Record)
 // Returns none if the record lacks the value that would decide. Only an optional field's absence
 // means no, so a forgotten flag can't silently drop a passage.
 fn decide(passage: Passage, declared: Fields, record: Record) -> Bool? {
+  spec given = record.get(passage.mention.field)
+  spec may_be_absent = declared.get(passage.mention.field)?.is_optional == true
+
+  // A passage is never chosen by a guess, and an optional value that's absent means no.
+  claim (result is none) == (given is none and not may_be_absent)
+  claim if given is none { result != true }
+
+  // The singular is for a count of one, or a list of one.
+  claim if passage.test is :is_one and given is some(:count(count)) { result == (count == 1) }
+  claim if passage.test is :is_one and given is some(:list(items)) { result == (items.size == 1) }
+
   name = passage.mention.field
   is_optional = declared.get(name) is some(field) and field.is_optional
   value = record.get(name) else return if is_optional { false } else { none }
@@ -88,6 +133,10 @@ fn spell(value: Value, conjunction: Conjunction, style: Style) -> Text {
 
 // Plain text needs no escapes, since a record's values have no line breaks or control characters.
 fn add_escaped(edit letter: Text, value: Str, output: Output) {
+  claim letter.starts_with(old letter)
+  claim if output is :html { has_no_markup(letter.bytes[old letter.size..]) }
+  claim if output is :text { letter == old letter + value }
+
   match output {
     :text => letter.add(value)
     :html => letter.add_html_escaped(value)

@@ -18,6 +18,8 @@ const bare_value_end = ascii_set(" \t\n\r\u{c}>")
 const reference_bytes = ascii_set_where(c => c.is_letter() or c.is_digit() or c == '#')
 
 pub fn report(parts: [Part], edit problems: List<Problem>) {
+  claim problems.size >= old problems.size
+
   for part in parts {
     match part {
       :wording(wording) => if find(wording.text) is some(start) {

@@ -29,6 +29,8 @@ pub type Template {
   pub readonly parts: List<Part>,
   pub readonly unused: List<Text>,  // the declared fields that the body never names
 }
+  // **Checked first.** There's no template that disagrees with its fields.
+  claim agreement.agrees(@parts, @declared, [])
 
 // Why a template was refused. A mistake in the body has a line and a column, counted from 1.
 pub data Mistake { line: Int? = none, column: Int? = none, message: Text }
