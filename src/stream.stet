@@ -48,6 +48,13 @@ pub fn Stream.answer(edit self, request: Request) -> Reply {
       and letter.text == letters.write(template, records.parse(request.argument, template.declared))
   }
 
+  // A record is rejected only if there's no template, or no letter can be made from it.
+  claim if request.verb is :record and request.damage is none and old @current is some(template) {
+    if records.parse(request.argument, template.declared) returns record {
+      if letters.write(template, record) returns _ { result is :letter(_) }
+    }
+  }
+
   // Only a marker changes the template in use. It brings in the one that it names, or else none.
   claim if request.verb is not :switch { identical(@current, old @current) }
   claim if request.verb is :switch and @current is some(template) {
