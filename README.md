@@ -1,3 +1,77 @@
 # Mail Merge Stream
 
-A TCP server that turns a stream of customer records into finished letters.
+A TCP server that turns a stream of customer records into finished letters. It chooses plurals and optional passages, joins lists, closes up empty address lines, and escapes values for plain text or HTML. It saves nothing.
+
+    stet build
+    tmp/main --listen 127.0.0.1:9000
+
+Then, from another bash shell:
+
+```bash
+exec 3<>/dev/tcp/127.0.0.1/9000
+cat >&3 <<'END'
+template {"version":1,"output":"text","fields":{"name":"text","unit":"text?","street":"text","bills":"list","late":"flag","days":"count"},"body":"{address}\n{name}\nUnit {unit}\n{street}\n{end}\n\nYour {plural bills|bill|bills} for {bills} {plural bills|is|are} {if late}{days} {plural days|day|days} late{else}ready{end}."}
+switch 1
+record {"name":"Ann Lee","unit":"4B","street":"1 Elm St","bills":["gas","water","power"],"late":true,"days":1}
+record {"name":"Bo Diaz","street":"9 Oak Rd","bills":["gas"],"late":false}
+record {"name":"Cy Park","street":"2 Ash Ln","bills":["gas"],"late":true}
+end
+END
+cat <&3
+```
+```json
+{"type":"accepted","version":1,"unused":[]}
+{"type":"switched","version":1,"from_record":1}
+{"type":"letter","record":1,"version":1,"text":"Ann Lee\nUnit 4B\n1 Elm St\n\nYour bills for gas, water, and power are 1 day late."}
+{"type":"letter","record":2,"version":1,"text":"Bo Diaz\n9 Oak Rd\n\nYour bill for gas is ready."}
+{"type":"rejected","record":3,"version":1,"reason":"missing","missing":["days"],"message":"the letter needs values that the record lacks"}
+{"type":"closed","reason":"end"}
+```
+
+## The protocol
+A request is one line of UTF-8, and gets one line of JSON in reply, in order. You needn't wait for a reply before you send more.
+
+| Request | Reply's `type` |
+|-|-|
+| `template {…}` | `accepted`, with the `unused` fields, or `refused`, with its `mistakes`. The template in use doesn't change. |
+| `switch VERSION` | This is the marker. `switched` if the last template submitted has that version and was accepted. Otherwise `halted`, and records are rejected until a marker succeeds. |
+| `record {…}` | `letter`, or `rejected` with the `reason` `missing`, `invalid`, `too_large` or `no_template`. Records are numbered from 1 on each connection. |
+| `end` | `closed`. |
+
+Any other line gets `closed` too, with the `reason` `unknown_command`, and ends the connection. So do a minute's silence (`idle`), a shutdown (`shutting_down`) and a server with no room (`full`). If a connection ends early, send the records that got no answer on a new one.
+
+A template has a `version`, which is a whole number from 1 that's higher than any accepted before on the connection, an `output` of `text` or `html`, its `fields` and its `body`. For "a, b and c", add `"serial_comma":false`.
+
+| A field's kind | Its value in a record |
+|-|-|
+| `text` | A string. Send amounts, dates and account numbers this way, as they should appear. |
+| `count` | A whole number from 0, which is printed as 1,200. |
+| `flag` | `true` or `false`. |
+| `list` | An array of strings. |
+
+A value that's left out, null or blank is missing, and that rejects the record if its letter needs the value. A kind with a `?`, such as `text?`, is optional: when it's missing, its passage or address line is left out instead.
+
+## Templates
+| Tag | Gives |
+|-|-|
+| `{name}` | The value. A list comes out as "a", "a and b" or "a, b, and c". If it has three or more items and one has a comma, it uses semicolons. |
+| `{either ways}` | A list joined with "or". |
+| `{plural days\|day\|days}` | The first form for a count of one or a list of one, and otherwise the second. |
+| `{if late}…{else}…{end}` | The first passage for a true flag, a count over 0, a list with items or an optional text that's there. `{else}` may be left out. |
+| `{if one days}…{else}…{end}` | The first passage for a count of one or a list of one. |
+| `{address}` … `{end}` | The lines between, without those that come out blank. A line whose only tag is a missing optional value goes too, with its wording. These two tags need lines of their own. |
+| `\{`, `\}`, `\\` | A brace or a backslash. |
+
+A line that only opens or closes passages leaves no gap. An optional field may be printed or counted only inside an `{if}` on it, or printed as the only tag of an address line. An `html` body is written in HTML, and its tags in braces may stand only in ordinary text, so not in an attribute, a comment, a script or a style.
+
+## Limits
+A line may have 1 MiB, a body 256 KiB and a letter 4 MiB, and passages may nest 64 deep. A client that doesn't read its replies can get 16 MiB ahead, so read as you send if a batch is larger. There's no sign-in or encryption, so listen only where the billing team alone can connect.
+
+## What's proved
+- A template is accepted only if each of its tags names a declared field of a suitable kind, and its optional fields are used only as described above. Parsing the body into tags is only tested.
+- A letter is made only if the record has every value that's printed in it or that chooses one of its passages. The singular is chosen for exactly one. Reading a record's JSON, including which values are blank, is only tested, and so is the reason that a rejection gives.
+- Each record is answered with one letter or one rejection that has the next number, and the connection sends one reply for each line before it reads another. Splitting the bytes into lines, and writing the replies as JSON, are only tested.
+- A letter is made from its own record and the template in use, whose version it carries. Only a marker changes that template, to the one that it names or to none, and no version is accepted twice on a connection.
+- No record is given to the template parser. The function that escapes a value for HTML writes no angle bracket or quote. That each value goes through it, and lands in ordinary text, is only tested.
+
+The rest is only tested: a letter's exact wording, which passage an `{if}` chooses, list punctuation, address lines and the limits. Generated templates and streams are compared with a plain model, and test/run.py puts 100,000 records, many clients and the largest requests through the built server.
