@@ -157,3 +157,31 @@ test "an empty address line takes its HTML with it" {
   body = "\{address}\n\{a}<br>\n\{b}<br>\n\{end}"
   expect letter("a:text? b:text", body, `{"b": "Ely"}`, output: "html") == "Ely<br>\n"
 }
+
+// Every sequence of up to five of these is tried, so most are malformed in some way.
+const scraps: List<Text> = [
+  "\n",
+  `{unit}`,
+  `{name}`,
+  `{if unit}`,
+  `{if late}`,
+  `{else}`,
+  `{end}`,
+  "\{address}\n",
+]
+
+test "whatever template is accepted makes a letter for a record with no optional values" {
+  var bodies: List<Text> = [""], accepted = 0
+  for _ in 0..5 {
+    bodies = bodies.flat_map(body => scraps.map(scrap => body + scrap))
+    for body in bodies {
+      source = submission("name:text unit:text? late:flag", body)
+      template = templates.parse(source) catch _ { continue }
+      text = write(template, records.parse(`{"name": "Ann", "late": true}`, template.declared))
+      expect text.replace("Ann", "").is_blank()
+      accepted += 1
+    }
+  }
+
+  expect accepted > 100
+}
