@@ -158,6 +158,23 @@ test "an empty address line takes its HTML with it" {
   expect letter("a:text? b:text", body, `{"b": "Ely"}`, output: "html") == "Ely<br>\n"
 }
 
+// `body` has a | for each line break, and `more` is added to Ann's record.
+fn to_ann(body: Str, more: Str = "", output: Str = "html") -> Text {
+  declared = "name:text street:text co:text? unit:text? floor:text? late:flag"
+  values = `{"name":"Ann Lee","street":"1 Elm St"` + more + "}"
+  letter(declared, body.replace("|", "\n"), values, output: output)
+}
+
+test "an address line that goes leaves the end tag that the letter needs" {
+  expect to_ann(`{address}|<p>{name}<br>|{street}<br>|{unit}</p>|{end}|Dear {name}`)
+    == "<p>Ann Lee<br>\n1 Elm St<br>\n</p>Dear Ann Lee"
+}
+
+test "an address line that goes leaves the start tag that the letter needs" {
+  expect to_ann(`{address}|<p class="to">c/o {co}<br>|{name}</p>|{end}`)
+    == "<p class=\"to\">Ann Lee</p>\n"
+}
+
 // Every sequence of up to five of these is tried, so most are malformed in some way.
 const scraps: List<Text> = [
   "\n",
