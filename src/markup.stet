@@ -1,0 +1,114 @@
+// Splits a template's HTML wording into tags, comments and text.
+import scan
+
+// An element's name is in lower case.
+pub type Kind =
+  | text  // which may be a character reference
+  | comment
+  | start_tag(name: Text)
+  | end_tag(name: Text)
+  | raw_element(is_blank: Bool)  // all of a script or the like, from its start tag to its end tag
+  | declaration                  // such as <!DOCTYPE html>, or whatever else only looks like a tag
+  | unclosed
+
+// `source` is the piece as it's written, and `at` is its byte offset in the wording.
+pub data Piece { kind: Kind, source: Str, at: Size }
+
+// A browser reads what's inside these as something other than HTML, as far as their end tags.
+const raw_elements: List<Text> = [
+  "script", "style", "xmp", "iframe", "noembed", "noframes", "noscript", "plaintext",
+]
+
+const spaces = ascii_set(" \t\n\r\u{c}")
+const markup_start = ascii_set("<&")
+const name_end = ascii_set(" \t\n\r\u{c}/>")
+const attribute_name_end = ascii_set(" \t\n\r\u{c}/>=")
+const bare_value_end = ascii_set(" \t\n\r\u{c}>")
+const reference_bytes = ascii_set_where(c => c.is_letter() or c.is_digit() or c == '#')
+
+pub fn split(wording: Str) -> List<Piece> {
+  lowered = wording.lower_ascii()
+  var input = scan.new(lowered), pieces = List<Piece>()
+  while not input.is_at_end() {
+    at = input.offset()
+    kind = read_piece(edit input) else :unclosed
+    pieces.push(Piece { kind, source: wording[at..input.offset()], at })
+  }
+
+  pieces
+}
+
+// Returns none if the piece isn't closed.
+fn read_piece(edit input: scan.Scanner) -> Kind? {
+  if not input.eat_until_one_of(markup_start).is_empty() { return :text }
+  if input.eat("&") {
+    input.skip_while(reference_bytes)
+    return if input.is_at_end() { none } else { :text }
+  }
+
+  if input.rest.starts_with("<!--") { return read_past(edit input, "-->", :comment) }
+  if input.eat("<![cdata[") { return read_past(edit input, "]]>", :declaration) }
+  if input.eat("<!") or input.eat("<?") { return read_past(edit input, ">", :declaration) }
+  if input.eat("</") { return read_end_tag(edit input) }
+
+  _ = input.eat("<")
+  next = try input.peek_byte()
+  if not next.is_letter() { return :text }  // as in "a < b"
+
+  name = input.eat_until_one_of(name_end)
+  if not skip_attributes(edit input) { return none }
+  if not raw_elements.any(raw => raw == name) { return :start_tag(name) }
+  read_raw_content(edit input, name)
+}
+
+fn read_past(edit input: scan.Scanner, ending: Str, take kind: Kind) -> Kind? {
+  if skip_past(edit input, ending) { kind } else { none }
+}
+
+fn read_end_tag(edit input: scan.Scanner) -> Kind? {
+  name = input.rest[..input.rest.find_in(name_end) else input.remaining()]
+  if not skip_attributes(edit input) { return none }
+  if name.get(0) is some(first) and first.is_letter() { :end_tag(name) } else { :declaration }
+}
+
+fn skip_past(edit input: scan.Scanner, ending: Str) -> Bool {
+  _ = input.eat_until_text(ending)
+  input.eat(ending)
+}
+
+// Skips to the end of a tag. A quote is special only where it begins an attribute's value.
+fn skip_attributes(edit input: scan.Scanner) -> Bool {
+  while not input.is_at_end() {
+    input.skip_while(spaces)
+    if input.eat(">") { return true }
+    if input.eat("/") { continue }
+
+    _ = input.eat("=")  // A name may begin with one.
+    _ = input.eat_until_one_of(attribute_name_end)
+    input.skip_while(spaces)
+    if input.eat("=") { skip_attribute_value(edit input) }
+  }
+
+  false
+}
+
+fn skip_attribute_value(edit input: scan.Scanner) {
+  input.skip_while(spaces)
+  if input.eat(`"`) {
+    _ = skip_past(edit input, `"`)
+  } else if input.eat("'") {
+    _ = skip_past(edit input, "'")
+  } else {
+    _ = input.eat_until_one_of(bare_value_end)
+  }
+}
+
+fn read_raw_content(edit input: scan.Scanner, name: Str) -> Kind? {
+  end_tag = "</{name}>"
+  content = input.eat_until_text(end_tag)
+
+  // A browser may end the element at another spelling of its end tag, and in a script that holds
+  // "<!--" it may go on past this one.
+  is_ambiguous = content.contains("</{name}") or (name == "script" and content.contains("<!--"))
+  if input.eat(end_tag) and not is_ambiguous { :raw_element(content.is_blank()) } else { none }
+}
