@@ -64,6 +64,13 @@ A value that's left out, null or blank is missing, and that rejects the record i
 
 A line that only opens or closes passages leaves no gap. An optional field may be printed or counted only inside an `{if}` on it, or printed as the only tag of an address line. An `html` body is written in HTML, and its tags in braces may stand only in ordinary text, so not in an attribute, a comment, a script or a style.
 
+### Addresses in HTML
+A line's own wording is what stands outside its tags in braces and its passages.
+
+When an address line goes from an `html` letter, each start or end tag in its own wording whose partner isn't in that wording stays. Those tags stay exactly as written and in order, with nothing else from the line, not even its line break. So `{unit}</p>` leaves `</p>`, and `<b>{unit}</b><br>` leaves nothing. Element names match in either case. `<br>`, `<img>` and HTML's other elements that never have an end tag go with the line, as does a tag that ends in `/>`.
+
+The server doesn't guess at end tags that HTML lets you leave out, such as `</li>`. So `<li>{unit}` leaves an empty item, and you should write `<li>{unit}</li>`.
+
 ## Limits
 A line may have 1 MiB, a body 256 KiB and a letter 4 MiB, and passages may nest 64 deep. A client that doesn't read its replies can get 16 MiB ahead, so read as you send if a batch is larger. There's no sign-in or encryption, so listen only where the billing team alone can connect.
 

@@ -1,5 +1,7 @@
 // A template's body as a tree of parts.
+import ./closing_up
 import ./lists { Conjunction }
+import ./templates { Output }
 import ./tokens { Problem, Test, Token }
 
 // A place where the template names a field. `at` is a byte offset in the body.
@@ -21,10 +23,10 @@ const max_nesting = 64
 // Where the parser is: in ordinary text, between the lines of an address, or within one of them.
 type Place = prose | address | address_line
 
-type Parser { tokens: List<Token>, position: Size = 0 }
+type Parser { tokens: List<Token>, output: Output, position: Size = 0 }
 
-pub fn parse(body: Str) -> List<Part> fails Problem {
-  var parser = Parser { tokens: tokens.split(body) }
+pub fn parse(body: Str, output: Output) -> List<Part> fails Problem {
+  var parser = Parser { tokens: tokens.split(body), output }
   parts = parser.read_parts(:prose, 0)
   if parser.peek() is some(token) {
     fail Problem { at: token.at, message: `this tag has no {if} or {address} to belong to` }
@@ -115,9 +117,27 @@ fn Parser.read_address_line(edit self, at: Size, depth: Int) -> Part fails Probl
 
   add_wording(edit parts, "\n", at)
   tags = parts.filter(part => part is not :wording(_))
+  wording = own_wording(parts)
   line: Part = :address_line(parts)
   [:value(mention, _)] = tags else return line
-  :passage(Passage { test: :is_supplied, mention, then: [line], otherwise: [] })
+
+  remains = closing_up.remains(wording, @output)
+  otherwise: List<Part> = if remains.is_empty() {
+    []
+  } else {
+    [:wording(Wording { text: remains, at })]
+  }
+
+  :passage(Passage { test: :is_supplied, mention, then: [line], otherwise })
+}
+
+fn own_wording(parts: [Part]) -> Text {
+  var text = ""
+  for part in parts {
+    if part is :wording(wording) { text.add(wording.text) }
+  }
+
+  text
 }
 
 fn Parser.eat(edit self, item: tokens.Item) -> Bool {

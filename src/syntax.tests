@@ -1,7 +1,7 @@
 fn wording(text: Str, at: Size) -> Part { :wording(Wording { text, at }) }
 
 test "a body is split into wording and values" {
-  expect parse("Dear \{ name },\r\nHello") == [
+  expect parse("Dear \{ name },\r\nHello", :text) == [
     wording("Dear ", 0),
     :value(Mention { field: "name", at: 5 }, :all),
     wording(",\r\nHello", 13),
@@ -9,16 +9,16 @@ test "a body is split into wording and values" {
 }
 
 test "a backslash escapes only braces and itself" {
-  expect parse(`\{a\} \\ C:\new\`) == [wording(`{a} \ C:\new\`, 0)]
+  expect parse(`\{a\} \\ C:\new\`, :text) == [wording(`{a} \ C:\new\`, 0)]
 }
 
 test "a mistake is reported where it stands" {
   body = each(`ab{name`, "ab\{name\n}", `ab}`, `ab{}`, `ab{{name}}`, `ab{first name}`, `ab{na-me}`)
-  expect parse(body) fails Problem { at: 2, .. }
+  expect parse(body, :text) fails Problem { at: 2, .. }
 }
 
 test "any body is parsed or refused" (body: Text) {
-  _ = parse(body) catch problem {
+  _ = parse(body, :text) catch problem {
     expect problem.at < body.size
     return
   }
@@ -26,19 +26,20 @@ test "any body is parsed or refused" (body: Text) {
 
 test "a passage that isn't closed properly is reported" {
   body = each(`ab{if x}`, `ab{if x}{else}{else}{end}`, `ab{if x}{if y}{end}`, `ab{end}`, `ab{else}`)
-  expect parse(body) fails Problem { at: 2, .. }
+  expect parse(body, :text) fails Problem { at: 2, .. }
 }
 
 test "passages nest as deep as the limit, and no deeper" {
-  expect parse(`{if x}`.repeat(max_nesting) + `{end}`.repeat(max_nesting)).size == 1
-  expect parse(`{if x}`.repeat(max_nesting + 1) + `{end}`.repeat(max_nesting + 1)) fails Problem {
-    ..,
-  }
+  expect parse(`{if x}`.repeat(max_nesting) + `{end}`.repeat(max_nesting), :text).size == 1
+  expect parse(
+    `{if x}`.repeat(max_nesting + 1) + `{end}`.repeat(max_nesting + 1),
+    :text,
+  ) fails Problem { .. }
 }
 
 test "a plural needs a field and exactly two forms" {
   body = each(`{plural n}`, `{plural n|a}`, `{plural n|a|b|c}`, `{plural|a|b}`, `{n|a|b}`)
-  expect parse(body) fails Problem { at: 0, .. }
+  expect parse(body, :text) fails Problem { at: 0, .. }
 }
 
 test "an address has to be laid out in whole lines" {
@@ -52,5 +53,5 @@ test "an address has to be laid out in whole lines" {
     `{address}|{address}|{end}|{end}`,
     `{address}|{if a}x|y{end}|{end}`,
   )
-  expect parse(lines.replace("|", "\n")) fails Problem { .. }
+  expect parse(lines.replace("|", "\n"), :text) fails Problem { .. }
 }

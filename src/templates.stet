@@ -48,7 +48,7 @@ pub fn parse(source: [u8]) -> Template fails Refusal {
     fail Refusal.saying("the body is over {max_body_size} bytes")
   }
 
-  parts = syntax.parse(body) catch problem { fail locate([problem], body) }
+  parts = syntax.parse(body, style.output) catch problem { fail locate([problem], body) }
 
   findings = agreement.check(parts, declared)
   var problems = findings.problems

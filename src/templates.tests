@@ -86,6 +86,7 @@ test "an HTML template can't put a value where escaping wouldn't protect it" {
     `{if n}<b {end}{a}`,
     `{plural n|x|<}{a}`,
     "\{address}\n<b\n>\{a}\n\{end}",
+    "\{address}\n<p><b \{a}>\n\{end}",
   )
   expect mistakes("a:text n:count", body) == []
   expect mistakes("a:text n:count", body, output: "html").size == 1
