@@ -175,6 +175,45 @@ test "an address line that goes leaves the start tag that the letter needs" {
     == "<p class=\"to\">Ann Lee</p>\n"
 }
 
+test "an address line that has only HTML left goes, unless the letter is plain text" {
+  body = `{address}|{name}<br>|{if co}c/o {co}{end}<br>|{street}|{end}`
+  expect to_ann(body) == "Ann Lee<br>\n1 Elm St\n"
+  expect to_ann(body, `,"co":"Bo Diaz"`) == "Ann Lee<br>\nc/o Bo Diaz<br>\n1 Elm St\n"
+  expect to_ann(body, output: "text") == "Ann Lee<br>\n<br>\n1 Elm St\n"
+}
+
+test "an address line of HTML goes only if all of its passages are empty" {
+  line = `<p>{if unit}Unit {unit}{end} {if floor}Floor {floor}{end}</p>`
+  body = "\{address}|<p>\{name}</p>|{line}|<p>\{street}</p>|\{end}"
+  expect to_ann(body) == "<p>Ann Lee</p>\n<p>1 Elm St</p>\n"
+  expect to_ann(body, `,"floor":"2"`) == "<p>Ann Lee</p>\n<p> Floor 2</p>\n<p>1 Elm St</p>\n"
+}
+
+test "an address line that has only HTML left leaves its tags that have no partner" {
+  expect to_ann(`{address}|<p class="to"><B>{if co}{co}{end}</b><br/>|{name}</p>|{end}`)
+    == "<p class=\"to\">Ann Lee</p>\n"
+}
+
+test "an address line stays if it has words of its own, or no tag in braces" {
+  expect to_ann(
+    `{address}|<div>|<img src="logo.png"><br>|Attn: {if co}{co}{end}<br>|{name}|</div>|{end}`
+  ) == "<div>\n<img src=\"logo.png\"><br>\nAttn: <br>\nAnn Lee\n</div>\n"
+}
+
+test "an address line stays if its value looks like HTML" {
+  expect to_ann(`{address}|{if co}{co}{end}<br>|{name}|{end}`, `,"co":"<br>"`)
+    == "&lt;br&gt;<br>\nAnn Lee\n"
+}
+
+test "an address line stays if its passage gives HTML, and never hides a missing value" {
+  body = "\{address}\n\{if late}<img src=\"late.png\">\{end}<br>\n\{name}<br>\n\{end}"
+  expect to_ann(body, `,"late":true`) == "<img src=\"late.png\"><br>\nAnn Lee<br>\n"
+  expect to_ann(body, `,"late":false`) == "Ann Lee<br>\n"
+  expect letter("name:text late:flag", body, `{}`, output: "html") fails Unfinished.missing([
+    "late", "name",
+  ])
+}
+
 // Every sequence of up to five of these is tried, so most are malformed in some way.
 const scraps: List<Text> = [
   "\n",
