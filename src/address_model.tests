@@ -9,6 +9,13 @@ import ./templates
 // A unit looks like markup, which must make no difference.
 data Customer { has_name: Bool, has_unit: Bool, late: Bool? }
 
+table Tag     | source: Str {
+  name        | `{name}`
+  if_unit     | `{if unit}{unit}{end}`
+  late_markup | `{if late}</b>{end}`
+  late_space  | `{if late} {end}`
+}
+
 data Sent is Json { name: Text?, unit: Text?, late: Bool? }
 
 fn write_address(lines: Str, customer: Customer, is_html: Bool) -> Text {
@@ -72,6 +79,35 @@ test "an address whose elements nest properly still does once it's closed up" (n
   expect open == []
 }
 
+// ## Dressing an address in HTML never opens a gap in it, or loses a line.
+
+type Dress = plain | bold | paragraph | commented
+
+fn dressed(line: Str, dress: Dress) -> Text {
+  match dress {
+    :plain => "{line}<br>\n"
+    :bold => " <b>{line}</b><br/>\n"
+    :paragraph => "<p>{line}</p>\n"
+    :commented => "<!-- note -->{line}<br>\n"
+  }
+}
+
+test "an HTML address has the lines that it has in plain text" (
+  lines: List<(Tag, Tag, Dress)>,
+  has_unit: Bool,
+  late: Bool,
+) {
+  var plain = "", html = ""
+  for (first, second, dress) in lines {
+    plain += "{first.source} {second.source}\n"
+    html += dressed("{first.source} {second.source}", dress)
+  }
+
+  customer = Customer { has_name: true, has_unit, late }
+  expect write_address(html, customer, true).count("\n")
+    == write_address(plain, customer, false).count("\n")
+}
+
 // ## A slow, plain model of the rules in README.md
 
 type Role = start | end | other_markup | white_space | words
@@ -88,13 +124,6 @@ table Scrap   | source: Str                 | role: Role    | element: Str {
   space       | " "                         | :white_space  | ""
   label       | "c/o"                       | :words        | ""
   script      | `<script>a("<b>")</script>` | :words        | ""
-}
-
-table Tag     | source: Str {
-  name        | `{name}`
-  if_unit     | `{if unit}{unit}{end}`
-  late_markup | `{if late}</b>{end}`
-  late_space  | `{if late} {end}`
 }
 
 type Bit = scrap(Scrap) | tag(Tag)
@@ -169,15 +198,30 @@ fn expected_line(line: Line, customer: Customer, is_html: Bool) -> Text? {
       left_behind(before + after, is_html)
     }
     :mixed(bits) => {
-      var whole = ""
+      var whole = "", given = List<Str>(), wording = List<Scrap>()
       for bit in bits {
         match bit {
-          :scrap(scrap) => whole += scrap.source
-          :tag(tag) => whole += try given_by(tag, customer, is_html)
+          :scrap(scrap) => {
+            wording.push(scrap)
+            whole += scrap.source
+          }
+          :tag(tag) => {
+            text = try given_by(tag, customer, is_html)
+            given.push(text)
+            whole += text
+          }
         }
       }
 
-      if whole.is_blank() { "" } else { whole + "\n" }
+      has_only_html_left = is_html
+        and not given.is_empty()
+        and given.all(text => text.is_blank())
+        and wording.all(scrap => scrap.role is not :words)
+      if whole.is_blank() or has_only_html_left {
+        left_behind(wording, is_html)
+      } else {
+        whole + "\n"
+      }
     }
   }
 }
