@@ -59,15 +59,18 @@ A value that's left out, null or blank is missing, and that rejects the record i
 | `{plural days\|day\|days}` | The first form for a count of one or a list of one, and otherwise the second. |
 | `{if late}…{else}…{end}` | The first passage for a true flag, a count over 0, a list with items or an optional text that's there. `{else}` may be left out. |
 | `{if one days}…{else}…{end}` | The first passage for a count of one or a list of one. |
-| `{address}` … `{end}` | The lines between, without those that come out blank. A line whose only tag is a missing optional value goes too, with its wording. These two tags need lines of their own. |
+| `{address}` … `{end}` | The lines between, without those that come out blank. A line whose only tag is a missing optional value goes too, with its wording. HTML has [more rules](#addresses-in-html). These two tags need lines of their own. |
 | `\{`, `\}`, `\\` | A brace or a backslash. |
 
 A line that only opens or closes passages leaves no gap. An optional field may be printed or counted only inside an `{if}` on it, or printed as the only tag of an address line. An `html` body is written in HTML, and its tags in braces may stand only in ordinary text, so not in an attribute, a comment, a script or a style.
 
 ### Addresses in HTML
-A line's own wording is what stands outside its tags in braces and its passages.
+A line's own wording is what stands outside its tags in braces and its passages. In an `html` letter, an address line also goes when all three of these are so:
+- It has at least one tag in braces. So a logo or a lone `<div>` stays.
+- Everything that its tags and passages give is blank. A value never is, and nor is HTML inside a passage.
+- Its own wording is only HTML tags, HTML comments and white space.
 
-When an address line goes from an `html` letter, each start or end tag in its own wording whose partner isn't in that wording stays. Those tags stay exactly as written and in order, with nothing else from the line, not even its line break. So `{unit}</p>` leaves `</p>`, and `<b>{unit}</b><br>` leaves nothing. Element names match in either case. `<br>`, `<img>` and HTML's other elements that never have an end tag go with the line, as does a tag that ends in `/>`.
+When an address line goes from an `html` letter, by any rule, each start or end tag in its own wording whose partner isn't in that wording stays. Those tags stay exactly as written and in order, with nothing else from the line, not even its line break. So `{unit}</p>` leaves `</p>`, and `<b>{unit}</b><br>` leaves nothing. Element names match in either case. `<br>`, `<img>` and HTML's other elements that never have an end tag go with the line, as does a tag that ends in `/>`.
 
 The server doesn't guess at end tags that HTML lets you leave out, such as `</li>`. So `<li>{unit}` leaves an empty item, and you should write `<li>{unit}</li>`.
 

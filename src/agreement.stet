@@ -14,7 +14,7 @@ pub spec fn agrees(parts: [Part], declared: Fields, present: [Str]) -> Bool {
       :value(mention, conjunction) => declared.get(mention.field) is some(field)
         and (if conjunction is :either { field.kind is :list } else { field.kind is not :flag })
         and (not field.is_optional or present.has(mention.field))
-      :address_line(inner) => agrees(inner, declared, present)
+      :address_line(line) => agrees(line.parts, declared, present)
       :passage(passage) => may_ask(passage.test, passage.mention.field, declared, present)
         and agrees(passage.then, declared, present + [passage.mention.field[..]])
         and agrees(passage.otherwise, declared, present)
@@ -49,7 +49,7 @@ fn Findings.check_parts(edit self, parts: [Part], declared: Fields, present: [St
       :wording(_) => {}
       :value(mention, :all) => @note(mention, declared, :print, present)
       :value(mention, :either) => @note(mention, declared, :offer, present)
-      :address_line(inner) => @check_parts(inner, declared, present)
+      :address_line(line) => @check_parts(line.parts, declared, present)
       :passage(Passage { test, mention, then, otherwise }) => {
         if use_of(test) is some(use) { @note(mention, declared, use, present) }
         @check_parts(then, declared, present + [mention.field[..]])

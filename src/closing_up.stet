@@ -1,5 +1,6 @@
-// What a letter keeps of an address line that goes. This depends only on the line's own wording,
-// which is what stands outside its tags in braces and its passages, so no value can affect it.
+// Whether an empty address line may go, and what a letter keeps of it. Both depend only on the
+// line's own wording, which is what stands outside its tags in braces and its passages. So it makes
+// no difference what a value looks like.
 import ./markup { Piece }
 import ./templates { Output }
 
@@ -8,6 +9,22 @@ const void_elements: List<Text> = [
   "area", "base", "br", "col", "embed", "hr", "img", "input", "link", "meta", "source", "track",
   "wbr", "basefont", "bgsound", "frame", "keygen", "param",
 ]
+
+// True if the wording is no reason to keep its line. HTML on a line with no tag in braces, such as
+// a logo, is there for its own sake.
+pub fn is_bare(wording: Str, has_tag_in_braces: Bool, output: Output) -> Bool {
+  wording.is_blank()
+    or (output is :html and has_tag_in_braces and markup.split(wording).all(is_wordless))
+}
+
+fn is_wordless(piece: Piece) -> Bool {
+  match piece.kind {
+    :text => piece.source.is_blank()
+    :comment | :start_tag(_) | :end_tag(_) => true
+    :raw_element(is_blank) => is_blank
+    :declaration | :unclosed => false
+  }
+}
 
 // Returns the start and end tags whose partners aren't in the wording. The rest of the letter
 // needs them.

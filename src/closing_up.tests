@@ -25,3 +25,20 @@ test "nothing remains of what needs no partner, or only looks like a tag" {
   )
   expect remains(wording, :html) == ""
 }
+
+test "tags, comments and white space are bare, on an HTML line that has a tag in braces" {
+  wording = each(
+    "<br>\r\n",
+    `<td title="a > b">` + "\t</td>",
+    "<!-- second line --> <img src=a>",
+    "<script src=a></script>",
+  )
+  expect is_bare(wording, true, :html)
+  expect not is_bare(wording, false, :html)
+  expect not is_bare(wording, true, :text)
+}
+
+test "anything else isn't bare" {
+  wording = each(",", "&nbsp;", "< >", "<style>p \{}</style>", "<![CDATA[a]]>", "<!DOCTYPE html>")
+  expect not is_bare("<p>{wording}</p>\n", true, :html)
+}

@@ -3,7 +3,7 @@
 import ./fields { Fields }
 import ./lists { Conjunction }
 import ./records { Record, Value }
-import ./syntax { Part, Passage }
+import ./syntax { AddressLine, Part, Passage }
 import ./templates { Output, Style, Template }
 
 // A short template can repeat a long value many times.
@@ -25,7 +25,7 @@ spec fn is_complete(parts: [Part], declared: Fields, record: Record) -> Bool {
         some(:list(items)) => items.size > 0
         else => true
       }
-      :address_line(inner) => is_complete(inner, declared, record)
+      :address_line(line) => is_complete(line.parts, declared, record)
       :passage(passage) => match decide(passage, declared, record) {
         none => false
         some(true) => is_complete(passage.then, declared, record)
@@ -65,10 +65,10 @@ fn Draft.add_parts(edit self, parts: [Part], template: Template, record: Record)
       } else {
         @missing.add(mention.field)
       }
-      :address_line(inner) => {
-        start = @text.size
-        @add_parts(inner, template, record)
-        if @text[start..].is_blank() { @text.truncate(start) }
+      :address_line(line) => if is_closed_up(line, template.declared, record) {
+        @text.add(line.remains)
+      } else {
+        @add_parts(line.parts, template, record)
       }
       :passage(passage) => match decide(passage, template.declared, record) {
         some(true) => @add_parts(passage.then, template, record)
@@ -78,6 +78,47 @@ fn Draft.add_parts(edit self, parts: [Part], template: Template, record: Record)
     }
 
     if @text.size > max_letter_size { fail Unfinished.too_large }
+  }
+}
+
+// True if the parts print a value, in the passages that are chosen.
+spec fn shows_value(parts: [Part], declared: Fields, record: Record) -> Bool {
+  any part in parts {
+    match part {
+      :wording(_) => false
+      :value(_, _) => true
+      :address_line(line) => shows_value(line.parts, declared, record)
+      :passage(passage) => match decide(passage, declared, record) {
+        none => false
+        some(true) => shows_value(passage.then, declared, record)
+        some(false) => shows_value(passage.otherwise, declared, record)
+      }
+    }
+  }
+}
+
+fn is_closed_up(line: AddressLine, declared: Fields, record: Record) -> Bool {
+  // **Closing up hides nothing,** neither a customer's value nor the lack of one.
+  claim if result { not shows_value(line.parts, declared, record) }
+  claim if result { is_complete(line.parts, declared, record) }
+
+  line.is_bare
+    and line.parts.all(part => part is :wording(_) or gives_nothing(part, declared, record))
+}
+
+// A value is never blank. One that's missing keeps its line too, so that the writing finds it.
+fn gives_nothing(part: Part, declared: Fields, record: Record) -> Bool {
+  claim if result { not shows_value([part], declared, record) }
+  claim if result { is_complete([part], declared, record) }
+
+  match part {
+    :wording(wording) => wording.text.is_blank()
+    :value(_, _) | :address_line(_) => false
+    :passage(passage) => match decide(passage, declared, record) {
+      none => false
+      some(true) => passage.then.all(inner => gives_nothing(inner, declared, record))
+      some(false) => passage.otherwise.all(inner => gives_nothing(inner, declared, record))
+    }
   }
 }
 
@@ -94,6 +135,11 @@ fn decide(passage: Passage, declared: Fields, record: Record) -> Bool? {
   // The singular is for a count of one, or a list of one.
   claim if passage.test is :is_one and given is some(:count(count)) { result == (count == 1) }
   claim if passage.test is :is_one and given is some(:list(items)) { result == (items.size == 1) }
+
+  // An address line that depends on its only value stays whenever there's one to print.
+  claim if passage.test is :is_supplied and given is some(value) {
+    result == true or (value is :list(items) and items.size == 0)
+  }
 
   name = passage.mention.field
   is_optional = declared.get(name) is some(field) and field.is_optional

@@ -214,6 +214,22 @@ test "an address line stays if its passage gives HTML, and never hides a missing
   ])
 }
 
+test "an address line's plurals and nested passages count for what they give" {
+  body = "\{address}\n<p>\{plural n||s}\{if n}\{if late}\{n}\{else} \{end}\{end}</p>\r\n\{end}"
+  (values, expected) = each(
+    (`{"n":1, "late":false}`, ""),
+    (`{"n":1, "late":true}`, "<p>1</p>\r\n"),
+    (`{"n":0}`, "<p>s</p>\r\n"),
+  )
+  expect letter("n:count late:flag", body, values, output: "html") == expected
+}
+
+test "an address line that goes doesn't count toward the letter's size" {
+  body = `{a}`.repeat(8) + "\n\{address}\n\{if b}\{b}\{end}<br>\n\{end}"
+  values = json.object().text("a", "x".repeat(max_letter_size / 8 - 1)).finish()
+  expect letter("a:text b:text?", "1234567" + body, values, output: "html").size == max_letter_size
+}
+
 // Every sequence of up to five of these is tried, so most are malformed in some way.
 const scraps: List<Text> = [
   "\n",

@@ -16,7 +16,7 @@ pub fn report(parts: [Part], edit problems: List<Problem>) {
         problems.push(Problem { at: wording.at, message })
       }
       :value(_, _) => {}
-      :address_line(inner) => report(inner, edit problems)
+      :address_line(line) => report(line.parts, edit problems)
       :passage(passage) => {
         report(passage.then, edit problems)
         report(passage.otherwise, edit problems)

@@ -12,11 +12,15 @@ pub data Wording { text: Text, at: Size }
 // The letter has `then` if the field passes the test, and `otherwise` if it doesn't.
 pub data Passage { test: Test, mention: Mention, then: List<Part>, otherwise: List<Part> }
 
+// `parts` ends with the line break. If the line's own wording is bare and its tags give nothing,
+// the letter has `remains` in its place.
+pub data AddressLine { parts: List<Part>, is_bare: Bool, remains: Text }
+
 pub type Part =
   | wording(Wording)
   | value(Mention, Conjunction)
   | passage(Passage)
-  | address_line(List<Part>)  // with its line break. It's left out if it comes out blank.
+  | address_line(AddressLine)
 
 const max_nesting = 64
 
@@ -118,16 +122,13 @@ fn Parser.read_address_line(edit self, at: Size, depth: Int) -> Part fails Probl
   add_wording(edit parts, "\n", at)
   tags = parts.filter(part => part is not :wording(_))
   wording = own_wording(parts)
-  line: Part = :address_line(parts)
+  is_bare = closing_up.is_bare(wording, not tags.is_empty(), @output)
+  remains = closing_up.remains(wording, @output)
+  line: Part = :address_line(AddressLine { parts, is_bare, remains })
   [:value(mention, _)] = tags else return line
 
-  remains = closing_up.remains(wording, @output)
-  otherwise: List<Part> = if remains.is_empty() {
-    []
-  } else {
-    [:wording(Wording { text: remains, at })]
-  }
-
+  var otherwise = List<Part>()
+  if not remains.is_empty() { add_wording(edit otherwise, remains, at) }
   :passage(Passage { test: :is_supplied, mention, then: [line], otherwise })
 }
 
