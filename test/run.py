@@ -97,6 +97,26 @@ def check_largest_templates():
     assert replies[2]["missing"] == names and replies[3]["text"] == "x" * len(names)
 
 
+def check_largest_addresses():
+    room = MAX_BODY - 60
+    records = request("record", {}) + request("record", {"a": "x"})
+
+    def letters(lines):
+        ready = start({"a": "text?"}, "{address}\n" + lines + "{end}", output="html")
+        return [reply["text"] for reply in exchange(ready + records)[2:]]
+
+    # Partners are as far apart as they can be, or have to be looked for among many names.
+    nested = "<b>" * (room // 7) + "</B>" * (room // 7)
+    strays = "".join(f"<a{n}></b{n}>" for n in range(room // 17))
+    unclosed = "<b>" * (room // 3)
+    for tag in ("{a}", "{if a}{a}{end}"):
+        for wording, remains in ((nested, ""), (strays, strays), (unclosed, unclosed)):
+            assert letters(f"{wording}{tag}<br>\n") == [remains, f"{wording}x<br>\n"]
+
+        count = room // len(f"<p>{tag}\n")
+        assert letters(f"<p>{tag}\n" * count) == ["<p>" * count, "<p>x\n" * count]
+
+
 def main():
     command = [os.environ["PROGRAM"], "--listen", f"127.0.0.1:{PORT}"]
     with subprocess.Popen(command, stdout=subprocess.PIPE) as server:
@@ -108,6 +128,7 @@ def main():
                 check_cut_off_lines,
                 check_largest_records,
                 check_largest_templates,
+                check_largest_addresses,
             ):
                 began = time.monotonic()
                 check()
