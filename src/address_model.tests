@@ -228,7 +228,7 @@ fn expected_line(line: Line, customer: Customer, is_html: Bool) -> Text? {
 
 test "each address is the model's" (lines: List<Line>, customer: Customer, is_html: Bool) {
   // A line is also tried alone, so that another's missing value can't hide a mistake in it.
-  for address in [lines] + lines.map(line => lines.filter(it => it == line)) {
+  for address in [lines] + lines.map(line => List.filled(1, line)) {
     source = address.map(spell_line).join("")
     expected = address.filter_map(line => expected_line(line, customer, is_html))
     if expected.size == address.size {

@@ -136,9 +136,9 @@ fn decide(passage: Passage, declared: Fields, record: Record) -> Bool? {
   claim if passage.test is :is_one and given is some(:count(count)) { result == (count == 1) }
   claim if passage.test is :is_one and given is some(:list(items)) { result == (items.size == 1) }
 
-  // An address line that depends on its only value stays whenever there's one to print.
+  // An address line that depends on its only value goes only if that's optional and empty.
   claim if passage.test is :is_supplied and given is some(value) {
-    result == true or (value is :list(items) and items.size == 0)
+    result == true or (may_be_absent and value is :list(items) and items.size == 0)
   }
 
   name = passage.mention.field
