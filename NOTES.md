@@ -1,9 +1,7 @@
 # Notes
 
 ## Open questions
-- **Does a declared field that the template never uses count as a disagreement?** Here it doesn't, so that a revision can drop a passage while the program goes on sending the same records. The reply lists such fields.
-- **What happens to the records after a marker whose revision was refused?** They're rejected until a marker succeeds. Carrying on with the old template would send wording that the team meant to replace.
-- **Who may connect?** The spec has no accounts, so anyone who can reach the port may, and nothing is encrypted. The server keeps nothing, and a connection sees only its own data.
+None.
 
 ## Rules that must always hold
 1. No record becomes a letter until its template has been checked against the fields that we said we'd supply.
@@ -12,6 +10,8 @@
 4. Every record gets exactly one letter or one rejection, in the order that we sent them.
 5. A letter comes from one template version: the one that the last marker before its record named.
 6. A letter holds nothing from any other record or connection.
+7. An address line that shows a customer's value is never left out, whatever that value looks like.
+8. Closing up a line never hides a missing value that the letter needs.
 
 ## Other rules
 - A text value is trimmed, and each tab or line break in it becomes a space, so data can't add lines to a letter.
@@ -24,5 +24,7 @@
 - A refusal gives the first syntax error, or else the first 100 disagreements, each with its line and column.
 - A field's name has ASCII letters, digits and `_`, and can't be `if`, `one`, `else`, `end`, `plural`, `either` or `address`.
 - Plurals and conjunctions are English. A plural's two forms are plain wording, and are trimmed.
+- In an HTML address line's own wording, `&nbsp;` and other character references count as words, so they keep a line whose passages are empty. So do a `<!DOCTYPE>`, a CDATA section and the content of a script, a style or the like. Only `<!-- … -->` is a comment.
+- When an address line goes, an end tag's partner is the nearest start tag of its name before it that has none yet. What only looks like a tag, inside a comment or a script, goes with the line. So does an end tag such as `</br>`, whose element never has one.
 - A line that's too long, or that the stream ends in the middle of, fails as its verb would: a record is rejected, a template is refused and a marker halts the stream.
 - Only the last template submitted can be switched to. To go back to an earlier one, submit it again with a higher version.

@@ -80,8 +80,9 @@ A line may have 1 MiB, a body 256 KiB and a letter 4 MiB, and passages may nest 
 ## What's proved
 - A template is accepted only if each of its tags names a declared field of a suitable kind, and its optional fields are used only as described above. Parsing the body into tags is only tested.
 - A letter is made only if the record has every value that's printed in it or that chooses one of its passages. The singular is chosen for exactly one. Reading a record's JSON, including which values are blank, is only tested, and so is the reason that a rejection gives.
+- The checks that close up an address line never pick one that would print a value, or that lacks a value that isn't optional. That only those lines go, which empty lines they pick, and which HTML tags stay, are only tested.
 - Each record is answered with one letter or one rejection that has the next number, and the connection sends one reply for each line before it reads another. Splitting the bytes into lines, and writing the replies as JSON, are only tested.
 - A letter is made from its own record and the template in use, whose version it carries. Only a marker changes that template, to the one that it names or to none, and no version is accepted twice on a connection.
 - No record is given to the template parser. The function that escapes a value for HTML writes no angle bracket or quote. That each value goes through it, and lands in ordinary text, is only tested.
 
-The rest is only tested: a letter's exact wording, which passage an `{if}` chooses, list punctuation, address lines and the limits. Generated templates and streams are compared with a plain model, and test/run.py puts 100,000 records, many clients and the largest requests through the built server.
+The rest is only tested: a letter's exact wording, which passage an `{if}` chooses, list punctuation and the limits. Generated templates, addresses and streams are compared with a plain model, and test/run.py puts 100,000 records, many clients and the largest requests through the built server.
