@@ -102,24 +102,29 @@ fn is_closed_up(line: AddressLine, declared: Fields, record: Record) -> Bool {
   claim if result { not shows_value(line.parts, declared, record) }
   claim if result { is_complete(line.parts, declared, record) }
 
-  line.is_bare
-    and line.parts.all(part => part is :wording(_) or gives_nothing(part, declared, record))
+  line.is_bare and tags_give_nothing(line.parts, declared, record)
 }
 
 // A value is never blank. One that's missing keeps its line too, so that the writing finds it.
-fn gives_nothing(part: Part, declared: Fields, record: Record) -> Bool {
-  claim if result { not shows_value([part], declared, record) }
-  claim if result { is_complete([part], declared, record) }
+fn tags_give_nothing(parts: [Part], declared: Fields, record: Record) -> Bool {
+  claim if result { not shows_value(parts, declared, record) }
+  claim if result { is_complete(parts, declared, record) }
 
-  match part {
-    :wording(wording) => wording.text.is_blank()
+  parts.all(part => match part {
+    :wording(_) => true
     :value(_, _) | :address_line(_) => false
     :passage(passage) => match decide(passage, declared, record) {
       none => false
-      some(true) => passage.then.all(inner => gives_nothing(inner, declared, record))
-      some(false) => passage.otherwise.all(inner => gives_nothing(inner, declared, record))
+      some(true) =>
+        has_blank_wording(passage.then) and tags_give_nothing(passage.then, declared, record)
+      some(false) => has_blank_wording(passage.otherwise)
+        and tags_give_nothing(passage.otherwise, declared, record)
     }
-  }
+  })
+}
+
+fn has_blank_wording(parts: [Part]) -> Bool {
+  not parts.any(part => part is :wording(wording) and not wording.text.is_blank())
 }
 
 // Returns none if the record lacks the value that would decide. Only an optional field's absence
