@@ -46,7 +46,7 @@ fn read_piece(edit input: scan.Scanner) -> Kind? {
     return if input.is_at_end() { none } else { :text }
   }
 
-  if input.rest.starts_with("<!--") { return read_past(edit input, "-->", :comment) }
+  if input.rest.starts_with("<!--") { return read_comment(edit input) }
   if input.eat("<![cdata[") { return read_past(edit input, "]]>", :declaration) }
   if input.eat("<!") or input.eat("<?") { return read_past(edit input, ">", :declaration) }
   if input.eat("</") { return read_end_tag(edit input) }
@@ -65,10 +65,19 @@ fn read_past(edit input: scan.Scanner, ending: Str, take kind: Kind) -> Kind? {
   if skip_past(edit input, ending) { kind } else { none }
 }
 
+// A browser also ends a comment at "--!>", but not every mail program does.
+fn read_comment(edit input: scan.Scanner) -> Kind? {
+  comment = input.eat_until_text("-->")
+  is_ambiguous = comment.trim_prefix("<!--").contains("--!>")
+  if input.eat("-->") and not is_ambiguous { :comment } else { none }
+}
+
 fn read_end_tag(edit input: scan.Scanner) -> Kind? {
+  // With no name it isn't a tag, so no quote can hide its end.
+  if not (try input.peek_byte()).is_letter() { return read_past(edit input, ">", :declaration) }
+
   name = input.rest[..input.rest.find_in(name_end) else input.remaining()]
-  if not skip_attributes(edit input) { return none }
-  if name.get(0) is some(first) and first.is_letter() { :end_tag(name) } else { :declaration }
+  if skip_attributes(edit input) { :end_tag(name) } else { none }
 }
 
 fn skip_past(edit input: scan.Scanner, ending: Str) -> Bool {
@@ -108,7 +117,9 @@ fn read_raw_content(edit input: scan.Scanner, name: Str) -> Kind? {
   content = input.eat_until_text(end_tag)
 
   // A browser may end the element at another spelling of its end tag, and in a script that holds
-  // "<!--" it may go on past this one.
-  is_ambiguous = content.contains("</{name}") or (name == "script" and content.contains("<!--"))
+  // "<!--" it may go on past this one. Nothing ends a <plaintext>.
+  is_ambiguous = content.contains("</{name}")
+    or (name == "script" and content.contains("<!--"))
+    or name == "plaintext"
   if input.eat(end_tag) and not is_ambiguous { :raw_element(content.is_blank()) } else { none }
 }

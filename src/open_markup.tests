@@ -8,6 +8,7 @@ test "wording that closes what it opens is accepted" {
     "1 < 2 & 3 &amp;",
     "<!-- <script> -->",
     "<!-->",
+    "<!--!>-->",
     "<STYLE>p > b \{ color: red }</style>",
     "<script>if (a <b) \{}</SCRIPT><title>",
   )
@@ -25,6 +26,7 @@ test "whatever is left open is found" {
     `<a title = 'a > b`,
     `<a b=c"d e=">`,
     "<!-- a > b",
+    "<!----!>-->",
     "<!doctype",
     "<![CDATA[ a > b",
     "<script>",

@@ -1,0 +1,85 @@
+// Checks where a value lands in an HTML letter, by reading the letter with the library's tokenizer.
+// That follows the HTML standard, and shares no code with our own scanner.
+import html
+import ./helpers { submission }
+import ./letters
+import ./records
+import ./templates
+
+// Counts the places where the name is read back as text. A browser decodes its & only in ordinary
+// text, and in a script or a style that's part of an SVG picture.
+fn count_names(letter: Str) -> Int {
+  var text = "", open_code = List<Text>()
+  for token in html.tokens(letter) {
+    match token {
+      :start(tag) => if tag.name is "script" | "style" and not tag.is_self_closing {
+        open_code.push(tag.name)
+      }
+      :end(name) => if open_code.last() == name { _ = open_code.pop() }
+      :text(words) => if open_code.is_empty() { text += words }
+      :comment(_) => {}
+    }
+  }
+
+  text.count("Ann&Bo")
+}
+
+// Returns false if the body is refused.
+fn check_body(body: Str) -> Bool {
+  source = submission("name:text", body, output: "html")
+  template = templates.parse(source) catch _ { return false }
+  letter = letters.write(template, records.parse(`{"name": "Ann&Bo"}`, template.declared))
+  expect (letter, count_names(letter)) == (letter, letter.count("Ann&amp;Bo"))
+  true
+}
+
+test "a body is refused if a browser would take its value for code, or for part of a tag" {
+  body = each(
+    `<!-- --!> <script> -->{name}</script>`,
+    `</ a="><script>">{name}</script>`,
+    `<plaintext></plaintext>{name}`,
+  )
+  expect count_names(body.replace(`{name}`, "Ann&amp;Bo")) == 0
+  expect not check_body(body)
+}
+
+test "the HTML that letters are really written in is accepted" {
+  body = each(
+    `<title>Bill for {name}</title>`,
+    `<textarea>Dear {name}</textarea>`,
+    `<!--[if mso]><style>p > b \{\}</style><![endif]--><!--[if !mso]><!-->{name}<!--<![endif]-->`,
+    `<script>if (a <b) w("<p>")</script>{name}`,
+  )
+  expect check_body(body)
+}
+
+// Each of these hides what's inside it from our scanner.
+table Cover   | start: Str    | end: Str {
+  comment     | "<!--"        | "-->"
+  declaration | "<!"          | ">"
+  not_a_tag   | `</ a="`      | `">`
+  attribute   | `<a href="`   | `">`
+  end_tag     | `</a b='`     | `'>`
+  script      | "<script>"    | "</script>"
+  style       | "<STYLE>"     | "</style>"
+  xmp         | "<xmp>"       | "</xmp>"
+  plaintext   | "<plaintext>" | "</plaintext>"
+}
+
+// A browser may take one of these for the end of a cover.
+const exits: List<Text> = ["", ">", "--!>", "-->", "</script >", "</style/>"]
+
+// If it does, one of these would then take in the value.
+const traps: List<Text> = ["", "<script>", "<style>", "<i a='", `<i a="`, "<!--"]
+
+test "no cover lets a value out of ordinary text" {
+  cover = each(Cover.all)
+  var accepted = 0
+  for exit in exits {
+    for trap in traps {
+      if check_body("{cover.start}{exit}{trap}{cover.end}\{name}") { accepted += 1 }
+    }
+  }
+
+  expect (accepted == 0) == (cover is :plaintext)
+}
