@@ -24,12 +24,18 @@ fn count_names(letter: Str) -> Int {
   text.count("Ann&Bo")
 }
 
+// The tokenizer has scripts turned off. With them on, a <noscript> is read as a <noembed> is.
+fn with_scripts_on(letter: Str) -> Text { letter.replace("noscript", "noembed") }
+
 // Returns false if the body is refused.
 fn check_body(body: Str) -> Bool {
   source = submission("name:text", body, output: "html")
   template = templates.parse(source) catch _ { return false }
   letter = letters.write(template, records.parse(`{"name": "Ann&Bo"}`, template.declared))
-  expect (letter, count_names(letter)) == (letter, letter.count("Ann&amp;Bo"))
+  for reading in [letter, with_scripts_on(letter)] {
+    expect "{count_names(reading)} in {reading}" == "{letter.count("Ann&amp;Bo")} in {reading}"
+  }
+
   true
 }
 
@@ -38,8 +44,26 @@ test "a body is refused if a browser would take its value for code, or for part 
     `<!-- --!> <script> -->{name}</script>`,
     `</ a="><script>">{name}</script>`,
     `<plaintext></plaintext>{name}`,
+    `<![CDATA[ > <script> ]]>{name}</script>`,
+    `<svg><style><a href="</style>{name}">`,
+    `<svg><script><script></script>{name}</script>`,
+    `<math><xmp><!--</xmp>{name}-->`,
+    `<noscript><a href="</noscript>{name}">`,
+    `<noscript><svg></noscript><style><a href="</style>{name}">`,
   )
   expect count_names(body.replace(`{name}`, "Ann&amp;Bo")) == 0
+  expect not check_body(body)
+}
+
+// Only a browser's tree shows these, so the tokenizer can't confirm them. It skips a <style> in the
+// first three places. In the last, the <div> keeps the script from ending.
+test "a body is refused if the elements around a script or a style could let its value in" {
+  body = each(
+    `<select><style><script></style>{name}</script>`,
+    `<frameset><style><frame src="</style>{name}">`,
+    `<template><col><style><col span="</style>{name}">`,
+    `<svg><script><desc><div></script></div></desc>{name}</script>`,
+  )
   expect not check_body(body)
 }
 
@@ -49,20 +73,30 @@ test "the HTML that letters are really written in is accepted" {
     `<textarea>Dear {name}</textarea>`,
     `<!--[if mso]><style>p > b \{\}</style><![endif]--><!--[if !mso]><!-->{name}<!--<![endif]-->`,
     `<script>if (a <b) w("<p>")</script>{name}`,
+    `<script>if (a <b) w("<p>")</script><svg><text>{name}</text></svg>`,
+    `<svg><style>g > a \{\}</style><style><![CDATA[ g > a \{\} ]]></style></svg>{name}`,
+    `<noscript><img src="a.png"><style>p \{\}</style></noscript>{name}`,
+    `<svg></svg><noscript><iframe src="a"></iframe></noscript>{name}`,
+    `<![CDATA[<b>a</b>]]>{name}`,
   )
   expect check_body(body)
 }
 
-// Each of these hides what's inside it from our scanner.
+// Each of these changes how a browser reads what follows.
+const settings: List<Text> = ["", "<svg>", "<math>", "<svg><desc>", "<noscript><svg></noscript>"]
+
+// Each of these seems to hide what's inside it.
 table Cover   | start: Str    | end: Str {
   comment     | "<!--"        | "-->"
   declaration | "<!"          | ">"
+  cdata       | "<![CDATA["   | "]]>"
   not_a_tag   | `</ a="`      | `">`
   attribute   | `<a href="`   | `">`
   end_tag     | `</a b='`     | `'>`
   script      | "<script>"    | "</script>"
   style       | "<STYLE>"     | "</style>"
   xmp         | "<xmp>"       | "</xmp>"
+  noscript    | "<noscript>"  | "</noscript>"
   plaintext   | "<plaintext>" | "</plaintext>"
 }
 
@@ -70,14 +104,15 @@ table Cover   | start: Str    | end: Str {
 const exits: List<Text> = ["", ">", "--!>", "-->", "</script >", "</style/>"]
 
 // If it does, one of these would then take in the value.
-const traps: List<Text> = ["", "<script>", "<style>", "<i a='", `<i a="`, "<!--"]
+const traps: List<Text> = ["", "<script>", "<style>", "<i a='", `<i a="`, "<!--", "<![CDATA["]
 
 test "no cover lets a value out of ordinary text" {
+  setting = each(settings)
   cover = each(Cover.all)
   var accepted = 0
   for exit in exits {
     for trap in traps {
-      if check_body("{cover.start}{exit}{trap}{cover.end}\{name}") { accepted += 1 }
+      if check_body("{setting}{cover.start}{exit}{trap}{cover.end}\{name}") { accepted += 1 }
     }
   }
 

@@ -21,8 +21,8 @@ fn is_wordless(piece: Piece) -> Bool {
   match piece.kind {
     :text => piece.source.is_blank()
     :comment | :start_tag(_) | :end_tag(_) => true
-    :raw_element(is_blank) => is_blank
-    :declaration | :unclosed => false
+    :raw_element(_, content) => content.is_blank()
+    :cdata(_) | :declaration | :unclosed => false
   }
 }
 

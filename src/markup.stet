@@ -1,14 +1,15 @@
 // Splits a template's HTML wording into tags, comments and text.
 import scan
 
-// An element's name is in lower case.
+// An element's name is in lower case, and so is any content.
 pub type Kind =
   | text  // which may be a character reference
   | comment
   | start_tag(name: Text)
   | end_tag(name: Text)
-  | raw_element(is_blank: Bool)  // all of a script or the like, from its start tag to its end tag
-  | declaration                  // such as <!DOCTYPE html>, or whatever else only looks like a tag
+  | raw_element(name: Text, content: Text)  // all of a script or the like, with its two tags
+  | cdata(content: Text)
+  | declaration  // such as <!DOCTYPE html>, or whatever else only looks like a tag
   | unclosed
 
 // `source` is the piece as it's written, and `at` is its byte offset in the wording.
@@ -47,8 +48,8 @@ fn read_piece(edit input: scan.Scanner) -> Kind? {
   }
 
   if input.rest.starts_with("<!--") { return read_comment(edit input) }
-  if input.eat("<![cdata[") { return read_past(edit input, "]]>", :declaration) }
-  if input.eat("<!") or input.eat("<?") { return read_past(edit input, ">", :declaration) }
+  if input.eat("<![cdata[") { return read_cdata(edit input) }
+  if input.eat("<!") or input.eat("<?") { return read_declaration(edit input) }
   if input.eat("</") { return read_end_tag(edit input) }
 
   _ = input.eat("<")
@@ -61,8 +62,13 @@ fn read_piece(edit input: scan.Scanner) -> Kind? {
   read_raw_content(edit input, name)
 }
 
-fn read_past(edit input: scan.Scanner, ending: Str, take kind: Kind) -> Kind? {
-  if skip_past(edit input, ending) { kind } else { none }
+fn read_declaration(edit input: scan.Scanner) -> Kind? {
+  if skip_past(edit input, ">") { :declaration } else { none }
+}
+
+fn read_cdata(edit input: scan.Scanner) -> Kind? {
+  content = input.eat_until_text("]]>")
+  if input.eat("]]>") { :cdata(content) } else { none }
 }
 
 // A browser also ends a comment at "--!>", but not every mail program does.
@@ -74,7 +80,7 @@ fn read_comment(edit input: scan.Scanner) -> Kind? {
 
 fn read_end_tag(edit input: scan.Scanner) -> Kind? {
   // With no name it isn't a tag, so no quote can hide its end.
-  if not (try input.peek_byte()).is_letter() { return read_past(edit input, ">", :declaration) }
+  if not (try input.peek_byte()).is_letter() { return read_declaration(edit input) }
 
   name = input.rest[..input.rest.find_in(name_end) else input.remaining()]
   if skip_attributes(edit input) { :end_tag(name) } else { none }
@@ -121,5 +127,5 @@ fn read_raw_content(edit input: scan.Scanner, name: Str) -> Kind? {
   is_ambiguous = content.contains("</{name}")
     or (name == "script" and content.contains("<!--"))
     or name == "plaintext"
-  if input.eat(end_tag) and not is_ambiguous { :raw_element(content.is_blank()) } else { none }
+  if input.eat(end_tag) and not is_ambiguous { :raw_element(name, content) } else { none }
 }

@@ -4,8 +4,9 @@ test "each piece has its kind, and a name is in lower case" {
     ("<!-- <b> -->", Kind.comment),
     (`<P title="a > b">`, Kind.start_tag("p")),
     ("</My-Box >", Kind.end_tag("my-box")),
-    ("<script>a('<b>')</SCRIPT>", Kind.raw_element(false)),
-    ("<style> </style>", Kind.raw_element(true)),
+    ("<script>a('<b>')</SCRIPT>", Kind.raw_element("script", "a('<b>')")),
+    ("<style> </style>", Kind.raw_element("style", " ")),
+    ("<![CDATA[a > b]]>", Kind.cdata("a > b")),
     ("<!DOCTYPE html>", Kind.declaration),
     ("</ p>", Kind.declaration),
     ("</p", Kind.unclosed),

@@ -1,3 +1,8 @@
+fn find(wording: Str) -> Size? {
+  var context = Context {}
+  context.find_fault(wording)?.at
+}
+
 test "wording that closes what it opens is accepted" {
   wording = each(
     "",

@@ -92,5 +92,15 @@ test "an HTML template can't put a value where escaping wouldn't protect it" {
   expect mistakes("a:text n:count", body, output: "html").size == 1
 }
 
+expect mistakes("a:text", "<svg>\n<style><a b='</style>\{a}'>", output: "html")
+  == ["1:1 the HTML that begins <style><a b='</style> can be read in more than one way"]
+
+test "a picture counts for all that follows it, even from a passage or an address" {
+  picture = each(`{if n}<svg>{end}`, `{if n}{else}<svg>{end}`, "\{address}\n<svg>\n\{end}\n")
+  style = "<style><a b='</style>\n"
+  expect mistakes("n:count", style + picture, output: "html") == []
+  expect mistakes("n:count", picture + style, output: "html").size == 1
+}
+
 expect mistakes("a:text", `<img src={a}>`, output: "html")
   == ["1:1 the HTML that begins <img src= must be closed before the next tag in braces"]
