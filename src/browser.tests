@@ -45,6 +45,9 @@ test "a body is refused if a browser would take its value for code, or for part 
     `</ a="><script>">{name}</script>`,
     `<plaintext></plaintext>{name}`,
     `<![CDATA[ > <script> ]]>{name}</script>`,
+    `<title><a href="</title><script>">{name}</script>`,
+    `<textarea><a href="</textarea><script>">{name}</script>`,
+    `<title></textarea><!-- </TITLE/><script> -->{name}</script>`,
     `<svg><style><a href="</style>{name}">`,
     `<svg><script><script></script>{name}</script>`,
     `<math><xmp><!--</xmp>{name}-->`,
@@ -70,7 +73,9 @@ test "a body is refused if the elements around a script or a style could let its
 test "the HTML that letters are really written in is accepted" {
   body = each(
     `<title>Bill for {name}</title>`,
-    `<textarea>Dear {name}</textarea>`,
+    `<textarea>Dear <b>{name}</b></textarea>`,
+    `<title>Bill</title><!-- <title>Old</title> -->{name}`,
+    `<svg><title>Logo</title></svg>{name}`,
     `<!--[if mso]><style>p > b \{\}</style><![endif]--><!--[if !mso]><!-->{name}<!--<![endif]-->`,
     `<script>if (a <b) w("<p>")</script>{name}`,
     `<script>if (a <b) w("<p>")</script><svg><text>{name}</text></svg>`,
@@ -83,7 +88,10 @@ test "the HTML that letters are really written in is accepted" {
 }
 
 // Each of these changes how a browser reads what follows.
-const settings: List<Text> = ["", "<svg>", "<math>", "<svg><desc>", "<noscript><svg></noscript>"]
+const settings: List<Text> = [
+  "", "<svg>", "<math>", "<svg><desc>", "<noscript><svg></noscript>", "<title>", "<textarea>",
+  "<title/>", "<noscript><title></noscript>", "<![CDATA[><title>]]>",
+]
 
 // Each of these seems to hide what's inside it.
 table Cover   | start: Str    | end: Str {
@@ -101,7 +109,9 @@ table Cover   | start: Str    | end: Str {
 }
 
 // A browser may take one of these for the end of a cover.
-const exits: List<Text> = ["", ">", "--!>", "-->", "</script >", "</style/>"]
+const exits: List<Text> = [
+  "", ">", "--!>", "-->", "</script >", "</style/>", "</title>", "</TEXTAREA >",
+]
 
 // If it does, one of these would then take in the value.
 const traps: List<Text> = ["", "<script>", "<style>", "<i a='", `<i a="`, "<!--", "<![CDATA["]

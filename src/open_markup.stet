@@ -12,8 +12,12 @@ import ./tokens { Problem }
 // of elements could say where one ends, so each counts for the rest of the body.
 const unusual_parents: List<Text> = ["svg", "math", "select", "frameset", "template"]
 
+// A value may stand in these, since they hold only text. A browser sees no tag or comment in one,
+// and so it finds the end tag wherever that's written.
+const text_elements: List<Text> = ["title", "textarea"]
+
 // What the wording so far may have opened, in any choice of passages.
-type Context { has_unusual_parent: Bool = false }
+type Context { has_unusual_parent: Bool = false, open_text_elements: List<Text> = [] }
 
 table Flaw  | complaint: Str {
   unclosed  | "must be closed before the next tag in braces"
@@ -27,24 +31,25 @@ pub fn report(parts: [Part], edit problems: List<Problem>) {
   claim problems.size >= old problems.size
 
   var context = Context {}
-  context.check_parts(parts, edit problems)
+  context.check_parts(parts, true, edit problems)
 }
 
-fn Context.check_parts(edit self, parts: [Part], edit problems: List<Problem>) {
+// `is_certain` is true if every letter has this wording, and every browser reads it as HTML.
+fn Context.check_parts(edit self, parts: [Part], is_certain: Bool, edit problems: List<Problem>) {
   claim problems.size >= old problems.size
 
   for part in parts {
     match part {
-      :wording(wording) => if @find_fault(wording.text) is some(fault) {
+      :wording(wording) => if @find_fault(wording.text, is_certain) is some(fault) {
         opening = wording.text[fault.at..].first_bytes(40)
         message = "the HTML that begins {opening} {fault.flaw.complaint}"
         problems.push(Problem { at: wording.at, message })
       }
       :value(_, _) => {}
-      :address_line(line) => @check_parts(line.parts, edit problems)
+      :address_line(line) => @check_parts(line.parts, false, edit problems)
       :passage(passage) => {
-        @check_parts(passage.then, edit problems)
-        @check_parts(passage.otherwise, edit problems)
+        @check_parts(passage.then, false, edit problems)
+        @check_parts(passage.otherwise, false, edit problems)
       }
     }
   }
@@ -52,18 +57,29 @@ fn Context.check_parts(edit self, parts: [Part], edit problems: List<Problem>) {
 
 // Finds the first tag, comment, element or character reference that is or may be left open.
 // allow(may-not-terminate): A piece's content can't hold a whole piece of the same kind and name.
-fn Context.find_fault(edit self, wording: Str) -> Fault? {
+fn Context.find_fault(edit self, wording: Str, is_certain: Bool) -> Fault? {
   for piece in markup.split(wording) {
     if piece.kind is :unclosed { return Fault { at: piece.at, flaw: :unclosed } }
-    if @may_keep_code_open(piece)
-        or (@content_as_html(piece) is some(content) and @find_fault(content) is not none) {
+    if @hides_end_tag(piece)
+        or @may_keep_code_open(piece)
+        or (@content_as_html(piece) is some(content) and @find_fault(content, false) is not none) {
       return Fault { at: piece.at, flaw: :ambiguous }
     }
 
-    if piece.kind is :start_tag(name) and unusual_parents.has(name) { @has_unusual_parent = true }
+    if piece.kind is :start_tag(name) {
+      if unusual_parents.has(name) { @has_unusual_parent = true }
+      if text_elements.has(name) { @open_text_elements.push_unique(name) }
+    } else if piece.kind is :end_tag(name) and is_certain {
+      @open_text_elements.retain(open => open != name)
+    }
   }
 
   none
+}
+
+// True if a title or a text area could end in the middle of the piece.
+fn Context.hides_end_tag(self, piece: Piece) -> Bool {
+  @open_text_elements.any(name => piece.source.bytes[1..].lower_ascii().contains("</{name}"))
 }
 
 // Returns what a browser may read as HTML, of a piece whose content we don't.

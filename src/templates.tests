@@ -102,5 +102,16 @@ test "a picture counts for all that follows it, even from a passage or an addres
   expect mistakes("n:count", picture + style, output: "html").size == 1
 }
 
+test "a title's end tag doesn't count if a letter could leave it out" {
+  (title, count) = each(
+    (`<title>{if n}a{end}</title>`, 0),
+    (`<title>{if n}</title>{end}`, 1),
+    (`<title>{if n}{else}</title>{end}`, 1),
+    ("<title>\n\{address}\n<title>\{if n}\{end}</title>\n\{end}\n", 1),
+    ("<noscript><title></title></noscript>", 1),
+  )
+  expect mistakes("n:count", title + "<a b='</title><script>'>", output: "html").size == count
+}
+
 expect mistakes("a:text", `<img src={a}>`, output: "html")
   == ["1:1 the HTML that begins <img src= must be closed before the next tag in braces"]
