@@ -1,6 +1,7 @@
 // Checks where a value lands in an HTML letter, by reading the letter with the library's tokenizer.
 // That follows the HTML standard, and shares no code with our own scanner.
 import html
+import random
 import ./helpers { submission }
 import ./letters
 import ./records
@@ -29,9 +30,10 @@ fn with_scripts_on(letter: Str) -> Text { letter.replace("noscript", "noembed") 
 
 // Returns false if the body is refused.
 fn check_body(body: Str) -> Bool {
-  source = submission("name:text", body, output: "html")
+  source = submission("name:text yes:flag no:flag", body, output: "html")
   template = templates.parse(source) catch _ { return false }
-  letter = letters.write(template, records.parse(`{"name": "Ann&Bo"}`, template.declared))
+  record = records.parse(`{"name": "Ann&Bo", "yes": true, "no": false}`, template.declared)
+  letter = letters.write(template, record)
   for reading in [letter, with_scripts_on(letter)] {
     expect "{count_names(reading)} in {reading}" == "{letter.count("Ann&amp;Bo")} in {reading}"
   }
@@ -127,4 +129,37 @@ test "no cover lets a value out of ordinary text" {
   }
 
   expect (accepted == 0) == (cover is :plaintext)
+}
+
+fn draw_wording(edit rng: random.Rng, depth: Int) -> Text {
+  var wording = ""
+  for _ in 0..rng.below(4) {
+    if depth > 0 and rng.below(2) == 0 {
+      cover = Cover.all[rng.below(Cover.all.size)]
+      wording += "{cover.start}{draw_wording(edit rng, depth - 1)}{cover.end}"
+    } else {
+      scraps = [settings, exits, traps][rng.below(3)]
+      wording += scraps[rng.below(scraps.size)]
+    }
+  }
+
+  wording
+}
+
+// What stands before and after a stretch of wording. The last is an address line that goes.
+const frames: List<(Text, Text)> = [
+  ("", ""),
+  (`{if yes}`, `{end}`),
+  (`{if no}`, `{end}`),
+  ("\n\{address}\n", "\{if no}\{end}\n\{end}\n"),
+]
+
+// Most wording is refused, so a body grows by whatever is accepted.
+test "a value stays in ordinary text, whichever passages and lines come before it" (seed: u64) {
+  var rng = random.new(seed), body = ""
+  for _ in 0..20 {
+    (before, after) = frames[rng.below(frames.size)]
+    longer = "{body}{before}{draw_wording(edit rng, 2)}{after}\{name}"
+    if check_body(longer) { body = longer }
+  }
 }

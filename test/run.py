@@ -117,6 +117,21 @@ def check_largest_addresses():
         assert letters(f"<p>{tag}\n" * count) == ["<p>" * count, "<p>x\n" * count]
 
 
+def check_largest_nested_html():
+    room = MAX_BODY - 200
+
+    def outcome(body):
+        return outcomes(start({"a": "text"}, body + "{a}", output="html"))[0]
+
+    # After an <svg>, the content of each of these is scanned again.
+    names = ["noscript", "noframes", "noembed", "iframe", "xmp"]
+    before = "<title><textarea><svg><![CDATA[>" + "".join(f"<{name}>" for name in names)
+    after = "".join(f"</{name}>" for name in reversed(names)) + "]]>"
+    assert outcome(before + "<b>" * (room // 3) + after) == "accepted"
+    assert outcome("<![CDATA[>" * (room // 13) + "]]>" * (room // 13)) == "refused"
+    assert outcome("<noscript>" * (room // 21) + "</noscript>" * (room // 21)) == "refused"
+
+
 def main():
     command = [os.environ["PROGRAM"], "--listen", f"127.0.0.1:{PORT}"]
     with subprocess.Popen(command, stdout=subprocess.PIPE) as server:
@@ -129,6 +144,7 @@ def main():
                 check_largest_records,
                 check_largest_templates,
                 check_largest_addresses,
+                check_largest_nested_html,
             ):
                 began = time.monotonic()
                 check()
