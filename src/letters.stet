@@ -1,6 +1,7 @@
 // Writes one record's letter. Values are copied into the finished text, which nothing reads again,
 // so they can't act as tags.
 import ./fields { Fields }
+import ./letter_rules { choice, is_complete, shows_value }
 import ./lists { Conjunction }
 import ./records { Record, Value }
 import ./syntax { AddressLine, Part, Passage }
@@ -13,27 +14,6 @@ pub type Unfinished = missing(fields: List<Text>) | too_large
 
 // The writing goes on after a missing value, so that a rejection can name them all.
 type Draft { text: Text = "", missing: Set<Text> = Set() }
-
-// True if the record has every value that its letter needs: each one that's printed, and each one
-// that chooses a passage, in the passages that are chosen.
-spec fn is_complete(parts: [Part], declared: Fields, record: Record) -> Bool {
-  every part in parts {
-    match part {
-      :wording(_) => true
-      :value(mention, _) => match record.get(mention.field) {
-        none => false
-        some(:list(items)) => items.size > 0
-        else => true
-      }
-      :address_line(line) => is_complete(line.parts, declared, record)
-      :passage(passage) => match decide(passage, declared, record) {
-        none => false
-        some(true) => is_complete(passage.then, declared, record)
-        some(false) => is_complete(passage.otherwise, declared, record)
-      }
-    }
-  }
-}
 
 pub fn write(template: Template, record: Record) -> Text fails Unfinished {
   // **No half-filled letter.** Nor is a record said to lack something when it doesn't.
@@ -81,22 +61,6 @@ fn Draft.add_parts(edit self, parts: [Part], template: Template, record: Record)
   }
 }
 
-// True if the parts print a value, in the passages that are chosen.
-spec fn shows_value(parts: [Part], declared: Fields, record: Record) -> Bool {
-  any part in parts {
-    match part {
-      :wording(_) => false
-      :value(_, _) => true
-      :address_line(line) => shows_value(line.parts, declared, record)
-      :passage(passage) => match decide(passage, declared, record) {
-        none => false
-        some(true) => shows_value(passage.then, declared, record)
-        some(false) => shows_value(passage.otherwise, declared, record)
-      }
-    }
-  }
-}
-
 fn is_closed_up(line: AddressLine, declared: Fields, record: Record) -> Bool {
   // **Closing up hides nothing,** neither a customer's value nor the lack of one.
   claim if result { not shows_value(line.parts, declared, record) }
@@ -130,6 +94,9 @@ fn has_blank_wording(parts: [Part]) -> Bool {
 // Returns none if the record lacks the value that would decide. Only an optional field's absence
 // means no, so a forgotten flag can't silently drop a passage.
 fn decide(passage: Passage, declared: Fields, record: Record) -> Bool? {
+  // **The right passage.**
+  claim result == choice(passage, declared, record)
+
   spec given = record.get(passage.mention.field)
   spec may_be_absent = declared.get(passage.mention.field)?.is_optional == true
 

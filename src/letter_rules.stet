@@ -1,0 +1,66 @@
+// What README.md says of a letter, as terms for claims. This module is never built, and it mustn't
+// call the code that writes letters, or one slip would change both.
+import ./fields { Fields }
+import ./records { Record }
+import ./syntax { Part, Passage }
+
+// True if the letter has the first of two passages, and false if it has the second. It's none if
+// the record doesn't say.
+pub spec fn choice(passage: Passage, declared: Fields, record: Record) -> Bool? {
+  may_be_absent = declared.get(passage.mention.field)?.is_optional == true
+  match (passage.test, record.get(passage.mention.field)) {
+    (_, none) => if may_be_absent { false } else { none }
+
+    // {if late}
+    (:is_set, some(:flag(flag))) => flag
+    (:is_set, some(:count(count))) => count >= 1
+    (:is_set, some(:list(items))) => items.size >= 1
+    (:is_set, some(:text(_))) => true
+
+    // {if one days} and {plural days|day|days}
+    (:is_one, some(:count(count))) => count == 1
+    (:is_one, some(:list(items))) => items.size == 1
+    (:is_one, some(_)) => false
+
+    // An address line whose only tag is this value
+    (:is_supplied, some(:list(items))) => items.size >= 1 or not may_be_absent
+    (:is_supplied, some(_)) => true
+  }
+}
+
+// True if the record has every value that its letter needs: each one that's printed, and each one
+// that chooses a passage, in the passages that are chosen.
+pub spec fn is_complete(parts: [Part], declared: Fields, record: Record) -> Bool {
+  every part in parts {
+    match part {
+      :wording(_) => true
+      :value(mention, _) => match record.get(mention.field) {
+        none => false
+        some(:list(items)) => items.size > 0
+        else => true
+      }
+      :address_line(line) => is_complete(line.parts, declared, record)
+      :passage(passage) => match choice(passage, declared, record) {
+        none => false
+        some(true) => is_complete(passage.then, declared, record)
+        some(false) => is_complete(passage.otherwise, declared, record)
+      }
+    }
+  }
+}
+
+// True if the parts print a value, in the passages that are chosen.
+pub spec fn shows_value(parts: [Part], declared: Fields, record: Record) -> Bool {
+  any part in parts {
+    match part {
+      :wording(_) => false
+      :value(_, _) => true
+      :address_line(line) => shows_value(line.parts, declared, record)
+      :passage(passage) => match choice(passage, declared, record) {
+        none => false
+        some(true) => shows_value(passage.then, declared, record)
+        some(false) => shows_value(passage.otherwise, declared, record)
+      }
+    }
+  }
+}
