@@ -2,7 +2,7 @@
 // call the code that writes letters, or one slip would change both.
 import ./fields { Fields }
 import ./records { Record }
-import ./syntax { Part, Passage }
+import ./syntax { AddressLine, Part, Passage }
 
 // True if the letter has the first of two passages, and false if it has the second. It's none if
 // the record doesn't say.
@@ -61,6 +61,24 @@ pub spec fn shows_value(parts: [Part], declared: Fields, record: Record) -> Bool
         some(true) => shows_value(passage.then, declared, record)
         some(false) => shows_value(passage.otherwise, declared, record)
       }
+    }
+  }
+}
+
+// True if an address line is left out. Its own wording has been judged already, in `is_bare`.
+pub spec fn goes(line: AddressLine, declared: Fields, record: Record) -> Bool {
+  line.is_bare
+    and every part in line.parts { part is :wording(_) or gives_blank(part, declared, record) }
+}
+
+pub spec fn gives_blank(part: Part, declared: Fields, record: Record) -> Bool {
+  match part {
+    :wording(wording) => wording.text.is_blank()
+    :value(_, _) | :address_line(_) => false
+    :passage(passage) => match choice(passage, declared, record) {
+      none => false
+      some(true) => every inner in passage.then { gives_blank(inner, declared, record) }
+      some(false) => every inner in passage.otherwise { gives_blank(inner, declared, record) }
     }
   }
 }

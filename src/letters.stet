@@ -1,7 +1,7 @@
 // Writes one record's letter. Values are copied into the finished text, which nothing reads again,
 // so they can't act as tags.
 import ./fields { Fields }
-import ./letter_rules { choice, is_complete, shows_value }
+import ./letter_rules { choice, gives_blank, goes, is_complete, shows_value }
 import ./lists { Conjunction }
 import ./records { Record, Value }
 import ./syntax { AddressLine, Part, Passage }
@@ -62,6 +62,8 @@ fn Draft.add_parts(edit self, parts: [Part], template: Template, record: Record)
 }
 
 fn is_closed_up(line: AddressLine, declared: Fields, record: Record) -> Bool {
+  claim result == goes(line, declared, record)
+
   // **Closing up hides nothing,** neither a customer's value nor the lack of one.
   claim if result { not shows_value(line.parts, declared, record) }
   claim if result { is_complete(line.parts, declared, record) }
@@ -71,6 +73,7 @@ fn is_closed_up(line: AddressLine, declared: Fields, record: Record) -> Bool {
 
 // A value is never blank. One that's missing keeps its line too, so that the writing finds it.
 fn tags_give_nothing(parts: [Part], declared: Fields, record: Record) -> Bool {
+  claim result == every part in parts { part is :wording(_) or gives_blank(part, declared, record) }
   claim if result { not shows_value(parts, declared, record) }
   claim if result { is_complete(parts, declared, record) }
 
