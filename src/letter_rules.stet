@@ -1,8 +1,10 @@
 // What README.md says of a letter, as terms for claims. This module is never built, and it mustn't
 // call the code that writes letters, or one slip would change both.
 import ./fields { Fields }
-import ./records { Record }
+import ./lists { Conjunction }
+import ./records { Record, Value }
 import ./syntax { AddressLine, Part, Passage }
+import ./templates { Output, Style, Template }
 
 // True if the letter has the first of two passages, and false if it has the second. It's none if
 // the record doesn't say.
@@ -81,4 +83,48 @@ pub spec fn gives_blank(part: Part, declared: Fields, record: Record) -> Bool {
       some(false) => every inner in passage.otherwise { gives_blank(inner, declared, record) }
     }
   }
+}
+
+// A stretch of a letter, which is either the template's or the customer's. It isn't escaped yet.
+pub spec type Segment = wording([u8]) | value([u8])
+
+// The letter for a complete record.
+pub spec fn letter(template: Template, record: Record) -> [u8] {
+  text_of(segments(template.parts, template, record), template.style.output)
+}
+
+pub spec fn segments(parts: [Part], template: Template, record: Record) -> [Segment] {
+  parts.flat_map(part => match part {
+    :wording(wording) => [:wording(wording.text)]
+    :value(mention, conjunction) => match record.get(mention.field) {
+      none => []
+      some(value) => [:value(spelled(value, conjunction, template.style))]
+    }
+    :address_line(line) => if goes(line, template.declared, record) {
+      [:wording(line.remains)]
+    } else {
+      segments(line.parts, template, record)
+    }
+    :passage(passage) => match choice(passage, template.declared, record) {
+      none => []
+      some(true) => segments(passage.then, template, record)
+      some(false) => segments(passage.otherwise, template, record)
+    }
+  })
+}
+
+pub spec fn spelled(value: Value, conjunction: Conjunction, style: Style) -> [u8] {
+  match value {
+    :text(text) => text
+    :count(count) => decimal_with_commas(count)
+    :list(items) => lists.prose(items, conjunction, style.has_serial_comma)
+    :flag(_) => []
+  }
+}
+
+pub spec fn text_of(stretches: [Segment], output: Output) -> [u8] {
+  stretches.flat_map(segment => match segment {
+    :wording(text) => text
+    :value(text) => if output is :html { text.html_escaped() } else { text }
+  })
 }

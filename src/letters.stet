@@ -1,7 +1,7 @@
 // Writes one record's letter. Values are copied into the finished text, which nothing reads again,
 // so they can't act as tags.
 import ./fields { Fields }
-import ./letter_rules { choice, gives_blank, goes, is_complete, shows_value }
+import ./letter_rules { choice, gives_blank, goes, is_complete, segments, shows_value, text_of }
 import ./lists { Conjunction }
 import ./records { Record, Value }
 import ./syntax { AddressLine, Part, Passage }
@@ -22,6 +22,9 @@ pub fn write(template: Template, record: Record) -> Text fails Unfinished {
     not is_complete(template.parts, template.declared, record)
   }
 
+  // **The whole letter.** Each value is escaped, and only the lines that go are left out.
+  claim if succeeds { result == letter_rules.letter(template, record) }
+
   var draft = Draft {}
   draft.add_parts(template.parts, template, record)
   if not draft.missing.is_empty() { fail Unfinished.missing(draft.missing.keys()) }
@@ -34,9 +37,18 @@ fn Draft.add_parts(edit self, parts: [Part], template: Template, record: Record)
       == (old @missing.is_empty() and is_complete(parts, template.declared, record))
   }
 
+  claim if succeeds and @missing.is_empty() {
+    @text == old @text + text_of(segments(parts, template, record), template.style.output)
+  }
+
   claim if fails { fails Unfinished.too_large and @text.size > max_letter_size }
 
-  for part in parts {
+  for at, part in parts {
+    // The text is the letter so far.
+    invariant if @missing.is_empty() {
+      @text == old @text + text_of(segments(parts[..at], template, record), template.style.output)
+    }
+
     match part {
       :wording(wording) => @text.add(wording.text)
       :value(mention, conjunction) => if record.get(mention.field) is some(value)
@@ -144,6 +156,8 @@ fn is_one(value: Value) -> Bool {
 fn is_printable(value: Value) -> Bool { not (value is :list(items) and items.is_empty()) }
 
 fn spell(value: Value, conjunction: Conjunction, style: Style) -> Text {
+  claim result == letter_rules.spelled(value, conjunction, style)
+
   match value {
     :text(text) => text
     :count(count) => count.with_commas()
@@ -156,6 +170,7 @@ fn spell(value: Value, conjunction: Conjunction, style: Style) -> Text {
 fn add_escaped(edit letter: Text, value: Str, output: Output) {
   claim letter.starts_with(old letter)
   claim if output is :html { has_no_markup(letter.bytes[old letter.size..]) }
+  claim if output is :html { letter == old letter + value.bytes.html_escaped() }
   claim if output is :text { letter == old letter + value }
 
   match output {
