@@ -128,3 +128,29 @@ pub spec fn text_of(stretches: [Segment], output: Output) -> [u8] {
     :value(text) => if output is :html { text.html_escaped() } else { text }
   })
 }
+
+// The angle brackets and quotes, without which text can't begin or end a tag or an attribute.
+pub spec fn markup_in(text: [u8]) -> [u8] { text.filter(byte => byte is '<' | '>' | '"' | '\'') }
+
+// The letter with none of the customer's values in it.
+pub spec fn without_values(stretches: [Segment]) -> [u8] {
+  stretches.flat_map(segment => if segment is :wording(text) { text } else { [] })
+}
+
+pub proof fn values_add_no_markup(stretches: [Segment]) {
+  claim markup_in(text_of(stretches, :html)) == markup_in(without_values(stretches))
+
+  if stretches.last() is some(last) {
+    earlier = stretches[..stretches.size - 1]
+    values_add_no_markup(earlier)
+    if last is :value(text) {
+      html_reads_back(text)
+      prove markup_in(text.html_escaped()) == []
+      prove text_of(stretches, :html) == text_of(earlier, :html) + text.html_escaped()
+      prove without_values(stretches) == without_values(earlier)
+    } else if last is :wording(text) {
+      prove text_of(stretches, :html) == text_of(earlier, :html) + text
+      prove without_values(stretches) == without_values(earlier) + text
+    }
+  }
+}

@@ -1,7 +1,9 @@
 // Writes one record's letter. Values are copied into the finished text, which nothing reads again,
 // so they can't act as tags.
 import ./fields { Fields }
-import ./letter_rules { choice, gives_blank, goes, is_complete, segments, shows_value, text_of }
+import ./letter_rules {
+  choice, gives_blank, goes, is_complete, segments, shows_value, text_of, markup_in, without_values,
+}
 import ./lists { Conjunction }
 import ./records { Record, Value }
 import ./syntax { AddressLine, Part, Passage }
@@ -24,6 +26,14 @@ pub fn write(template: Template, record: Record) -> Text fails Unfinished {
 
   // **The whole letter.** Each value is escaped, and only the lines that go are left out.
   claim if succeeds { result == letter_rules.letter(template, record) }
+
+  // **Data isn't markup.** Each angle bracket and quote in an HTML letter is the template's own.
+  spec stretches = segments(template.parts, template, record)
+  claim if succeeds and template.style.output is :html {
+    markup_in(result) == markup_in(without_values(stretches))
+  } by {
+    letter_rules.values_add_no_markup(stretches)
+  }
 
   var draft = Draft {}
   draft.add_parts(template.parts, template, record)
