@@ -2,7 +2,7 @@
 import ./closing_up
 import ./lists { Conjunction }
 import ./templates { Output }
-import ./tokens { Problem, Test, Token }
+import ./tokens { Problem, Test, Token, WrittenTest }
 
 // A place where the template names a field. `at` is a byte offset in the body.
 pub data Mention { field: Text, at: Size }
@@ -22,6 +22,29 @@ pub type Part =
   | passage(Passage)
   | address_line(AddressLine)
 
+// True if each address line that depends on a value has no other tag, so none can go along with it.
+pub spec fn lines_depend_on_own_value(parts: [Part]) -> Bool {
+  every part in parts {
+    match part {
+      :wording(_) | :value(_, _) => true
+      :address_line(line) => lines_depend_on_own_value(line.parts)
+      :passage(passage) => if passage.test is :is_supplied {
+        is_line_with_one_value(passage)
+      } else {
+        lines_depend_on_own_value(passage.then) and lines_depend_on_own_value(passage.otherwise)
+      }
+    }
+  }
+}
+
+pub spec fn is_line_with_one_value(passage: Passage) -> Bool {
+  passage.then is [:address_line(line)]
+    and (every part in line.parts {
+      part is :wording(_) or (part is :value(mention, _) and mention.field == passage.mention.field)
+    })
+    and every part in passage.otherwise { part is :wording(_) }
+}
+
 const max_nesting = 64
 
 // Where the parser is: in ordinary text, between the lines of an address, or within one of them.
@@ -30,6 +53,8 @@ type Place = prose | address | address_line
 type Parser { tokens: List<Token>, output: Output, position: Size = 0 }
 
 pub fn parse(body: Str, output: Output) -> List<Part> fails Problem {
+  claim if succeeds { lines_depend_on_own_value(result) }
+
   var parser = Parser { tokens: tokens.split(body), output }
   parts = parser.read_parts(:prose, 0)
   if parser.peek() is some(token) {
@@ -44,6 +69,8 @@ fn Parser.peek(self) -> read Token? { @tokens.get(@position) }
 // Stops before an {else} or an {end} that belongs to the caller, or at the end of an address line.
 // allow(may-not-terminate): Each round takes a token, and read_passage limits the depth.
 fn Parser.read_parts(edit self, place: Place, depth: Int) -> List<Part> fails Problem {
+  claim if succeeds { lines_depend_on_own_value(result) }
+
   var parts = List<Part>()
   while @peek() is some(token) and not ends_parts(token, place) {
     if place is :address and not token.stands_alone {
@@ -66,6 +93,8 @@ fn ends_parts(token: Token, place: Place) -> Bool {
 }
 
 fn Parser.read_part(edit self, edit parts: List<Part>, place: Place, depth: Int) fails Problem {
+  claim if succeeds and lines_depend_on_own_value(old parts) { lines_depend_on_own_value(parts) }
+
   Token { at, item, stands_alone } = copy @tokens[@position]
   @position += 1
   match item {
@@ -91,8 +120,15 @@ fn Parser.read_part(edit self, edit parts: List<Part>, place: Place, depth: Int)
   }
 }
 
-fn Parser.read_passage(edit self, test: Test, mention: Mention, place: Place, depth: Int) -> Part
-    fails Problem {
+fn Parser.read_passage(
+  edit self,
+  test: WrittenTest,
+  mention: Mention,
+  place: Place,
+  depth: Int,
+) -> Part fails Problem {
+  claim if succeeds { lines_depend_on_own_value([result]) }
+
   if depth > max_nesting {
     fail Problem { at: mention.at, message: "passages are nested over {max_nesting} deep" }
   }
@@ -114,6 +150,8 @@ fn Parser.read_passage(edit self, test: Test, mention: Mention, place: Place, de
 
 // A line whose only tag is a value depends on that value, along with any wording such as "c/o".
 fn Parser.read_address_line(edit self, at: Size, depth: Int) -> Part fails Problem {
+  claim if succeeds { lines_depend_on_own_value([result]) }
+
   var parts = @read_parts(:address_line, depth)
   if not @eat(:line_break) {
     fail Problem { at, message: `an address needs an {end} on a line of its own` }

@@ -12,12 +12,14 @@ pub type Test =
   | is_one       // {if one days}
   | is_supplied  // It has no tag. An address line asks this about its only value.
 
+pub type WrittenTest = Test where it is not :is_supplied
+
 pub type Item =
   | wording(Text)
   | line_break
   | value(field: Text, conjunction: Conjunction)  // {name} or {either methods}
   | plural(field: Text, one: Text, other: Text)   // {plural days|day|days}
-  | open(test: Test, field: Text)
+  | open(test: WrittenTest, field: Text)
   | address    // {address}
   | otherwise  // {else}
   | close      // {end}
