@@ -2,7 +2,8 @@
 // so they can't act as tags.
 import ./fields { Fields }
 import ./letter_rules {
-  choice, gives_blank, goes, is_complete, segments, shows_value, text_of, markup_in, without_values,
+  choice, gives_blank, goes, is_complete, segments, shows_value, text_of, markup_in, values_in,
+  all_values, without_values,
 }
 import ./lists { Conjunction }
 import ./records { Record, Value }
@@ -33,6 +34,13 @@ pub fn write(template: Template, record: Record) -> Text fails Unfinished {
     markup_in(result) == markup_in(without_values(stretches))
   } by {
     letter_rules.values_add_no_markup(stretches)
+  }
+
+  // **No value is closed up.** The letter shows all that it would if every address line stayed.
+  claim if succeeds {
+    values_in(stretches) == all_values(template.parts, template, record)
+  } by {
+    letter_rules.no_value_is_left_out(template.parts, template, record)
   }
 
   var draft = Draft {}
