@@ -28,6 +28,11 @@ pub fn write(template: Template, record: Record) -> Text fails Unfinished {
   // **The whole letter.** Each value is escaped, and only the lines that go are left out.
   claim if succeeds { result == letter_rules.letter(template, record) }
 
+  // A complete record gets its letter, unless that would be over 4 MiB.
+  claim if is_complete(template.parts, template.declared, record) {
+    succeeds == (letter_rules.letter(template, record).size <= 4 * 1024 * 1024)
+  }
+
   // **Data isn't markup.** Each angle bracket and quote in an HTML letter is the template's own.
   spec stretches = segments(template.parts, template, record)
   claim if succeeds and template.style.output is :html {
@@ -60,6 +65,11 @@ fn Draft.add_parts(edit self, parts: [Part], template: Template, record: Record)
   }
 
   claim if fails { fails Unfinished.too_large and @text.size > max_letter_size }
+  claim if succeeds and old @text.size <= max_letter_size { @text.size <= max_letter_size }
+  claim if fails and old @missing.is_empty() and is_complete(parts, template.declared, record) {
+    old @text.size + text_of(segments(parts, template, record), template.style.output).size
+      > max_letter_size
+  }
 
   for at, part in parts {
     // The text is the letter so far.
