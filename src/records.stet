@@ -8,7 +8,21 @@ pub type Value = text(Text) | count(Int) | flag(Bool) | list(List<Text>)
 // A field that was left out, null or blank has no entry.
 pub type Record = Map<Text, Value>
 
+spec fn kind_of(value: Value) -> Kind {
+  match value {
+    :text(_) => :text
+    :count(_) => :count
+    :flag(_) => :flag
+    :list(_) => :list
+  }
+}
+
 pub fn parse(source: [u8], declared: Fields) -> Record fails json.Error {
+  // The template was checked for these kinds, so the record mustn't have any other.
+  claim if succeeds {
+    every name, value in result { declared.get(name)?.kind == kind_of(value) }
+  }
+
   document = json.parse(source)
   if json.has_lone_surrogate(source) {
     fail document.root().error("has half of a surrogate pair")  // It would be read as U+FFFD.

@@ -50,3 +50,24 @@ test "a value that doesn't fit its field is refused" {
 
 expect complaint(`{"nmae": "Ann"}`) == `"nmae": isn't a declared field`
 expect complaint(`{"items": ["gas", " "]}`) == `"items[1]": is blank`
+
+// Plain text has no escapes, so this is all that keeps a value from adding lines to a letter. And a
+// line stays for any value, so a blank one would leave a gap.
+test "no character makes a value that's blank, or that has a line break or a control character" {
+  var kept = 0
+  for code in 0..0x10000 {
+    character = Char.of(u32(code)) else continue  // a surrogate
+    for text in ["{character}", "a{character}b"] {
+      source = json.object().text("name", text).finish()
+      record = record_of(source) catch _ { continue }
+      some(:text(value)) = record.get("name") else continue
+      expect not value.is_blank()
+      expect value.chars.all(
+        c => Int(c) >= 0x20 and Int(c) is not 0x7f..=0x9f | 0x2028..=0x202e | 0x2066..=0x2069
+      )
+      kept += 1
+    }
+  }
+
+  expect kept > 120_000
+}
