@@ -4,6 +4,7 @@ import html
 import random
 import ./helpers { submission }
 import ./letters
+import ./markup
 import ./records
 import ./templates
 
@@ -45,6 +46,7 @@ test "a body is refused if a browser would take its value for code, or for part 
   body = each(
     `<!-- --!> <script> -->{name}</script>`,
     `</ a="><script>">{name}</script>`,
+    `</a ="><script>">{name}</script>`,
     `<plaintext></plaintext>{name}`,
     `<![CDATA[ > <script> ]]>{name}</script>`,
     `<title><a href="</title><script>">{name}</script>`,
@@ -61,13 +63,14 @@ test "a body is refused if a browser would take its value for code, or for part 
 }
 
 // Only a browser's tree shows these, so the tokenizer can't confirm them. It skips a <style> in the
-// first three places. In the last, the <div> keeps the script from ending.
+// first three places. In the others, the <div> keeps the element from ending.
 test "a body is refused if the elements around a script or a style could let its value in" {
   body = each(
     `<select><style><script></style>{name}</script>`,
     `<frameset><style><frame src="</style>{name}">`,
     `<template><col><style><col span="</style>{name}">`,
     `<svg><script><desc><div></script></div></desc>{name}</script>`,
+    `<svg><style><desc><div></style></div></desc>{name}</style>`,
   )
   expect not check_body(body)
 }
@@ -87,6 +90,51 @@ test "the HTML that letters are really written in is accepted" {
     `<![CDATA[<b>a</b>]]>{name}`,
   )
   expect check_body(body)
+}
+
+test "a value can't stand in an element whose content isn't HTML" {
+  name = each("script", "style", "xmp", "iframe", "noembed", "noframes", "noscript", "plaintext")
+  after = each("", " ", "\t", "\n", "\r", "\u{c}", "/")
+  expect not check_body("<{name}{after}>\{name}</{name}>")
+}
+
+// Returns every way to put five of the scraps in a row.
+fn rows_of(scraps: [Text]) -> List<Text> {
+  var rows: List<Text> = [""]
+  for _ in 0..5 {
+    rows = rows.flat_map(row => scraps.map(scrap => row + scrap))
+  }
+
+  rows
+}
+
+fn size_of_first_token(source: Str) -> Int {
+  var page = html.tokenizer(source)
+  _ = page.next()
+  page.position
+}
+
+test "a tag ends where a browser ends it" {
+  space = each(" ", "\t", "\n", "\r", "\u{c}")
+  opening = each("<a", "<a ", "</a ")
+  for row in rows_of([space, "/", "=", `"`, "'", "a", "a="]) {
+    source = opening + row + `>">'>`
+    expect markup.split(source)[0].source == source[..size_of_first_token(source)]
+  }
+}
+
+test "a comment or a declaration ends where a browser ends it, or else is refused" {
+  opening = each("<!--", "<!", "<?", "</ ", "<!DOCTYPE ")
+  for row in rows_of(["-", "--", "!", ">", `a="`]) {
+    source = "{opening}{row} -->"
+    first = copy markup.split(source)[0]
+    ending = size_of_first_token(source)
+    if first.kind is :unclosed {
+      expect source[..ending].ends_with("--!>")
+    } else {
+      expect first.source == source[..ending]
+    }
+  }
 }
 
 // Each of these changes how a browser reads what follows.

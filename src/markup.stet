@@ -82,7 +82,7 @@ fn read_end_tag(edit input: scan.Scanner) -> Kind? {
   // With no name it isn't a tag, so no quote can hide its end.
   if not (try input.peek_byte()).is_letter() { return read_declaration(edit input) }
 
-  name = input.rest[..input.rest.find_in(name_end) else input.remaining()]
+  name = input.eat_until_one_of(name_end)
   if skip_attributes(edit input) { :end_tag(name) } else { none }
 }
 
