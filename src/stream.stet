@@ -33,6 +33,22 @@ spec fn record_number(reply: Reply) -> Int? {
   }
 }
 
+spec fn is_explained(rejected: Rejected, template: Template, request: Request) -> Bool {
+  if request.damage is not none { return rejected.reason is :invalid }
+  record = records.parse(request.argument, template.declared) catch _ {
+    return rejected.reason is :invalid
+  }
+
+  _ = letters.write(template, record) catch unfinished {
+    return match unfinished {
+      :missing(names) => rejected.reason is :missing and rejected.missing == names
+      :too_large => rejected.reason is :too_large
+    }
+  }
+
+  false
+}
+
 pub fn Stream.answer(edit self, request: Request) -> Reply {
   // **One answer each.** A record gets a letter or a rejection, with the next number, and no other
   // request gets either.
@@ -55,6 +71,15 @@ pub fn Stream.answer(edit self, request: Request) -> Reply {
     }
   }
 
+  // A rejection has the version in use, and gives the reason why that couldn't make a letter.
+  claim if result is :rejected(rejected) {
+    if old @current is some(template) {
+      rejected.version == template.version and is_explained(rejected, template, request)
+    } else {
+      rejected.version is none and rejected.reason is :no_template
+    }
+  }
+
   // Only a marker changes the template in use. It brings in the one that it names, or else none.
   claim if request.verb is not :switch { identical(@current, old @current) }
   claim if request.verb is :switch and @current is some(template) {
@@ -62,6 +87,9 @@ pub fn Stream.answer(edit self, request: Request) -> Reply {
   }
 
   claim (result is :switched(_)) == (request.verb is :switch and @current is not none)
+  claim if result is :switched(switched) {
+    @current?.version == switched.version and switched.from_record == @record_count + 1
+  }
 
   // Only an accepted template is kept for a marker, and its version is a new one.
   claim if request.verb is not :template { identical(@staged, old @staged) }
