@@ -62,7 +62,7 @@ A value that's left out, null or blank is missing, and that rejects the record i
 | `{address}` … `{end}` | The lines between, without those that come out blank. A line whose only tag is a missing optional value goes too, with its wording. HTML has [more rules](#addresses-in-html). These two tags need lines of their own. |
 | `\{`, `\}`, `\\` | A brace or a backslash. |
 
-A line that only opens or closes passages leaves no gap. An optional field may be printed or counted only inside an `{if}` on it, or printed as the only tag of an address line. An `html` body is written in HTML, and its tags in braces may stand only in ordinary text, so not in an attribute, a comment, a script or a style.
+A line that only opens or closes passages leaves no gap. An optional field may be printed or counted only inside an `{if}` on it, or printed as the only tag of an address line. An `html` body is written in HTML, and its tags in braces may stand only in ordinary text, so not in an attribute, a comment, a script or a style. A title or a text area is fine, as in `<title>Bill for {name}</title>`. HTML that a browser could read in a way that leaves one of the others open is refused too, and NOTES.md lists those cases.
 
 ### Addresses in HTML
 A line's own wording is what stands outside its tags in braces and its passages. In an `html` letter, an address line also goes when all three of these are so:
@@ -78,11 +78,16 @@ The server doesn't guess at end tags that HTML lets you leave out, such as `</li
 A line may have 1 MiB, a body 256 KiB and a letter 4 MiB, and passages may nest 64 deep. A client that doesn't read its replies can get 16 MiB ahead, so read as you send if a batch is larger. There's no sign-in or encryption, so listen only where the billing team alone can connect.
 
 ## What's proved
-- A template is accepted only if each of its tags names a declared field of a suitable kind, and its optional fields are used only as described above. Parsing the body into tags is only tested.
-- A letter is made only if the record has every value that's printed in it or that chooses one of its passages. The singular is chosen for exactly one. Reading a record's JSON, including which values are blank, is only tested, and so is the reason that a rejection gives.
-- The checks that close up an address line never pick one that would print a value, or that lacks a value that isn't optional. That only those lines go, which empty lines they pick, and which HTML tags stay, are only tested.
-- Each record is answered with one letter or one rejection that has the next number, and the connection sends one reply for each line before it reads another. Splitting the bytes into lines, and writing the replies as JSON, are only tested.
-- A letter is made from its own record and the template in use, whose version it carries. Only a marker changes that template, to the one that it names or to none, and no version is accepted twice on a connection.
-- No record is given to the template parser. The function that escapes a value for HTML writes no angle bracket or quote. That each value goes through it, and lands in ordinary text, is only tested.
+The proofs about letters begin with a template and a record that have been parsed. **Parsing a body into its wording, tags, passages and address lines is only tested. So is reading a record's JSON,** including which values are blank, and that none has a line break or a control character. src/letter_rules.stet has the rules for letters, written apart from the code that follows them.
 
-The rest is only tested: a letter's exact wording, which passage an `{if}` chooses, list punctuation and the limits. Generated templates, addresses and streams are compared with a plain model, and test/run.py puts 100,000 records, many clients and the largest requests through the built server.
+- A template is accepted only if each of its tags names a declared field of a suitable kind, and its optional fields are used only as described above. A record that's read has only declared fields, with values of their kinds. That a good template is accepted is only tested.
+- A letter is made only if the record has every value that's printed in it or that chooses one of its passages. Such a record does get its letter, unless that would be over 4 MiB.
+- A letter's text is exactly the template's wording and the record's values, in order. Each `{if}` and plural chooses as the table above says, and counts and lists are punctuated as described.
+- Every value in an `html` letter is escaped, and each angle bracket and quote in the letter is the template's own. No record is given to the template parser. **That a value lands in ordinary text is only tested,** against a separate HTML tokenizer. That builds no tree, so the few cases that need one are examples that were worked out by hand.
+- A letter shows every value that it would show if no address line were closed up, and closing up never hides a missing one. A line goes in just two cases: its only tag is an optional value that's missing, or its tags and passages give nothing and its own wording was judged to be bare. Judging that wording, and choosing the HTML tags that stay in the line's place, are only tested.
+- Each record is answered with one letter or one rejection that has the next number, and the connection sends one reply for each line before it reads another. A rejection has the version in use, and the `reason` for the step that failed. Which fields it names as missing is only tested, and so are splitting the bytes into lines and writing the replies as JSON.
+- A letter is made from its own record and the template in use, whose version it carries. Only a marker changes that template, to the one that it names or to none, and no version is accepted twice on a connection. That each connection has a stream of its own is only tested.
+
+A proof is about the calls that return, so it doesn't rule out a panic or running out of memory.
+
+The limits on a line, a body and nesting are only tested. No test fills the server or the 16 MiB that a client may get ahead. Generated templates, addresses and streams are compared with a plain model, and test/run.py puts 100,000 records, many clients and the largest requests through the built server.

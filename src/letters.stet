@@ -2,8 +2,8 @@
 // so they can't act as tags.
 import ./fields { Fields }
 import ./letter_rules {
-  choice, gives_blank, goes, is_complete, segments, shows_value, text_of, markup_in, values_in,
-  all_values, without_values,
+  all_values, choice, gives_blank, goes, is_complete, markup_in, segments, shows_value, text_of,
+  values_in, without_values,
 }
 import ./lists { Conjunction }
 import ./records { Record, Value }
