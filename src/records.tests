@@ -48,6 +48,10 @@ test "a value that doesn't fit its field is refused" {
   expect record_of(source) fails json.Error { .. }
 }
 
+test "a long account number isn't taken for a count" {
+  expect complaint(`{"days": "40001234567890123"}`) == `"days": must be a whole number, 0 or more`
+}
+
 expect complaint(`{"nmae": "Ann"}`) == `"nmae": isn't a declared field`
 expect complaint(`{"items": ["gas", " "]}`) == `"items[1]": is blank`
 

@@ -37,6 +37,7 @@ test "a damaged submission is refused" {
   source = each(
     `{"version": 1, "output": "text", "fields": {}}`,
     `{"version": 0, "output": "text", "fields": {}, "body": ""}`,
+    `{"version": "40001234567890123", "output": "text", "fields": {}, "body": ""}`,
     `{"version": 1, "output": "text", "body": ""}`,
     `{"version": 1, "output": "text", "fields": {}, "body": "", "serial_coma": false}`,
     `{"version": 1, "output": "text", "fields": {}, "body": "\ud800"}`,
