@@ -75,3 +75,26 @@ test "no character makes a value that's blank, or that has a line break or a con
 
   expect kept > 120_000
 }
+
+test "a field takes only the JSON of its own kind, and keeps its value" (number: Int) {
+  for digits in ["{number}", "{Int.max_value()}"] {
+    count = digits.to_int() else panic("these are an Int's digits")
+    sent: List<(Text, Text, Value?)> = [
+      ("name", "\"{digits}\"", Value.text(digits)),
+      ("days", digits, if count >= 0 { Value.count(count) } else { none }),
+      ("late", "{count > 0}", Value.flag(count > 0)),
+      ("items", "[\"{digits}\"]", Value.list([digits])),
+    ]
+
+    for (field, _, _) in sent {
+      for (suited_field, spelling, value) in sent {
+        source = "\{\"{field}\": {spelling}}"
+        if field == suited_field and value is some(expected) {
+          expect record_of(source).get(field) == expected
+        } else {
+          expect record_of(source) fails json.Error { .. }
+        }
+      }
+    }
+  }
+}
