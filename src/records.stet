@@ -2,6 +2,7 @@
 import json
 import unicode
 import ./fields { Fields, Kind }
+import ./strict_json
 
 pub type Value = text(Text) | count(Int) | flag(Bool) | list(List<Text>)
 
@@ -43,7 +44,7 @@ fn read_value(node: json.Node, kind: Kind) -> Value? fails json.Error {
 
   match kind {
     :text => :text(try read_text(node))
-    :count => :count(node.int(min: 0))
+    :count => :count(strict_json.int(node, min: 0))
     :flag => :flag(node.bool())
     :list => :list(node.list(f: item => read_text(item) else fail item.error("is blank")))
   }

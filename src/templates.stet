@@ -4,6 +4,7 @@ import scan
 import ./agreement
 import ./fields { Fields }
 import ./open_markup
+import ./strict_json
 import ./syntax { Part }
 import ./tokens { Problem }
 
@@ -68,7 +69,7 @@ fn read_submission(source: [u8]) -> Submission fails json.Error {
 
   document.deny_unknown_names(["version", "fields", "output", "serial_comma", "body"])
   Submission {
-    version: document.at("version").int(min: 1),
+    version: strict_json.int(document.at("version"), min: 1),
     declared: fields.from_json(document.at("fields")),
     style: Style {
       output: document.at("output").decode<Output>(),
