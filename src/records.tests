@@ -17,7 +17,7 @@ test "each kind of value is read" {
 }
 
 test "null and blank text count as missing" {
-  value = each(`null`, `""`, `" \t\n"`, `"\u00a0"`, `"\u200b \ufeff"`)
+  value = each(`null`, `""`, `" \t\n"`, `"\u00a0"`, `"\u200b \ufeff"`, `"\u2800"`)
   expect record_of(`{"name": VALUE}`.replace("VALUE", value)).is_empty()
 }
 
