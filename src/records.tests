@@ -76,6 +76,35 @@ test "no character makes a value that's blank, or that has a line break or a con
   expect kept > 120_000
 }
 
+fn characters_with(property: Str) -> List<Char> {
+  ranges = unicode.property_ranges(property) else panic("Unicode has this property")
+  var characters = List<Char>()
+  for range in ranges.chunks(2) {
+    for code in range[0]..=range[1] {
+      characters.push(Char.of(u32(code)) else panic("a surrogate has none of these properties"))
+    }
+  }
+
+  characters
+}
+
+fn has_name(text: Str) -> Bool {
+  record = record_of(json.object().text("name", text).finish()) catch _ { return false }
+  record.has("name")
+}
+
+// Unicode has no property for the last three, which are symbols and marks that are drawn as a gap.
+test "a name needs something to see, and a letter or a digit of any script will do" {
+  unseen = Set.of(
+    ["White_Space", "Default_Ignorable_Code_Point", "Control", "Format"].flat_map(characters_with)
+      + ['\u{2800}', '\u{16fe4}', '\u{1d159}']
+  )
+  expect unseen.keys().filter(c => has_name("{c} {c}")).map(c => Int(c).hex(4)) == []
+
+  seen = ["Letter", "Number", "Punctuation", "Symbol"].flat_map(characters_with)
+  expect seen.filter(c => not unseen.has(c) and not has_name("{c}")) == []
+}
+
 test "a field takes only the JSON of its own kind, and keeps its value" (number: Int) {
   for digits in ["{number}", "{Int.max_value()}"] {
     count = digits.to_int() else panic("these are an Int's digits")
