@@ -15,7 +15,7 @@ None.
 
 ## Other rules
 - A text value is trimmed, and each tab or line break in it becomes a space, so data can't add lines to a letter.
-- Text that has only spaces and invisible characters is blank.
+- Text that has only spaces and invisible characters is blank. Those include Unicode's format characters and the blank braille cell.
 - A record is `invalid` if it has an undeclared or repeated field, a value of the wrong kind, a blank item in a list, a control character, a character that overrides the text's direction, or half of a surrogate pair. That holds even if its letter wouldn't use the value.
 - An empty list is missing where it would be printed. It's still a count of none for a plural, and a no for an `{if}`.
 - A missing flag or count that isn't optional rejects the record at its `{if}`. It's never taken for a no.

@@ -61,11 +61,18 @@ fn read_text(node: json.Node) -> Text? fails json.Error {
       fail node.error("has a control character")
     } else {
       line.push_char(c)
-      is_visible = is_visible or not (c.is_space() or unicode.is_default_ignorable(c))
+      is_visible = is_visible or not is_invisible(c)
     }
   }
 
   if is_visible { unicode.trim(line) } else { none }
+}
+
+fn is_invisible(c: Char) -> Bool {
+  c.is_space()
+    or unicode.is_default_ignorable(c)
+    or unicode.category(c) is :format
+    or c is '\u{2800}' | '\u{16fe4}' | '\u{1d159}'  // a blank in braille, Khitan and music
 }
 
 fn is_break(c: Char) -> Bool { c is '\t' | '\n' | '\r' | '\u{85}' | '\u{2028}' | '\u{2029}' }
