@@ -94,7 +94,7 @@ test "an HTML template can't put a value where escaping wouldn't protect it" {
 }
 
 expect mistakes("a:text", "<svg>\n<style><a b='</style>\{a}'>", output: "html")
-  == ["1:1 the HTML that begins <style><a b='</style> can be read in more than one way"]
+  == ["2:1 the HTML that begins <style><a b='</style> can be read in more than one way"]
 
 test "a picture counts for all that follows it, even from a passage or an address" {
   picture = each(`{if n}<svg>{end}`, `{if n}{else}<svg>{end}`, "\{address}\n<svg>\n\{end}\n")
@@ -116,3 +116,9 @@ test "a title's end tag doesn't count if a letter could leave it out" {
 
 expect mistakes("a:text", `<img src={a}>`, output: "html")
   == ["1:1 the HTML that begins <img src= must be closed before the next tag in braces"]
+
+test "a mistake in the HTML is reported where it stands, far into the wording" {
+  body = "<p>Hello</p>\n".repeat(30) + `<p><a href="{a}">Pay</a></p>`
+  expect mistakes("a:text", body, output: "html")
+    == [`31:4 the HTML that begins <a href=" must be closed before the next tag in braces`]
+}
