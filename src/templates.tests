@@ -122,3 +122,42 @@ test "a mistake in the HTML is reported where it stands, far into the wording" {
   expect mistakes("a:text", body, output: "html")
     == [`31:4 the HTML that begins <a href=" must be closed before the next tag in braces`]
 }
+
+// None of these is a mistake. Several are shorter or longer in a letter than in the body.
+table Filler    | source: Str {
+  words         | "Chère cliente, "
+  line_break    | "\n"
+  crlf          | "\r\n"
+  element       | "<p>a</p>"
+  escapes       | `\{\}\\ \ `
+  value         | `{a}`
+  plural        | `{plural n| é | ées }`
+  passage       | "\n  \{if n} \nb\n\{end}\n"
+  address       | "\n\{address}\n<p>\{unit}\n\{end}\n"
+  empty_address | "\n\{address}\n\{end}\n"
+}
+
+// The ^ stands just before the mistake.
+const blunders: List<Text> = [
+  `^{nmae}`,
+  `^{a!}`,
+  `^{else}`,
+  `^<a href="{a}">`,
+  `^&am{a}`,
+  `{if n}\{é^<b {end}`,
+  `{plural n| é^<b |c}`,
+  `{ plural n | é | é^<b }`,
+  "\n\{address}\né^<b \{unit}>\n\{end}\n",
+  "<title>\n\{address}\néé<b>^<a b='</title>'>\{unit}\n\{end}\n",
+]
+
+test "a mistake is reported once, where it stands, whatever comes before it" (lead: List<Filler>) {
+  for blunder in blunders {
+    marked = lead.map(filler => filler.source).join("") + blunder
+    before = marked.cut('^').0
+    line = before.count("\n") + 1
+    column = (before.cut_last('\n').1 else before).char_count() + 1
+    found = mistakes("a:text unit:text? n:count", marked.replace("^", ""), output: "html")
+    expect found.map(mistake => "{mistake.cut(' ').0}") == ["{line}:{column}"]
+  }
+}
