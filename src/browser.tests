@@ -31,7 +31,7 @@ fn with_scripts_on(letter: Str) -> Text { letter.replace("noscript", "noembed") 
 
 // Returns false if the body is refused.
 fn check_body(body: Str) -> Bool {
-  source = submission("name:text yes:flag no:flag", body, output: "html")
+  source = submission("name:text unit:text? yes:flag no:flag", body, output: "html")
   template = templates.parse(source) catch _ { return false }
   record = records.parse(`{"name": "Ann&Bo", "yes": true, "no": false}`, template.declared)
   letter = letters.write(template, record)
@@ -194,12 +194,13 @@ fn draw_wording(edit rng: random.Rng, depth: Int) -> Text {
   wording
 }
 
-// What stands before and after a stretch of wording. The last is an address line that goes.
+// What stands before and after a stretch of wording. The last two are address lines that go.
 const frames: List<(Text, Text)> = [
   ("", ""),
   (`{if yes}`, `{end}`),
   (`{if no}`, `{end}`),
   ("\n\{address}\n", "\{if no}\{end}\n\{end}\n"),
+  ("\n\{address}\n", "\{unit}\n\{end}\n"),
 ]
 
 // Most wording is refused, so a body grows by whatever is accepted.

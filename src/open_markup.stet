@@ -43,13 +43,17 @@ fn Context.check_parts(edit self, parts: [Part], is_certain: Bool, edit problems
       :wording(wording) => if @find_fault(wording.text, is_certain) is some(fault) {
         opening = wording.text[fault.at..].first_bytes(40)
         message = "the HTML that begins {opening} {fault.flaw.complaint}"
-        problems.push(Problem { at: wording.at, message })
+        problems.push(Problem { at: wording.offset_in_body(fault.at), message })
       }
       :value(_, _) => {}
       :address_line(line) => @check_parts(line.parts, false, edit problems)
       :passage(passage) => {
         @check_parts(passage.then, false, edit problems)
-        @check_parts(passage.otherwise, false, edit problems)
+
+        // What remains of an address line is some of its tags, which have just been checked.
+        if passage.test is not :is_supplied {
+          @check_parts(passage.otherwise, false, edit problems)
+        }
       }
     }
   }

@@ -7,7 +7,16 @@ import ./tokens { Problem, Test, Token, WrittenTest }
 // A place where the template names a field. `at` is a byte offset in the body.
 pub data Mention { field: Text, at: Size }
 
-pub data Wording { text: Text, at: Size }
+// `at` is a byte offset in the body. The text runs on from there, apart from its `skips`.
+pub data Wording { text: Text, at: Size, skips: List<Skip> = [] }
+
+// Where wording goes on after something that only the body has, such as an escape's backslash.
+pub data Skip { in_text: Size, in_body: Size }
+
+pub fn Wording.offset_in_body(self, in_text: Size) -> Size {
+  skip = @skips.last_where(skip => skip.in_text <= in_text) else return @at + in_text
+  skip.in_body + (in_text - skip.in_text)
+}
 
 // The letter has `then` if the field passes the test, and `otherwise` if it doesn't.
 pub data Passage { test: Test, mention: Mention, then: List<Part>, otherwise: List<Part> }
@@ -104,8 +113,8 @@ fn Parser.read_part(edit self, edit parts: List<Part>, place: Place, depth: Int)
     :plural(field, one, other) => parts.push(:passage(Passage {
       test: :is_one,
       mention: Mention { field, at },
-      then: [:wording(Wording { text: one, at })],
-      otherwise: [:wording(Wording { text: other, at })],
+      then: [:wording(Wording { text: one.text, at: one.at })],
+      otherwise: [:wording(Wording { text: other.text, at: other.at })],
     }))
     :open(test, field) => parts.push(@read_passage(test, Mention { field, at }, place, depth + 1))
     :address => {
@@ -153,11 +162,11 @@ fn Parser.read_address_line(edit self, at: Size, depth: Int) -> Part fails Probl
   claim if succeeds { lines_depend_on_own_value([result]) }
 
   var parts = @read_parts(:address_line, depth)
-  if not @eat(:line_break) {
+  if @peek()?.item is not some(:line_break) {
     fail Problem { at, message: `an address needs an {end} on a line of its own` }
   }
 
-  add_wording(edit parts, "\n", at)
+  @read_part(edit parts, :address_line, depth)
   tags = parts.filter(part => part is not :wording(_))
   wording = own_wording(parts)
   is_bare = closing_up.is_bare(wording, not tags.is_empty(), @output)
@@ -188,6 +197,8 @@ fn Parser.eat(edit self, item: tokens.Item) -> Bool {
 // Wording that no tag interrupts is kept as one part.
 fn add_wording(edit parts: List<Part>, text: Str, at: Size) {
   if not parts.is_empty() and edit parts[parts.size - 1] is :wording(last) {
+    end = last.text.size
+    if last.offset_in_body(end) != at { last.skips.push(Skip { in_text: end, in_body: at }) }
     last.text.add(text)
   } else {
     parts.push(:wording(Wording { text, at }))

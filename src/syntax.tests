@@ -9,7 +9,9 @@ test "a body is split into wording and values" {
 }
 
 test "a backslash escapes only braces and itself" {
-  expect parse(`\{a\} \\ C:\new\`, :text) == [wording(`{a} \ C:\new\`, 0)]
+  expect parse(`\{a\} \\ C:\new\`, :text) is [:wording(it)]
+    and it.text == `{a} \ C:\new\`
+    and it.at == 0
 }
 
 test "a mistake is reported where it stands" {

@@ -14,11 +14,14 @@ pub type Test =
 
 pub type WrittenTest = Test where it is not :is_supplied
 
+// One of a plural's two forms. `at` is a byte offset in the body.
+pub data Form { text: Text, at: Size }
+
 pub type Item =
   | wording(Text)
   | line_break
   | value(field: Text, conjunction: Conjunction)  // {name} or {either methods}
-  | plural(field: Text, one: Text, other: Text)   // {plural days|day|days}
+  | plural(field: Text, one: Form, other: Form)   // {plural days|day|days}
   | open(test: WrittenTest, field: Text)
   | address    // {address}
   | otherwise  // {else}
@@ -73,33 +76,35 @@ fn read_token(edit input: scan.Scanner) -> Token fails Problem {
     fail Problem { at, message: `this { isn't closed, so add } or write \{ to print it` }
   }
 
-  item = parse_tag(inside)
+  item = parse_tag(inside, at + 1)
     else fail Problem { at, message: "\{{inside.first_bytes(80)}} isn't a tag" }
   Token { at, item }
 }
 
-// A backslash escapes a brace or another backslash, and otherwise stands for itself.
+// A backslash escapes a brace or another backslash, and otherwise stands for itself. It ends the
+// token, so that each byte of a token's text is as far from its start as it is in the body.
 fn read_wording(edit input: scan.Scanner) -> Text {
-  var wording = ""
-  loop {
-    wording.add(input.eat_until_one_of(special))
-    if not input.eat("\\") { return wording }
+  plain = input.eat_until_one_of(special)
+  if not input.eat("\\") { return plain }
+  if input.eat(`{`) { return plain + `{` }
+  if input.eat("}") { return plain + "}" }
 
-    if input.eat(`{`) {
-      wording.add(`{`)
-    } else if input.eat("}") {
-      wording.add("}")
-    } else {
-      _ = input.eat("\\")
-      wording.add("\\")
-    }
-  }
+  _ = input.eat("\\")
+  plain + "\\"
 }
 
-fn parse_tag(inside: Str) -> Item? {
+fn trimmed_form(source: Str, at: Size) -> Form {
+  Form { text: source.trim(), at: at + source.size - source.trim_start().size }
+}
+
+// `at` is where `inside` begins in the body.
+fn parse_tag(inside: Str, at: Size) -> Item? {
   if inside.split('|').list() is [head, one, other] {
     ["plural", field] = head.words().list() else return none
-    return if fields.is_name(field) { :plural(field, one.trim(), other.trim()) } else { none }
+    if not fields.is_name(field) { return none }
+
+    one_at = at + head.size + 1
+    return :plural(field, trimmed_form(one, one_at), trimmed_form(other, one_at + one.size + 1))
   }
 
   match inside.words().list() {
