@@ -75,6 +75,17 @@ test "a body is refused if the elements around a script or a style could let its
   expect not check_body(body)
 }
 
+test "a body is refused if Outlook would take its value for a style, or for part of a tag" {
+  body = each(
+    `<!--[if mso]><style><![endif]-->{name}<!--[if mso]></style><![endif]-->`,
+    `<!--[if mso]><a href=<![endif]-->{name}<!--[if mso]>><![endif]-->`,
+    `<!-- [IF gte mso 9]><a href=<![ENDIF] -->{name}`,
+    `<!--[if mso]><style><!-->{name}`,
+    `<!--[if mso]><!--[if mso]><style>-->{name}`,
+  )
+  expect not check_body(body)
+}
+
 test "the HTML that letters are really written in is accepted" {
   body = each(
     `<title>Bill for {name}</title>`,
@@ -82,6 +93,9 @@ test "the HTML that letters are really written in is accepted" {
     `<title>Bill</title><!-- <title>Old</title> -->{name}`,
     `<svg><title>Logo</title></svg>{name}`,
     `<!--[if mso]><style>p > b \{\}</style><![endif]--><!--[if !mso]><!-->{name}<!--<![endif]-->`,
+    `<!--[if mso | IE]><table><tr><td><![endif]-->{name}<!--[if mso | IE]></table><![endif]-->`,
+    `<!--[if mso]><noscript><xml><o:AllowPNG/></xml></noscript><![endif]-->{name}`,
+    `<!--[if mso]><i>&nbsp;</i><![endif]--><!--[if !mso]><!-- the rest -->{name}<!--<![endif]-->`,
     `<script>if (a <b) w("<p>")</script>{name}`,
     `<script>if (a <b) w("<p>")</script><svg><text>{name}</text></svg>`,
     `<svg><style>g > a \{\}</style><style><![CDATA[ g > a \{\} ]]></style></svg>{name}`,
