@@ -29,13 +29,30 @@ fn count_names(letter: Str) -> Int {
 // The tokenizer has scripts turned off. With them on, a <noscript> is read as a <noembed> is.
 fn with_scripts_on(letter: Str) -> Text { letter.replace("noscript", "noembed") }
 
+// Outlook reads what's inside a comment that's meant for it.
+fn as_in_outlook(letter: Str) -> Text {
+  var page = html.tokenizer(letter), start = page.position
+  while page.next() is some(token) {
+    if token is :comment(_)
+        and letter[start..page.position].strip_prefix("<!--[if mso]>") is some(it) {
+      return as_in_outlook(
+        letter[..start] + it.trim_suffix("<![endif]-->") + letter[page.position..]
+      )
+    }
+
+    start = page.position
+  }
+
+  letter
+}
+
 // Returns false if the body is refused.
 fn check_body(body: Str) -> Bool {
   source = submission("name:text unit:text? yes:flag no:flag", body, output: "html")
   template = templates.parse(source) catch _ { return false }
   record = records.parse(`{"name": "Ann&Bo", "yes": true, "no": false}`, template.declared)
   letter = letters.write(template, record)
-  for reading in [letter, with_scripts_on(letter)] {
+  for reading in [letter, with_scripts_on(letter), as_in_outlook(letter)] {
     expect "{count_names(reading)} in {reading}" == "{letter.count("Ann&amp;Bo")} in {reading}"
   }
 
@@ -158,18 +175,19 @@ const settings: List<Text> = [
 ]
 
 // Each of these seems to hide what's inside it.
-table Cover   | start: Str    | end: Str {
-  comment     | "<!--"        | "-->"
-  declaration | "<!"          | ">"
-  cdata       | "<![CDATA["   | "]]>"
-  not_a_tag   | `</ a="`      | `">`
-  attribute   | `<a href="`   | `">`
-  end_tag     | `</a b='`     | `'>`
-  script      | "<script>"    | "</script>"
-  style       | "<STYLE>"     | "</style>"
-  xmp         | "<xmp>"       | "</xmp>"
-  noscript    | "<noscript>"  | "</noscript>"
-  plaintext   | "<plaintext>" | "</plaintext>"
+table Cover   | start: Str      | end: Str {
+  comment     | "<!--"          | "-->"
+  conditional | "<!--[if mso]>" | "<![endif]-->"
+  declaration | "<!"            | ">"
+  cdata       | "<![CDATA["     | "]]>"
+  not_a_tag   | `</ a="`        | `">`
+  attribute   | `<a href="`     | `">`
+  end_tag     | `</a b='`       | `'>`
+  script      | "<script>"      | "</script>"
+  style       | "<STYLE>"       | "</style>"
+  xmp         | "<xmp>"         | "</xmp>"
+  noscript    | "<noscript>"    | "</noscript>"
+  plaintext   | "<plaintext>"   | "</plaintext>"
 }
 
 // A browser may take one of these for the end of a cover.
