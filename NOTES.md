@@ -26,10 +26,9 @@ None.
 - Plurals and conjunctions are English. A plural's two forms are plain wording, and are trimmed.
 - An `html` body is refused if it has one of these, even where no value follows:
   - A comment that holds `--!>`, or a `<plaintext>`.
-  - `</title` inside a tag, a comment, a script or the like, while a title may be open, and the same for `textarea`. An end tag in a passage, an address line, a `<noscript>` or a CDATA section doesn't count as closing one.
-  - A `<noscript>` whose content leaves something open when it's read as HTML, or a CDATA section that does so after its first `>`.
+  - `</title` inside a tag, a comment, a script or the like, while a title may be open, and the same for `textarea`. An end tag in a passage, an address line, a `<noscript>`, a conditional comment or a CDATA section doesn't count as closing one.
+  - A `<noscript>` or one of Outlook's conditional comments whose content leaves something open when it's read as HTML, or a CDATA section that does so after its first `>`.
   - Anywhere after an `<svg>`, `<math>`, `<select>`, `<frameset>` or `<template>`, even one that has ended: a script, a style or the like whose content leaves something open when it's read as HTML, or a script or a style that holds `<` and then a letter.
-- Outlook's conditional comments count as comments, so the HTML inside them isn't checked.
 - In an HTML address line's own wording, `&nbsp;` and other character references count as words, so they keep a line whose passages are empty. So do a `<!DOCTYPE>`, a CDATA section and the content of a script, a style or the like. Only `<!-- … -->` is a comment.
 - When an address line goes, an end tag's partner is the nearest start tag of its name before it that has none yet. What only looks like a tag, inside a comment or a script, goes with the line. So does an end tag such as `</br>`, whose element never has one.
 - A line that's too long, or that the stream ends in the middle of, fails as its verb would: a record is rejected, a template is refused and a marker halts the stream.

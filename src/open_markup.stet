@@ -97,9 +97,25 @@ fn Context.content_as_html(self, piece: Piece) -> Text? {
     } else {
       none
     }
-    :text | :comment | :start_tag(_) | :end_tag(_) | :declaration | :unclosed => none
+    :comment => conditional_content(piece.source.lower_ascii())
+    :text | :start_tag(_) | :end_tag(_) | :declaration | :unclosed => none
   }
 }
+
+// Outlook reads the HTML in a comment such as <!--[if mso]><table><![endif]-->.
+fn conditional_content(comment: Str) -> Text? {
+  if not is_conditional(comment.trim_prefix("<!--")) { return none }
+
+  rest = try comment.cut_text("]>").1
+  content = rest.trim_suffix("-->")
+  if content.trim_end().strip_suffix("<![endif]") is some(before) { return before }
+
+  // An ordinary comment inside this one ends along with it, as in <!--[if !mso]><!-->.
+  if rest.cut_text("<!--") is (before, some(inner)) and not is_conditional(inner) { return before }
+  content
+}
+
+fn is_conditional(comment_text: Str) -> Bool { comment_text.trim_start().starts_with("[if") }
 
 // In SVG, an element that starts inside a script or a style can keep its end tag from ending it.
 fn Context.may_keep_code_open(self, piece: Piece) -> Bool {

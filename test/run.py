@@ -129,6 +129,7 @@ def check_largest_nested_html():
     after = "".join(f"</{name}>" for name in reversed(names)) + "]]>"
     assert outcome(before + "<b>" * (room // 3) + after) == "accepted"
     assert outcome("<![CDATA[>" * (room // 13) + "]]>" * (room // 13)) == "refused"
+    assert outcome("<!--[if a]>" * (room // 11) + "-->") == "refused"
     assert outcome("<noscript>" * (room // 21) + "</noscript>" * (room // 21)) == "refused"
 
 
