@@ -1,5 +1,6 @@
 // These tests run the real main on a simulated network and clock.
 import json
+import net
 import tasks
 import server/scenarios { checkpoint, send_sigterm, wait, write_bytes }
 import ./helpers { submission }
@@ -165,5 +166,44 @@ test "a shutdown doesn't wait for an idle client" with scenarios {
     expect since.exit_codes() == [0]
     expect checkpoint().at - since.at < 1000
     expect summarize(send("a", [])) == ["closed shutting_down"]
+  })
+}
+
+// ## Clients that take their time
+
+// Starts a stream of long letters. `send` always reads, and with a socket a test chooses when to.
+fn start_batch() -> net.Conn {
+  :ok(socket) = Net.connect("127.0.0.1", scenarios.port) else panic("the server is listening")
+  expect Net.write(socket, "{template(1, `{name}`.pad_end(20_000))}\nswitch 1\n") is :sent
+  socket
+}
+
+// Reads until the connection ends, and waits for `pause` after each 64 KB.
+fn read_replies(socket: net.Conn, pause: Duration = 0s) -> List<Text> {
+  var received = List<u8>()
+  while Net.read(socket, edit received, 64 << 10) is :ok(_) { wait(pause) }
+
+  received.utf8_lossy().lines().map(line => "{line}")
+}
+
+fn expect_whole_batch(replies: [Text], count: Int) {
+  expect replies.size == count + 3
+  for number in 1..=count {
+    expect summarize([replies[number + 1]])[0].trim() == "letter {number} 1 Ann"
+  }
+
+  expect summarize(replies.last_items(1)) == ["closed end"]
+}
+
+test "a client may take minutes to send its batch before it reads" with scenarios {
+  with_server(() => {
+    socket = start_batch()
+    for _ in 0..100 {
+      expect Net.write(socket, "{ann}\n") is :sent
+      wait(2s)
+    }
+
+    expect Net.write(socket, "end\n") is :sent
+    expect_whole_batch(read_replies(socket), 100)
   })
 }
