@@ -207,3 +207,27 @@ test "a client may take minutes to send its batch before it reads" with scenario
     expect_whole_batch(read_replies(socket), 100)
   })
 }
+
+// The client is never silent for a minute while it has more to send.
+type SendPause = Int where 0 <= it <= 59  // seconds
+type ReadPause = Int where 0 <= it <= 50  // minutes
+type BatchSize = Int where 1 <= it <= 12
+
+test "every record is answered, at whatever pace its client sends and reads" (
+  count: BatchSize,
+  send_pause: SendPause,
+  read_pause: ReadPause,
+  shuts_down: Bool,
+) with scenarios {
+  with_server(() => {
+    socket = start_batch()
+    for _ in 0..count {
+      wait(1s * send_pause)
+      expect Net.write(socket, "{ann}\n") is :sent
+    }
+
+    expect Net.write(socket, "end\n") is :sent
+    if shuts_down { Net.shutdown(socket) }
+    expect_whole_batch(read_replies(socket, 1m * read_pause), count)
+  })
+}
