@@ -231,3 +231,13 @@ test "every record is answered, at whatever pace its client sends and reads" (
     expect_whole_batch(read_replies(socket, 1m * read_pause), count)
   })
 }
+
+test "a client that reads nothing is kept for an hour, and no longer" with scenarios {
+  (pause, is_kept) = each((59m, true), (61m, false))
+  with_server(() => {
+    socket = start_batch()
+    expect Net.write(socket, "{ann}\n".repeat(12)) is :sent
+    wait(pause)
+    expect (Net.write(socket, "end\n") is :sent) == is_kept
+  })
+}

@@ -11,6 +11,7 @@ const max_read_ahead = 16 << 20
 pub const options: listener.Options = listener.Options {
   shutdown_timeout: 4s,
   request_read_timeout: 60s,
+  write_timeout: 1h,  // A client may send its whole batch, however slowly, before it reads.
   files_per_connection: 0,
   memory_per_connection: 64 << 20,  // the read-ahead, two templates and a reply, at their largest
   limits: tasks.Limits { cpu: :per_slice(10s), memory: 256 << 20 },
