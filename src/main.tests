@@ -241,3 +241,21 @@ test "a client that reads nothing is kept for an hour, and no longer" with scena
     expect (Net.write(socket, "end\n") is :sent) == is_kept
   })
 }
+
+// ## A shutdown in the middle of a batch
+
+test "a client that's still reading a long batch is told of a shutdown" with scenarios {
+  with_server(() => {
+    socket = start_batch()
+    expect Net.write(socket, "{ann}\n".repeat(200)) is :sent
+    (replies, _) = tasks.all(
+      () => read_replies(socket, 100ms),
+      () => {
+        wait(1s)
+        send_sigterm()
+      },
+    )
+
+    expect replies.last() == `{"type":"closed","reason":"shutting_down"}`
+  })
+}
