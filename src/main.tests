@@ -244,18 +244,47 @@ test "a client that reads nothing is kept for an hour, and no longer" with scena
 
 // ## A shutdown in the middle of a batch
 
+// Summarizes what a client reads if the shutdown begins after `delay`.
+fn read_through_shutdown(socket: net.Conn, pause: Duration, delay: Duration) -> List<Text> {
+  (replies, _) = tasks.all(
+    () => read_replies(socket, pause),
+    () => {
+      wait(delay)
+      send_sigterm()
+    },
+  )
+
+  summarize(replies).map(summary => "{summary.trim()}")
+}
+
 test "a client that's still reading a long batch is told of a shutdown" with scenarios {
   with_server(() => {
     socket = start_batch()
     expect Net.write(socket, "{ann}\n".repeat(200)) is :sent
-    (replies, _) = tasks.all(
-      () => read_replies(socket, 100ms),
-      () => {
-        wait(1s)
-        send_sigterm()
-      },
-    )
+    expect read_through_shutdown(socket, 100ms, 1s).last() == "closed shutting_down"
+  })
+}
 
-    expect replies.last() == `{"type":"closed","reason":"shutting_down"}`
+type Backlog = Int where 0 <= it <= 80      // records
+type ShortPause = Int where 0 <= it <= 500  // milliseconds
+
+test "whenever a shutdown comes, a client that reads gets whole letters and then the reason" (
+  count: Backlog,
+  read_pause: ShortPause,
+  delay: ShortPause,
+  is_within_line: Bool,
+) with scenarios {
+  with_server(() => {
+    socket = start_batch()
+    expect Net.write(socket, "{ann}\n".repeat(count)) is :sent
+    if is_within_line { expect Net.write(socket, ann) is :sent }
+    since = checkpoint()
+    replies = read_through_shutdown(socket, 1ms * read_pause, 1ms * delay)
+
+    expect since.exit_codes() == [0]
+    expect replies.size >= 3
+    letters = List.filled_by(replies.size - 3, i => "letter {i + 1} 1 Ann")
+    expect replies.first_items(2) == ["accepted 1", "switched 1"]
+    expect replies[2..] == letters + ["closed shutting_down"] and letters.size <= count
   })
 }
