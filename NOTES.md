@@ -33,3 +33,4 @@ None.
 - When an address line goes, an end tag's partner is the nearest start tag of its name before it that has none yet. What only looks like a tag, inside a comment or a script, goes with the line. So does an end tag such as `</br>`, whose element never has one.
 - A line that's too long, or that the stream ends in the middle of, fails as its verb would: a record is rejected, a template is refused and a marker halts the stream.
 - Only the last template submitted can be switched to. To go back to an earlier one, submit it again with a higher version.
+- A shutdown finishes the reply that's under way, and answers no more requests, even those that have arrived. A client that doesn't read its replies within about three seconds is reset instead of being told.

@@ -282,9 +282,8 @@ test "whenever a shutdown comes, a client that reads gets whole letters and then
     replies = read_through_shutdown(socket, 1ms * read_pause, 1ms * delay)
 
     expect since.exit_codes() == [0]
-    expect replies.size >= 3
-    letters = List.filled_by(replies.size - 3, i => "letter {i + 1} 1 Ann")
-    expect replies.first_items(2) == ["accepted 1", "switched 1"]
-    expect replies[2..] == letters + ["closed shutting_down"] and letters.size <= count
+    answers = ["accepted 1", "switched 1"] + List.filled_by(count, i => "letter {i + 1} 1 Ann")
+    expect replies == answers.first_items(replies.size - 1) + ["closed shutting_down"]
+    if delay > 0 { expect replies.size >= 3 }  // The template and its marker came in good time.
   })
 }

@@ -30,6 +30,9 @@ pub fn handle_connection(edit connection: listener.Connection) {
   var state = Stream.new()
   loop {
     connection.mark_idle()  // A shutdown doesn't wait for a connection that is between requests.
+
+    // There may be more requests waiting than a shutdown has time to answer.
+    if listener.is_draining() { fail listener.EndReason.draining }
     line = read_line(edit connection)
 
     // A line with no verb may have been meant as a marker, so it isn't safe to carry on after it.
