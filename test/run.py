@@ -7,6 +7,7 @@ import socket
 import subprocess
 import time
 from concurrent.futures import ThreadPoolExecutor
+from contextlib import ExitStack
 
 PORT = int(os.environ["PORT"])
 MAX_LINE = 1 << 20
@@ -133,20 +134,34 @@ def check_largest_nested_html():
     assert outcome("<noscript>" * (room // 21) + "</noscript>" * (room // 21)) == "refused"
 
 
-def main():
+def check_full_server():
+    """Each client is either served in full or told that there's no room."""
+    body = "{address}\n" + "\n" * (MAX_BODY - 20) + "{end}"
+    revision = {"version": 2, "output": "text", "fields": {}, "body": body}
+    text = start({}, body) + request("template", revision)
+    with ExitStack() as held:
+        for count in range(20):
+            client = held.enter_context(socket.create_connection(("127.0.0.1", PORT), timeout=50))
+            client.sendall(text.encode())
+            replies = map(json.loads, held.enter_context(client.makefile("rb")))
+            first = next(replies)
+            if first == {"type": "closed", "reason": "full"}:
+                assert count > 0
+                return
+
+            types = [reply["type"] for reply in (first, next(replies), next(replies))]
+            assert types == ["accepted", "switched", "accepted"]
+
+    assert False, "the server never filled"
+
+
+def run_checks(memory, *checks):
     command = [os.environ["PROGRAM"], "--listen", f"127.0.0.1:{PORT}"]
-    with subprocess.Popen(command, stdout=subprocess.PIPE) as server:
+    settings = {**os.environ, "STET_MEMORY": memory}
+    with subprocess.Popen(command, stdout=subprocess.PIPE, env=settings) as server:
         try:
             assert server.stdout.readline().startswith(b"listening")
-            for check in (
-                check_large_batch,
-                check_many_clients,
-                check_cut_off_lines,
-                check_largest_records,
-                check_largest_templates,
-                check_largest_addresses,
-                check_largest_nested_html,
-            ):
+            for check in checks:
                 began = time.monotonic()
                 check()
                 print(f"{check.__name__}: {time.monotonic() - began:.2f} s")
@@ -156,4 +171,14 @@ def main():
     assert server.returncode == 0
 
 
-main()
+run_checks(
+    "8G",
+    check_large_batch,
+    check_many_clients,
+    check_cut_off_lines,
+    check_largest_records,
+    check_largest_templates,
+    check_largest_addresses,
+    check_largest_nested_html,
+)
+run_checks("1G", check_full_server)
