@@ -8,6 +8,7 @@ import subprocess
 import time
 from concurrent.futures import ThreadPoolExecutor
 from contextlib import ExitStack
+from itertools import chain
 
 PORT = int(os.environ["PORT"])
 MAX_LINE = 1 << 20
@@ -134,25 +135,37 @@ def check_largest_nested_html():
     assert outcome("<noscript>" * (room // 21) + "</noscript>" * (room // 21)) == "refused"
 
 
-def check_full_server():
-    """Each client is either served in full or told that there's no room."""
-    body = "{address}\n" + "\n" * (MAX_BODY - 20) + "{end}"
-    revision = {"version": 2, "output": "text", "fields": {}, "body": body}
-    text = start({}, body) + request("template", revision)
+def fill_server(text):
+    """Sends the text on one connection after another, until the server says that it's full.
+
+    Only then do the clients read past their first reply. Returns the types of each one's replies.
+    """
     with ExitStack() as held:
-        for count in range(20):
+        admitted = []
+        while len(admitted) < 20:
             client = held.enter_context(socket.create_connection(("127.0.0.1", PORT), timeout=50))
             client.sendall(text.encode())
             replies = map(json.loads, held.enter_context(client.makefile("rb")))
             first = next(replies)
             if first == {"type": "closed", "reason": "full"}:
-                assert count > 0
-                return
+                return [[reply["type"] for reply in replies] for replies in admitted]
 
-            types = [reply["type"] for reply in (first, next(replies), next(replies))]
-            assert types == ["accepted", "switched", "accepted"]
+            admitted.append(chain([first], replies))
 
     assert False, "the server never filled"
+
+
+def check_full_server():
+    """Whoever is let in is served in full, even with two large templates and 16 MiB of records."""
+    fields = {"a": "text?", "n": "count", "long": "text"}
+    records = request("record", {"n": 1, "long": "x" * (MAX_LINE - 50)}) * 16
+    expected = ["accepted", "switched", "accepted"] + ["letter"] * 16 + ["closed"]
+    for unit in ("\n", "x\n", "{a}\n", "<b>{a}\n", "{n}", "{plural n||}", "{if a}x{end}\n"):
+        body = "{long}\n{address}\n" + unit * ((MAX_BODY - 30) // len(unit)) + "\n{end}"
+        revision = {"version": 2, "output": "html", "fields": fields, "body": body}
+        text = start(fields, body, output="html") + request("template", revision) + records
+        served = fill_server(text + "end\n")
+        assert served and all(types == expected for types in served)
 
 
 def run_checks(memory, *checks):
