@@ -75,7 +75,9 @@ When an address line goes from an `html` letter, by any rule, each start or end 
 The server doesn't guess at end tags that HTML lets you leave out, such as `</li>`. So `<li>{unit}` leaves an empty item, and you should write `<li>{unit}</li>`.
 
 ## Limits
-A line may have 1 MiB, a body 256 KiB and a letter 4 MiB, and passages may nest 64 deep. A client that doesn't read its replies can get 16 MiB ahead, so read as you send if a batch is larger. Its connection is reset if its replies have been backed up for an hour. There's no sign-in or encryption, so listen only where the billing team alone can connect.
+A line may have 1 MiB, a body 256 KiB and a letter 4 MiB, and passages may nest 64 deep. A client that doesn't read its replies can get 16 MiB ahead, so read as you send if a batch is larger. Its connection is reset if its replies have been backed up for an hour.
+
+The server has room for about one connection for each 512 MiB of the machine's memory, or of `STET_MEMORY` if that's set, as in `STET_MEMORY=8G`. There's no sign-in or encryption, so listen only where the billing team alone can connect.
 
 ## What's proved
 The proofs about letters begin with a template and a record that have been parsed. **Parsing a body into its wording, tags, passages and address lines is only tested. So is reading a record's JSON,** including which values are blank, and that none has a line break or a control character. src/letter_rules.stet has the rules for letters, written apart from the code that follows them.
@@ -90,4 +92,4 @@ The proofs about letters begin with a template and a record that have been parse
 
 A proof is about the calls that return, so it doesn't rule out a panic or running out of memory.
 
-The limits on a line, a body and nesting are only tested. No test fills the server or the 16 MiB that a client may get ahead. Generated templates, addresses and streams are compared with a plain model, and test/run.py puts 100,000 records, many clients and the largest requests through the built server.
+The limits on a line, a body and nesting are only tested, and so are slow clients, shutdowns and a full server. Generated templates, addresses and streams are compared with a plain model, and test/run.py puts 100,000 records, many clients and the largest requests through the built server.

@@ -13,7 +13,7 @@ pub const options: listener.Options = listener.Options {
   request_read_timeout: 60s,
   write_timeout: 1h,  // A client may send its whole batch, however slowly, before it reads.
   files_per_connection: 0,
-  memory_per_connection: 64 << 20,  // the read-ahead, two templates and a reply, at their largest
+  memory_per_connection: 256 << 20,  // Two templates can take 140 MiB, and the read-ahead 48.
   limits: tasks.Limits { cpu: :per_slice(10s), memory: 256 << 20 },
 }
 
