@@ -86,6 +86,11 @@ pub fn Stream.answer(edit self, request: Request) -> Reply {
     identical(@current, old @staged) and request.argument.trim().to_int() == template.version
   }
 
+  // A marker that names the template that's waiting never halts the stream.
+  claim if request.verb is :switch and request.damage is none and old @staged is some(template) {
+    if request.argument.trim().to_int() == template.version { result is :switched(_) }
+  }
+
   claim (result is :switched(_)) == (request.verb is :switch and @current is not none)
   claim if result is :switched(switched) {
     @current?.version == switched.version and switched.from_record == @record_count + 1
@@ -98,6 +103,15 @@ pub fn Stream.answer(edit self, request: Request) -> Reply {
     @newest_version > old @newest_version
   } else {
     @newest_version == old @newest_version
+  }
+
+  // What's kept is the template that this request sent, and the reply has its version.
+  claim if result is :accepted(accepted) {
+    request.damage is none
+      and @staged is some(template)
+      and accepted.version == template.version
+      and templates.parse(request.argument) returns sent
+      and identical(template, Frozen.of(sent))
   }
 
   // **Data isn't instructions.** No record is ever read as a template.
