@@ -87,7 +87,7 @@ The proofs about letters begin with a template and a record that have been parse
 - A letter's text is exactly the template's wording and the record's values, in order. Each `{if}` and plural chooses as the table above says, and counts and lists are punctuated as described.
 - Every value in an `html` letter is escaped, and each angle bracket and quote in the letter is the template's own. No record is given to the template parser. **That a value lands in ordinary text is only tested,** against a separate HTML tokenizer. That builds no tree, so the few cases that need one are examples that were worked out by hand.
 - A letter shows every value that it would show if no address line were closed up, and closing up never hides a missing one. A line goes in just two cases: its only tag is an optional value that's missing, or its tags and passages give nothing and its own wording was judged to be bare. Judging that wording, and choosing the HTML tags that stay in the line's place, are only tested.
-- Each record is answered with one letter or one rejection that has the next number, and the connection sends one reply for each line before it reads another. A rejection has the version in use, and the `reason` for the step that failed. Which fields it names as missing is only tested, and so are splitting the bytes into lines and writing the replies as JSON.
+- Each record is answered with one letter or one rejection that has the next number, and the connection sends one reply for each line before it reads another. A rejection has the version in use, and the `reason` for the step that failed. If that's `missing`, it names each field that the letter needs and the record lacks, and no other. Splitting the bytes into lines, passing each to the stream and writing its answer as JSON are only tested.
 - A letter is made from its own record and the template in use, whose version it carries. Only a marker changes that template. If it names the last one submitted, and that was accepted, it brings in just that one, and otherwise none. No version is accepted twice on a connection. That each connection has a stream of its own is only tested.
 
 A proof is about the calls that return, so it doesn't rule out a panic or running out of memory.

@@ -53,6 +53,23 @@ pub spec fn is_complete(parts: [Part], declared: Fields, record: Record) -> Bool
   }
 }
 
+// True if the letter needs this field, and the record has no value for it. Nothing is needed inside
+// a passage that can't be chosen.
+pub spec fn lacks(name: Text, parts: [Part], declared: Fields, record: Record) -> Bool {
+  any part in parts {
+    match part {
+      :wording(_) => false
+      :value(mention, _) => mention.field == name and record.get(name) is none | some(:list([]))
+      :address_line(line) => lacks(name, line.parts, declared, record)
+      :passage(passage) => match choice(passage, declared, record) {
+        none => passage.mention.field == name
+        some(true) => lacks(name, passage.then, declared, record)
+        some(false) => lacks(name, passage.otherwise, declared, record)
+      }
+    }
+  }
+}
+
 // True if the parts print a value, in the passages that are chosen.
 pub spec fn shows_value(parts: [Part], declared: Fields, record: Record) -> Bool {
   any part in parts {

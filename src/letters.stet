@@ -2,8 +2,8 @@
 // so they can't act as tags.
 import ./fields { Fields }
 import ./letter_rules {
-  all_values, choice, gives_blank, goes, is_complete, markup_in, segments, shows_value, text_of,
-  values_in, without_values,
+  all_values, choice, gives_blank, goes, is_complete, lacks, markup_in, segments, shows_value,
+  text_of, values_in, without_values,
 }
 import ./lists { Conjunction }
 import ./records { Record, Value }
@@ -23,6 +23,13 @@ pub fn write(template: Template, record: Record) -> Text fails Unfinished {
   claim if succeeds { is_complete(template.parts, template.declared, record) }
   claim if fails Unfinished.missing(_) {
     not is_complete(template.parts, template.declared, record)
+  }
+
+  // A rejection names each value that's missing, and no other.
+  claim if fails Unfinished.missing(names) {
+    every name: Text {
+      names.has(name) == lacks(name, template.parts, template.declared, record)
+    }
   }
 
   // **The whole letter.** Each value is escaped, and only the lines that go are left out.
@@ -58,6 +65,13 @@ fn Draft.add_parts(edit self, parts: [Part], template: Template, record: Record)
   claim if succeeds {
     @missing.is_empty()
       == (old @missing.is_empty() and is_complete(parts, template.declared, record))
+  }
+
+  claim if succeeds {
+    every name: Text {
+      @missing.has(name)
+        == (old @missing.has(name) or lacks(name, parts, template.declared, record))
+    }
   }
 
   claim if succeeds and @missing.is_empty() {
@@ -107,6 +121,9 @@ fn is_closed_up(line: AddressLine, declared: Fields, record: Record) -> Bool {
   // **Closing up hides nothing,** neither a customer's value nor the lack of one.
   claim if result { not shows_value(line.parts, declared, record) }
   claim if result { is_complete(line.parts, declared, record) }
+  claim if result {
+    every name: Text { not lacks(name, line.parts, declared, record) }
+  }
 
   line.is_bare and tags_give_nothing(line.parts, declared, record)
 }
@@ -116,6 +133,9 @@ fn tags_give_nothing(parts: [Part], declared: Fields, record: Record) -> Bool {
   claim result == every part in parts { part is :wording(_) or gives_blank(part, declared, record) }
   claim if result { not shows_value(parts, declared, record) }
   claim if result { is_complete(parts, declared, record) }
+  claim if result {
+    every name: Text { not lacks(name, parts, declared, record) }
+  }
 
   parts.all(part => match part {
     :wording(_) => true
