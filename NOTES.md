@@ -1,7 +1,10 @@
 # Notes
 
 ## Open questions
-None.
+1. Should Outlook's conditional comments stay when their address line goes? Today they go, like any comment. So `{unit}<!--<![endif]-->` can leave its section open, and Outlook may hide the rest of the letter. They could stay, as a tag with no partner does. Until then, give each a line of its own.
+2. Should `<li>{unit}`, with no end tag, go whole when the value is missing? Today it leaves an empty item. The server could instead guess the end tags that HTML lets you leave out.
+3. Does any client stop reading for minutes near the end of a batch? Once the server has closed a connection, the operating system keeps the last few hundred KB of replies for only some minutes. The client is then reset, and has to send those records again. The server could instead keep the connection after `end` until the client closes it, which ties up sockets, and doesn't help a client that has shut down its sending side.
+4. Is a private network protection enough? There's no sign-in or encryption, and anyone who can connect can take every place. The alternative is TLS and a token.
 
 ## Rules that must always hold
 1. No record becomes a letter until its template has been checked against the fields that we said we'd supply.
@@ -19,12 +22,13 @@ None.
 - A record is `invalid` if it has an undeclared or repeated field, a value of the wrong kind, a blank item in a list, a control character, a character that overrides the text's direction, or half of a surrogate pair. That holds even if its letter wouldn't use the value.
 - An empty list is missing where it would be printed. It's still a count of none for a plural, and a no for an `{if}`.
 - A missing flag or count that isn't optional rejects the record at its `{if}`. It's never taken for a no.
-- A rejection names every missing value, apart from those inside a passage that couldn't be chosen.
+- A rejection names every missing value, apart from those inside a passage that couldn't be chosen. But if the letter is over 4 MiB even without them, the reason is `too_large`.
 - A template is refused if it has an `{if}` on a text that isn't optional, since that test could never fail.
 - A refusal gives the first syntax error, or else the first 100 disagreements, each with its line and column.
 - A field's name has ASCII letters, digits and `_`, and can't be `if`, `one`, `else`, `end`, `plural`, `either` or `address`.
 - Plurals and conjunctions are English. A plural's two forms are plain wording, and are trimmed.
 - An `html` body is refused if it has one of these, even where no value follows:
+  - An `&`, alone or with letters or digits, just before a tag in braces or the body's end. So write `AT&amp;T`.
   - A comment that holds `--!>`, or a `<plaintext>`.
   - `</title` inside a tag, a comment, a script or the like, while a title may be open, and the same for `textarea`. An end tag in a passage, an address line, a `<noscript>`, a conditional comment or a CDATA section doesn't count as closing one.
   - A `<noscript>` or one of Outlook's conditional comments whose content leaves something open when it's read as HTML, or a CDATA section that does so after its first `>`.

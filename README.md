@@ -75,7 +75,7 @@ When an address line goes from an `html` letter, by any rule, each start or end 
 The server doesn't guess at end tags that HTML lets you leave out, such as `</li>`. So `<li>{unit}` leaves an empty item, and you should write `<li>{unit}</li>`.
 
 ## Limits
-A line may have 1 MiB, a body 256 KiB and a letter 4 MiB, and passages may nest 64 deep. A client that doesn't read its replies can get 16 MiB ahead, so read as you send if a batch is larger. Its connection is reset if its replies have been backed up for an hour.
+A line may have 1 MiB, a body 256 KiB and a letter 4 MiB, and passages may nest 64 deep. A client that doesn't read its replies can get 16 MiB ahead, so read as you send if a batch is larger. Its connection is reset if its replies have been backed up for an hour. After the last reply has been sent, the operating system may allow only a few minutes.
 
 The server has room for about one connection for each 512 MiB of the machine's memory, or of `STET_MEMORY` if that's set, as in `STET_MEMORY=8G`. There's no sign-in or encryption, so listen only where the billing team alone can connect.
 
