@@ -1,10 +1,7 @@
 # Notes
 
 ## Open questions
-1. Should Outlook's conditional comments stay when their address line goes? Today they go, like any comment. So `{unit}<!--<![endif]-->` can leave its section open, and Outlook may hide the rest of the letter. They could stay, as a tag with no partner does. Until then, give each a line of its own.
-2. Should `<li>{unit}`, with no end tag, go whole when the value is missing? Today it leaves an empty item. The server could instead guess the end tags that HTML lets you leave out.
-3. Does any client stop reading for minutes near the end of a batch? Once the server has closed a connection, the operating system keeps the last few hundred KB of replies for only some minutes. The client is then reset, and has to send those records again. The server could instead keep the connection after `end` until the client closes it, which ties up sockets, and doesn't help a client that has shut down its sending side.
-4. Is a private network protection enough? There's no sign-in or encryption, and anyone who can connect can take every place. The alternative is TLS and a token.
+None.
 
 ## Rules that must always hold
 1. No record becomes a letter until its template has been checked against the fields that we said we'd supply.
@@ -15,17 +12,24 @@
 6. A letter holds nothing from any other record or connection.
 7. An address line that shows a customer's value is never left out, whatever that value looks like.
 8. Closing up a line never hides a missing value that the letter needs.
+9. A total is the exact sum, to the cent, of every row of its table. It's never rounded, and never leaves a row out.
+10. An `{each}` gives every row once, in order, and no row shows a value from another. If any row lacks a value that the letter needs, the record is rejected whole.
 
 ## Other rules
 - A text value is trimmed, and each tab or line break in it becomes a space, so data can't add lines to a letter.
 - Text that has only spaces and invisible characters is blank. Those include Unicode's format characters and the blank braille cell.
 - A record is `invalid` if it has an undeclared or repeated field, a value of the wrong kind, a blank item in a list, a control character, a character that overrides the text's direction, or half of a surrogate pair. That holds even if its letter wouldn't use the value.
 - An empty list is missing where it would be printed. It's still a count of none for a plural, and a no for an `{if}`.
-- A missing flag or count that isn't optional rejects the record at its `{if}`. It's never taken for a no.
+- A missing flag, count, amount or table that isn't optional rejects the record at its `{if}`. It's never taken for a no.
+- A table that's left out or null is missing for every tag. Only `[]` counts and sums to zero.
+- An amount is trimmed, and found blank, as a text is. Its digits are ASCII, and leading zeros count toward the 12.
+- An amount of zero is a value, so it keeps its address line.
+- A currency's 8 characters are Unicode code points. It isn't trimmed, and a character that overrides the text's direction counts as a control character.
 - A rejection names every missing value, apart from those inside a passage that couldn't be chosen. But if the letter is over 4 MiB even without them, the reason is `too_large`.
 - A template is refused if it has an `{if}` on a text that isn't optional, since that test could never fail.
 - A refusal gives the first syntax error, or else the first 100 disagreements, each with its line and column.
-- A field's name has ASCII letters, digits and `_`, and can't be `if`, `one`, `else`, `end`, `plural`, `either` or `address`.
+- A field's or a column's name has ASCII letters, digits and `_`, and can't be `if`, `one`, `else`, `end`, `plural`, `either` or `address`.
+- An `{each}` has no `{else}`, and counts as a passage, both for nesting and for the rules of HTML. Its HTML is checked as following itself, too.
 - Plurals and conjunctions are English. A plural's two forms are plain wording, and are trimmed.
 - An `html` body is refused if it has one of these, even where no value follows:
   - An `&`, alone or with letters or digits, just before a tag in braces or the body's end. So write `AT&amp;T`.
