@@ -74,10 +74,12 @@ When an address line goes from an `html` letter, by any rule, each start or end 
 
 The server doesn't guess at end tags that HTML lets you leave out, such as `</li>`. So `<li>{unit}` leaves an empty item, and you should write `<li>{unit}</li>`.
 
-## Limits
-A line may have 1 MiB, a body 256 KiB and a letter 4 MiB, and passages may nest 64 deep. A client that doesn't read its replies can get 16 MiB ahead, so read as you send if a batch is larger. Its connection is reset if its replies have been backed up for an hour. After the last reply has been sent, the operating system may allow only a few minutes.
+A comment goes with its address line, even if it's one of Outlook's conditional comments. So `{unit}<!--<![endif]-->` can leave its section open, and Outlook may then hide the rest of the letter. Give each conditional comment a line of its own.
 
-The server has room for about one connection for each 512 MiB of the machine's memory, or of `STET_MEMORY` if that's set, as in `STET_MEMORY=8G`. There's no sign-in or encryption, so listen only where the billing team alone can connect.
+## Limits
+A line may have 1 MiB, a body 256 KiB and a letter 4 MiB, and passages may nest 64 deep. A client that doesn't read its replies can get 16 MiB ahead, so read as you send if a batch is larger. Its connection is reset if its replies have been backed up for an hour. Once the server has closed a connection, the operating system keeps the last few hundred KB of replies for only some minutes. A client that reads later than that is reset, and has to send those records again.
+
+The server has room for about one connection for each 512 MiB of the machine's memory, or of `STET_MEMORY` if that's set, as in `STET_MEMORY=8G`. There's no sign-in or encryption, and anyone who can connect can take every place, so listen only where the billing team alone can connect.
 
 ## What's proved
 The proofs about letters begin with a template and a record that have been parsed. **Parsing a body into its wording, tags, passages and address lines is only tested. So is reading a record's JSON,** including which values are blank, and that none has a line break or a control character. src/letter_rules.stet has the rules for letters, written apart from the code that follows them.
