@@ -28,6 +28,7 @@ spec fn may_ask(test: Test, name: Str, declared: Fields, present: [Str]) -> Bool
     :is_one => declared.get(name) is some(field)
       and field.kind is :count | :list
       and (not field.is_optional or present.has(name))
+    :is_negative => declared.get(name) is some(field) and field.kind is :money
     :is_supplied => true
   }
 }
@@ -72,20 +73,22 @@ fn Findings.note(edit self, mention: Mention, declared: Fields, use: Use, presen
   }
 }
 
-type Use = print | offer | test | count
+type Use = print | offer | test | count | test_sign
 
 table use_of(test: Test) -> Use? {
   :is_set      => :test
   :is_one      => :count
+  :is_negative => :test_sign
   :is_supplied => none  // The line's own tag is checked.
 }
 
 // Says why a field can't be used in this way, if it can't.
 table objection(use: Use, kind: Kind, is_optional: Bool, is_present: Bool) -> Str? {
-  :print                     | :flag                    | _     | _     => "is a flag, so it can't be printed"
-  :offer                     | :text or :count or :flag | _     | _     => "isn't a list, so it has no alternatives"
-  :count                     | :text or :flag           | _     | _     => "isn't a count or a list, so it has no plural"
-  :print or :offer or :count | _                        | true  | false => `is optional, so it needs an {if} around it`
-  :test                      | :text                    | false | _     => "isn't optional, so the test can't fail"
-  _                          | _                        | _     | _     => none
+  :print                     | :flag                              | _     | _     => "is a flag, so it can't be printed"
+  :offer                     | :text or :count or :flag or :money | _     | _     => "isn't a list, so it has no alternatives"
+  :count                     | :text or :flag or :money           | _     | _     => "isn't a count or a list, so it has no plural"
+  :test_sign                 | :text or :count or :flag or :list  | _     | _     => "isn't an amount, so it can't be negative"
+  :print or :offer or :count | _                                  | true  | false => `is optional, so it needs an {if} around it`
+  :test                      | :text                              | false | _     => "isn't optional, so the test can't fail"
+  _                          | _                                  | _     | _     => none
 }

@@ -1,7 +1,7 @@
 // The fields that a client says it will supply.
 import json
 
-pub type Kind = text | count | flag | list
+pub type Kind = text | count | flag | list | money
 
 // A record may leave out any field that its letter doesn't need. An optional field is one whose
 // absence is itself an answer, as when an address has no second line.
@@ -26,8 +26,9 @@ pub fn from_json(node: json.Node) -> Fields fails json.Error {
       fail member.value.error("must be named with letters, digits and _, and not with a keyword")
     }
 
-    declared[member.name] = parse_field(member.value.text())
-      else fail member.value.error("must be text, count, flag or list, with a ? if it's optional")
+    declared[member.name] = parse_field(member.value.text()) else fail member.value.error(
+      "must be text, count, flag, list or money, with a ? if it's optional"
+    )
   }
 
   declared

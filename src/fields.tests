@@ -9,7 +9,7 @@ test "each kind may be optional" {
 
 test "a bad declaration is refused" {
   source = each(
-    `{"a": "money"}`,
+    `{"a": "date"}`,
     `{"a": "text??"}`,
     `{"a": 1}`,
     `{"": "text"}`,

@@ -4,6 +4,7 @@ part proofs/letter_rules
 
 import ./fields { Fields }
 import ./lists { Conjunction }
+import ./money
 import ./records { Record, Value }
 import ./syntax { AddressLine, Part, Passage }
 import ./templates { Output, Style, Template }
@@ -20,6 +21,11 @@ pub spec fn choice(passage: Passage, declared: Fields, record: Record) -> Bool? 
     (:is_set, some(:count(count))) => count >= 1
     (:is_set, some(:list(items))) => items.size >= 1
     (:is_set, some(:text(_))) => true
+    (:is_set, some(:money(cents))) => cents >= 1
+
+    // {if negative balance}
+    (:is_negative, some(:money(cents))) => cents <= -1
+    (:is_negative, some(_)) => false
 
     // {if one days} and {plural days|day|days}
     (:is_one, some(:count(count))) => count == 1
@@ -137,6 +143,7 @@ pub spec fn spelled(value: Value, conjunction: Conjunction, style: Style) -> [u8
     :text(text) => text
     :count(count) => decimal_with_commas(count)
     :list(items) => lists.prose(items, conjunction, style.has_serial_comma)
+    :money(cents) => money.printed(cents, style.currency)
     :flag(_) => []
   }
 }

@@ -6,6 +6,7 @@ import ./letter_rules {
   text_of, values_in, without_values,
 }
 import ./lists { Conjunction }
+import ./money
 import ./records { Record, Value }
 import ./syntax { AddressLine, Part, Passage }
 import ./templates { Output, Style, Template }
@@ -182,6 +183,7 @@ fn decide(passage: Passage, declared: Fields, record: Record) -> Bool? {
   match passage.test {
     :is_set => is_set(value)
     :is_one => is_one(value)
+    :is_negative => value is :money(cents) and cents < 0
     :is_supplied => is_printable(value) or not is_optional
   }
 }
@@ -192,6 +194,7 @@ fn is_set(value: Value) -> Bool {
     :count(count) => count > 0
     :flag(flag) => flag
     :list(items) => not items.is_empty()
+    :money(cents) => cents > 0
   }
 }
 
@@ -210,6 +213,7 @@ fn spell(value: Value, conjunction: Conjunction, style: Style) -> Text {
     :text(text) => text
     :count(count) => count.with_commas()
     :list(items) => lists.join(items, conjunction, style.has_serial_comma)
+    :money(cents) => money.spell(cents, style.currency)
     :flag(_) => panic("a template that prints a flag is refused")
   }
 }

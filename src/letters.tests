@@ -1,8 +1,14 @@
 import json
 import ./helpers { submission }
 
-fn letter(declared: Str, body: Str, values: Str, output: Str = "text") -> Text {
-  template = templates.parse(submission(declared, body, output: output))
+fn letter(
+  declared: Str,
+  body: Str,
+  values: Str,
+  output: Str = "text",
+  currency: Str? = "$",
+) -> Text {
+  template = templates.parse(submission(declared, body, output: output, currency: currency))
   write(template, records.parse(values, template.declared))
 }
 
@@ -256,4 +262,47 @@ test "whatever template is accepted makes a letter for a record with no optional
   }
 
   expect accepted > 100
+}
+
+// ## Amounts
+
+test "an amount is tested by its sign" {
+  body =
+    `{if balance}Owing {balance}{else}{if negative balance}Credit {balance}{else}Clear{end}{end}`
+  (values, expected) = each(
+    (`{"balance": " 12.3 "}`, "Owing $12.30"),
+    (`{"balance": "0.01"}`, "Owing $0.01"),
+    (`{"balance": "-0.05"}`, "Credit -$0.05"),
+    (`{"balance": "0"}`, "Clear"),
+    (`{"balance": "-0.00"}`, "Clear"),
+    (`{}`, "Clear"),
+  )
+  expect letter("balance:money?", body, values) == expected
+}
+
+test "a missing amount isn't taken for zero" {
+  body = each(`{a}`, `{if a}x{end}`, `{if negative a}x{end}`)
+  expect letter("a:money", body, `{"a": " "}`) fails Unfinished.missing(["a"])
+}
+
+test "a currency is printed as it's given, and escaped like a value" {
+  values = `{"a": "-1200.5"}`
+  expect letter("a:money", `{a}`, values, currency: none) == "-1,200.50"
+  expect letter("a:money", `{a}`, values, currency: `<{a}& `) == `-<{a}& 1,200.50`
+  expect letter("a:money", `{a}`, values, "html", `<{a}& `) == `-&lt;{a}&amp; 1,200.50`
+}
+
+test "an amount of zero keeps its address line" {
+  body = "\{address}\nPaid \{a}\n\{end}"
+  expect letter("a:money?", body, `{"a": "0"}`) == "Paid $0.00\n"
+  expect letter("a:money?", body, `{}`) == ""
+}
+
+test "the words of the newer tags are still names" {
+  declared = "total:text count:count each:flag negative:flag"
+  values = `{"total":"five","count":2,"each":true,"negative":false}`
+  expect letter(declared, `{if each}{count} for {total}{end}{if negative}!{end}`, values)
+    == "2 for five"
+  expect letter("negative:money", `{if negative negative}{negative}{end}`, `{"negative": "-1"}`)
+    == "-$1.00"
 }

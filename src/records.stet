@@ -2,9 +2,10 @@
 import json
 import unicode
 import ./fields { Fields, Kind }
+import ./money { Cents }
 import ./strict_json
 
-pub type Value = text(Text) | count(Int) | flag(Bool) | list(List<Text>)
+pub type Value = text(Text) | count(Int) | flag(Bool) | list(List<Text>) | money(Cents)
 
 // A field that was left out, null or blank has no entry.
 pub type Record = Map<Text, Value>
@@ -15,6 +16,7 @@ spec fn kind_of(value: Value) -> Kind {
     :count(_) => :count
     :flag(_) => :flag
     :list(_) => :list
+    :money(_) => :money
   }
 }
 
@@ -47,6 +49,11 @@ fn read_value(node: json.Node, kind: Kind) -> Value? fails json.Error {
     :count => :count(strict_json.int(node, min: 0))
     :flag => :flag(node.bool())
     :list => :list(node.list(f: item => read_text(item) else fail item.error("is blank")))
+    :money => :money(
+      money.parse(try read_text(node)) else fail node.error(
+        "must have an optional minus, 1 to 12 digits, and optionally a point with one or two more"
+      )
+    )
   }
 }
 
@@ -78,6 +85,6 @@ fn is_invisible(c: Char) -> Bool {
 fn is_break(c: Char) -> Bool { c is '\t' | '\n' | '\r' | '\u{85}' | '\u{2028}' | '\u{2029}' }
 
 // The last two ranges change the direction of the text that follows, including the template's own.
-fn is_control(c: Char) -> Bool {
+pub fn is_control(c: Char) -> Bool {
   c is '\u{0}'..='\u{1f}' | '\u{7f}'..='\u{9f}' | '\u{202a}'..='\u{202e}' | '\u{2066}'..='\u{2069}'
 }

@@ -1,5 +1,6 @@
 fn record_of(source: Str) -> Record {
-  declaration = json.parse(`{"name": "text", "days": "count", "late": "flag", "items": "list"}`)
+  declaration =
+    json.parse(`{"name": "text", "days": "count", "late": "flag", "items": "list", "due": "money"}`)
   parse(source, fields.from_json(declaration.root()))
 }
 
@@ -126,4 +127,14 @@ test "a field takes only the JSON of its own kind, and keeps its value" (number:
       }
     }
   }
+}
+
+test "an amount is a string, which is trimmed" {
+  expect record_of(`{"due": "\u00a0-12.3\n"}`).get("due") == Value.money(-1230)
+  expect record_of(`{"due": VALUE}`.replace("VALUE", each(`null`, `""`, `" \u200b"`))).is_empty()
+}
+
+test "anything else in an amount's place is refused" {
+  value = each(`5`, `5.5`, `40001234567890123`, `true`, `["5"]`, `"1.005"`, `"1\n2"`, `"5\u200b"`)
+  expect record_of(`{"due": VALUE}`.replace("VALUE", value)) fails json.Error { .. }
 }

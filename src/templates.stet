@@ -4,6 +4,7 @@ import scan
 import ./agreement
 import ./fields { Fields }
 import ./open_markup
+import ./records
 import ./strict_json
 import ./syntax { Part }
 import ./tokens { Problem }
@@ -13,6 +14,8 @@ const max_body_size = 256 << 10
 
 const max_problems = 100  // The most that one refusal lists.
 
+const max_currency_length = 8  // in characters
+
 pub type Version = Int where it >= 1
 
 // The body is written in this too. Only values are escaped.
@@ -21,7 +24,7 @@ pub type Output = text | html
 Output is Json
 
 // The choices that apply to the whole of a letter.
-pub data Style { output: Output, has_serial_comma: Bool }
+pub data Style { output: Output, has_serial_comma: Bool, currency: Text }
 
 pub type Template {
   pub readonly version: Version,
@@ -67,16 +70,26 @@ fn read_submission(source: [u8]) -> Submission fails json.Error {
     fail document.root().error("has half of a surrogate pair")  // It would be read as U+FFFD.
   }
 
-  document.deny_unknown_names(["version", "fields", "output", "serial_comma", "body"])
+  document.deny_unknown_names(["version", "fields", "output", "serial_comma", "currency", "body"])
   Submission {
     version: strict_json.int(document.at("version"), min: 1),
     declared: fields.from_json(document.at("fields")),
     style: Style {
       output: document.at("output").decode<Output>(),
       has_serial_comma: document.at("serial_comma").opt_bool() else true,
+      currency: read_currency(document.at("currency")),
     },
     body: document.at("body").text(),
   }
+}
+
+fn read_currency(node: json.Node) -> Text fails json.Error {
+  currency = node.opt_text() else ""
+  if currency.char_count() > max_currency_length or currency.chars.any(records.is_control) {
+    fail node.error("must have at most {max_currency_length} characters, and no control character")
+  }
+
+  currency
 }
 
 fn locate(problems: [Problem], body: Str) -> Refusal {

@@ -161,3 +161,30 @@ test "a mistake is reported once, where it stands, whatever comes before it" (le
     expect found.map(mistake => "{mistake.cut(' ').0}") == ["{line}:{column}"]
   }
 }
+
+test "an amount has a sign, but no plural and no alternatives" {
+  expect mistakes("a:money n:count", `{plural a|x|y}{if one a}{end}{either a}{if negative n}{end}`)
+    == [
+      "1:1 a isn't a count or a list, so it has no plural",
+      "1:15 a isn't a count or a list, so it has no plural",
+      "1:30 a isn't a list, so it has no alternatives",
+      "1:40 n isn't an amount, so it can't be negative",
+    ]
+}
+
+test "either test of an optional amount lets it be printed" {
+  expect mistakes("a:money?", `{if a}{a}{end}{if negative a}{a}{end}`) == []
+  expect mistakes("a:money?", `{if negative a}{else}{a}{end}`)
+    == [`1:22 a is optional, so it needs an {if} around it`]
+}
+
+test "a currency has up to eight characters" {
+  currency = each("", " ", "€€€€€€€€", "US$ ")
+  expect parse(submission("", "", currency: currency)).style.currency == currency
+}
+
+test "a currency that's longer, has a control character or isn't a string is refused" {
+  value = each(`"123456789"`, `"$\n"`, `"\t"`, `"\u007f"`, `"\u0085"`, `"\u202e"`, `5`, `["$"]`)
+  source = `{"version": 1, "output": "text", "fields": {}, "body": "", "currency": VALUE}`
+  expect parse(source.replace("VALUE", value)) fails Refusal { .. }
+}

@@ -10,6 +10,7 @@ pub data Problem { at: Size, message: Text }
 pub type Test =
   | is_set       // {if late}
   | is_one       // {if one days}
+  | is_negative  // {if negative balance}
   | is_supplied  // It has no tag. An address line asks this about its only value.
 
 pub type WrittenTest = Test where it is not :is_supplied
@@ -109,6 +110,7 @@ fn parse_tag(inside: Str, at: Size) -> Item? {
 
   match inside.words().list() {
     ["if", "one", field] if fields.is_name(field) => :open(:is_one, field)
+    ["if", "negative", field] if fields.is_name(field) => :open(:is_negative, field)
     ["if", field] if fields.is_name(field) => :open(:is_set, field)
     ["address"] => :address
     ["else"] => :otherwise
