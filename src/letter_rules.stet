@@ -22,6 +22,7 @@ pub spec fn choice(passage: Passage, declared: Fields, record: Record) -> Bool? 
     (:is_set, some(:list(items))) => items.size >= 1
     (:is_set, some(:text(_))) => true
     (:is_set, some(:money(cents))) => cents >= 1
+    (:is_set, some(:table(table))) => table.rows.size >= 1
 
     // {if negative balance}
     (:is_negative, some(:money(cents))) => cents <= -1
@@ -30,6 +31,7 @@ pub spec fn choice(passage: Passage, declared: Fields, record: Record) -> Bool? 
     // {if one days} and {plural days|day|days}
     (:is_one, some(:count(count))) => count == 1
     (:is_one, some(:list(items))) => items.size == 1
+    (:is_one, some(:table(table))) => table.rows.size == 1
     (:is_one, some(_)) => false
 
     // An address line whose only tag is this value
@@ -144,6 +146,7 @@ pub spec fn spelled(value: Value, conjunction: Conjunction, style: Style) -> [u8
     :count(count) => decimal_with_commas(count)
     :list(items) => lists.prose(items, conjunction, style.has_serial_comma)
     :money(cents) => money.printed(cents, style.currency)
+    :table(table) => decimal_with_commas(table.rows.size)  // {count invoices}
     :flag(_) => []
   }
 }

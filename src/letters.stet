@@ -195,12 +195,15 @@ fn is_set(value: Value) -> Bool {
     :flag(flag) => flag
     :list(items) => not items.is_empty()
     :money(cents) => cents > 0
+    :table(table) => not table.rows.is_empty()
   }
 }
 
 // English has the singular for exactly one, and the plural for every other count, including none.
 fn is_one(value: Value) -> Bool {
-  value is :count(1) or (value is :list(items) and items.size == 1)
+  value is :count(1)
+    or (value is :list(items) and items.size == 1)
+    or (value is :table(table) and table.rows.size == 1)
 }
 
 // An empty list would leave a hole in its sentence, so it counts as missing.
@@ -214,6 +217,7 @@ fn spell(value: Value, conjunction: Conjunction, style: Style) -> Text {
     :count(count) => count.with_commas()
     :list(items) => lists.join(items, conjunction, style.has_serial_comma)
     :money(cents) => money.spell(cents, style.currency)
+    :table(table) => table.rows.size.with_commas()  // Only {count} may print one.
     :flag(_) => panic("a template that prints a flag is refused")
   }
 }

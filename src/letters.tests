@@ -306,3 +306,26 @@ test "the words of the newer tags are still names" {
   expect letter("negative:money", `{if negative negative}{negative}{end}`, `{"negative": "-1"}`)
     == "-$1.00"
 }
+
+// ## Tables
+
+const billing = "name:text invoices:(no:text,amount:money,note:text?)"
+
+fn with_invoices(rows: Str) -> Text { `{"name":"Ann","invoices":` + rows + "}" }
+
+fn rows_of(row: Str, count: Size) -> Text { "[{List.filled(count, "{row}").join(",")}]" }
+
+test "a table is counted and tested as a list is" {
+  body =
+    `{count invoices} {plural invoices|is|are}{if invoices} some{end}{if one invoices} one{end}`
+  (count, expected) =
+    each((0, "0 are"), (1, "1 is some one"), (2, "2 are some"), (2000, "2,000 are some"))
+  expect letter(billing, body, with_invoices(rows_of(`{}`, count))) == expected
+}
+
+test "a table that's left out isn't taken for an empty one" {
+  body = each(`{count invoices}`, `{if invoices}x{end}`, `{plural invoices|a|b}`)
+  expect letter(billing, body, each(`{}`, with_invoices("null"))) fails Unfinished.missing([
+    "invoices",
+  ])
+}

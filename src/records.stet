@@ -1,13 +1,20 @@
 // One customer's values, checked against the declared fields.
 import json
 import unicode
-import ./fields { Fields, Kind }
+import ./fields { Field, Fields, Kind }
 import ./money { Cents }
 import ./strict_json
+import ./tables { Table }
 
-pub type Value = text(Text) | count(Int) | flag(Bool) | list(List<Text>) | money(Cents)
+pub type Value =
+  | text(Text)
+  | count(Int)
+  | flag(Bool)
+  | list(List<Text>)
+  | money(Cents)
+  | table(Table)
 
-// A field that was left out, null or blank has no entry.
+// A field that was left out, null or blank has no entry. A table's row is one of these too.
 pub type Record = Map<Text, Value>
 
 spec fn kind_of(value: Value) -> Kind {
@@ -17,6 +24,7 @@ spec fn kind_of(value: Value) -> Kind {
     :flag(_) => :flag
     :list(_) => :list
     :money(_) => :money
+    :table(_) => :table
   }
 }
 
@@ -31,20 +39,24 @@ pub fn parse(source: [u8], declared: Fields) -> Record fails json.Error {
     fail document.root().error("has half of a surrogate pair")  // It would be read as U+FFFD.
   }
 
+  read_record(document.root(), declared)
+}
+
+fn read_record(node: json.Node, declared: Fields) -> Record fails json.Error {
   var record = Record()
-  for member in document.root().entries() {
+  for member in node.entries() {
     // If unknown names were skipped, a misspelled optional field would silently leave the letter.
     field = declared.get(member.name) else fail member.value.error("isn't a declared field")
-    if read_value(member.value, field.kind) is some(value) { record[member.name] = value }
+    if read_value(member.value, field) is some(value) { record[member.name] = value }
   }
 
   record
 }
 
-fn read_value(node: json.Node, kind: Kind) -> Value? fails json.Error {
+fn read_value(node: json.Node, field: Field) -> Value? fails json.Error {
   if node.value() is :null { return none }
 
-  match kind {
+  match field.kind {
     :text => :text(try read_text(node))
     :count => :count(strict_json.int(node, min: 0))
     :flag => :flag(node.bool())
@@ -53,6 +65,9 @@ fn read_value(node: json.Node, kind: Kind) -> Value? fails json.Error {
       money.parse(try read_text(node)) else fail node.error(
         "must have an optional minus, 1 to 12 digits, and optionally a point with one or two more"
       )
+    )
+    :table => :table(
+      Table(node.list(max_items: tables.max_rows, f: row => read_record(row, field.columns)))
     )
   }
 }

@@ -138,3 +138,42 @@ test "anything else in an amount's place is refused" {
   value = each(`5`, `5.5`, `40001234567890123`, `true`, `["5"]`, `"1.005"`, `"1\n2"`, `"5\u200b"`)
   expect record_of(`{"due": VALUE}`.replace("VALUE", value)) fails json.Error { .. }
 }
+
+fn invoices_of(rows: Str) -> List<Record> {
+  declaration = json.parse(`{"name": "text", "invoices": {"no": "text", "amount": "money"}}`)
+  record = parse(`{"invoices": ` + rows + "}", fields.from_json(declaration.root()))
+  some(:table(table)) = record.get("invoices") else panic("the record has its table")
+  table.rows
+}
+
+test "each row is read as a record is" {
+  expect invoices_of(`[{"no": " A\n1", "amount": "5"}, {"no": null, "amount": " "}, {}]`)
+    == [Map.of_pairs([("no", Value.text("A 1")), ("amount", Value.money(500))]), Record(), Record()]
+}
+
+test "one bad row is enough to refuse a record" {
+  row = each(
+    `null`,
+    `[]`,
+    `"A-2"`,
+    `{"due": "5"}`,
+    `{"name": "Ann"}`,
+    `{"no": "a", "no": "b"}`,
+    `{"no": "a\u0000"}`,
+    `{"no": "\ud800"}`,
+    `{"amount": 5}`,
+    `{"amount": "1.005"}`,
+    `{"amount": "1,200"}`,
+    `{"amount": "$5"}`,
+    `{"amount": ".5"}`,
+    `{"amount": "5."}`,
+    `{"amount": "1000000000000"}`,
+  )
+  expect invoices_of(`[{"no": "A-1"}, ` + row + "]") fails json.Error { .. }
+}
+
+test "a table is an array of up to 2,000 rows" {
+  expect invoices_of("[{`{},`.repeat(1999)}\{}]").size == 2000
+  expect invoices_of("[{`{},`.repeat(2000)}\{}]") fails json.Error { .. }
+  expect invoices_of(each(`{}`, `""`, `0`)) fails json.Error { .. }
+}

@@ -2,10 +2,10 @@
 import ./closing_up
 import ./lists { Conjunction }
 import ./templates { Output }
-import ./tokens { Problem, Test, Token, WrittenTest }
+import ./tokens { Problem, Reading, Test, Token, WrittenTest }
 
 // A place where the template names a field. `at` is a byte offset in the body.
-pub data Mention { field: Text, at: Size }
+pub data Mention { field: Text, reading: Reading = :value, at: Size }
 
 // `at` is a byte offset in the body. The text runs on from there, apart from its `skips`.
 pub data Wording { text: Text, at: Size, skips: List<Skip> = [] }
@@ -109,7 +109,8 @@ fn Parser.read_part(edit self, edit parts: List<Part>, place: Place, depth: Int)
   match item {
     :wording(text) => add_wording(edit parts, text, at)
     :line_break => add_wording(edit parts, "\n", at)
-    :value(field, conjunction) => parts.push(:value(Mention { field, at }, conjunction))
+    :value(field, reading, conjunction) =>
+      parts.push(:value(Mention { field, reading, at }, conjunction))
     :plural(field, one, other) => parts.push(:passage(Passage {
       test: :is_one,
       mention: Mention { field, at },

@@ -188,3 +188,12 @@ test "a currency that's longer, has a control character or isn't a string is ref
   source = `{"version": 1, "output": "text", "fields": {}, "body": "", "currency": VALUE}`
   expect parse(source.replace("VALUE", value)) fails Refusal { .. }
 }
+
+test "a table can be counted but not printed, and nothing else has rows" {
+  expect mistakes("t:(a:text) b:list", `{t}{either t}{if negative t}{end}{count t}{count b}`) == [
+    "1:1 t is a table, so it can't be printed",
+    "1:4 t isn't a list, so it has no alternatives",
+    "1:14 t isn't an amount, so it can't be negative",
+    "1:43 b isn't a table, so it has no rows",
+  ]
+}

@@ -15,14 +15,19 @@ pub type Test =
 
 pub type WrittenTest = Test where it is not :is_supplied
 
+// What a tag takes from the field that it names.
+pub type Reading =
+  | value      // {name}
+  | row_count  // {count invoices}
+
 // One of a plural's two forms. `at` is a byte offset in the body.
 pub data Form { text: Text, at: Size }
 
 pub type Item =
   | wording(Text)
   | line_break
-  | value(field: Text, conjunction: Conjunction)  // {name} or {either methods}
-  | plural(field: Text, one: Form, other: Form)   // {plural days|day|days}
+  | value(field: Text, reading: Reading, conjunction: Conjunction)  // {name} or {either methods}
+  | plural(field: Text, one: Form, other: Form)                     // {plural days|day|days}
   | open(test: WrittenTest, field: Text)
   | address    // {address}
   | otherwise  // {else}
@@ -115,8 +120,9 @@ fn parse_tag(inside: Str, at: Size) -> Item? {
     ["address"] => :address
     ["else"] => :otherwise
     ["end"] => :close
-    [field] if fields.is_name(field) => :value(field, :all)
-    ["either", field] if fields.is_name(field) => :value(field, :either)
+    [field] if fields.is_name(field) => :value(field, :value, :all)
+    ["either", field] if fields.is_name(field) => :value(field, :value, :either)
+    ["count", field] if fields.is_name(field) => :value(field, :row_count, :all)
     else => none
   }
 }
