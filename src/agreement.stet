@@ -1,42 +1,47 @@
 // Checks that a template's parts agree with the declared fields.
-import ./fields { Field, Fields, Kind }
+import ./fields { Field, Fields, Kind, Name }
 import ./syntax { Mention, Part, Passage }
 import ./tokens { Problem, Test }
 
-pub data Findings { problems: List<Problem> = [], used: Set<Text> = Set() }
+pub data Findings { problems: List<Problem> = [], used: Set<Name> = Set() }
 
 // True if each tag names a declared field of a kind that suits it, and an optional field is printed
 // or counted only within a passage that depends on it. `present` has those passages' fields.
-pub spec fn agrees(parts: [Part], declared: Fields, present: [Str]) -> Bool {
+pub spec fn agrees(parts: [Part], declared: Fields, present: [Name]) -> Bool {
   every part in parts {
     match part {
       :wording(_) => true
       :value(mention, _) if mention.reading is :row_count =>
-        declared.get(mention.field)?.kind == Kind.table
-      :value(mention, conjunction) => declared.get(mention.field) is some(field)
+        visible(mention.name, declared)?.kind == Kind.table
+      :value(mention, conjunction) => visible(mention.name, declared) is some(field)
         and (if conjunction is :either {
           field.kind is :list
         } else {
           field.kind is not :flag | :table
         })
-        and (not field.is_optional or present.has(mention.field))
+        and (not field.is_optional or present.has(mention.name))
       :address_line(line) => agrees(line.parts, declared, present)
-      :passage(passage) => may_ask(passage.test, passage.mention.field, declared, present)
-        and agrees(passage.then, declared, present + [passage.mention.field[..]])
+      :passage(passage) => may_ask(passage.test, passage.mention.name, declared, present)
+        and agrees(passage.then, declared, present + [passage.mention.name])
         and agrees(passage.otherwise, declared, present)
     }
   }
 }
 
-spec fn may_ask(test: Test, name: Str, declared: Fields, present: [Str]) -> Bool {
+spec fn may_ask(test: Test, name: Name, declared: Fields, present: [Name]) -> Bool {
   match test {
-    :is_set => declared.get(name) is some(field) and (field.is_optional or field.kind is not :text)
-    :is_one => declared.get(name) is some(field)
+    :is_set =>
+      visible(name, declared) is some(field) and (field.is_optional or field.kind is not :text)
+    :is_one => visible(name, declared) is some(field)
       and field.kind is :count | :list | :table
       and (not field.is_optional or present.has(name))
-    :is_negative => declared.get(name) is some(field) and field.kind is :money
+    :is_negative => visible(name, declared) is some(field) and field.kind is :money
     :is_supplied => true
   }
+}
+
+spec fn visible(name: Name, declared: Fields) -> Field? {
+  if name.column is none { declared.get(name.field) } else { none }
 }
 
 pub fn check(parts: [Part], declared: Fields) -> Findings {
@@ -48,7 +53,7 @@ pub fn check(parts: [Part], declared: Fields) -> Findings {
 }
 
 // `present` has the fields that the enclosing passages have found a value for.
-fn Findings.check_parts(edit self, parts: [Part], declared: Fields, present: [Str]) {
+fn Findings.check_parts(edit self, parts: [Part], declared: Fields, present: [Name]) {
   claim @problems.is_empty() == (old @problems.is_empty() and agrees(parts, declared, present))
 
   for part in parts {
@@ -61,24 +66,49 @@ fn Findings.check_parts(edit self, parts: [Part], declared: Fields, present: [St
       :address_line(line) => @check_parts(line.parts, declared, present)
       :passage(Passage { test, mention, then, otherwise }) => {
         if use_of(test) is some(use) { @note(mention, declared, use, present) }
-        @check_parts(then, declared, present + [mention.field[..]])
+        @check_parts(then, declared, present + [mention.name])
         @check_parts(otherwise, declared, present)
       }
     }
   }
 }
 
-fn Findings.note(edit self, mention: Mention, declared: Fields, use: Use, present: [Str]) {
-  @used.add(mention.field)
-  complaint = if declared.get(mention.field) is some(field) {
-    objection(use, field, present.has(mention.field))
+fn Findings.note(edit self, mention: Mention, declared: Fields, use: Use, present: [Name]) {
+  name = mention.name
+  @used.add(name)
+  @used.add(Name { field: name.field })  // To name a column is to name its table.
+  complaint = if fields.find(declared, name) is some(field) {
+    if name.column is none {
+      objection(use, field, present.has(name))
+    } else {
+      `is a column, so it needs its table's {each} around it`
+    }
   } else {
     "isn't a declared field"
   }
 
   if complaint is some(words) {
-    @problems.push(Problem { at: mention.at, message: "{mention.field.first_bytes(80)} {words}" })
+    @problems.push(Problem { at: mention.at, message: "{name.text().first_bytes(80)} {words}" })
   }
+}
+
+// Returns the fields that no tag names. A table that one does name has its columns listed instead.
+pub fn Findings.unused(self, declared: Fields) -> List<Text> {
+  var unused = List<Text>()
+  for field_name, field in declared {
+    var name = Name { field: field_name }
+    if not @used.has(name) {
+      unused.push(name.text())
+      continue
+    }
+
+    for column, _ in field.columns {
+      name.column = column
+      if not @used.has(name) { unused.push(name.text()) }
+    }
+  }
+
+  unused
 }
 
 type Use = print | offer | test | count | test_sign | count_rows

@@ -9,10 +9,31 @@ pub data Field { kind: Kind, is_optional: Bool, columns: Fields = Fields() }
 
 pub type Fields = Map<Text, Field>
 
+// What a tag names: a field such as `name`, or a table's column such as `invoices.no`.
+pub data Name { field: Text, column: Text? = none }
+
+pub fn Name.text(self) -> Text {
+  if @column is some(column) { "{@field}.{column}" } else { @field }
+}
+
+pub fn find(declared: Fields, name: Name) -> read Field? {
+  field = try declared.get(name.field)
+  column = name.column else return field
+  field.columns.get(column)
+}
+
 const name_bytes = ascii_set_where(c => c.is_letter() or c.is_digit() or c == '_')
 const keywords: List<Text> = ["if", "one", "else", "end", "plural", "either", "address"]
 
-pub fn is_name(word: Str) -> Bool {
+pub fn parse_name(word: Str) -> Name? {
+  (field, rest) = word.cut('.')
+  if not is_name(field) { return none }
+
+  column = rest else return Name { field }
+  if is_name(column) { Name { field, column } } else { none }
+}
+
+fn is_name(word: Str) -> Bool {
   not word.is_empty()
     and word.bytes.all(b => name_bytes.has(b))
     and not keywords.any(keyword => keyword == word)

@@ -12,8 +12,8 @@ import ./templates { Output, Style, Template }
 // True if the letter has the first of two passages, and false if it has the second. It's none if
 // the record doesn't say.
 pub spec fn choice(passage: Passage, declared: Fields, record: Record) -> Bool? {
-  may_be_absent = declared.get(passage.mention.field)?.is_optional == true
-  match (passage.test, record.get(passage.mention.field)) {
+  may_be_absent = declared.get(passage.mention.name.field)?.is_optional == true
+  match (passage.test, record.get(passage.mention.name.field)) {
     (_, none) => if may_be_absent { false } else { none }
 
     // {if late}
@@ -46,7 +46,7 @@ pub spec fn is_complete(parts: [Part], declared: Fields, record: Record) -> Bool
   every part in parts {
     match part {
       :wording(_) => true
-      :value(mention, _) => match record.get(mention.field) {
+      :value(mention, _) => match record.get(mention.name.field) {
         none => false
         some(:list(items)) => items.size > 0
         else => true
@@ -67,10 +67,11 @@ pub spec fn lacks(name: Text, parts: [Part], declared: Fields, record: Record) -
   any part in parts {
     match part {
       :wording(_) => false
-      :value(mention, _) => mention.field == name and record.get(name) is none | some(:list([]))
+      :value(mention, _) =>
+        mention.name.field == name and record.get(name) is none | some(:list([]))
       :address_line(line) => lacks(name, line.parts, declared, record)
       :passage(passage) => match choice(passage, declared, record) {
-        none => passage.mention.field == name
+        none => passage.mention.name.field == name
         some(true) => lacks(name, passage.then, declared, record)
         some(false) => lacks(name, passage.otherwise, declared, record)
       }
@@ -123,7 +124,7 @@ pub spec fn letter(template: Template, record: Record) -> [u8] {
 pub spec fn segments(parts: [Part], template: Template, record: Record) -> [Segment] {
   parts.flat_map(part => match part {
     :wording(wording) => [:wording(wording.text)]
-    :value(mention, conjunction) => match record.get(mention.field) {
+    :value(mention, conjunction) => match record.get(mention.name.field) {
       none => []
       some(value) => [:value(spelled(value, conjunction, template.style))]
     }
@@ -174,7 +175,7 @@ pub spec fn values_in(stretches: [Segment]) -> [Segment] {
 pub spec fn all_values(parts: [Part], template: Template, record: Record) -> [Segment] {
   parts.flat_map(part => match part {
     :wording(_) => []
-    :value(mention, conjunction) => match record.get(mention.field) {
+    :value(mention, conjunction) => match record.get(mention.name.field) {
       none | some(:list([])) => []
       some(value) => [:value(spelled(value, conjunction, template.style))]
     }

@@ -94,11 +94,11 @@ fn Draft.add_parts(edit self, parts: [Part], template: Template, record: Record)
 
     match part {
       :wording(wording) => @text.add(wording.text)
-      :value(mention, conjunction) => if record.get(mention.field) is some(value)
+      :value(mention, conjunction) => if record.get(mention.name.field) is some(value)
           and is_printable(value) {
         add_escaped(edit @text, spell(value, conjunction, template.style), template.style.output)
       } else {
-        @missing.add(mention.field)
+        @missing.add(mention.name.field)
       }
       :address_line(line) => if is_closed_up(line, template.declared, record) {
         @text.add(line.remains)
@@ -108,7 +108,7 @@ fn Draft.add_parts(edit self, parts: [Part], template: Template, record: Record)
       :passage(passage) => match decide(passage, template.declared, record) {
         some(true) => @add_parts(passage.then, template, record)
         some(false) => @add_parts(passage.otherwise, template, record)
-        none => @missing.add(passage.mention.field)
+        none => @missing.add(passage.mention.name.field)
       }
     }
 
@@ -161,8 +161,8 @@ fn decide(passage: Passage, declared: Fields, record: Record) -> Bool? {
   // **The right passage.**
   claim result == choice(passage, declared, record)
 
-  spec given = record.get(passage.mention.field)
-  spec may_be_absent = declared.get(passage.mention.field)?.is_optional == true
+  spec given = record.get(passage.mention.name.field)
+  spec may_be_absent = declared.get(passage.mention.name.field)?.is_optional == true
 
   // A passage is never chosen by a guess, and an optional value that's absent means no.
   claim (result is none) == (given is none and not may_be_absent)
@@ -177,7 +177,7 @@ fn decide(passage: Passage, declared: Fields, record: Record) -> Bool? {
     result == true or (may_be_absent and value is :list(items) and items.size == 0)
   }
 
-  name = passage.mention.field
+  name = passage.mention.name.field
   is_optional = declared.get(name) is some(field) and field.is_optional
   value = record.get(name) else return if is_optional { false } else { none }
   match passage.test {

@@ -1,11 +1,12 @@
 // A template's body as a tree of parts.
 import ./closing_up
+import ./fields { Name }
 import ./lists { Conjunction }
 import ./templates { Output }
 import ./tokens { Problem, Reading, Test, Token, WrittenTest }
 
 // A place where the template names a field. `at` is a byte offset in the body.
-pub data Mention { field: Text, reading: Reading = :value, at: Size }
+pub data Mention { name: Name, reading: Reading = :value, at: Size }
 
 // `at` is a byte offset in the body. The text runs on from there, apart from its `skips`.
 pub data Wording { text: Text, at: Size, skips: List<Skip> = [] }
@@ -49,7 +50,7 @@ pub spec fn lines_depend_on_own_value(parts: [Part]) -> Bool {
 pub spec fn is_line_with_one_value(passage: Passage) -> Bool {
   passage.then is [:address_line(line)]
     and (every part in line.parts {
-      part is :wording(_) or (part is :value(mention, _) and mention.field == passage.mention.field)
+      part is :wording(_) or (part is :value(mention, _) and mention.name == passage.mention.name)
     })
     and every part in passage.otherwise { part is :wording(_) }
 }
@@ -109,15 +110,15 @@ fn Parser.read_part(edit self, edit parts: List<Part>, place: Place, depth: Int)
   match item {
     :wording(text) => add_wording(edit parts, text, at)
     :line_break => add_wording(edit parts, "\n", at)
-    :value(field, reading, conjunction) =>
-      parts.push(:value(Mention { field, reading, at }, conjunction))
-    :plural(field, one, other) => parts.push(:passage(Passage {
+    :value(name, reading, conjunction) =>
+      parts.push(:value(Mention { name, reading, at }, conjunction))
+    :plural(name, one, other) => parts.push(:passage(Passage {
       test: :is_one,
-      mention: Mention { field, at },
+      mention: Mention { name, at },
       then: [:wording(Wording { text: one.text, at: one.at })],
       otherwise: [:wording(Wording { text: other.text, at: other.at })],
     }))
-    :open(test, field) => parts.push(@read_passage(test, Mention { field, at }, place, depth + 1))
+    :open(test, name) => parts.push(@read_passage(test, Mention { name, at }, place, depth + 1))
     :address => {
       if not stands_alone or place is not :prose {
         fail Problem { at, message: `{address} needs a line of its own, outside any other address` }

@@ -3,7 +3,7 @@ fn wording(text: Str, at: Size) -> Part { :wording(Wording { text, at }) }
 test "a body is split into wording and values" {
   expect parse("Dear \{ name },\r\nHello", :text) == [
     wording("Dear ", 0),
-    :value(Mention { field: "name", at: 5 }, :all),
+    :value(Mention { name: Name { field: "name" }, at: 5 }, :all),
     wording(",\r\nHello", 13),
   ]
 }
@@ -15,7 +15,19 @@ test "a backslash escapes only braces and itself" {
 }
 
 test "a mistake is reported where it stands" {
-  body = each(`ab{name`, "ab\{name\n}", `ab}`, `ab{}`, `ab{{name}}`, `ab{first name}`, `ab{na-me}`)
+  body = each(
+    `ab{name`,
+    "ab\{name\n}",
+    `ab}`,
+    `ab{}`,
+    `ab{{name}}`,
+    `ab{first name}`,
+    `ab{na-me}`,
+    `ab{t.}`,
+    `ab{.a}`,
+    `ab{t.a.b}`,
+    `ab{t. a}`,
+  )
   expect parse(body, :text) fails Problem { at: 2, .. }
 }
 

@@ -31,7 +31,7 @@ pub type Template {
   pub readonly declared: Fields,
   pub readonly style: Style,
   pub readonly parts: List<Part>,
-  pub readonly unused: List<Text>,  // the declared fields that the body never names
+  pub readonly unused: List<Text>,  // the fields and columns that the body never names
 }
   // **Checked first.** There's no template that disagrees with its fields.
   claim agreement.agrees(@parts, @declared, [])
@@ -60,7 +60,7 @@ pub fn parse(source: [u8]) -> Template fails Refusal {
   if style.output is :html { open_markup.report(parts, edit problems) }
   if not problems.is_empty() { fail locate(problems.sorted_by(problem => problem.at), body) }
 
-  unused = declared.keys().filter(name => not findings.used.has(name))
+  unused = findings.unused(declared)
   Template { version, declared, style, parts, unused }
 }
 

@@ -197,3 +197,18 @@ test "a table can be counted but not printed, and nothing else has rows" {
     "1:43 b isn't a table, so it has no rows",
   ]
 }
+
+test "a column can't be used by itself" {
+  expect mistakes("a:text t:(b:flag)", `{t.b}{if t.b}{end}{t.c}{a.b}{b}`) == [
+    `1:1 t.b is a column, so it needs its table's {each} around it`,
+    `1:6 t.b is a column, so it needs its table's {each} around it`,
+    "1:19 t.c isn't a declared field",
+    "1:24 a.b isn't a declared field",
+    "1:29 b isn't a declared field",
+  ]
+}
+
+test "an unused table is listed alone, and any other by its unused columns" {
+  expect parse(submission("t:(a:text,b:text) c:text u:(a:text)", `{count t}`)).unused
+    == ["t.a", "t.b", "c", "u"]
+}

@@ -1,6 +1,6 @@
 // Splits a template's body into wording, line breaks and the tags that stand in braces.
 import scan
-import ./fields
+import ./fields { Name, parse_name }
 import ./lists { Conjunction }
 
 // A mistake in a template, at a byte offset in its body.
@@ -26,9 +26,9 @@ pub data Form { text: Text, at: Size }
 pub type Item =
   | wording(Text)
   | line_break
-  | value(field: Text, reading: Reading, conjunction: Conjunction)  // {name} or {either methods}
-  | plural(field: Text, one: Form, other: Form)                     // {plural days|day|days}
-  | open(test: WrittenTest, field: Text)
+  | value(name: Name, reading: Reading, conjunction: Conjunction)  // {name} or {either methods}
+  | plural(name: Name, one: Form, other: Form)                     // {plural days|day|days}
+  | open(test: WrittenTest, name: Name)
   | address    // {address}
   | otherwise  // {else}
   | close      // {end}
@@ -106,23 +106,26 @@ fn trimmed_form(source: Str, at: Size) -> Form {
 // `at` is where `inside` begins in the body.
 fn parse_tag(inside: Str, at: Size) -> Item? {
   if inside.split('|').list() is [head, one, other] {
-    ["plural", field] = head.words().list() else return none
-    if not fields.is_name(field) { return none }
-
+    ["plural", word] = head.words().list() else return none
     one_at = at + head.size + 1
-    return :plural(field, trimmed_form(one, one_at), trimmed_form(other, one_at + one.size + 1))
+    return :plural(
+      try parse_name(word),
+      trimmed_form(one, one_at),
+      trimmed_form(other, one_at + one.size + 1),
+    )
   }
 
+  // A tag's last word is its name, so a field may be called `count` or `negative`.
   match inside.words().list() {
-    ["if", "one", field] if fields.is_name(field) => :open(:is_one, field)
-    ["if", "negative", field] if fields.is_name(field) => :open(:is_negative, field)
-    ["if", field] if fields.is_name(field) => :open(:is_set, field)
+    ["if", "one", word] => :open(:is_one, try parse_name(word))
+    ["if", "negative", word] => :open(:is_negative, try parse_name(word))
+    ["if", word] => :open(:is_set, try parse_name(word))
     ["address"] => :address
     ["else"] => :otherwise
     ["end"] => :close
-    [field] if fields.is_name(field) => :value(field, :value, :all)
-    ["either", field] if fields.is_name(field) => :value(field, :value, :either)
-    ["count", field] if fields.is_name(field) => :value(field, :row_count, :all)
+    [word] => :value(try parse_name(word), :value, :all)
+    ["either", word] => :value(try parse_name(word), :value, :either)
+    ["count", word] => :value(try parse_name(word), :row_count, :all)
     else => none
   }
 }
