@@ -1,90 +1,122 @@
 // Checks that a template's parts agree with the declared fields.
 import ./fields { Field, Fields, Kind, Name }
+import ./lists { Conjunction }
 import ./syntax { Mention, Part, Passage }
-import ./tokens { Problem, Test }
+import ./tokens { Problem, Reading, Test }
 
 pub data Findings { problems: List<Problem> = [], used: Set<Name> = Set() }
 
-// True if each tag names a declared field of a kind that suits it, and an optional field is printed
-// or counted only within a passage that depends on it. `present` has those passages' fields.
-pub spec fn agrees(parts: [Part], declared: Fields, present: [Name]) -> Bool {
+// True if each tag names a declared field or column of a kind that suits it, and an optional one is
+// printed or counted only within a passage that depends on it. `present` has those passages' names,
+// and `table` is the one whose {each} the parts are in.
+pub spec fn agrees(parts: [Part], declared: Fields, present: [Name], table: Str?) -> Bool {
   every part in parts {
     match part {
       :wording(_) => true
-      :value(mention, _) if mention.reading is :row_count =>
-        visible(mention.name, declared)?.kind == Kind.table
-      :value(mention, conjunction) => visible(mention.name, declared) is some(field)
-        and (if conjunction is :either {
-          field.kind is :list
-        } else {
-          field.kind is not :flag | :table
-        })
-        and (not field.is_optional or present.has(mention.name))
-      :address_line(line) => agrees(line.parts, declared, present)
-      :passage(passage) => may_ask(passage.test, passage.mention.name, declared, present)
-        and agrees(passage.then, declared, present + [passage.mention.name])
-        and agrees(passage.otherwise, declared, present)
+      :value(mention, conjunction) => visible(mention, declared, table) is some(field)
+        and may_print(mention.reading, conjunction, field, present.has(mention.name))
+      :address_line(line) => agrees(line.parts, declared, present, table)
+      :passage(Passage { test, mention, then, otherwise }) => (test is :is_supplied
+          or (visible(mention, declared, table) is some(field)
+            and may_ask(test, field, present.has(mention.name))))
+        and agrees(then, declared, present + [mention.name], table)
+        and agrees(otherwise, declared, present, table)
+      :repeat(repeat) => table is none
+        and visible(repeat.mention, declared, table)?.kind == Kind.table
+        and agrees(repeat.parts, declared, present, repeat.mention.name.field[..])
     }
   }
 }
 
-spec fn may_ask(test: Test, name: Name, declared: Fields, present: [Name]) -> Bool {
+// A column can be seen only inside its own table's {each}.
+spec fn visible(mention: Mention, declared: Fields, table: Str?) -> Field? {
+  field = try declared.get(mention.name.field)
+  column = mention.name.column else return field
+  if table == mention.name.field[..] { field.columns.get(column) } else { none }
+}
+
+spec fn may_print(
+  reading: Reading,
+  conjunction: Conjunction,
+  field: Field,
+  is_present: Bool,
+) -> Bool {
+  match reading {
+    :row_count => field.kind is :table
+    :value => (if conjunction is :either {
+      field.kind is :list
+    } else {
+      field.kind is not :flag | :table
+    }) and (not field.is_optional or is_present)
+  }
+}
+
+spec fn may_ask(test: Test, field: Field, is_present: Bool) -> Bool {
   match test {
-    :is_set =>
-      visible(name, declared) is some(field) and (field.is_optional or field.kind is not :text)
-    :is_one => visible(name, declared) is some(field)
-      and field.kind is :count | :list | :table
-      and (not field.is_optional or present.has(name))
-    :is_negative => visible(name, declared) is some(field) and field.kind is :money
+    :is_set => field.is_optional or field.kind is not :text
+    :is_one => field.kind is :count | :list | :table and (not field.is_optional or is_present)
+    :is_negative => field.kind is :money
     :is_supplied => true
   }
 }
 
-spec fn visible(name: Name, declared: Fields) -> Field? {
-  if name.column is none { declared.get(name.field) } else { none }
-}
-
 pub fn check(parts: [Part], declared: Fields) -> Findings {
-  claim result.problems.is_empty() == agrees(parts, declared, [])
+  claim result.problems.is_empty() == agrees(parts, declared, [], none)
 
   var findings = Findings {}
-  findings.check_parts(parts, declared, [])
+  findings.check_parts(parts, declared, [], none)
   findings
 }
 
-// `present` has the fields that the enclosing passages have found a value for.
-fn Findings.check_parts(edit self, parts: [Part], declared: Fields, present: [Name]) {
-  claim @problems.is_empty() == (old @problems.is_empty() and agrees(parts, declared, present))
+// `present` has the names that the enclosing passages have found a value for, and `table` is the
+// one whose {each} the parts are in.
+fn Findings.check_parts(edit self, parts: [Part], declared: Fields, present: [Name], table: Str?) {
+  claim @problems.is_empty()
+    == (old @problems.is_empty() and agrees(parts, declared, present, table))
 
   for part in parts {
     match part {
       :wording(_) => {}
-      :value(mention, _) if mention.reading is :row_count =>
-        @note(mention, declared, :count_rows, present)
-      :value(mention, :all) => @note(mention, declared, :print, present)
-      :value(mention, :either) => @note(mention, declared, :offer, present)
-      :address_line(line) => @check_parts(line.parts, declared, present)
+      :value(mention, conjunction) =>
+        @note(mention, declared, use_of_value(mention.reading, conjunction), present, table)
+      :address_line(line) => @check_parts(line.parts, declared, present, table)
       :passage(Passage { test, mention, then, otherwise }) => {
-        if use_of(test) is some(use) { @note(mention, declared, use, present) }
-        @check_parts(then, declared, present + [mention.name])
-        @check_parts(otherwise, declared, present)
+        if use_of(test) is some(use) { @note(mention, declared, use, present, table) }
+        @check_parts(then, declared, present + [mention.name], table)
+        @check_parts(otherwise, declared, present, table)
+      }
+      :repeat(repeat) => {
+        if table is none {
+          @note(repeat.mention, declared, :use_rows, present, table)
+        } else {
+          @problems.push(Problem {
+            at: repeat.mention.at,
+            message: `an {each} can't stand in another`,
+          })
+        }
+
+        @check_parts(repeat.parts, declared, present, repeat.mention.name.field[..])
       }
     }
   }
 }
 
-fn Findings.note(edit self, mention: Mention, declared: Fields, use: Use, present: [Name]) {
+fn Findings.note(
+  edit self,
+  mention: Mention,
+  declared: Fields,
+  use: Use,
+  present: [Name],
+  table: Str?,
+) {
   name = mention.name
   @used.add(name)
   @used.add(Name { field: name.field })  // To name a column is to name its table.
-  complaint = if fields.find(declared, name) is some(field) {
-    if name.column is none {
-      objection(use, field, present.has(name))
-    } else {
+  complaint = match fields.find(declared, name) {
+    none => "isn't a declared field"
+    some(_) if name.column is not none and table != name.field[..] =>
       `is a column, so it needs its table's {each} around it`
-    }
-  } else {
-    "isn't a declared field"
+    some(field) => objection(use, field, present.has(name))
   }
 
   if complaint is some(words) {
@@ -111,7 +143,13 @@ pub fn Findings.unused(self, declared: Fields) -> List<Text> {
   unused
 }
 
-type Use = print | offer | test | count | test_sign | count_rows
+type Use = print | offer | test | count | test_sign | use_rows
+
+table use_of_value(reading: Reading, conjunction: Conjunction) -> Use {
+  :value     | :all    => :print
+  :value     | :either => :offer
+  :row_count | _       => :use_rows
+}
 
 table use_of(test: Test) -> Use? {
   :is_set      => :test
@@ -135,8 +173,8 @@ table wrong_kind(use: Use, kind: Kind) -> Str? {
   :count          | _                         => "isn't a count or a list, so it has no plural"
   :test_sign      | :money                    => none
   :test_sign      | _                         => "isn't an amount, so it can't be negative"
-  :count_rows     | :table                    => none
-  :count_rows     | _                         => "isn't a table, so it has no rows"
+  :use_rows       | :table                    => none
+  :use_rows       | _                         => "isn't a table, so it has no rows"
 }
 
 table wrong_optionality(use: Use, kind: Kind, is_optional: Bool, is_present: Bool) -> Str? {

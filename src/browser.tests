@@ -48,9 +48,12 @@ fn as_in_outlook(letter: Str) -> Text {
 
 // Returns false if the body is refused.
 fn check_body(body: Str) -> Bool {
-  source = submission("name:text unit:text? yes:flag no:flag", body, output: "html")
+  source = submission("name:text unit:text? yes:flag no:flag rows:(a:text)", body, output: "html")
   template = templates.parse(source) catch _ { return false }
-  record = records.parse(`{"name": "Ann&Bo", "yes": true, "no": false}`, template.declared)
+  record = records.parse(
+    `{"name": "Ann&Bo", "yes": true, "no": false, "rows": [{}, {}, {}]}`,
+    template.declared,
+  )
   letter = letters.write(template, record)
   for reading in [letter, with_scripts_on(letter), as_in_outlook(letter)] {
     expect "{count_names(reading)} in {reading}" == "{letter.count("Ann&amp;Bo")} in {reading}"
@@ -231,6 +234,7 @@ const frames: List<(Text, Text)> = [
   ("", ""),
   (`{if yes}`, `{end}`),
   (`{if no}`, `{end}`),
+  (`{each rows}`, `{name}{end}`),
   ("\n\{address}\n", "\{if no}\{end}\n\{end}\n"),
   ("\n\{address}\n", "\{unit}\n\{end}\n"),
 ]

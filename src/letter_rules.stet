@@ -2,19 +2,38 @@
 // call the code that writes letters, or one slip would change both.
 part proofs/letter_rules
 
-import ./fields { Fields }
+import ./fields { Fields, Name }
 import ./lists { Conjunction }
 import ./money
 import ./records { Record, Value }
-import ./syntax { AddressLine, Part, Passage }
+import ./syntax { AddressLine, Mention, Part, Passage }
 import ./templates { Output, Style, Template }
+
+// Below, `row` is the index of the row that an {each} has come to. Outside an {each} it's 0, and
+// nothing there can name a row's value.
+
+// The value that a tag stands for. A column's is the one in this row, and no other.
+pub spec fn given(mention: Mention, record: Record, row: Size) -> Value? {
+  column = mention.name.column else return record.get(mention.name.field)
+  (try rows_of(mention, record).get(row)).get(column)
+}
+
+pub spec fn rows_of(mention: Mention, record: Record) -> [Record] {
+  if record.get(mention.name.field) is some(:table(table)) { table.rows } else { [] }
+}
+
+pub spec fn may_be_absent(name: Name, declared: Fields) -> Bool {
+  field = declared.get(name.field) else return false
+  column = name.column else return field.is_optional
+  field.columns.get(column)?.is_optional == true
+}
 
 // True if the letter has the first of two passages, and false if it has the second. It's none if
 // the record doesn't say.
-pub spec fn choice(passage: Passage, declared: Fields, record: Record) -> Bool? {
-  may_be_absent = declared.get(passage.mention.name.field)?.is_optional == true
-  match (passage.test, record.get(passage.mention.name.field)) {
-    (_, none) => if may_be_absent { false } else { none }
+pub spec fn choice(passage: Passage, declared: Fields, record: Record, row: Size) -> Bool? {
+  is_optional = may_be_absent(passage.mention.name, declared)
+  match (passage.test, given(passage.mention, record, row)) {
+    (_, none) => if is_optional { false } else { none }
 
     // {if late}
     (:is_set, some(:flag(flag))) => flag
@@ -35,80 +54,119 @@ pub spec fn choice(passage: Passage, declared: Fields, record: Record) -> Bool? 
     (:is_one, some(_)) => false
 
     // An address line whose only tag is this value
-    (:is_supplied, some(:list(items))) => items.size >= 1 or not may_be_absent
+    (:is_supplied, some(:list(items))) => items.size >= 1 or not is_optional
     (:is_supplied, some(_)) => true
   }
 }
 
 // True if the record has every value that its letter needs: each one that's printed, and each one
-// that chooses a passage, in the passages that are chosen.
-pub spec fn is_complete(parts: [Part], declared: Fields, record: Record) -> Bool {
+// that chooses a passage, in the passages that are chosen and in every row.
+pub spec fn is_complete(parts: [Part], declared: Fields, record: Record, row: Size) -> Bool {
   every part in parts {
     match part {
       :wording(_) => true
-      :value(mention, _) => match record.get(mention.name.field) {
+      :value(mention, _) => match given(mention, record, row) {
         none => false
         some(:list(items)) => items.size > 0
         else => true
       }
-      :address_line(line) => is_complete(line.parts, declared, record)
-      :passage(passage) => match choice(passage, declared, record) {
+      :repeat(repeat) => rows_of(repeat.mention, record).size > 0
+        and every index in 0..rows_of(repeat.mention, record).size {
+          is_complete(repeat.parts, declared, record, index)
+        }
+      :address_line(line) => is_complete(line.parts, declared, record, row)
+      :passage(passage) => match choice(passage, declared, record, row) {
         none => false
-        some(true) => is_complete(passage.then, declared, record)
-        some(false) => is_complete(passage.otherwise, declared, record)
+        some(true) => is_complete(passage.then, declared, record, row)
+        some(false) => is_complete(passage.otherwise, declared, record, row)
       }
     }
   }
 }
 
-// True if the letter needs this field, and the record has no value for it. Nothing is needed inside
-// a passage that can't be chosen.
-pub spec fn lacks(name: Text, parts: [Part], declared: Fields, record: Record) -> Bool {
+// True if the letter needs this field, and the record has no value for it. For a column, that has
+// to be so in a row up to `last_row`. Nothing is needed inside a passage that can't be chosen.
+pub spec fn lacks(
+  name: Name,
+  last_row: Size,
+  parts: [Part],
+  declared: Fields,
+  record: Record,
+  row: Size,
+) -> Bool {
   any part in parts {
     match part {
       :wording(_) => false
-      :value(mention, _) =>
-        mention.name.field == name and record.get(name) is none | some(:list([]))
-      :address_line(line) => lacks(name, line.parts, declared, record)
-      :passage(passage) => match choice(passage, declared, record) {
-        none => passage.mention.name.field == name
-        some(true) => lacks(name, passage.then, declared, record)
-        some(false) => lacks(name, passage.otherwise, declared, record)
+      :value(mention, _) => given(mention, record, row) is none | some(:list([]))
+        and is_blamed(name, last_row, mention, row)
+      :repeat(repeat) => if rows_of(repeat.mention, record).size == 0 {
+        is_blamed(name, last_row, repeat.mention, row)
+      } else {
+        any index in 0..rows_of(repeat.mention, record).size {
+          lacks(name, last_row, repeat.parts, declared, record, index)
+        }
+      }
+      :address_line(line) => lacks(name, last_row, line.parts, declared, record, row)
+      :passage(passage) => match choice(passage, declared, record, row) {
+        none => is_blamed(name, last_row, passage.mention, row)
+        some(true) => lacks(name, last_row, passage.then, declared, record, row)
+        some(false) => lacks(name, last_row, passage.otherwise, declared, record, row)
       }
     }
   }
 }
 
+// True if this name is to blame when the tag has nothing to go on.
+pub spec fn is_blamed(name: Name, last_row: Size, mention: Mention, row: Size) -> Bool {
+  name == mention.name and (name.column is none or row <= last_row)
+}
+
+// True if the letter lacks this field, or if this is the lowest row in which it lacks this column.
+pub spec fn first_lacks(name: Name, row: Size, template: Template, record: Record) -> Bool {
+  lacks(name, row, template.parts, template.declared, record, 0)
+    and (row == 0 or not lacks(name, row - 1, template.parts, template.declared, record, 0))
+}
+
+// How a rejection names a value. It counts rows from 1.
+pub spec fn labeled(name: Name, row: Size) -> [u8] {
+  column = name.column else return name.field
+  name.field + "[" + decimal(row + 1) + "]." + column
+}
+
 // True if the parts print a value, in the passages that are chosen.
-pub spec fn shows_value(parts: [Part], declared: Fields, record: Record) -> Bool {
+pub spec fn shows_value(parts: [Part], declared: Fields, record: Record, row: Size) -> Bool {
   any part in parts {
     match part {
       :wording(_) => false
       :value(_, _) => true
-      :address_line(line) => shows_value(line.parts, declared, record)
-      :passage(passage) => match choice(passage, declared, record) {
+      :repeat(repeat) => any index in 0..rows_of(repeat.mention, record).size {
+        shows_value(repeat.parts, declared, record, index)
+      }
+      :address_line(line) => shows_value(line.parts, declared, record, row)
+      :passage(passage) => match choice(passage, declared, record, row) {
         none => false
-        some(true) => shows_value(passage.then, declared, record)
-        some(false) => shows_value(passage.otherwise, declared, record)
+        some(true) => shows_value(passage.then, declared, record, row)
+        some(false) => shows_value(passage.otherwise, declared, record, row)
       }
     }
   }
 }
 
 // True if an address line is left out. Its own wording has been judged already, in `is_bare`.
-pub spec fn goes(line: AddressLine, declared: Fields, record: Record) -> Bool {
-  line.is_bare
-    and every part in line.parts { part is :wording(_) or gives_blank(part, declared, record) }
+pub spec fn goes(line: AddressLine, declared: Fields, record: Record, row: Size) -> Bool {
+  line.is_bare and every part in line.parts {
+    part is :wording(_) or gives_blank(part, declared, record, row)
+  }
 }
 
-pub spec fn gives_blank(part: Part, declared: Fields, record: Record) -> Bool {
+pub spec fn gives_blank(part: Part, declared: Fields, record: Record, row: Size) -> Bool {
   match part {
     :wording(wording) => wording.text.is_blank()
-    :value(_, _) | :address_line(_) => false
-    :passage(passage) => match choice(passage, declared, record) {
+    :value(_, _) | :repeat(_) | :address_line(_) => false
+    :passage(passage) => match choice(passage, declared, record, row) {
       none => false
-      some(true) => every inner in passage.then { gives_blank(inner, declared, record) }
-      some(false) => every inner in passage.otherwise { gives_blank(inner, declared, record) }
+      some(true) => every inner in passage.then { gives_blank(inner, declared, record, row) }
+      some(false) => every inner in passage.otherwise { gives_blank(inner, declared, record, row) }
     }
   }
 }
@@ -118,25 +176,27 @@ pub spec type Segment = wording([u8]) | value([u8])
 
 // The letter for a complete record.
 pub spec fn letter(template: Template, record: Record) -> [u8] {
-  text_of(segments(template.parts, template, record), template.style.output)
+  text_of(segments(template.parts, template, record, 0), template.style.output)
 }
 
-pub spec fn segments(parts: [Part], template: Template, record: Record) -> [Segment] {
+pub spec fn segments(parts: [Part], template: Template, record: Record, row: Size) -> [Segment] {
   parts.flat_map(part => match part {
     :wording(wording) => [:wording(wording.text)]
-    :value(mention, conjunction) => match record.get(mention.name.field) {
+    :value(mention, conjunction) => match given(mention, record, row) {
       none => []
       some(value) => [:value(spelled(value, conjunction, template.style))]
     }
-    :address_line(line) => if goes(line, template.declared, record) {
+    :repeat(repeat) => range_list(0, rows_of(repeat.mention, record).size)
+      .flat_map(index => segments(repeat.parts, template, record, index))
+    :address_line(line) => if goes(line, template.declared, record, row) {
       [:wording(line.remains)]
     } else {
-      segments(line.parts, template, record)
+      segments(line.parts, template, record, row)
     }
-    :passage(passage) => match choice(passage, template.declared, record) {
+    :passage(passage) => match choice(passage, template.declared, record, row) {
       none => []
-      some(true) => segments(passage.then, template, record)
-      some(false) => segments(passage.otherwise, template, record)
+      some(true) => segments(passage.then, template, record, row)
+      some(false) => segments(passage.otherwise, template, record, row)
     }
   })
 }
@@ -172,19 +232,21 @@ pub spec fn values_in(stretches: [Segment]) -> [Segment] {
 }
 
 // The values that the letter would show, in order, if no address line were ever left out.
-pub spec fn all_values(parts: [Part], template: Template, record: Record) -> [Segment] {
+pub spec fn all_values(parts: [Part], template: Template, record: Record, row: Size) -> [Segment] {
   parts.flat_map(part => match part {
     :wording(_) => []
-    :value(mention, conjunction) => match record.get(mention.name.field) {
+    :value(mention, conjunction) => match given(mention, record, row) {
       none | some(:list([])) => []
       some(value) => [:value(spelled(value, conjunction, template.style))]
     }
-    :address_line(line) => all_values(line.parts, template, record)
+    :repeat(repeat) => range_list(0, rows_of(repeat.mention, record).size)
+      .flat_map(index => all_values(repeat.parts, template, record, index))
+    :address_line(line) => all_values(line.parts, template, record, row)
     :passage(passage) => if passage.test is :is_supplied
-        or choice(passage, template.declared, record) == true {
-      all_values(passage.then, template, record)
+        or choice(passage, template.declared, record, row) == true {
+      all_values(passage.then, template, record, row)
     } else {
-      all_values(passage.otherwise, template, record)
+      all_values(passage.otherwise, template, record, row)
     }
   })
 }

@@ -1,6 +1,6 @@
 // Writes one record's letter. Values are copied into the finished text, which nothing reads again,
 // so they can't act as tags.
-import ./fields { Fields }
+import ./fields { Fields, Name }
 import ./letter_rules {
   all_values, choice, gives_blank, goes, is_complete, lacks, markup_in, segments, shows_value,
   text_of, values_in, without_values,
@@ -8,7 +8,8 @@ import ./letter_rules {
 import ./lists { Conjunction }
 import ./money
 import ./records { Record, Value }
-import ./syntax { AddressLine, Part, Passage }
+import ./syntax { AddressLine, Mention, Part, Passage }
+import ./tables { Table }
 import ./templates { Output, Style, Template }
 
 // A short template can repeat a long value many times.
@@ -16,20 +17,28 @@ pub const max_letter_size = 4 << 20
 
 pub type Unfinished = missing(fields: List<Text>) | too_large
 
-// The writing goes on after a missing value, so that a rejection can name them all.
-type Draft { text: Text = "", missing: Set<Text> = Set() }
+// The writing goes on after a missing value, so that a rejection can name them all. `missing` has
+// the index of the lowest row that lacks each column, and 0 for a field.
+type Draft { text: Text = "", missing: Map<Name, Size> = Map() }
+
+spec fn is_noted(missing: Map<Name, Size>, name: Name, last_row: Size) -> Bool {
+  missing.get(name) is some(row) and row <= last_row
+}
 
 pub fn write(template: Template, record: Record) -> Text fails Unfinished {
   // **No half-filled letter.** Nor is a record said to lack something when it doesn't.
-  claim if succeeds { is_complete(template.parts, template.declared, record) }
+  claim if succeeds { is_complete(template.parts, template.declared, record, 0) }
   claim if fails Unfinished.missing(_) {
-    not is_complete(template.parts, template.declared, record)
+    not is_complete(template.parts, template.declared, record, 0)
   }
 
-  // A rejection names each value that's missing, and no other.
-  claim if fails Unfinished.missing(names) {
-    every name: Text {
-      names.has(name) == lacks(name, template.parts, template.declared, record)
+  // A rejection names each value that's missing, and no other. A column has its lowest row.
+  claim if fails Unfinished.missing(labels) {
+    every text: Text {
+      labels.has(text) == any name: Name, row: Size {
+        letter_rules.first_lacks(name, row, template, record)
+          and text == letter_rules.labeled(name, row)
+      }
     }
   }
 
@@ -37,12 +46,12 @@ pub fn write(template: Template, record: Record) -> Text fails Unfinished {
   claim if succeeds { result == letter_rules.letter(template, record) }
 
   // A complete record gets its letter, unless that would be over 4 MiB.
-  claim if is_complete(template.parts, template.declared, record) {
+  claim if is_complete(template.parts, template.declared, record, 0) {
     succeeds == (letter_rules.letter(template, record).size <= 4 * 1024 * 1024)
   }
 
   // **Data isn't markup.** Each angle bracket and quote in an HTML letter is the template's own.
-  spec stretches = segments(template.parts, template, record)
+  spec stretches = segments(template.parts, template, record, 0)
   claim if succeeds and template.style.output is :html {
     markup_in(result) == markup_in(without_values(stretches))
   } by {
@@ -51,64 +60,83 @@ pub fn write(template: Template, record: Record) -> Text fails Unfinished {
 
   // **No value is closed up.** The letter shows all that it would if every address line stayed.
   claim if succeeds {
-    values_in(stretches) == all_values(template.parts, template, record)
+    values_in(stretches) == all_values(template.parts, template, record, 0)
   } by {
-    letter_rules.no_value_is_left_out(template.parts, template, record)
+    letter_rules.no_value_is_left_out(template.parts, template, record, 0)
   }
 
   var draft = Draft {}
-  draft.add_parts(template.parts, template, record)
-  if not draft.missing.is_empty() { fail Unfinished.missing(draft.missing.keys()) }
+  draft.add_parts(template.parts, template, record, 0)
+  if not draft.missing.is_empty() { fail Unfinished.missing(draft.missing.map(label)) }
   draft.text
 }
 
-fn Draft.add_parts(edit self, parts: [Part], template: Template, record: Record) fails Unfinished {
+// Gives `name`, or `invoices[2].amount`.
+fn label(name: Name, row: Size) -> Text {
+  claim result == letter_rules.labeled(name, row)
+
+  if name.column is some(column) { "{name.field}[{row + 1}].{column}" } else { name.field }
+}
+
+// `row` is the index of the row that an {each} has come to, and 0 outside one.
+fn Draft.add_parts(edit self, parts: [Part], template: Template, record: Record, row: Size)
+    fails Unfinished {
   claim if succeeds {
     @missing.is_empty()
-      == (old @missing.is_empty() and is_complete(parts, template.declared, record))
+      == (old @missing.is_empty() and is_complete(parts, template.declared, record, row))
   }
 
   claim if succeeds {
-    every name: Text {
-      @missing.has(name)
-        == (old @missing.has(name) or lacks(name, parts, template.declared, record))
+    every name: Name, last_row: Size {
+      is_noted(@missing, name, last_row)
+        == (is_noted(old @missing, name, last_row)
+          or lacks(name, last_row, parts, template.declared, record, row))
     }
   }
 
   claim if succeeds and @missing.is_empty() {
-    @text == old @text + text_of(segments(parts, template, record), template.style.output)
+    @text == old @text + text_of(segments(parts, template, record, row), template.style.output)
   }
 
   claim if fails { fails Unfinished.too_large and @text.size > max_letter_size }
   claim if succeeds and old @text.size <= max_letter_size { @text.size <= max_letter_size }
-  claim if fails and old @missing.is_empty() and is_complete(parts, template.declared, record) {
-    old @text.size + text_of(segments(parts, template, record), template.style.output).size
+  claim if fails
+      and old @missing.is_empty()
+      and is_complete(parts, template.declared, record, row) {
+    old @text.size + text_of(segments(parts, template, record, row), template.style.output).size
       > max_letter_size
   }
 
   for at, part in parts {
     // The text is the letter so far.
     invariant if @missing.is_empty() {
-      @text == old @text + text_of(segments(parts[..at], template, record), template.style.output)
+      @text
+        == old @text + text_of(segments(parts[..at], template, record, row), template.style.output)
     }
 
     match part {
       :wording(wording) => @text.add(wording.text)
-      :value(mention, conjunction) => if record.get(mention.name.field) is some(value)
+      :value(mention, conjunction) => if look_up(mention, record, row) is some(value)
           and is_printable(value) {
         add_escaped(edit @text, spell(value, conjunction, template.style), template.style.output)
       } else {
-        @missing.add(mention.name.field)
+        @note_missing(mention, row)
       }
-      :address_line(line) => if is_closed_up(line, template.declared, record) {
+      :repeat(repeat) => if table_of(repeat.mention, record) is some(table)
+          and not table.rows.is_empty() {
+        for index in 0..table.rows.size { @add_parts(repeat.parts, template, record, index) }
+      } else {
+        @note_missing(repeat.mention, row)
+      }
+      :address_line(line) => if is_closed_up(line, template.declared, record, row) {
         @text.add(line.remains)
       } else {
-        @add_parts(line.parts, template, record)
+        @add_parts(line.parts, template, record, row)
       }
-      :passage(passage) => match decide(passage, template.declared, record) {
-        some(true) => @add_parts(passage.then, template, record)
-        some(false) => @add_parts(passage.otherwise, template, record)
-        none => @missing.add(passage.mention.name.field)
+      :passage(passage) => match decide(passage, template.declared, record, row) {
+        some(true) => @add_parts(passage.then, template, record, row)
+        some(false) => @add_parts(passage.otherwise, template, record, row)
+        none => @note_missing(passage.mention, row)
       }
     }
 
@@ -116,37 +144,58 @@ fn Draft.add_parts(edit self, parts: [Part], template: Template, record: Record)
   }
 }
 
-fn is_closed_up(line: AddressLine, declared: Fields, record: Record) -> Bool {
-  claim result == goes(line, declared, record)
+// A later {each} may find a column missing from an earlier row.
+fn Draft.note_missing(edit self, mention: Mention, row: Size) {
+  index = if mention.name.column is none { 0 } else { row }
+  if @missing.get(mention.name) is some(lowest) and lowest <= index { return }
+  @missing[mention.name] = index
+}
+
+fn look_up(mention: Mention, record: Record, row: Size) -> read Value? {
+  column = mention.name.column else return record.get(mention.name.field)
+  (try table_of(mention, record)?.rows.get(row)).get(column)
+}
+
+fn table_of(mention: Mention, record: Record) -> read Table? {
+  if record.get(mention.name.field) is some(:table(table)) { table } else { none }
+}
+
+fn is_closed_up(line: AddressLine, declared: Fields, record: Record, row: Size) -> Bool {
+  claim result == goes(line, declared, record, row)
 
   // **Closing up hides nothing,** neither a customer's value nor the lack of one.
-  claim if result { not shows_value(line.parts, declared, record) }
-  claim if result { is_complete(line.parts, declared, record) }
+  claim if result { not shows_value(line.parts, declared, record, row) }
+  claim if result { is_complete(line.parts, declared, record, row) }
   claim if result {
-    every name: Text { not lacks(name, line.parts, declared, record) }
+    every name: Name, last_row: Size {
+      not lacks(name, last_row, line.parts, declared, record, row)
+    }
   }
 
-  line.is_bare and tags_give_nothing(line.parts, declared, record)
+  line.is_bare and tags_give_nothing(line.parts, declared, record, row)
 }
 
 // A value is never blank. One that's missing keeps its line too, so that the writing finds it.
-fn tags_give_nothing(parts: [Part], declared: Fields, record: Record) -> Bool {
-  claim result == every part in parts { part is :wording(_) or gives_blank(part, declared, record) }
-  claim if result { not shows_value(parts, declared, record) }
-  claim if result { is_complete(parts, declared, record) }
+fn tags_give_nothing(parts: [Part], declared: Fields, record: Record, row: Size) -> Bool {
+  claim result == every part in parts {
+    part is :wording(_) or gives_blank(part, declared, record, row)
+  }
+
+  claim if result { not shows_value(parts, declared, record, row) }
+  claim if result { is_complete(parts, declared, record, row) }
   claim if result {
-    every name: Text { not lacks(name, parts, declared, record) }
+    every name: Name, last_row: Size { not lacks(name, last_row, parts, declared, record, row) }
   }
 
   parts.all(part => match part {
     :wording(_) => true
-    :value(_, _) | :address_line(_) => false
-    :passage(passage) => match decide(passage, declared, record) {
+    :value(_, _) | :repeat(_) | :address_line(_) => false
+    :passage(passage) => match decide(passage, declared, record, row) {
       none => false
       some(true) =>
-        has_blank_wording(passage.then) and tags_give_nothing(passage.then, declared, record)
+        has_blank_wording(passage.then) and tags_give_nothing(passage.then, declared, record, row)
       some(false) => has_blank_wording(passage.otherwise)
-        and tags_give_nothing(passage.otherwise, declared, record)
+        and tags_give_nothing(passage.otherwise, declared, record, row)
     }
   })
 }
@@ -157,12 +206,12 @@ fn has_blank_wording(parts: [Part]) -> Bool {
 
 // Returns none if the record lacks the value that would decide. Only an optional field's absence
 // means no, so a forgotten flag can't silently drop a passage.
-fn decide(passage: Passage, declared: Fields, record: Record) -> Bool? {
+fn decide(passage: Passage, declared: Fields, record: Record, row: Size) -> Bool? {
   // **The right passage.**
-  claim result == choice(passage, declared, record)
+  claim result == choice(passage, declared, record, row)
 
-  spec given = record.get(passage.mention.name.field)
-  spec may_be_absent = declared.get(passage.mention.name.field)?.is_optional == true
+  spec given = letter_rules.given(passage.mention, record, row)
+  spec may_be_absent = letter_rules.may_be_absent(passage.mention.name, declared)
 
   // A passage is never chosen by a guess, and an optional value that's absent means no.
   claim (result is none) == (given is none and not may_be_absent)
@@ -177,9 +226,8 @@ fn decide(passage: Passage, declared: Fields, record: Record) -> Bool? {
     result == true or (may_be_absent and value is :list(items) and items.size == 0)
   }
 
-  name = passage.mention.name.field
-  is_optional = declared.get(name) is some(field) and field.is_optional
-  value = record.get(name) else return if is_optional { false } else { none }
+  is_optional = fields.find(declared, passage.mention.name) is some(field) and field.is_optional
+  value = look_up(passage.mention, record, row) else return if is_optional { false } else { none }
   match passage.test {
     :is_set => is_set(value)
     :is_one => is_one(value)

@@ -329,3 +329,53 @@ test "a table that's left out isn't taken for an empty one" {
     "invoices",
   ])
 }
+
+test "rows are written in order, and escaped" {
+  body =
+    `<table>{each invoices}<tr><td>{invoices.no}</td><td>{invoices.amount}</td></tr>{end}</table>`
+  rows = `[{"no":"<b>&","amount":"7"},{"no":"B","amount":"-1000"}]`
+  expect templates.parse(submission(billing, body, output: "html")).unused
+    == ["name", "invoices.note"]
+  expect letter(billing, body, with_invoices(rows), "html", none)
+    == "<table><tr><td>&lt;b&gt;&amp;</td><td>7.00</td></tr><tr><td>B</td><td>-1,000.00</td></tr></table>"
+}
+
+test "a column works in every tag, beside a field of the same name" {
+  declared = "n:count t:(n:count,ways:list,late:flag,fee:money?)"
+  body = `{each t}{n}/{t.n} {plural t.n|day|days} {either t.ways}{if one t.ways}.{end}{if t.late}!{end}{if negative t.fee}{t.fee}{end};{end}`
+  rows = `[{"n":1,"ways":["a","b"],"late":true,"fee":"-1"},{"n":2,"ways":["c"],"late":false}]`
+  expect letter(declared, body, `{"n":9,"t":` + rows + "}") == "9/1 day a or b!-$1.00;9/2 days c.;"
+}
+
+test "each row has an address of its own" {
+  body = `{each sites}|{address}|Unit {sites.unit}|{sites.street}|{end}|--|{end}|Thanks`
+  values = `{"sites": [{"unit":"4B","street":"1 Elm St"},{"street":"9 Oak Rd"}]}`
+  expect letter("sites:(unit:text?,street:text)", body.replace("|", "\n"), values)
+    == "Unit 4B\n1 Elm St\n--\n9 Oak Rd\n--\nThanks"
+}
+
+test "a rejection names a column once, with the lowest row that needs it and lacks it" {
+  declared = "name:text t:(late:flag,fee:money)"
+  values = `{"t": [{"late":true,"fee":"1"},{"late":false},{"late":true},{"late":true},{}]}`
+  late_fees = `{each t}{name}{if t.late}{t.fee}{end}{end}`
+  expect letter(declared, late_fees, values) fails Unfinished.missing([
+    "name", "t[3].fee", "t[5].late",
+  ])
+  expect letter(declared, late_fees + `{each t}{t.fee}{end}`, values) fails Unfinished.missing([
+    "name", "t[2].fee", "t[5].late",
+  ])
+}
+
+test "an empty table can't be listed" {
+  rows = `{each invoices}{invoices.no}{end}`
+  expect letter(billing, rows, each(`{}`, with_invoices("[]"))) fails Unfinished.missing([
+    "invoices",
+  ])
+  expect letter(billing, "\{if invoices}{rows}\{else}None\{end}", with_invoices("[]")) == "None"
+}
+
+test "rows count toward the letter's size" {
+  body = "\{each invoices}{"x".repeat(max_letter_size / 1024)}\{end}"
+  expect letter(billing, body, with_invoices(rows_of(`{}`, 1024))).size == max_letter_size
+  expect letter(billing, body, with_invoices(rows_of(`{}`, 1025))) fails Unfinished.too_large
+}

@@ -46,6 +46,7 @@ fn Context.check_parts(edit self, parts: [Part], is_certain: Bool, edit problems
         problems.push(Problem { at: wording.offset_in_body(fault.at), message })
       }
       :value(_, _) => {}
+      :repeat(repeat) => problems.append(@check_repeated(repeat.parts))
       :address_line(line) => @check_parts(line.parts, false, edit problems)
       :passage(passage) => {
         @check_parts(passage.then, false, edit problems)
@@ -56,6 +57,17 @@ fn Context.check_parts(edit self, parts: [Part], is_certain: Bool, edit problems
         }
       }
     }
+  }
+}
+
+// A row's HTML follows the rows before it, so it's checked again until it opens nothing new. That
+// takes only a few rounds, since a passage can't close anything.
+fn Context.check_repeated(edit self, parts: [Part]) -> List<Problem> {
+  loop {
+    before = copy self
+    var problems = List<Problem>()
+    @check_parts(parts, false, edit problems)
+    if self == before { return problems }
   }
 }
 

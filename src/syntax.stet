@@ -22,6 +22,9 @@ pub fn Wording.offset_in_body(self, in_text: Size) -> Size {
 // The letter has `then` if the field passes the test, and `otherwise` if it doesn't.
 pub data Passage { test: Test, mention: Mention, then: List<Part>, otherwise: List<Part> }
 
+// The letter has `parts` once for each row of the table.
+pub data Repeat { mention: Mention, parts: List<Part> }
+
 // `parts` ends with the line break. If the line's own wording is bare and its tags give nothing,
 // the letter has `remains` in its place.
 pub data AddressLine { parts: List<Part>, is_bare: Bool, remains: Text }
@@ -30,6 +33,7 @@ pub type Part =
   | wording(Wording)
   | value(Mention, Conjunction)
   | passage(Passage)
+  | repeat(Repeat)
   | address_line(AddressLine)
 
 // True if each address line that depends on a value has no other tag, so none can go along with it.
@@ -37,6 +41,7 @@ pub spec fn lines_depend_on_own_value(parts: [Part]) -> Bool {
   every part in parts {
     match part {
       :wording(_) | :value(_, _) => true
+      :repeat(repeat) => lines_depend_on_own_value(repeat.parts)
       :address_line(line) => lines_depend_on_own_value(line.parts)
       :passage(passage) => if passage.test is :is_supplied {
         is_line_with_one_value(passage)
@@ -68,7 +73,7 @@ pub fn parse(body: Str, output: Output) -> List<Part> fails Problem {
   var parser = Parser { tokens: tokens.split(body), output }
   parts = parser.read_parts(:prose, 0)
   if parser.peek() is some(token) {
-    fail Problem { at: token.at, message: `this tag has no {if} or {address} to belong to` }
+    fail Problem { at: token.at, message: `this tag has no {if}, {each} or {address} to belong to` }
   }
 
   parts
@@ -77,7 +82,7 @@ pub fn parse(body: Str, output: Output) -> List<Part> fails Problem {
 fn Parser.peek(self) -> read Token? { @tokens.get(@position) }
 
 // Stops before an {else} or an {end} that belongs to the caller, or at the end of an address line.
-// allow(may-not-terminate): Each round takes a token, and read_passage limits the depth.
+// allow(may-not-terminate): Each round takes a token, and check_depth limits the depth.
 fn Parser.read_parts(edit self, place: Place, depth: Int) -> List<Part> fails Problem {
   claim if succeeds { lines_depend_on_own_value(result) }
 
@@ -119,6 +124,7 @@ fn Parser.read_part(edit self, edit parts: List<Part>, place: Place, depth: Int)
       otherwise: [:wording(Wording { text: other.text, at: other.at })],
     }))
     :open(test, name) => parts.push(@read_passage(test, Mention { name, at }, place, depth + 1))
+    :repeat(name) => parts.push(@read_repeat(Mention { name, at }, place, depth + 1))
     :address => {
       if not stands_alone or place is not :prose {
         fail Problem { at, message: `{address} needs a line of its own, outside any other address` }
@@ -140,10 +146,7 @@ fn Parser.read_passage(
 ) -> Part fails Problem {
   claim if succeeds { lines_depend_on_own_value([result]) }
 
-  if depth > max_nesting {
-    fail Problem { at: mention.at, message: "passages are nested over {max_nesting} deep" }
-  }
-
+  check_depth(depth, mention.at)
   then = @read_parts(place, depth)
   otherwise: List<Part> = if @eat(:otherwise) { @read_parts(place, depth) } else { [] }
   if not @eat(:close) {
@@ -157,6 +160,29 @@ fn Parser.read_passage(
   }
 
   :passage(Passage { test, mention, then, otherwise })
+}
+
+fn Parser.read_repeat(edit self, mention: Mention, place: Place, depth: Int) -> Part fails Problem {
+  claim if succeeds { lines_depend_on_own_value([result]) }
+
+  at = mention.at
+  if place is not :prose {
+    fail Problem { at, message: `an {each} can't stand in an address` }
+  }
+
+  check_depth(depth, at)
+  parts = @read_parts(:prose, depth)
+  if not @eat(:close) {
+    fail Problem { at, message: `this needs an {end}, with no {else}` }
+  }
+
+  :repeat(Repeat { mention, parts })
+}
+
+fn check_depth(depth: Int, at: Size) fails Problem {
+  if depth > max_nesting {
+    fail Problem { at, message: "passages are nested over {max_nesting} deep" }
+  }
 }
 
 // A line whose only tag is a value depends on that value, along with any wording such as "c/o".

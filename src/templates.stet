@@ -34,7 +34,7 @@ pub type Template {
   pub readonly unused: List<Text>,  // the fields and columns that the body never names
 }
   // **Checked first.** There's no template that disagrees with its fields.
-  claim agreement.agrees(@parts, @declared, [])
+  claim agreement.agrees(@parts, @declared, [], none)
   claim syntax.lines_depend_on_own_value(@parts)
 
 // Why a template was refused. A mistake in the body has a line and a column, counted from 1.

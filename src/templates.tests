@@ -198,7 +198,7 @@ test "a table can be counted but not printed, and nothing else has rows" {
   ]
 }
 
-test "a column can't be used by itself" {
+test "a column can be used only among its own table's rows" {
   expect mistakes("a:text t:(b:flag)", `{t.b}{if t.b}{end}{t.c}{a.b}{b}`) == [
     `1:1 t.b is a column, so it needs its table's {each} around it`,
     `1:6 t.b is a column, so it needs its table's {each} around it`,
@@ -206,9 +206,42 @@ test "a column can't be used by itself" {
     "1:24 a.b isn't a declared field",
     "1:29 b isn't a declared field",
   ]
+  expect mistakes("t:(a:text) u:(a:text)", `{each t}{t.a}{u.a}{end}`)
+    == [`1:14 u.a is a column, so it needs its table's {each} around it`]
 }
 
 test "an unused table is listed alone, and any other by its unused columns" {
   expect parse(submission("t:(a:text,b:text) c:text u:(a:text)", `{count t}`)).unused
     == ["t.a", "t.b", "c", "u"]
+}
+
+test "rows are listed only for a table, and never among other rows or in an address" {
+  (body, mistake) = each(
+    (`{each name}x{end}`, "1:1 name isn't a table, so it has no rows"),
+    (`{each t}{t.note}{end}`, `1:9 t.note is optional, so it needs an {if} around it`),
+    (`{each t}{each t}x{end}{end}`, `1:9 an {each} can't stand in another`),
+    (`{each t}{if u}{each u}x{end}{end}{end}`, `1:15 an {each} can't stand in another`),
+    (`{address}|{each t}{t.no}{end}|{end}`, `2:1 an {each} can't stand in an address`),
+    (`{address}|{if t}|{each t}|{end}|{end}|{end}`, `3:1 an {each} can't stand in an address`),
+    (`{each t}x{else}y{end}`, `1:1 this needs an {end}, with no {else}`),
+  )
+  expect mistakes("name:text t:(no:text,note:text?) u:(no:text)", body.replace("|", "\n"))
+    == [mistake]
+}
+
+test "rows count toward the limit on nesting" {
+  rows = `{each t}x{end}`
+  expect mistakes("t:(a:text)", `{if t}`.repeat(63) + rows + `{end}`.repeat(63)) == []
+  expect mistakes("t:(a:text)", `{if t}`.repeat(64) + rows + `{end}`.repeat(64)).size == 1
+  expect mistakes("t:(a:text)", `{each t}` + `{if t}`.repeat(64) + `{end}`.repeat(65)).size == 1
+}
+
+test "a row's HTML is checked as following the rows before it" {
+  row = each(
+    `<style><a b='</style><svg>`,
+    `<a b='</title><script>'><title>`,
+    `<a b='</title><script>'><xmp><title></xmp><svg>`,  // Only the third row is in danger.
+  )
+  expect mistakes("t:(a:text)", "\{if t}{row}\{end}", output: "html") == []
+  expect mistakes("t:(a:text)", "\{each t}{row}\{end}", output: "html").size == 1
 }

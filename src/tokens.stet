@@ -29,9 +29,10 @@ pub type Item =
   | value(name: Name, reading: Reading, conjunction: Conjunction)  // {name} or {either methods}
   | plural(name: Name, one: Form, other: Form)                     // {plural days|day|days}
   | open(test: WrittenTest, name: Name)
-  | address    // {address}
-  | otherwise  // {else}
-  | close      // {end}
+  | repeat(name: Name)  // {each invoices}
+  | address             // {address}
+  | otherwise           // {else}
+  | close               // {end}
 
 // A tag stands alone if its line does nothing but open or close passages and addresses.
 pub data Token { at: Size, item: Item, stands_alone: Bool = false }
@@ -60,7 +61,9 @@ fn read_line(edit input: scan.Scanner) -> List<Token> fails Problem {
   line
 }
 
-fn is_structure(token: Token) -> Bool { token.item is :open(_, _) | :address | :otherwise | :close }
+fn is_structure(token: Token) -> Bool {
+  token.item is :open(_, _) | :repeat(_) | :address | :otherwise | :close
+}
 
 fn is_spacing(token: Token) -> Bool {
   token.item is :line_break or (token.item is :wording(text) and text.is_blank())
@@ -120,6 +123,7 @@ fn parse_tag(inside: Str, at: Size) -> Item? {
     ["if", "one", word] => :open(:is_one, try parse_name(word))
     ["if", "negative", word] => :open(:is_negative, try parse_name(word))
     ["if", word] => :open(:is_set, try parse_name(word))
+    ["each", word] => :repeat(try parse_name(word))
     ["address"] => :address
     ["else"] => :otherwise
     ["end"] => :close

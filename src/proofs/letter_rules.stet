@@ -14,62 +14,65 @@ pub proof fn values_add_no_markup(stretches: [Segment]) {
   }
 }
 
-pub proof fn no_value_is_left_out(parts: [Part], template: Template, record: Record) {
-  require syntax.lines_depend_on_own_value(parts), is_complete(parts, template.declared, record)
-  claim values_in(segments(parts, template, record)) == all_values(parts, template, record)
+pub proof fn no_value_is_left_out(parts: [Part], template: Template, record: Record, row: Size) {
+  require syntax.lines_depend_on_own_value(parts),
+    is_complete(parts, template.declared, record, row)
+  claim values_in(segments(parts, template, record, row))
+    == all_values(parts, template, record, row)
 
   if parts.last() is some(last) {
     earlier = parts[..parts.size - 1]
-    no_value_is_left_out(earlier, template, record)
+    no_value_is_left_out(earlier, template, record, row)
     match last {
-      :wording(_) | :value(_, _) => {}
-      :address_line(line) => if goes(line, template.declared, record) {
-        blank_parts_have_no_value(line.parts, template, record)
+      :wording(_) | :value(_, _) | :repeat(_) => {}
+      :address_line(line) => if goes(line, template.declared, record, row) {
+        blank_parts_have_no_value(line.parts, template, record, row)
       } else {
-        no_value_is_left_out(line.parts, template, record)
+        no_value_is_left_out(line.parts, template, record, row)
       }
-      :passage(passage) => if choice(passage, template.declared, record) == true {
-        no_value_is_left_out(passage.then, template, record)
+      :passage(passage) => if choice(passage, template.declared, record, row) == true {
+        no_value_is_left_out(passage.then, template, record, row)
       } else {
-        if passage.test is :is_supplied { absent_value_is_alone(passage, template, record) }
-        no_value_is_left_out(passage.otherwise, template, record)
+        if passage.test is :is_supplied { absent_value_is_alone(passage, template, record, row) }
+        no_value_is_left_out(passage.otherwise, template, record, row)
       }
     }
 
-    prove values_in(segments([last], template, record)) == all_values([last], template, record)
-    prove segments(parts, template, record)
-      == segments(earlier, template, record) + segments([last], template, record)
-    prove all_values(parts, template, record)
-      == all_values(earlier, template, record) + all_values([last], template, record)
+    prove values_in(segments([last], template, record, row))
+      == all_values([last], template, record, row)
+    prove segments(parts, template, record, row)
+      == segments(earlier, template, record, row) + segments([last], template, record, row)
+    prove all_values(parts, template, record, row)
+      == all_values(earlier, template, record, row) + all_values([last], template, record, row)
   }
 }
 
-proof fn blank_parts_have_no_value(parts: [Part], template: Template, record: Record) {
+proof fn blank_parts_have_no_value(parts: [Part], template: Template, record: Record, row: Size) {
   require syntax.lines_depend_on_own_value(parts)
   require every part in parts {
-    part is :wording(_) or gives_blank(part, template.declared, record)
+    part is :wording(_) or gives_blank(part, template.declared, record, row)
   }
 
-  claim all_values(parts, template, record) == []
+  claim all_values(parts, template, record, row) == []
 
   if parts.last() is some(last) {
     earlier = parts[..parts.size - 1]
-    blank_parts_have_no_value(earlier, template, record)
+    blank_parts_have_no_value(earlier, template, record, row)
     if last is :passage(passage) {
-      if choice(passage, template.declared, record) == true {
-        blank_parts_have_no_value(passage.then, template, record)
+      if choice(passage, template.declared, record, row) == true {
+        blank_parts_have_no_value(passage.then, template, record, row)
       } else if passage.test is :is_supplied {
-        absent_value_is_alone(passage, template, record)
+        absent_value_is_alone(passage, template, record, row)
       } else {
-        blank_parts_have_no_value(passage.otherwise, template, record)
+        blank_parts_have_no_value(passage.otherwise, template, record, row)
       }
     }
   }
 }
 
-proof fn absent_value_is_alone(passage: Passage, template: Template, record: Record) {
+proof fn absent_value_is_alone(passage: Passage, template: Template, record: Record, row: Size) {
   require passage.test is :is_supplied, syntax.is_line_with_one_value(passage)
-  require choice(passage, template.declared, record) == false
-  claim all_values(passage.then, template, record) == []
-  claim all_values(passage.otherwise, template, record) == []
+  require choice(passage, template.declared, record, row) == false
+  claim all_values(passage.then, template, record, row) == []
+  claim all_values(passage.otherwise, template, record, row) == []
 }
