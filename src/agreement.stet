@@ -28,9 +28,15 @@ pub spec fn agrees(parts: [Part], declared: Fields, present: [Name], table: Str?
   }
 }
 
-// A column can be seen only inside its own table's {each}.
+// A column can be seen only inside its own table's {each}, or in a total. That needs a column of
+// amounts that isn't optional.
 spec fn visible(mention: Mention, declared: Fields, table: Str?) -> Field? {
   field = try declared.get(mention.name.field)
+  if mention.reading is :total {
+    summed = try field.columns.get(try mention.name.column)
+    return if summed.kind is :money and not summed.is_optional { summed } else { none }
+  }
+
   column = mention.name.column else return field
   if table == mention.name.field[..] { field.columns.get(column) } else { none }
 }
@@ -43,6 +49,7 @@ spec fn may_print(
 ) -> Bool {
   match reading {
     :row_count => field.kind is :table
+    :total => true
     :value => (if conjunction is :either {
       field.kind is :list
     } else {
@@ -114,6 +121,7 @@ fn Findings.note(
   @used.add(Name { field: name.field })  // To name a column is to name its table.
   complaint = match fields.find(declared, name) {
     none => "isn't a declared field"
+    some(field) if mention.reading is :total => objection_to_total(name, field)
     some(_) if name.column is not none and table != name.field[..] =>
       `is a column, so it needs its table's {each} around it`
     some(field) => objection(use, field, present.has(name))
@@ -148,6 +156,7 @@ type Use = print | offer | test | count | test_sign | use_rows
 table use_of_value(reading: Reading, conjunction: Conjunction) -> Use {
   :value     | :all    => :print
   :value     | :either => :offer
+  :total     | _       => :print
   :row_count | _       => :use_rows
 }
 
@@ -161,6 +170,15 @@ table use_of(test: Test) -> Use? {
 // Says why a field can't be used in this way, if it can't.
 fn objection(use: Use, field: Field, is_present: Bool) -> Str? {
   wrong_kind(use, field.kind) else wrong_optionality(use, field.kind, field.is_optional, is_present)
+}
+
+// A total is an amount that's always there, so it suits any tag that can name one.
+fn objection_to_total(name: Name, field: Field) -> Str? {
+  if name.column is none or field.kind is not :money {
+    return "isn't a column of amounts, so it has no total"
+  }
+
+  if field.is_optional { "is optional, so it has no total" } else { none }
 }
 
 table wrong_kind(use: Use, kind: Kind) -> Str? {

@@ -7,6 +7,7 @@ import ./lists { Conjunction }
 import ./money
 import ./records { Record, Value }
 import ./syntax { AddressLine, Mention, Part, Passage }
+import ./tables { has_amount }
 import ./templates { Output, Style, Template }
 
 // Below, `row` is the index of the row that an {each} has come to. Outside an {each} it's 0, and
@@ -15,7 +16,26 @@ import ./templates { Output, Style, Template }
 // The value that a tag stands for. A column's is the one in this row, and no other.
 pub spec fn given(mention: Mention, record: Record, row: Size) -> Value? {
   column = mention.name.column else return record.get(mention.name.field)
-  (try rows_of(mention, record).get(row)).get(column)
+  some(:table(table)) = record.get(mention.name.field) else return none
+  if mention.reading is :total {
+    total_of(table.rows, column)
+  } else {
+    (try table.rows.get(row)).get(column)
+  }
+}
+
+// The sum here is exact, however large. No table that's been read has one that's too large to keep.
+spec fn total_of(rows: [Record], column: Str) -> Value? {
+  if any row in rows { not has_amount(row, column) } { return none }
+  cents = tables.sum_of(rows, column)
+  if Int.min_value() <= cents <= Int.max_value() { :money(cents) } else { none }
+}
+
+// True if the tag has something to print. An empty list doesn't, and nor does an empty table's
+// total.
+pub spec fn can_print(mention: Mention, record: Record, row: Size) -> Bool {
+  given(mention, record, row) is not none | some(:list([]))
+    and (mention.reading is not :total or rows_of(mention, record).size > 0)
 }
 
 pub spec fn rows_of(mention: Mention, record: Record) -> [Record] {
@@ -65,11 +85,7 @@ pub spec fn is_complete(parts: [Part], declared: Fields, record: Record, row: Si
   every part in parts {
     match part {
       :wording(_) => true
-      :value(mention, _) => match given(mention, record, row) {
-        none => false
-        some(:list(items)) => items.size > 0
-        else => true
-      }
+      :value(mention, _) => can_print(mention, record, row)
       :repeat(repeat) => rows_of(repeat.mention, record).size > 0
         and every index in 0..rows_of(repeat.mention, record).size {
           is_complete(repeat.parts, declared, record, index)
@@ -97,10 +113,10 @@ pub spec fn lacks(
   any part in parts {
     match part {
       :wording(_) => false
-      :value(mention, _) => given(mention, record, row) is none | some(:list([]))
-        and is_blamed(name, last_row, mention, row)
+      :value(mention, _) =>
+        not can_print(mention, record, row) and is_blamed(name, last_row, mention, record, row)
       :repeat(repeat) => if rows_of(repeat.mention, record).size == 0 {
-        is_blamed(name, last_row, repeat.mention, row)
+        is_blamed(name, last_row, repeat.mention, record, row)
       } else {
         any index in 0..rows_of(repeat.mention, record).size {
           lacks(name, last_row, repeat.parts, declared, record, index)
@@ -108,7 +124,7 @@ pub spec fn lacks(
       }
       :address_line(line) => lacks(name, last_row, line.parts, declared, record, row)
       :passage(passage) => match choice(passage, declared, record, row) {
-        none => is_blamed(name, last_row, passage.mention, row)
+        none => is_blamed(name, last_row, passage.mention, record, row)
         some(true) => lacks(name, last_row, passage.then, declared, record, row)
         some(false) => lacks(name, last_row, passage.otherwise, declared, record, row)
       }
@@ -117,8 +133,20 @@ pub spec fn lacks(
 }
 
 // True if this name is to blame when the tag has nothing to go on.
-pub spec fn is_blamed(name: Name, last_row: Size, mention: Mention, row: Size) -> Bool {
-  name == mention.name and (name.column is none or row <= last_row)
+pub spec fn is_blamed(
+  name: Name,
+  last_row: Size,
+  mention: Mention,
+  record: Record,
+  row: Size,
+) -> Bool {
+  column = mention.name.column else return name == mention.name
+  if mention.reading is not :total { return name == mention.name and row <= last_row }
+
+  rows = rows_of(mention, record)
+  if rows.size == 0 { return name == Name { field: mention.name.field } }
+  name == mention.name
+    and any index in 0..rows.size { index <= last_row and not has_amount(rows[index], column) }
 }
 
 // True if the letter lacks this field, or if this is the lowest row in which it lacks this column.

@@ -117,16 +117,17 @@ fn Draft.add_parts(edit self, parts: [Part], template: Template, record: Record,
     match part {
       :wording(wording) => @text.add(wording.text)
       :value(mention, conjunction) => if look_up(mention, record, row) is some(value)
-          and is_printable(value) {
+          and is_printable(value)
+          and (mention.reading is not :total or has_rows(mention, record)) {
         add_escaped(edit @text, spell(value, conjunction, template.style), template.style.output)
       } else {
-        @note_missing(mention, row)
+        @note_missing(mention, record, row)
       }
       :repeat(repeat) => if table_of(repeat.mention, record) is some(table)
           and not table.rows.is_empty() {
         for index in 0..table.rows.size { @add_parts(repeat.parts, template, record, index) }
       } else {
-        @note_missing(repeat.mention, row)
+        @note_missing(repeat.mention, record, row)
       }
       :address_line(line) => if is_closed_up(line, template.declared, record, row) {
         @text.add(line.remains)
@@ -136,7 +137,7 @@ fn Draft.add_parts(edit self, parts: [Part], template: Template, record: Record,
       :passage(passage) => match decide(passage, template.declared, record, row) {
         some(true) => @add_parts(passage.then, template, record, row)
         some(false) => @add_parts(passage.otherwise, template, record, row)
-        none => @note_missing(passage.mention, row)
+        none => @note_missing(passage.mention, record, row)
       }
     }
 
@@ -144,20 +145,38 @@ fn Draft.add_parts(edit self, parts: [Part], template: Template, record: Record,
   }
 }
 
-// A later {each} may find a column missing from an earlier row.
-fn Draft.note_missing(edit self, mention: Mention, row: Size) {
-  index = if mention.name.column is none { 0 } else { row }
-  if @missing.get(mention.name) is some(lowest) and lowest <= index { return }
-  @missing[mention.name] = index
+fn Draft.note_missing(edit self, mention: Mention, record: Record, row: Size) {
+  column = mention.name.column else return @note_row(mention.name, 0)
+  if mention.reading is not :total { return @note_row(mention.name, row) }
+  if table_of(mention, record) is some(table) and not table.rows.is_empty() {
+    @note_row(mention.name, table.first_gap(column))
+  } else {
+    @note_row(Name { field: mention.name.field }, 0)
+  }
+}
+
+// A later tag may find a column missing from an earlier row.
+fn Draft.note_row(edit self, name: Name, row: Size) {
+  if @missing.get(name) is some(lowest) and lowest <= row { return }
+  @missing[name] = row
 }
 
 fn look_up(mention: Mention, record: Record, row: Size) -> read Value? {
   column = mention.name.column else return record.get(mention.name.field)
-  (try table_of(mention, record)?.rows.get(row)).get(column)
+  table = try table_of(mention, record)
+  if mention.reading is :total {
+    table.total(column)
+  } else {
+    (try table.rows.get(row)).get(column)
+  }
 }
 
 fn table_of(mention: Mention, record: Record) -> read Table? {
   if record.get(mention.name.field) is some(:table(table)) { table } else { none }
+}
+
+fn has_rows(mention: Mention, record: Record) -> Bool {
+  table_of(mention, record) is some(table) and not table.rows.is_empty()
 }
 
 fn is_closed_up(line: AddressLine, declared: Fields, record: Record, row: Size) -> Bool {

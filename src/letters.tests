@@ -379,3 +379,80 @@ test "rows count toward the letter's size" {
   expect letter(billing, body, with_invoices(rows_of(`{}`, 1024))).size == max_letter_size
   expect letter(billing, body, with_invoices(rows_of(`{}`, 1025))) fails Unfinished.too_large
 }
+
+// ## Totals
+
+fn notice(rows: Str) -> Text {
+  lines = [
+    `Dear {name},`,
+    `{count invoices} {plural invoices|invoice is|invoices are} open:`,
+    `{each invoices}`,
+    `{invoices.no}: {invoices.amount}{if invoices.note} ({invoices.note}){end}`,
+    `{end}`,
+    `{if total invoices.amount}Please pay {total invoices.amount}.{else}Nothing is due.{end}`,
+  ]
+  letter(billing, lines.join("\n"), with_invoices(rows))
+}
+
+test "a notice lists its invoices, and says what they come to" {
+  expect notice(
+    `[{"no":"A-1","amount":"1200.5"},{"no":"A-2","amount":"0.10","note":"{name}"},{"no":"C-7","amount":"-30"}]`
+  )
+    == "Dear Ann,\n3 invoices are open:\nA-1: $1,200.50\nA-2: $0.10 (\{name})\nC-7: -$30.00\nPlease pay $1,170.60."
+  expect notice(`[{"no":"C-8","amount":"-0.00"}]`)
+    == "Dear Ann,\n1 invoice is open:\nC-8: $0.00\nNothing is due."
+}
+
+test "a notice is rejected whole if a row lacks a value, or if there are no rows" {
+  expect notice(
+    `[{"no":"A-1","amount":"5"},{"no":"A-2","amount":" "},{}]`
+  ) fails Unfinished.missing(["invoices[2].amount", "invoices[3].no"])
+  expect notice("[]") fails Unfinished.missing(["invoices"])
+}
+
+test "the largest total is exact" {
+  sign = each("", "-")
+  rows = rows_of(`{"no":"A","amount":"SIGN999999999999.99"}`.replace("SIGN", sign), 2000)
+  expect letter(billing, `{total invoices.amount}`, with_invoices(rows))
+    == "{sign}$1,999,999,999,999,980.00"
+  expect notice(rows)
+    .ends_with(if sign == "" { "Please pay $1,999,999,999,999,980.00." } else { "Nothing is due." })
+}
+
+test "a total needs its amount from every row, whether it's printed or tested" {
+  body = each(
+    `{total invoices.amount}`,
+    `{if total invoices.amount}x{end}`,
+    `{if negative total invoices.amount}x{end}`,
+  )
+  (rows, name) = each(
+    (`[{"no":"A-1","amount":"5"},{"no":"A-2","amount":" "},{}]`, "invoices[2].amount"),
+    (`[{},{"amount":"5"}]`, "invoices[1].amount"),
+    ("null", "invoices"),
+  )
+  expect letter(billing, body, with_invoices(rows)) fails Unfinished.missing(names)
+    and names == [name]
+}
+
+test "a total is tested by its sign, and an empty table's is zero" {
+  body = `{if total invoices.amount}+{end}{if negative total invoices.amount}-{end}`
+  (rows, expected) = each(
+    (`[{"amount":"-0.09"},{"amount":"0.1"}]`, "+"),
+    (`[{"amount":"0.1"},{"amount":"0.2"},{"amount":"-0.3"}]`, ""),
+    (`[{"amount":"0.09"},{"amount":"-0.1"}]`, "-"),
+    ("[]", ""),
+  )
+  expect letter(billing, body, with_invoices(rows)) == expected
+}
+
+test "an empty table's total can't be printed, and its address line doesn't hide that" {
+  body = each(`{total invoices.amount}`, "\{address}\nDue \{total invoices.amount}\n\{end}")
+  expect letter(billing, body, with_invoices("[]")) fails Unfinished.missing(["invoices"])
+}
+
+test "a total among the rows is the whole table's, and may be another table's" {
+  body = `{each total}{total.total}/{total total.total}/{total count.each} {end}{count count}`
+  values = `{"total": [{"total":"1"},{"total":"2"}], "count": [{"each":"4"}]}`
+  expect letter("total:(total:money) count:(each:money)", body, values, currency: none)
+    == "1.00/3.00/4.00 2.00/3.00/4.00 1"
+}

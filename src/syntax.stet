@@ -123,7 +123,8 @@ fn Parser.read_part(edit self, edit parts: List<Part>, place: Place, depth: Int)
       then: [:wording(Wording { text: one.text, at: one.at })],
       otherwise: [:wording(Wording { text: other.text, at: other.at })],
     }))
-    :open(test, name) => parts.push(@read_passage(test, Mention { name, at }, place, depth + 1))
+    :open(test, name, reading) =>
+      parts.push(@read_passage(test, Mention { name, reading, at }, place, depth + 1))
     :repeat(name) => parts.push(@read_repeat(Mention { name, at }, place, depth + 1))
     :address => {
       if not stands_alone or place is not :prose {

@@ -245,3 +245,30 @@ test "a row's HTML is checked as following the rows before it" {
   expect mistakes("t:(a:text)", "\{if t}{row}\{end}", output: "html") == []
   expect mistakes("t:(a:text)", "\{each t}{row}\{end}", output: "html").size == 1
 }
+
+test "only a column of amounts that isn't optional has a total" {
+  (name, complaint) = each(
+    ("t.no", "isn't a column of amounts, so it has no total"),
+    ("t", "isn't a column of amounts, so it has no total"),
+    ("balance", "isn't a column of amounts, so it has no total"),
+    ("t.fee", "is optional, so it has no total"),
+    ("t.due", "isn't a declared field"),
+  )
+  tag = each(`{total X}`, `{if total X}{end}`, `{if negative total X}{end}`).replace("X", name)
+  declared = "balance:money t:(no:text,fee:money?)"
+  expect mistakes(declared, tag) == ["1:1 {name} {complaint}"]
+  expect mistakes(declared, "\{each t}\{if t.fee}{tag}\{end}\{end}") == ["1:19 {name} {complaint}"]
+}
+
+test "a total names its column and its table, but doesn't bring a row with it" {
+  declared = "t:(no:text,amount:money)"
+  expect parse(submission(declared, `{total t.amount}`)).unused == ["t.no"]
+  expect mistakes(declared, `{if total t.amount}{t.amount}{end}`)
+    == [`1:20 t.amount is a column, so it needs its table's {each} around it`]
+}
+
+test "the tags for tables stand only in ordinary HTML text" {
+  tag = each(`{total t.amount}`, `{count t}`, `{each t}{end}`, `{if total t.amount}{end}`)
+  expect mistakes("t:(amount:money)", "<a href=\"{tag}\">Pay</a>", output: "html")
+    == [`1:1 the HTML that begins <a href=" must be closed before the next tag in braces`]
+}

@@ -15,10 +15,11 @@ pub type Test =
 
 pub type WrittenTest = Test where it is not :is_supplied
 
-// What a tag takes from the field that it names.
+// What a tag takes from the field or the column that it names.
 pub type Reading =
   | value      // {name}
   | row_count  // {count invoices}
+  | total      // {total invoices.amount}
 
 // One of a plural's two forms. `at` is a byte offset in the body.
 pub data Form { text: Text, at: Size }
@@ -28,7 +29,7 @@ pub type Item =
   | line_break
   | value(name: Name, reading: Reading, conjunction: Conjunction)  // {name} or {either methods}
   | plural(name: Name, one: Form, other: Form)                     // {plural days|day|days}
-  | open(test: WrittenTest, name: Name)
+  | open(test: WrittenTest, name: Name, reading: Reading)
   | repeat(name: Name)  // {each invoices}
   | address             // {address}
   | otherwise           // {else}
@@ -62,7 +63,7 @@ fn read_line(edit input: scan.Scanner) -> List<Token> fails Problem {
 }
 
 fn is_structure(token: Token) -> Bool {
-  token.item is :open(_, _) | :repeat(_) | :address | :otherwise | :close
+  token.item is :open(_, _, _) | :repeat(_) | :address | :otherwise | :close
 }
 
 fn is_spacing(token: Token) -> Bool {
@@ -120,15 +121,18 @@ fn parse_tag(inside: Str, at: Size) -> Item? {
 
   // A tag's last word is its name, so a field may be called `count` or `negative`.
   match inside.words().list() {
-    ["if", "one", word] => :open(:is_one, try parse_name(word))
-    ["if", "negative", word] => :open(:is_negative, try parse_name(word))
-    ["if", word] => :open(:is_set, try parse_name(word))
+    ["if", "one", word] => :open(:is_one, try parse_name(word), :value)
+    ["if", "negative", word] => :open(:is_negative, try parse_name(word), :value)
+    ["if", word] => :open(:is_set, try parse_name(word), :value)
+    ["if", "total", word] => :open(:is_set, try parse_name(word), :total)
+    ["if", "negative", "total", word] => :open(:is_negative, try parse_name(word), :total)
     ["each", word] => :repeat(try parse_name(word))
     ["address"] => :address
     ["else"] => :otherwise
     ["end"] => :close
     [word] => :value(try parse_name(word), :value, :all)
     ["either", word] => :value(try parse_name(word), :value, :either)
+    ["total", word] => :value(try parse_name(word), :total, :all)
     ["count", word] => :value(try parse_name(word), :row_count, :all)
     else => none
   }
