@@ -1,0 +1,204 @@
+// Compares letters that have amounts and rows with a slow, plain model, written from their
+// description. The model works on generated trees and the library's decimals, and only the real
+// code sees their text.
+import json { Json }
+import ./helpers { submission }
+import ./letters
+import ./records
+import ./templates
+
+const declared = "balance:money? t:(no:text,amount:money,note:text?,late:flag)"
+
+type Money = Decimal(2)
+type Amount = Money where -999_999_999_999.99 <= it <= 999_999_999_999.99
+
+// A row's texts have its number in them, so one that strays into another row is noticed.
+data Row { has_no: Bool, amount: Amount?, has_note: Bool, late: Bool? }
+data Customer { balance: Amount?, rows: List<Row>? }
+
+// These may stand anywhere.
+table Common | source: Str {
+  balance    | `{if balance}owes {balance}{end}{if negative balance}has {balance}{end}`
+  count      | `{count t} {plural t|row|rows}`
+  total      | `{total t.amount}`
+  total_sign | `{if total t.amount}+{else}{if negative total t.amount}-{else}0{end}{end}`
+}
+
+type Cell = common(Common) | no | amount | note | address | if_late(List<Cell>)
+type Piece = common(Common) | rows(List<Cell>) | if_rows(List<Piece>)
+
+// ## What's sent
+
+fn spell_cells(cells: [Cell]) -> Text {
+  cells
+    .map(cell => match cell {
+      :common(common) => "{common.source};"
+      :no => `{t.no};`
+      :amount => `{t.amount};`
+      :note => `{if t.note}{t.note}{end};`
+      :address => "@\n\{address}\nc/o \{t.note}\n\{if t.late}LATE\{end}\n\{end}\n;"
+      :if_late(inner) => "\{if t.late}({spell_cells(inner)})\{end}"
+    })
+    .join("")
+}
+
+fn spell_pieces(pieces: [Piece]) -> Text {
+  pieces
+    .map(piece => match piece {
+      :common(common) => "{common.source};"
+      :rows(cells) => "\{each t}[{spell_cells(cells)}]\{end}"
+      :if_rows(inner) => "\{if t}({spell_pieces(inner)})\{end}"
+    })
+    .join("")
+}
+
+data SentRow is Json { no: Text?, amount: Text?, note: Text?, late: Bool? }
+data Sent is Json { balance: Text?, t: List<SentRow>? }
+
+fn Row.sent(self, number: Int) -> SentRow {
+  SentRow {
+    no: if @has_no { "A-{number}" } else { none },
+    amount: @amount.map(it => it.text().without_trailing_zeros()),
+    note: if @has_note { "note {number}" } else { none },
+    late: @late,
+  }
+}
+
+fn write(pieces: [Piece], customer: Customer) -> Text {
+  template = templates.parse(submission(declared, spell_pieces(pieces), currency: "$"))
+  sent = Sent {
+    balance: customer.balance.map(it => it.text()),
+    t: customer.rows.map(rows => List.filled_by(rows.size, at => rows[at].sent(at + 1))),
+  }
+
+  letters.write(template, records.parse(json.encode(sent), template.declared))
+}
+
+// ## What should come back
+
+// `gaps` has every place where a value was needed and wasn't there, as a column and a row's number.
+type Model { customer: Customer, gaps: List<(Text, Int)> = [], lacks_table: Bool = false }
+
+fn dollars(amount: Money) -> Text { "${amount.text().with_commas()}".replace("$-", "-$") }
+
+fn Model.no_table(edit self) -> Text {
+  @lacks_table = true
+  ""
+}
+
+fn Model.gap(edit self, column: Str, number: Int) -> Text {
+  @gaps.push(("{column}", number))
+  ""
+}
+
+fn Model.sum(edit self, rows: [Row]) -> Money {
+  var sum: Money = 0
+  for at, row in rows {
+    if row.amount is some(amount) { sum += amount } else { _ = @gap("amount", at + 1) }
+  }
+
+  sum
+}
+
+fn Model.common(edit self, common: Common) -> Text {
+  if common is :balance {
+    balance = @customer.balance else return ""
+    return if balance == 0 {
+      ""
+    } else {
+      "{if balance > 0 { "owes" } else { "has" }} {dollars(balance)}"
+    }
+  }
+
+  rows = copy @customer.rows else return @no_table()
+  if common is :count { return rows.size.with_noun("row", "rows") }
+
+  sum = @sum(rows)
+  if common is :total {
+    return if rows.is_empty() { @no_table() } else { dollars(sum) }
+  }
+
+  if sum > 0 { "+" } else if sum < 0 { "-" } else { "0" }
+}
+
+fn Model.cells(edit self, cells: [Cell], row: Row, number: Int) -> Text {
+  var text = ""
+  for cell in cells {
+    text += match cell {
+      :common(common) => "{@common(common)};"
+      :no => if row.has_no { "A-{number};" } else { @gap("no", number) }
+      :amount => if row.amount is some(it) { "{dollars(it)};" } else { @gap("amount", number) }
+      :note => if row.has_note { "note {number};" } else { ";" }
+      :address => if row.late is some(is_late) {
+        care_of: Text = if row.has_note { "c/o note {number}\n" } else { "" }
+        "@\n{care_of}{if is_late { "LATE\n" } else { "" }};"
+      } else {
+        @gap("late", number)
+      }
+      :if_late(inner) => match row.late {
+        none => @gap("late", number)
+        some(true) => "({@cells(inner, row, number)})"
+        some(false) => ""
+      }
+    }
+  }
+
+  text
+}
+
+fn Model.pieces(edit self, pieces: [Piece]) -> Text {
+  rows = copy @customer.rows
+  var text = ""
+  for piece in pieces {
+    match (piece, rows) {
+      (:common(common), _) => text += "{@common(common)};"
+      (_, none) | (:rows(_), some([])) => text += @no_table()
+      (:rows(cells), some(all)) => for at, row in all { text += "[{@cells(cells, row, at + 1)}]" }
+      (:if_rows(inner), some(all)) => if all.size > 0 { text += "({@pieces(inner)})" }
+    }
+  }
+
+  text
+}
+
+fn Model.missing(self) -> List<Text> {
+  var names: List<Text> = if @lacks_table { ["t"] } else { [] }
+  for column in ["no", "amount", "late"] {
+    numbers = @gaps.filter(gap => gap.0 == column).map(gap => gap.1)
+    if numbers.min() is some(lowest) { names.push("t[{lowest}].{column}") }
+  }
+
+  names.sorted()
+}
+
+// ## The comparison
+
+fn compare(pieces: [Piece], customer: Customer) {
+  var model = Model { customer }
+  expected = model.pieces(pieces)
+  letter = write(pieces, customer) catch letters.Unfinished.missing(names) {
+    expect names.sorted() == model.missing()
+    return
+  }
+
+  expect model.missing() == []
+  expect letter == expected
+}
+
+fn completed(row: Row) -> Row {
+  Row { ..row, has_no: true, amount: row.amount else 0, late: row.late else true }
+}
+
+test "each letter and each rejection is the model's" (pieces: List<Piece>, customer: Customer) {
+  compare(pieces, customer)
+
+  // Generated rows often lack something, so they're tried whole too.
+  compare(pieces, Customer { ..customer, rows: customer.rows?.map(completed) })
+}
+
+test "the lowest row is named, whichever tag finds it" (rows: List<Row>) {
+  endings: List<Piece> = [:rows([:no, :amount]), :common(:total), :common(:total_sign)]
+  for ending in endings {
+    compare([:rows([:if_late([:no, :amount])]), ending], Customer { balance: none, rows })
+  }
+}
