@@ -40,6 +40,7 @@ fn is_name(word: Str) -> Bool {
 }
 
 // Reads an object such as {"name": "text", "unit": "text?", "invoices": {"no": "text"}}.
+// allow(may-not-terminate): A column can't be a table, so this goes only one level down.
 pub fn from_json(node: json.Node, are_columns: Bool = false) -> Fields fails json.Error {
   var declared = Fields()
   for member in node.entries() {
