@@ -1,7 +1,7 @@
 # Notes
 
 ## Open questions
-None.
+1. May a template be refused because its `unused` list is too large? Each unused column repeats its table's name, so a request of 1 MiB could need a reply of gigabytes. That would reset the connection and leave its records unanswered, against rule 4. So a template is refused if those names come to over 4 MiB. The alternative is a limit on a name's length.
 
 ## Rules that must always hold
 1. No record becomes a letter until its template has been checked against the fields that we said we'd supply.

@@ -133,8 +133,10 @@ fn Findings.note(
 }
 
 // Returns the fields that no tag names. A table that one does name has its columns listed instead.
-pub fn Findings.unused(self, declared: Fields) -> List<Text> {
-  var unused = List<Text>()
+// Each of those repeats the table's name, so this returns none if they come to over `max_size`
+// bytes.
+pub fn Findings.unused(self, declared: Fields, max_size: Size) -> List<Text>? {
+  var unused = List<Text>(), size = 0
   for field_name, field in declared {
     var name = Name { field: field_name }
     if not @used.has(name) {
@@ -144,7 +146,12 @@ pub fn Findings.unused(self, declared: Fields) -> List<Text> {
 
     for column, _ in field.columns {
       name.column = column
-      if not @used.has(name) { unused.push(name.text()) }
+      if @used.has(name) { continue }
+
+      text = name.text()
+      size += text.size
+      if size > max_size { return none }
+      unused.push(text)
     }
   }
 

@@ -14,6 +14,9 @@ const max_body_size = 256 << 10
 
 const max_problems = 100  // The most that one refusal lists.
 
+// A long table name and many columns could otherwise make a reply of gigabytes.
+const max_unused_size = 4 << 20
+
 const max_currency_length = 8  // in characters
 
 pub type Version = Int where it >= 1
@@ -60,7 +63,8 @@ pub fn parse(source: [u8]) -> Template fails Refusal {
   if style.output is :html { open_markup.report(parts, edit problems) }
   if not problems.is_empty() { fail locate(problems.sorted_by(problem => problem.at), body) }
 
-  unused = findings.unused(declared)
+  unused = findings.unused(declared, max_unused_size)
+    else fail Refusal.saying("the names of the unused columns are over {max_unused_size} bytes")
   Template { version, declared, style, parts, unused }
 }
 

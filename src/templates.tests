@@ -272,3 +272,11 @@ test "the tags for tables stand only in ordinary HTML text" {
   expect mistakes("t:(amount:money)", "<a href=\"{tag}\">Pay</a>", output: "html")
     == [`1:1 the HTML that begins <a href=" must be closed before the next tag in braces`]
 }
+
+test "the names of unused columns may be as large as the limit, and no larger" {
+  table = "t".repeat(max_unused_size / 32 - ".c10".size)
+  columns = List.filled_by(32, n => "c{n + 10}:text").join(",")
+  expect mistakes("{table}:({columns})", "\{count {table}}") == []
+  expect mistakes("{table}:(x{columns})", "\{count {table}}")
+    == ["0:0 the names of the unused columns are over 4194304 bytes"]
+}
