@@ -24,9 +24,9 @@ def start(fields, body, version=1, output="text"):
     return request("template", template) + f"switch {version}\n"
 
 
-def exchange(text):
+def exchange(text, timeout=50):
     """Sends all of the text before it reads anything, as a simple client would."""
-    with socket.create_connection(("127.0.0.1", PORT), timeout=50) as client:
+    with socket.create_connection(("127.0.0.1", PORT), timeout=timeout) as client:
         client.sendall(text.encode())
         client.shutdown(socket.SHUT_WR)
         return [json.loads(line) for line in client.makefile("rb")]
@@ -135,6 +135,36 @@ def check_largest_nested_html():
     assert outcome("<noscript>" * (room // 21) + "</noscript>" * (room // 21)) == "refused"
 
 
+def check_largest_tables():
+    fields = {"t": {"no": "text", "due": "money"}}
+    rows = [{"no": str(n).ljust(480, "x"), "due": "999999999999.99"} for n in range(2000)]
+    ready = start(fields, "{each t}{t.no} {t.due} of {total t.due}\n{end}")
+    text = "".join(f"{row['no']} 999,999,999,999.99 of 1,999,999,999,999,980.00\n" for row in rows)
+    replies = exchange(ready + request("record", {"t": rows}) * 10)
+    assert [reply["text"] for reply in replies[2:]] == [text] * 10
+
+    names = [f"c{n}" for n in range(17_000)]
+    wide = {"t": dict.fromkeys(names, "money")}
+    ready = start(wide, "".join(f"{{total t.{name}}}" for name in names[:15_000]))
+    replies = exchange(ready + request("record", {"t": [dict.fromkeys(names, "1")] + [{}] * 1999}))
+    assert replies[0]["unused"] == [f"t.{name}" for name in names[15_000:]]
+    assert replies[2]["missing"] == [f"t[2].{name}" for name in names[:15_000]]
+
+    long = "t" * 200_000
+    ready = start({long: dict.fromkeys(names, "text")}, f"{{count {long}}}")
+    assert outcomes(ready + "record {}\n") == ["refused", "halted", "no_template"]
+
+
+def check_slowest_letters():
+    """Parts that give nothing never reach a letter's limit, so each is visited in every row."""
+    room = MAX_BODY - 60
+    record = request("record", {"t": [{"a": "1"}] * 2000})
+    test = "{if negative total t.a}x{end}"
+    for passage in (test * (room // len(test)), "\n{address}\n" + "\n" * room + "{end}\n"):
+        ready = start({"t": {"a": "money"}}, "{each t}" + passage + "{end}")
+        assert exchange(ready + record, timeout=120)[2]["text"] == ""
+
+
 def fill_server(text):
     """Sends the text on one connection after another, until the server says that it's full.
 
@@ -168,6 +198,18 @@ def check_full_server():
         assert served and all(types == expected for types in served)
 
 
+def check_full_server_with_tables():
+    """The same holds if the records are all rows, which take the most memory for their size."""
+    tables = [f"t{n}" for n in range(64)]
+    fields = dict.fromkeys(tables, {"a": "count"})
+    records = request("record", dict.fromkeys(tables, [{"a": 1}] * 2000)) * 16
+    body = "{each t0}" + "x" * 2000 + "{end}\n{address}\n" + "\n" * (MAX_BODY - 2100) + "{end}"
+    revision = {"version": 2, "output": "text", "fields": fields, "body": body}
+    served = fill_server(start(fields, body) + request("template", revision) + records + "end\n")
+    expected = ["accepted", "switched", "accepted"] + ["letter"] * 16 + ["closed"]
+    assert served and all(types == expected for types in served)
+
+
 def run_checks(memory, *checks):
     command = [os.environ["PROGRAM"], "--listen", f"127.0.0.1:{PORT}"]
     settings = {**os.environ, "STET_MEMORY": memory}
@@ -193,5 +235,7 @@ run_checks(
     check_largest_templates,
     check_largest_addresses,
     check_largest_nested_html,
+    check_largest_tables,
+    check_slowest_letters,
 )
-run_checks("1G", check_full_server)
+run_checks("1G", check_full_server, check_full_server_with_tables)
