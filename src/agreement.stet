@@ -118,7 +118,7 @@ fn Findings.note(
 ) {
   name = mention.name
   @used.add(name)
-  @used.add(Name { field: name.field })  // To name a column is to name its table.
+  if name.column is not none { @used.add(Name { field: name.field }) }  // That names its table too.
   complaint = match fields.find(declared, name) {
     none => "isn't a declared field"
     some(field) if mention.reading is :total => objection_to_total(name, field)

@@ -7,7 +7,7 @@ import ./tokens { Problem, Reading, Test, Token, WrittenTest }
 
 // A place where the template names a field or a column. `at` is a byte offset in the body. Every
 // part is as large as the largest, so the name is kept behind a pointer.
-pub data Mention { name: Frozen<Name>, reading: Reading = :value, at: Size }
+pub data Mention { name: Box<Name>, reading: Reading = :value, at: Size }
 
 // `at` is a byte offset in the body. The text runs on from there, apart from its `skips`.
 pub data Wording { text: Text, at: Size, skips: List<Skip> = [] }
@@ -117,18 +117,16 @@ fn Parser.read_part(edit self, edit parts: List<Part>, place: Place, depth: Int)
     :wording(text) => add_wording(edit parts, text, at)
     :line_break => add_wording(edit parts, "\n", at)
     :value(name, reading, conjunction) =>
-      parts.push(:value(Mention { name: Frozen.of(name), reading, at }, conjunction))
+      parts.push(:value(Mention { name: Box.of(name), reading, at }, conjunction))
     :plural(name, one, other) => parts.push(:passage(Passage {
       test: :is_one,
-      mention: Mention { name: Frozen.of(name), at },
+      mention: Mention { name: Box.of(name), at },
       then: [:wording(Wording { text: one.text, at: one.at })],
       otherwise: [:wording(Wording { text: other.text, at: other.at })],
     }))
-    :open(test, name, reading) => parts.push(
-      @read_passage(test, Mention { name: Frozen.of(name), reading, at }, place, depth + 1)
-    )
-    :repeat(name) =>
-      parts.push(@read_repeat(Mention { name: Frozen.of(name), at }, place, depth + 1))
+    :open(test, name, reading) =>
+      parts.push(@read_passage(test, Mention { name: Box.of(name), reading, at }, place, depth + 1))
+    :repeat(name) => parts.push(@read_repeat(Mention { name: Box.of(name), at }, place, depth + 1))
     :address => {
       if not stands_alone or place is not :prose {
         fail Problem { at, message: `{address} needs a line of its own, outside any other address` }
