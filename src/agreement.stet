@@ -121,7 +121,8 @@ fn Findings.note(
   if name.column is not none { @used.add(Name { field: name.field }) }  // That names its table too.
   complaint = match fields.find(declared, name) {
     none => "isn't a declared field"
-    some(field) if mention.reading is :total => objection_to_total(name, field)
+    some(field) if mention.reading is :total =>
+      objection_to_total(name, field) else objection(use, field, present.has(name))
     some(_) if name.column is not none and table != name.field[..] =>
       `is a column, so it needs its table's {each} around it`
     some(field) => objection(use, field, present.has(name))
@@ -179,7 +180,6 @@ fn objection(use: Use, field: Field, is_present: Bool) -> Str? {
   wrong_kind(use, field.kind) else wrong_optionality(use, field.kind, field.is_optional, is_present)
 }
 
-// A total is an amount that's always there, so it suits any tag that can name one.
 fn objection_to_total(name: Name, field: Field) -> Str? {
   if name.column is none or field.kind is not :money {
     return "isn't a column of amounts, so it has no total"

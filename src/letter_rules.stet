@@ -214,8 +214,8 @@ pub spec fn segments(parts: [Part], template: Template, record: Record, row: Siz
       none => []
       some(value) => [:value(spelled(value, conjunction, template.style))]
     }
-    :repeat(repeat) => range_list(0, rows_of(repeat.mention, record).size)
-      .flat_map(index => segments(repeat.parts, template, record, index))
+    :repeat(repeat) =>
+      row_segments(repeat.parts, template, record, rows_of(repeat.mention, record).size)
     :address_line(line) => if goes(line, template.declared, record, row) {
       [:wording(line.remains)]
     } else {
@@ -227,6 +227,17 @@ pub spec fn segments(parts: [Part], template: Template, record: Record, row: Siz
       some(false) => segments(passage.otherwise, template, record, row)
     }
   })
+}
+
+// The parts once for each of the first `count` rows, in order.
+pub spec fn row_segments(
+  parts: [Part],
+  template: Template,
+  record: Record,
+  count: Size,
+) -> [Segment] {
+  if count == 0 { return [] }
+  row_segments(parts, template, record, count - 1) + segments(parts, template, record, count - 1)
 }
 
 pub spec fn spelled(value: Value, conjunction: Conjunction, style: Style) -> [u8] {
@@ -267,8 +278,8 @@ pub spec fn all_values(parts: [Part], template: Template, record: Record, row: S
       none | some(:list([])) => []
       some(value) => [:value(spelled(value, conjunction, template.style))]
     }
-    :repeat(repeat) => range_list(0, rows_of(repeat.mention, record).size)
-      .flat_map(index => all_values(repeat.parts, template, record, index))
+    :repeat(repeat) =>
+      row_values(repeat.parts, template, record, rows_of(repeat.mention, record).size)
     :address_line(line) => all_values(line.parts, template, record, row)
     :passage(passage) => if passage.test is :is_supplied
         or choice(passage, template.declared, record, row) == true {
@@ -277,4 +288,9 @@ pub spec fn all_values(parts: [Part], template: Template, record: Record, row: S
       all_values(passage.otherwise, template, record, row)
     }
   })
+}
+
+spec fn row_values(parts: [Part], template: Template, record: Record, count: Size) -> [Segment] {
+  if count == 0 { return [] }
+  row_values(parts, template, record, count - 1) + all_values(parts, template, record, count - 1)
 }

@@ -2,8 +2,8 @@
 // so they can't act as tags.
 import ./fields { Fields, Name }
 import ./letter_rules {
-  all_values, choice, gives_blank, goes, is_complete, lacks, markup_in, segments, shows_value,
-  text_of, values_in, without_values,
+  all_values, can_print, choice, gives_blank, goes, is_blamed, is_complete, lacks, markup_in,
+  row_segments, segments, shows_value, text_of, values_in, without_values,
 }
 import ./lists { Conjunction }
 import ./money
@@ -118,14 +118,13 @@ fn Draft.add_parts(edit self, parts: [Part], template: Template, record: Record,
       :wording(wording) => @text.add(wording.text)
       :value(mention, conjunction) => if look_up(mention, record, row) is some(value)
           and is_printable(value)
-          and (mention.reading is not :total or has_rows(mention, record)) {
+          and (mention.reading is not :total or row_count(mention, record) > 0) {
         add_escaped(edit @text, spell(value, conjunction, template.style), template.style.output)
       } else {
         @note_missing(mention, record, row)
       }
-      :repeat(repeat) => if table_of(repeat.mention, record) is some(table)
-          and not table.rows.is_empty() {
-        for index in 0..table.rows.size { @add_parts(repeat.parts, template, record, index) }
+      :repeat(repeat) => if row_count(repeat.mention, record) > 0 {
+        @add_rows(repeat.parts, template, record, row_count(repeat.mention, record))
       } else {
         @note_missing(repeat.mention, record, row)
       }
@@ -145,7 +144,50 @@ fn Draft.add_parts(edit self, parts: [Part], template: Template, record: Record,
   }
 }
 
+// Adds the parts once for each row. Its claims are those of `add_parts`, for all the rows together.
+fn Draft.add_rows(edit self, parts: [Part], template: Template, record: Record, count: Size)
+    fails Unfinished {
+  spec is_whole = every row in 0..count { is_complete(parts, template.declared, record, row) }
+  spec added = text_of(row_segments(parts, template, record, count), template.style.output)
+  claim if succeeds {
+    @missing.is_empty() == (old @missing.is_empty() and is_whole)
+  }
+
+  claim if succeeds {
+    every name: Name, last_row: Size {
+      is_noted(@missing, name, last_row)
+        == (is_noted(old @missing, name, last_row)
+          or any row in 0..count { lacks(name, last_row, parts, template.declared, record, row) })
+    }
+  }
+
+  claim if succeeds and @missing.is_empty() { @text == old @text + added }
+  claim if fails { fails Unfinished.too_large and @text.size > max_letter_size }
+  claim if fails and old @missing.is_empty() and is_whole {
+    old @text.size + added.size > max_letter_size
+  }
+
+  for row in 0..count {
+    invariant if @missing.is_empty() {
+      @text
+        == old @text + text_of(row_segments(parts, template, record, row), template.style.output)
+    }
+
+    proof letter_rules.more_rows_are_no_shorter(parts, template, record, row + 1, count)
+    @add_parts(parts, template, record, row)
+  }
+}
+
 fn Draft.note_missing(edit self, mention: Mention, record: Record, row: Size) {
+  claim not @missing.is_empty() and @text == old @text
+  claim if not can_print(mention, record, row) or row_count(mention, record) == 0 {
+    every name: Name, last_row: Size {
+      is_noted(@missing, name, last_row)
+        == (is_noted(old @missing, name, last_row)
+          or is_blamed(name, last_row, mention, record, row))
+    }
+  }
+
   column = mention.name.column else return @note_row(mention.name, 0)
   if mention.reading is not :total { return @note_row(mention.name, row) }
   if table_of(mention, record) is some(table) and not table.rows.is_empty() {
@@ -175,8 +217,8 @@ fn table_of(mention: Mention, record: Record) -> read Table? {
   if record.get(mention.name.field) is some(:table(table)) { table } else { none }
 }
 
-fn has_rows(mention: Mention, record: Record) -> Bool {
-  table_of(mention, record) is some(table) and not table.rows.is_empty()
+fn row_count(mention: Mention, record: Record) -> Size {
+  if table_of(mention, record) is some(table) { table.rows.size } else { 0 }
 }
 
 fn is_closed_up(line: AddressLine, declared: Fields, record: Record, row: Size) -> Bool {

@@ -28,11 +28,21 @@ spec fn kind_of(value: Value) -> Kind {
   }
 }
 
+// True if the record has only declared fields, with values of their kinds, and so does each row.
+spec fn fits(record: Record, declared: Fields) -> Bool {
+  every name, value in record { declared.get(name) is some(field) and suits(value, field) }
+}
+
+spec fn suits(value: Value, field: Field) -> Bool {
+  field.kind == kind_of(value)
+    and if value is :table(table) {
+      every row in table.rows { fits(row, field.columns) }
+    }
+}
+
 pub fn parse(source: [u8], declared: Fields) -> Record fails json.Error {
   // The template was checked for these kinds, so the record mustn't have any other.
-  claim if succeeds {
-    every name, value in result { declared.get(name)?.kind == kind_of(value) }
-  }
+  claim if succeeds { fits(result, declared) }
 
   document = json.parse(source)
   if json.has_lone_surrogate(source) {
@@ -43,6 +53,8 @@ pub fn parse(source: [u8], declared: Fields) -> Record fails json.Error {
 }
 
 fn read_record(node: json.Node, declared: Fields) -> Record fails json.Error {
+  claim if succeeds { fits(result, declared) }
+
   var record = Record()
   for member in node.entries() {
     // If unknown names were skipped, a misspelled optional field would silently leave the letter.
@@ -54,6 +66,8 @@ fn read_record(node: json.Node, declared: Fields) -> Record fails json.Error {
 }
 
 fn read_value(node: json.Node, field: Field) -> Value? fails json.Error {
+  claim if succeeds and result is some(value) { suits(value, field) }
+
   if node.value() is :null { return none }
 
   match field.kind {

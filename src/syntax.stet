@@ -56,7 +56,7 @@ pub spec fn lines_depend_on_own_value(parts: [Part]) -> Bool {
 pub spec fn is_line_with_one_value(passage: Passage) -> Bool {
   passage.then is [:address_line(line)]
     and (every part in line.parts {
-      part is :wording(_) or (part is :value(mention, _) and mention.name == passage.mention.name)
+      part is :wording(_) or (part is :value(mention, _) and mention == passage.mention)
     })
     and every part in passage.otherwise { part is :wording(_) }
 }

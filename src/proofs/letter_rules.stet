@@ -14,6 +14,22 @@ pub proof fn values_add_no_markup(stretches: [Segment]) {
   }
 }
 
+pub proof fn more_rows_are_no_shorter(
+  parts: [Part],
+  template: Template,
+  record: Record,
+  fewer: Size,
+  more: Size,
+) {
+  require fewer <= more
+  claim text_of(row_segments(parts, template, record, fewer), template.style.output).size
+    <= text_of(row_segments(parts, template, record, more), template.style.output).size
+
+  if fewer < more {
+    more_rows_are_no_shorter(parts, template, record, fewer, more - 1)
+  }
+}
+
 pub proof fn no_value_is_left_out(parts: [Part], template: Template, record: Record, row: Size) {
   require syntax.lines_depend_on_own_value(parts),
     is_complete(parts, template.declared, record, row)
@@ -24,7 +40,9 @@ pub proof fn no_value_is_left_out(parts: [Part], template: Template, record: Rec
     earlier = parts[..parts.size - 1]
     no_value_is_left_out(earlier, template, record, row)
     match last {
-      :wording(_) | :value(_, _) | :repeat(_) => {}
+      :wording(_) | :value(_, _) => {}
+      :repeat(repeat) =>
+        no_row_loses_a_value(repeat.parts, template, record, rows_of(repeat.mention, record).size)
       :address_line(line) => if goes(line, template.declared, record, row) {
         blank_parts_have_no_value(line.parts, template, record, row)
       } else {
@@ -44,6 +62,18 @@ pub proof fn no_value_is_left_out(parts: [Part], template: Template, record: Rec
       == segments(earlier, template, record, row) + segments([last], template, record, row)
     prove all_values(parts, template, record, row)
       == all_values(earlier, template, record, row) + all_values([last], template, record, row)
+  }
+}
+
+proof fn no_row_loses_a_value(parts: [Part], template: Template, record: Record, count: Size) {
+  require syntax.lines_depend_on_own_value(parts)
+  require every index in 0..count { is_complete(parts, template.declared, record, index) }
+  claim values_in(row_segments(parts, template, record, count))
+    == row_values(parts, template, record, count)
+
+  if count > 0 {
+    no_row_loses_a_value(parts, template, record, count - 1)
+    no_value_is_left_out(parts, template, record, count - 1)
   }
 }
 
