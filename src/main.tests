@@ -56,6 +56,24 @@ test "each request gets its reply" with scenarios {
   })
 }
 
+test "a table's replies name its columns and its rows" with scenarios {
+  with_server(() => {
+    requests: List<Text> = [
+      `template {"version":1,"output":"text","currency":"€","fields":{"t":{"no":"text","due":"money"}},"body":"{each t}{t.due} {end}= {total t.due}"}`,
+      "switch 1",
+      `record {"t":[{"due":"1"},{}]}`,
+      `record {"t":[{"due":"1"},{"due":1}]}`,
+      `record {"t":[{"due":"1000"},{"due":"-0.5"}]}`,
+    ]
+    replies = send("a", requests)
+    expect replies[0] == `{"type":"accepted","version":1,"unused":["t.no"]}`
+    expect replies[2].contains(`"missing":["t[2].due"]`)
+    expect replies[3].contains("t[1].due")
+    expect summarize(replies[2..])
+      == ["rejected 1 1 missing", "rejected 2 1 invalid", "letter 3 1 €1,000.00 -€0.50 = €999.50"]
+  })
+}
+
 test "a bad record doesn't disturb the next" with scenarios {
   bad = each(`record {"name":`, `record`, `record {"name": 1}`, `record {"name": "B", "x": 1}`)
   with_server(() => {

@@ -202,3 +202,20 @@ test "the lowest row is named, whichever tag finds it" (rows: List<Row>) {
     compare([:rows([:if_late([:no, :amount])]), ending], Customer { balance: none, rows })
   }
 }
+
+// ## This doesn't depend on the model.
+
+test "a row reads the same beside any other rows" (
+  cells: List<Cell>,
+  first: Row,
+  others: List<Row>,
+) {
+  // Only a count or a total may depend on the other rows.
+  if spell_cells(cells).contains("total") or spell_cells(cells).contains("count") { return }
+
+  pieces: List<Piece> = [:rows(cells)]
+  alone = write(pieces, Customer { balance: 1, rows: [completed(first)] })
+  together = write(pieces, Customer { balance: 1, rows: ([first] + others).map(completed) })
+  expect together.starts_with(alone)
+  expect together.count("[") == others.size + 1
+}
