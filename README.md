@@ -1,6 +1,6 @@
 # Mail Merge Stream
 
-A TCP server that turns a stream of customer records into finished letters. It chooses plurals and optional passages, joins lists, closes up empty address lines, and escapes values for plain text or HTML. It saves nothing.
+A TCP server that turns a stream of customer records into finished letters. It chooses plurals and optional passages, joins lists, lists and totals the rows of tables, closes up empty address lines, and escapes values for plain text or HTML. It saves nothing.
 
     stet build
     tmp/main --listen 127.0.0.1:9000
@@ -40,14 +40,16 @@ A request is one line of UTF-8, and gets one line of JSON in reply, in order. Yo
 
 Any other line gets `closed` too, with the `reason` `unknown_command`, and ends the connection. So do a minute's silence (`idle`), a shutdown (`shutting_down`) and a server with no room (`full`). If a connection ends early, send the records that got no answer on a new one.
 
-A template has a `version`, which is a whole number from 1 that's higher than any accepted before on the connection, an `output` of `text` or `html`, its `fields` and its `body`. For "a, b and c", add `"serial_comma":false`.
+A template has a `version`, which is a whole number from 1 that's higher than any accepted before on the connection, an `output` of `text` or `html`, its `fields` and its `body`. For "a, b and c", add `"serial_comma":false`. It may also have a `currency`, such as `"$"`, of up to 8 characters with no control character. That's printed as given, after any minus, and is escaped like a value: `-$1,200.50`.
 
 | A field's kind | Its value in a record |
 |-|-|
-| `text` | A string. Send amounts, dates and account numbers this way, as they should appear. |
+| `text` | A string. Send dates and account numbers this way, as they should appear. |
 | `count` | A whole number from 0, which is printed as 1,200. |
 | `flag` | `true` or `false`. |
 | `list` | An array of strings. |
+| `money` | A string with an optional minus, 1 to 12 digits, and optionally a point with one or two digits. `"1200.5"` is printed as 1,200.50, and zero has no minus. A JSON number is `invalid`. |
+| An object of columns, such as `{"no":"text","amount":"money"}` | A [table](#tables): an array of up to 2,000 objects, each read as a record is. More rows, or one bad row, make the record `invalid`. |
 
 A value that's left out, null or blank is missing, and that rejects the record if its letter needs the value. A kind with a `?`, such as `text?`, is optional: when it's missing, its passage or address line is left out instead.
 
@@ -57,12 +59,32 @@ A value that's left out, null or blank is missing, and that rejects the record i
 | `{name}` | The value. A list comes out as "a", "a and b" or "a, b, and c". If it has three or more items and one has a comma, it uses semicolons. |
 | `{either ways}` | A list joined with "or". |
 | `{plural days\|day\|days}` | The first form for a count of one or a list of one, and otherwise the second. |
-| `{if late}…{else}…{end}` | The first passage for a true flag, a count over 0, a list with items or an optional text that's there. `{else}` may be left out. |
+| `{if late}…{else}…{end}` | The first passage for a true flag, a count or an amount over 0, a list with items or an optional text that's there. `{else}` may be left out. |
 | `{if one days}…{else}…{end}` | The first passage for a count of one or a list of one. |
+| `{if negative balance}…{else}…{end}` | The first passage for an amount below 0. |
+| `{each invoices}…{end}` | The passage once for each row, in order. Inside it, `{invoices.amount}` is that row's value. |
+| `{total invoices.amount}` | The exact sum of a `money` column that isn't optional. |
+| `{if total invoices.amount}`, `{if negative total invoices.amount}` | These test the sum as they would an amount. |
+| `{count invoices}` | The number of rows, printed as a count. |
 | `{address}` … `{end}` | The lines between, without those that come out blank. A line whose only tag is a missing optional value goes too, with its wording. HTML has [more rules](#addresses-in-html). These two tags need lines of their own. |
 | `\{`, `\}`, `\\` | A brace or a backslash. |
 
 A line that only opens or closes passages leaves no gap. An optional field may be printed or counted only inside an `{if}` on it, or printed as the only tag of an address line. An `html` body is written in HTML, and its tags in braces may stand only in ordinary text, so not in an attribute, a comment, a script or a style. A title or a text area is fine, as in `<title>Bill for {name}</title>`. HTML that a browser could read in a way that leaves one of the others open is refused too, and NOTES.md lists those cases.
+
+### Tables
+    {count invoices} {plural invoices|invoice is|invoices are} open:
+    {each invoices}
+    {invoices.no}: {invoices.amount}{if invoices.note} ({invoices.note}){end}
+    {end}
+    {if total invoices.amount}Please pay {total invoices.amount}.{else}Nothing is due.{end}
+
+- A table has one or more columns, and is never optional. A column has any kind but a table, and may be optional.
+- Inside its table's `{each}`, a column works in every tag as a field does, and so do the record's other fields. Outside, it can only be totaled. The table itself can't be printed, but `{if}`, `{if one}` and `{plural}` treat it as a list.
+- An `{each}` can't stand inside another, or inside an address. An address may stand inside an `{each}`.
+- A total needs its amount from every row, whether it's printed or tested.
+- An empty table is missing for `{each}` and for a printed total, so put those inside `{if invoices}` if there may be no rows. Otherwise it counts and sums to zero.
+- A rejection names a missing column once, with the lowest row that needs and lacks it, counted from 1: `invoices[2].amount`.
+- `unused` names a column as `invoices.no`, or the table alone if no tag names it.
 
 ### Addresses in HTML
 A line's own wording is what stands outside its tags in braces and its passages. In an `html` letter, an address line also goes when all three of these are so:
@@ -77,21 +99,25 @@ The server doesn't guess at end tags that HTML lets you leave out, such as `</li
 A comment goes with its address line, even if it's one of Outlook's conditional comments. So `{unit}<!--<![endif]-->` can leave its section open, and Outlook may then hide the rest of the letter. Give each conditional comment a line of its own.
 
 ## Limits
-A line may have 1 MiB, a body 256 KiB and a letter 4 MiB, and passages may nest 64 deep. A client that doesn't read its replies can get 16 MiB ahead, so read as you send if a batch is larger. Its connection is reset if its replies have been backed up for an hour. Once the server has closed a connection, the operating system keeps the last few hundred KB of replies for only some minutes. A client that reads later than that is reset, and has to send those records again.
+A line may have 1 MiB, a body 256 KiB and a letter 4 MiB, and passages may nest 64 deep, counting an `{each}`. A template is refused if the names of its unused columns come to over 4 MiB. A letter takes time for each part of an `{each}` in each row, and other clients wait meanwhile. That's milliseconds for a notice, but can be over 10 seconds if 2,000 rows repeat 256 KiB of tags or address lines that give nothing.
+
+A client that doesn't read its replies can get 16 MiB ahead, so read as you send if a batch is larger. Its connection is reset if its replies have been backed up for an hour. Once the server has closed a connection, the operating system keeps the last few hundred KB of replies for only some minutes. A client that reads later than that is reset, and has to send those records again.
 
 The server has room for about one connection for each 512 MiB of the machine's memory, or of `STET_MEMORY` if that's set, as in `STET_MEMORY=8G`. There's no sign-in or encryption, and anyone who can connect can take every place, so listen only where the billing team alone can connect.
 
 ## What's proved
-The proofs about letters begin with a template and a record that have been parsed. **Parsing a body into its wording, tags, passages and address lines is only tested. So is reading a record's JSON,** including which values are blank, and that none has a line break or a control character. src/letter_rules.stet has the rules for letters, written apart from the code that follows them.
+The proofs about letters begin with a template and a record that have been parsed. **Parsing a body into its wording, tags, passages and address lines is only tested. So is reading a record's JSON,** including which values are blank, how many cents an amount has, that a table keeps the rows that were sent, and that none has a line break or a control character. src/letter_rules.stet has the rules for letters, written apart from the code that follows them.
 
-- A template is accepted only if each of its tags names a declared field of a suitable kind, and its optional fields are used only as described above. A record that's read has only declared fields, with values of their kinds. That a good template is accepted is only tested.
-- A letter is made only if the record has every value that's printed in it or that chooses one of its passages. Such a record does get its letter, unless that would be over 4 MiB.
-- A letter's text is exactly the template's wording and the record's values, in order. Each `{if}` and plural chooses as the table above says, and counts and lists are punctuated as described.
+- A template is accepted only if each of its tags names a declared field or column of a suitable kind, its optional fields and its columns are used only as described above, and no `{each}` is inside another. A record that's read has only declared fields, with values of their kinds, and so does each of its rows. That a good template is accepted is only tested, and so are `unused`, the rules for a currency and that an address has no `{each}`.
+- A letter is made only if the record has every value that's printed in it or that chooses one of its passages, in every row. Such a record does get its letter, unless that would be over 4 MiB.
+- A letter's text is exactly the template's wording and the record's values, in order. Each `{if}` and plural chooses as the table above says, and counts, amounts and lists are punctuated as described.
+- An `{each}` gives every row once, in order, and a column's value there is that row's own.
+- A total is the exact sum, in cents, of every row of its table. If a row has no amount, no letter prints or tests that total.
 - Every value in an `html` letter is escaped, and each angle bracket and quote in the letter is the template's own. No record is given to the template parser. **That a value lands in ordinary text is only tested,** against a separate HTML tokenizer. That builds no tree, so the few cases that need one are examples that were worked out by hand.
 - A letter shows every value that it would show if no address line were closed up, and closing up never hides a missing one. A line goes in just two cases: its only tag is an optional value that's missing, or its tags and passages give nothing and its own wording was judged to be bare. Judging that wording, and choosing the HTML tags that stay in the line's place, are only tested.
-- Each record is answered with one letter or one rejection that has the next number, and the connection sends one reply for each line before it reads another. A rejection has the version in use, and the `reason` for the step that failed. If that's `missing`, it names each field that the letter needs and the record lacks, and no other. Splitting the bytes into lines, passing each to the stream and writing its answer as JSON are only tested.
+- Each record is answered with one letter or one rejection that has the next number, and the connection sends one reply for each line before it reads another. A rejection has the version in use, and the `reason` for the step that failed. If that's `missing`, it names each field and column that the letter needs and the record lacks, and no other, and a column has its lowest such row. That no name is repeated is only tested. Splitting the bytes into lines, passing each to the stream and writing its answer as JSON are only tested.
 - A letter is made from its own record and the template in use, whose version it carries. Only a marker changes that template. If it names the last one submitted, and that was accepted, it brings in just that one, and otherwise none. No version is accepted twice on a connection. That each connection has a stream of its own is only tested.
 
 A proof is about the calls that return, so it doesn't rule out a panic or running out of memory.
 
-The limits on a line, a body and nesting are only tested, and so are slow clients, shutdowns and a full server. Generated templates, addresses and streams are compared with a plain model, and test/run.py puts 100,000 records, many clients and the largest requests through the built server.
+The limits on a line, a body, a table's rows and nesting are only tested, and so are slow clients, shutdowns and a full server. Generated templates, addresses, tables and streams are compared with a plain model, and test/run.py puts 100,000 records, many clients and the largest requests through the built server.

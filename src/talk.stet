@@ -13,7 +13,9 @@ pub const options: listener.Options = listener.Options {
   request_read_timeout: 60s,
   write_timeout: 1h,  // A client may send its whole batch, however slowly, before it reads.
   files_per_connection: 0,
-  memory_per_connection: 256 << 20,  // Two templates can take 140 MiB, and the read-ahead 48.
+
+  // Two templates can take 140 MiB, the read-ahead 48 and a record's rows 40.
+  memory_per_connection: 256 << 20,
 
   // The largest passage can take over 10 s to repeat for 2,000 rows, if its parts give nothing.
   limits: tasks.Limits { cpu: :per_slice(2m), memory: 256 << 20 },
