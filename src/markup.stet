@@ -39,6 +39,28 @@ pub fn split(wording: Str) -> List<Piece> {
   pieces
 }
 
+// If what stands between two stretches of wording is the whole of an <a>'s only href, in quotes,
+// returns where that start tag ends in `after`. `before` has to begin in ordinary text.
+pub fn find_link_end(before: Str, after: Str) -> Size? {
+  quote = try after.get(0)
+  if quote is not '"' | '\'' or before.bytes.last() != quote { return none }
+
+  opening = (try split(before).last()).source
+  tag = (opening + after).lower_ascii()
+  var input = scan.new(tag), hrefs = List<Size?>()
+  if input.eat_until_one_of(name_end) != "<a" { return none }
+
+  is_closed = read_attributes(edit input, (name, value_at) => {
+    if name == "href" { hrefs.push(value_at) }
+  })
+
+  if is_closed and hrefs is [some(at)] and at == opening.size - 1 {
+    input.offset() - opening.size
+  } else {
+    none
+  }
+}
+
 // Returns none if the piece isn't closed.
 fn read_piece(edit input: scan.Scanner) -> Kind? {
   if not input.eat_until_one_of(markup_start).is_empty() { return :text }
@@ -91,24 +113,36 @@ fn skip_past(edit input: scan.Scanner, ending: Str) -> Bool {
   input.eat(ending)
 }
 
-// Skips to the end of a tag. A quote is special only where it begins an attribute's value.
 fn skip_attributes(edit input: scan.Scanner) -> Bool {
+  read_attributes(edit input, (_, _) => {})
+}
+
+// Reads to the end of a tag, and gives `visit` each attribute's name and where its value begins. A
+// quote is special only there.
+fn read_attributes(edit input: scan.Scanner, visit: fn(Str, Size?)) -> Bool {
   while not input.is_at_end() {
     input.skip_while(spaces)
     if input.eat(">") { return true }
     if input.eat("/") { continue }
 
+    start = input.offset()
     _ = input.eat("=")  // A name may begin with one.
     _ = input.eat_until_one_of(attribute_name_end)
+    name = input.text_since(start)
     input.skip_while(spaces)
-    if input.eat("=") { skip_attribute_value(edit input) }
+    if input.eat("=") {
+      input.skip_while(spaces)
+      visit(name, input.offset())
+      skip_attribute_value(edit input)
+    } else {
+      visit(name, none)
+    }
   }
 
   false
 }
 
 fn skip_attribute_value(edit input: scan.Scanner) {
-  input.skip_while(spaces)
   if input.eat(`"`) {
     _ = skip_past(edit input, `"`)
   } else if input.eat("'") {
