@@ -50,6 +50,7 @@ spec fn may_print(
   match reading {
     :row_count => field.kind is :table
     :total => true
+    :link => field.kind is :text and (not field.is_optional or is_present)
     :value => (if conjunction is :either {
       field.kind is :list
     } else {
@@ -159,13 +160,14 @@ pub fn Findings.unused(self, declared: Fields, max_size: Size) -> List<Text>? {
   unused
 }
 
-type Use = print | offer | test | count | test_sign | use_rows
+type Use = print | link | offer | test | count | test_sign | use_rows
 
 table use_of_value(reading: Reading, conjunction: Conjunction) -> Use {
   :value     | :all    => :print
   :value     | :either => :offer
   :total     | _       => :print
   :row_count | _       => :use_rows
+  :link      | _       => :link
 }
 
 table use_of(test: Test) -> Use? {
@@ -192,6 +194,8 @@ table wrong_kind(use: Use, kind: Kind) -> Str? {
   :print          | :flag                     => "is a flag, so it can't be printed"
   :print          | :table                    => "is a table, so it can't be printed"
   :print or :test | _                         => none
+  :link           | :text                     => none
+  :link           | _                         => "isn't a text, so it can't be a link"
   :offer          | :list                     => none
   :offer          | _                         => "isn't a list, so it has no alternatives"
   :count          | :count or :list or :table => none
@@ -203,7 +207,7 @@ table wrong_kind(use: Use, kind: Kind) -> Str? {
 }
 
 table wrong_optionality(use: Use, kind: Kind, is_optional: Bool, is_present: Bool) -> Str? {
-  :print or :offer or :count | _     | true  | false => `is optional, so it needs an {if} around it`
-  :test                      | :text | false | _     => "isn't optional, so the test can't fail"
-  _                          | _     | _     | _     => none
+  :print or :link or :offer or :count | _     | true  | false => `is optional, so it needs an {if} around it`
+  :test                               | :text | false | _     => "isn't optional, so the test can't fail"
+  _                                   | _     | _     | _     => none
 }

@@ -5,6 +5,7 @@ import ./letter_rules {
   all_values, can_print, choice, gives_blank, goes, is_blamed, is_complete, lacks, markup_in,
   row_segments, segments, shows_value, text_of, values_in, without_values,
 }
+import ./links
 import ./lists { Conjunction }
 import ./money
 import ./records { Record, Value }
@@ -15,11 +16,12 @@ import ./templates { Output, Style, Template }
 // A short template can repeat a long value many times.
 pub const max_letter_size = 4 << 20
 
-pub type Unfinished = missing(fields: List<Text>) | too_large
+pub type Unfinished = missing(fields: List<Text>) | too_large | script_link(field: Text)
 
 // The writing goes on after a missing value, so that a rejection can name them all. `missing` has
-// the index of the lowest row that lacks each column, and 0 for a field.
-type Draft { text: Text = "", missing: Map<Name, Size> = Map() }
+// the index of the lowest row that lacks each column, and 0 for a field. `script_link` names the
+// first link that a browser would run.
+type Draft { text: Text = "", missing: Map<Name, Size> = Map(), script_link: Text? = none }
 
 spec fn is_noted(missing: Map<Name, Size>, name: Name, last_row: Size) -> Bool {
   missing.get(name) is some(row) and row <= last_row
@@ -68,6 +70,7 @@ pub fn write(template: Template, record: Record) -> Text fails Unfinished {
   var draft = Draft {}
   draft.add_parts(template.parts, template, record, 0)
   if not draft.missing.is_empty() { fail Unfinished.missing(draft.missing.map(label)) }
+  if draft.script_link is some(field) { fail Unfinished.script_link(field) }
   draft.text
 }
 
@@ -119,6 +122,7 @@ fn Draft.add_parts(edit self, parts: [Part], template: Template, record: Record,
       :value(mention, conjunction) => if look_up(mention, record, row) is some(value)
           and is_printable(value)
           and (mention.reading is not :total or row_count(mention, record) > 0) {
+        if mention.reading is :link { @note_link(mention.name, row, value) }
         add_escaped(edit @text, spell(value, conjunction, template.style), template.style.output)
       } else {
         @note_missing(mention, record, row)
@@ -201,6 +205,12 @@ fn Draft.note_missing(edit self, mention: Mention, record: Record, row: Size) {
 fn Draft.note_row(edit self, name: Name, row: Size) {
   if @missing.get(name) is some(lowest) and lowest <= row { return }
   @missing[name] = row
+}
+
+fn Draft.note_link(edit self, name: Name, row: Size, value: Value) {
+  if @script_link is none and value is :text(address) and links.runs_as_script(address) {
+    @script_link = label(name, row)
+  }
 }
 
 fn look_up(mention: Mention, record: Record, row: Size) -> read Value? {

@@ -456,3 +456,72 @@ test "a total among the rows is the whole table's, and may be another table's" {
   expect letter("total:(total:money) count:(each:money)", body, values, currency: none)
     == "1.00/3.00/4.00 2.00/3.00/4.00 1"
 }
+
+// ## Links
+
+fn with_link(address: Str) -> Text { json.object().text("pay_url", address).finish() }
+
+test "a link is trimmed and escaped, and needs its value" {
+  body = `<p>Please <a href="{pay_url}">pay now</a>.</p>`
+  expect letter("pay_url:text", body, with_link(" https://pay.example/i/7?a=1&b=x%20y "), "html")
+    == `<p>Please <a href="https://pay.example/i/7?a=1&amp;b=x%20y">pay now</a>.</p>`
+  expect letter("pay_url:text", body, each(`{}`, with_link(" ")), "html") fails Unfinished.missing([
+    "pay_url",
+  ])
+}
+
+test "a link may be in either case and either quotes, among other attributes" {
+  body = `<A class="btn" HREF='{pay_url}' target="_blank">{pay_url}</A>`
+  expect letter("pay_url:text", body, with_link("mailto:billing@pay.example?subject=A-1"), "html")
+    == `<A class="btn" HREF='mailto:billing@pay.example?subject=A-1' target="_blank">mailto:billing@pay.example?subject=A-1</A>`
+}
+
+test "an optional link has its passage" {
+  body = `{if pay_url}<a href="{pay_url}">Pay</a>{else}Call us{end}`
+  expect letter("pay_url:text?", body, with_link("http://pay.example/9"), "html")
+    == `<a href="http://pay.example/9">Pay</a>`
+  expect letter("pay_url:text?", body, `{}`, "html") == "Call us"
+}
+
+fn linked_invoices(second_row: Str) -> Text {
+  body = `{each invoices}<a href="{invoices.url}">{invoices.no}</a> {end}`
+  values = `{"invoices":[{"no":"A-1","url":"https://pay.example/1"},` + second_row + "]}"
+  letter("invoices:(no:text,url:text)", body, values, "html")
+}
+
+test "each row has its own link" {
+  expect linked_invoices(`{"no":"A-2","url":"https://pay.example/2"}`)
+    == `<a href="https://pay.example/1">A-1</a> <a href="https://pay.example/2">A-2</a> `
+  expect linked_invoices(`{"no":"A-2"}`) fails Unfinished.missing(["invoices[2].url"])
+}
+
+test "plain text has no links" {
+  address = each("https://pay.example/?a=1&b=2", "javascript:pay()")
+  expect letter("pay_url:text", `<a href="{pay_url}">`, with_link(address))
+    == "<a href=\"{address}\">"
+}
+
+test "no letter has a link that a browser would run" {
+  address = each("javascript:pay()", " VBScript:Pay", "java\tscript:pay()", "data:text/html,Pay")
+  body = `<a href="{pay_url}">Pay</a>`
+  expect letter("pay_url:text", body, with_link(address), "html") fails Unfinished.script_link(
+    "pay_url"
+  )
+  expect linked_invoices(
+    json.object().text("no", "A-2").text("url", address).finish()
+  ) fails Unfinished.script_link("invoices[2].url")
+}
+
+test "a missing value is named even if a link would run" {
+  expect linked_invoices(`{"url":"javascript:pay()"}`) fails Unfinished.missing(["invoices[2].no"])
+}
+
+test "such an address may still be printed as words" {
+  (body, expected) = each(
+    (`{if late}<a href="{pay_url}">Pay</a>{else}{pay_url}{end}`, "data:1"),
+    (`<a href="x">href="{pay_url}"</a>`, `<a href="x">href="data:1"</a>`),
+    (`&lt;a href="{pay_url}">`, `&lt;a href="data:1">`),
+  )
+  expect letter("pay_url:text late:flag", body, `{"pay_url":"data:1","late":false}`, "html")
+    == expected
+}

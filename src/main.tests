@@ -74,6 +74,18 @@ test "a table's replies name its columns and its rows" with scenarios {
   })
 }
 
+test "a link that would run rejects just its own record" with scenarios {
+  with_server(() => {
+    source = submission("url:text", `<a href='{url}'>`, output: "html")
+    _ = send("a", ["template {source}", "switch 1"])
+    replies = send("a", [`record {"url":"javascript:pay()"}`, `record {"url":"https://b"}`])
+    expect replies == [
+      `{"type":"rejected","record":1,"version":1,"reason":"invalid","message":"url is a link, so it can't be a javascript:, vbscript: or data: address"}`,
+      `{"type":"letter","record":2,"version":1,"text":"<a href='https://b'>"}`,
+    ]
+  })
+}
+
 test "a bad record doesn't disturb the next" with scenarios {
   bad = each(`record {"name":`, `record`, `record {"name": 1}`, `record {"name": "B", "x": 1}`)
   with_server(() => {

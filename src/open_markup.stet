@@ -1,11 +1,12 @@
 // Escaping only makes a value safe in HTML's ordinary text. Inside a tag, a comment or a script it
 // could still act as markup or code. So every stretch of a template's wording has to close what it
-// opens, and then a value is in ordinary text whichever passages come before it.
+// opens, and then a value is in ordinary text whichever passages come before it. The one exception
+// is a link, whose quoted href no escaped value can leave. A stretch runs on through its links.
 //
 // How a browser reads some pieces depends on its settings, or on the elements around them. Those
 // have to close what they open in each reading.
 import ./markup { Piece }
-import ./syntax { Part }
+import ./syntax { Part, Wording }
 import ./tokens { Problem }
 
 // Inside these, a browser may take the content of a style or the like for HTML. Only a whole tree
@@ -38,12 +39,11 @@ pub fn report(parts: [Part], edit problems: List<Problem>) {
 fn Context.check_parts(edit self, parts: [Part], is_certain: Bool, edit problems: List<Problem>) {
   claim problems.size >= old problems.size
 
-  for part in parts {
+  for at, part in parts {
     match part {
-      :wording(wording) => if @find_fault(wording.text, is_certain) is some(fault) {
-        opening = wording.text[fault.at..].first_bytes(40)
-        message = "the HTML that begins {opening} {fault.flaw.complaint}"
-        problems.push(Problem { at: wording.offset_in_body(fault.at), message })
+      :wording(_) => if not syntax.is_link(parts, at - 1)
+          and @check_wording(stretch_from(parts, at), is_certain) is some(problem) {
+        problems.push(problem)
       }
       :value(_, _) => {}
       :repeat(repeat) => problems.append(@check_repeated(repeat.parts))
@@ -58,6 +58,26 @@ fn Context.check_parts(edit self, parts: [Part], is_certain: Bool, edit problems
       }
     }
   }
+}
+
+// Returns the wording that begins at `start`, as it would be if its links' addresses were empty.
+fn stretch_from(parts: [Part], start: Size) -> Wording {
+  :wording(first) = parts[start] else panic("a stretch begins with wording")
+  var stretch = copy first, at = start
+  while syntax.is_link(parts, at + 1) {
+    at += 2
+    :wording(next) = parts[at] else panic("a link stands between quotes")
+    stretch.append(next)
+  }
+
+  stretch
+}
+
+fn Context.check_wording(edit self, wording: Wording, is_certain: Bool) -> Problem? {
+  fault = try @find_fault(wording.text, is_certain)
+  opening = wording.text[fault.at..].first_bytes(40)
+  message = "the HTML that begins {opening} {fault.flaw.complaint}"
+  Problem { at: wording.offset_in_body(fault.at), message }
 }
 
 // A row's HTML follows the rows before it, so it's checked again until it opens nothing new. That

@@ -43,6 +43,7 @@ spec fn is_explained(rejected: Rejected, template: Template, request: Request) -
     return match unfinished {
       :missing(names) => rejected.reason is :missing and rejected.missing == names
       :too_large => rejected.reason is :too_large
+      :script_link(_) => rejected.reason is :invalid
     }
   }
 
@@ -198,6 +199,12 @@ fn merge_record(template: Template, number: Int, request: Request) -> Reply {
         version,
         reason: :too_large,
         message: "the letter would be over {letters.max_letter_size} bytes",
+      }
+      :script_link(field) => Rejected {
+        record: number,
+        version,
+        reason: :invalid,
+        message: "{field} is a link, so it can't be a javascript:, vbscript: or data: address",
       }
     })
   }

@@ -2,6 +2,7 @@
 import ./closing_up
 import ./fields { Name }
 import ./lists { Conjunction }
+import ./markup
 import ./templates { Output }
 import ./tokens { Problem, Reading, Test, Token, WrittenTest }
 
@@ -18,6 +19,14 @@ pub data Skip { in_text: Size, in_body: Size }
 pub fn Wording.offset_in_body(self, in_text: Size) -> Size {
   skip = @skips.last_where(skip => skip.in_text <= in_text) else return @at + in_text
   skip.in_body + (in_text - skip.in_text)
+}
+
+pub fn Wording.append(edit self, next: Wording) {
+  end = @text.size
+  @skips.push(Skip { in_text: end, in_body: next.at })
+  for skip in next.skips { @skips.push(Skip { ..skip, in_text: end + skip.in_text }) }
+
+  @text.add(next.text)
 }
 
 // The letter has `then` if the field passes the test, and `otherwise` if it doesn't.
@@ -96,7 +105,35 @@ fn Parser.read_parts(edit self, place: Place, depth: Int) -> List<Part> fails Pr
     }
   }
 
+  if @output is :html { mark_links(edit parts, place) }
   parts
+}
+
+// Makes a link of each value that's the whole of an <a>'s href.
+fn mark_links(edit parts: List<Part>, place: Place) fails Problem {
+  claim if lines_depend_on_own_value(old parts) { lines_depend_on_own_value(parts) }
+
+  var link_end: Size = 0  // where the last link's start tag ends, in the wording after it
+  for at in 1..parts.size - 1 {
+    :value(mention, conjunction) = parts[at] else continue
+    text_start = if is_link(parts, at - 2) { link_end } else { 0 }
+    if mention.reading is :value
+        and conjunction is :all
+        and parts[at - 1] is :wording(before)
+        and parts[at + 1] is :wording(after)
+        and markup.find_link_end(before.text[text_start..], after.text) is some(end) {
+      if place is not :prose {
+        fail Problem { at: mention.at, message: "a link can't stand in an address" }
+      }
+
+      link_end = end
+      parts[at] = :value(Mention { ..mention, reading: :link }, :all)
+    }
+  }
+}
+
+pub fn is_link(parts: [Part], at: Int) -> Bool {
+  parts.get(at) is some(:value(mention, _)) and mention.reading is :link
 }
 
 fn ends_parts(token: Token, place: Place) -> Bool {

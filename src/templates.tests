@@ -82,7 +82,7 @@ test "an address line may depend on an optional field only if that's its only ta
 
 test "an HTML template can't put a value where escaping wouldn't protect it" {
   body = each(
-    `<a href="{a}">`,
+    `<a href="/{a}">`,
     `<script>x = {a}</script>`,
     `{if n}<b {end}{a}`,
     `{plural n|x|<}{a}`,
@@ -118,9 +118,9 @@ expect mistakes("a:text", `<img src={a}>`, output: "html")
   == ["1:1 the HTML that begins <img src= must be closed before the next tag in braces"]
 
 test "a mistake in the HTML is reported where it stands, far into the wording" {
-  body = "<p>Hello</p>\n".repeat(30) + `<p><a href="{a}">Pay</a></p>`
+  body = "<p>Hello</p>\n".repeat(30) + `<p><a href="/{a}">Pay</a></p>`
   expect mistakes("a:text", body, output: "html")
-    == [`31:4 the HTML that begins <a href=" must be closed before the next tag in braces`]
+    == [`31:4 the HTML that begins <a href="/ must be closed before the next tag in braces`]
 }
 
 // None of these is a mistake. Several are shorter or longer in a letter than in the body.
@@ -131,6 +131,7 @@ table Filler    | source: Str {
   element       | "<p>a</p>"
   escapes       | `\{\}\\ \ `
   value         | `{a}`
+  link          | `<a href="{a}" title="\{é\}">`
   plural        | `{plural n| é | ées }`
   passage       | "\n  \{if n} \nb\n\{end}\n"
   address       | "\n\{address}\n<p>\{unit}\n\{end}\n"
@@ -142,7 +143,10 @@ const blunders: List<Text> = [
   `^{nmae}`,
   `^{a!}`,
   `^{else}`,
-  `^<a href="{a}">`,
+  `^<a href="/{a}">`,
+  `<a href="^{n}">`,
+  `\{<a href="{a}">\{é\}<a href='{a}'>\\^<b {a}`,
+  "<title><a href='\{a}'>^<a href='\{a}' b='</title>'>",
   `^&am{a}`,
   `{if n}\{é^<b {end}`,
   `{plural n| é^<b |c}`,
@@ -279,4 +283,63 @@ test "the names of unused columns may be as large as the limit, and no larger" {
   expect mistakes("{table}:({columns})", "\{count {table}}") == []
   expect mistakes("{table}:(x{columns})", "\{count {table}}")
     == ["0:0 the names of the unused columns are over 4194304 bytes"]
+}
+
+// ## Links
+
+test "a link counts as a use, and needs what any printed value does" {
+  link = `<a href="{pay_url}">Pay</a>`
+  expect parse(submission("pay_url:text", link, output: "html")).unused == []
+  expect mistakes("pay_url:text?", link, output: "html")
+    == [`1:10 pay_url is optional, so it needs an {if} around it`]
+  expect mistakes("t:(url:text)", `<a href="{t.url}">`, output: "html")
+    == [`1:10 t.url is a column, so it needs its table's {each} around it`]
+  expect mistakes("", link, output: "html") == ["1:10 pay_url isn't a declared field"]
+}
+
+test "only a text can be a link" {
+  kind = each("count", "flag", "list", "money", "(url:text)")
+  expect mistakes("days:{kind}", `<a href="{days}">Pay</a>`, output: "html")
+    == ["1:10 days isn't a text, so it can't be a link"]
+}
+
+test "no other tag in braces may stand in an HTML tag" {
+  body = each(
+    `<a href="https://pay.example/{pay_url}">Pay</a>`,
+    `<a href="{pay_url}#top">Pay</a>`,
+    `<a href={pay_url}>Pay</a>`,
+    `<a title="{pay_url}">Pay</a>`,
+    `<link href="{pay_url}">`,
+    `<a href="{if days}a{else}b{end}">Pay</a>`,
+    `<a href="{if days}{pay_url}{end}">Pay</a>`,
+    `<a href="{plural days|a|b}">Pay</a>`,
+    `<a href="{either ways}">Pay</a>`,
+    `<a href="{pay_url}{pay_url}">Pay</a>`,
+    `<a href="{pay_url}" href="{pay_url}">Pay</a>`,
+    `<a href="{pay_url}" title="{pay_url}">Pay</a>`,
+    `<a title="{pay_url}" href="{pay_url}">Pay</a>`,
+    `<a href="{pay_url}"{if days} class="late"{end}>Pay</a>`,
+    `<a href="{pay_url}"`,
+    `<!--[if mso]><a href="{pay_url}">Pay</a><![endif]-->`,
+    `<noscript><a href="{pay_url}">Pay</a></noscript>`,
+  )
+  found = mistakes("pay_url:text days:count ways:list", body, output: "html")
+  expect found.size == 1 and found[0].starts_with("1:1 the HTML that begins <")
+}
+
+test "what looks like a link inside a link's own tag isn't one" {
+  body = `<a href="{a}" title="><a href='{a}'>">`
+  expect mistakes("a:text", body, output: "html").size == 1
+}
+
+test "a link can't stand in an address" {
+  (lines, place) = each(
+    (`<a href="{pay_url}">Pay</a>`, "2:10"),
+    (`{if late}<a href="{pay_url}">Pay</a>{end}`, "2:19"),
+    (`{if late}|<a href="{pay_url}">Pay</a>|{end}`, "3:10"),
+  )
+  body = "\{address}|{lines}|\{end}".replace("|", "\n")
+  expect mistakes("pay_url:text late:flag", body, output: "html")
+    == ["{place} a link can't stand in an address"]
+  expect mistakes("pay_url:text late:flag", body) == []
 }

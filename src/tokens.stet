@@ -20,6 +20,7 @@ pub type Reading =
   | value      // {name}
   | row_count  // {count invoices}
   | total      // {total invoices.amount}
+  | link       // <a href="{pay_url}">, which the parser tells from a value by the HTML around it
 
 // One of a plural's two forms. `at` is a byte offset in the body.
 pub data Form { text: Text, at: Size }
