@@ -1,6 +1,7 @@
 // Checks where a value lands in an HTML letter, by reading the letter with the library's tokenizer.
 // That follows the HTML standard, and shares no code with our own scanner.
 import html
+import json
 import random
 import ./helpers { submission }
 import ./letters
@@ -246,5 +247,85 @@ test "a value stays in ordinary text, whichever passages and lines come before i
     (before, after) = frames[rng.below(frames.size)]
     longer = "{body}{before}{draw_wording(edit rng, 2)}{after}\{name}"
     if check_body(longer) { body = longer }
+  }
+}
+
+// ## Links
+
+// This tries to leave its quotes, its tag, and any comment or title around them.
+const address = `https://pay.example/?&amp;&lt="' x=></title>--><script>`
+
+// Returns the tokens of a letter in which the link has this address, or none if the body is
+// refused.
+fn read_linked(body: Str, url: Str, reading: fn(Str) -> Text) -> List<html.Token>? {
+  source = submission("url:text unit:text? yes:flag no:flag rows:(a:text)", body, output: "html")
+  template = templates.parse(source) catch _ { return none }
+  values = `{"yes": true, "no": false, "rows": [{}, {}, {}], "url": ` + json.quote(url) + "}"
+  html.tokens(reading(letters.write(template, records.parse(values, template.declared))))
+}
+
+fn has_link(token: html.Token, url: Str) -> Bool {
+  token is :start(tag) and tag.name == "a" and tag.get("href") == url
+}
+
+test "a gap in a tag is a link only if a browser would follow it" {
+  quote = each(`"`, "'")
+  var links = 0
+  for row in rows_of([" ", "/", "=", `"`, "'", "href", "href="]) {
+    before = "<a {row}{quote}"
+    after = "{quote}>"
+    is_link = markup.find_link_end(before, after) is not none
+    is_followed = html.tokens("{before}x{after}").any(token => has_link(token, "x"))
+    expect is_link == is_followed
+    if is_link { links += 1 }
+  }
+
+  expect links > 100
+}
+
+// The address has to be read back whole, as an href or as text, and mustn't change what's around
+// it.
+fn expect_address_stays_put(body: Str, reading: fn(Str) -> Text) {
+  plain = read_linked(body, "PLAIN", reading) else panic("the body was accepted")
+  hostile = read_linked(body, address, reading) else panic("the body was accepted")
+  expect hostile.size == plain.size
+
+  var found = 0
+  for at, token in plain {
+    if has_link(token, "PLAIN") {
+      expect has_link(hostile[at], address)
+      found += 1
+    } else if token is :text(words) {
+      expect hostile[at] == :text(words.replace("PLAIN", address))
+      found += words.count("PLAIN")
+    } else {
+      expect hostile[at] == token
+    }
+  }
+
+  expect found > 0
+}
+
+fn as_written(letter: Str) -> Text { letter }
+
+const link_tags: List<Text> = [
+  `<a href="{url}">`,
+  `<A title='>' HREF = '{url}'/>`,
+  `<a href="{url}" b="</title><script>">`,
+]
+
+test "a link has its record's address, whatever HTML comes before it" (seed: u64) {
+  var rng = random.new(seed), body = link_tags[0]
+  for _ in 0..20 {
+    (before, after) = frames[rng.below(frames.size)]
+    link = link_tags[rng.below(link_tags.size)]
+    wording = draw_wording(edit rng, 2) + link + draw_wording(edit rng, 1)
+    longer = "{body}{before}{wording}{after.replace(`{name}`, "")}"
+    if read_linked(longer, "x", as_written) is none { continue }
+
+    body = longer
+    expect_address_stays_put(body, as_written)
+    expect_address_stays_put(body, with_scripts_on)
+    expect_address_stays_put(body, as_in_outlook)
   }
 }

@@ -1,19 +1,25 @@
-// Compares letters that have amounts and rows with a slow, plain model, written from their
+// Compares letters that have amounts, rows and links with a slow, plain model, written from their
 // description. The model works on generated trees and the library's decimals, and only the real
 // code sees their text.
 import json { Json }
 import ./helpers { submission }
 import ./letters
 import ./records
-import ./templates
+import ./templates { Output }
 
-const declared = "balance:money? t:(no:text,amount:money,note:text?,late:flag)"
+const declared = "balance:money? t:(no:text,amount:money,note:text?,late:flag,url:text)"
 
 type Money = Decimal(2)
 type Amount = Money where -999_999_999_999.99 <= it <= 999_999_999_999.99
 
+table Scheme | raw: Str                     | html: Str {
+  web        | "https://pay.example/?a&no=" | "https://pay.example/?a&amp;no="
+  mail       | "mailto:o'neil"              | "mailto:o&#39;neil"
+  script     | "JavaScript:pay"             | "JavaScript:pay"
+}
+
 // A row's texts have its number in them, so one that strays into another row is noticed.
-data Row { has_no: Bool, amount: Amount?, has_note: Bool, late: Bool? }
+data Row { has_no: Bool, amount: Amount?, has_note: Bool, late: Bool?, url: Scheme? }
 data Customer { balance: Amount?, rows: List<Row>? }
 
 // These may stand anywhere.
@@ -24,7 +30,7 @@ table Common | source: Str {
   total_sign | `{if total t.amount}+{else}{if negative total t.amount}-{else}0{end}{end}`
 }
 
-type Cell = common(Common) | no | amount | note | address | if_late(List<Cell>)
+type Cell = common(Common) | no | amount | note | link | address | if_late(List<Cell>)
 type Piece = common(Common) | rows(List<Cell>) | if_rows(List<Piece>)
 
 // ## What's sent
@@ -36,6 +42,7 @@ fn spell_cells(cells: [Cell]) -> Text {
       :no => `{t.no};`
       :amount => `{t.amount};`
       :note => `{if t.note}{t.note}{end};`
+      :link => `<a href="{t.url}">`
       :address => "@\n\{address}\nc/o \{t.note}\n\{if t.late}LATE\{end}\n\{end}\n;"
       :if_late(inner) => "\{if t.late}({spell_cells(inner)})\{end}"
     })
@@ -52,7 +59,7 @@ fn spell_pieces(pieces: [Piece]) -> Text {
     .join("")
 }
 
-data SentRow is Json { no: Text?, amount: Text?, note: Text?, late: Bool? }
+data SentRow is Json { no: Text?, amount: Text?, note: Text?, late: Bool?, url: Text? }
 data Sent is Json { balance: Text?, t: List<SentRow>? }
 
 fn Row.sent(self, number: Int) -> SentRow {
@@ -61,11 +68,13 @@ fn Row.sent(self, number: Int) -> SentRow {
     amount: @amount.map(it => it.text().without_trailing_zeros()),
     note: if @has_note { "note {number}" } else { none },
     late: @late,
+    url: @url.map(scheme => "{scheme.raw}{number}"),
   }
 }
 
-fn write(pieces: [Piece], customer: Customer) -> Text {
-  template = templates.parse(submission(declared, spell_pieces(pieces), currency: "$"))
+fn write(pieces: [Piece], customer: Customer, output: Output = :text) -> Text {
+  source = submission(declared, spell_pieces(pieces), output: output.name, currency: "$")
+  template = templates.parse(source)
   sent = Sent {
     balance: customer.balance.map(it => it.text()),
     t: customer.rows.map(rows => List.filled_by(rows.size, at => rows[at].sent(at + 1))),
@@ -77,7 +86,13 @@ fn write(pieces: [Piece], customer: Customer) -> Text {
 // ## What should come back
 
 // `gaps` has every place where a value was needed and wasn't there, as a column and a row's number.
-type Model { customer: Customer, gaps: List<(Text, Int)> = [], lacks_table: Bool = false }
+type Model {
+  customer: Customer,
+  output: Output,
+  gaps: List<(Text, Int)> = [],
+  lacks_table: Bool = false,
+  scripts: List<Int> = [],  // the numbers of the rows that link to a script
+}
 
 fn dollars(amount: Money) -> Text { "${amount.text().with_commas()}".replace("$-", "-$") }
 
@@ -121,6 +136,12 @@ fn Model.common(edit self, common: Common) -> Text {
   if sum > 0 { "+" } else if sum < 0 { "-" } else { "0" }
 }
 
+fn Model.link(edit self, scheme: Scheme, number: Int) -> Text {
+  if @output is :text { return "<a href=\"{scheme.raw}{number}\">" }
+  if scheme is :script { @scripts.push(number) }
+  "<a href=\"{scheme.html}{number}\">"
+}
+
 fn Model.cells(edit self, cells: [Cell], row: Row, number: Int) -> Text {
   var text = ""
   for cell in cells {
@@ -129,6 +150,7 @@ fn Model.cells(edit self, cells: [Cell], row: Row, number: Int) -> Text {
       :no => if row.has_no { "A-{number};" } else { @gap("no", number) }
       :amount => if row.amount is some(it) { "{dollars(it)};" } else { @gap("amount", number) }
       :note => if row.has_note { "note {number};" } else { ";" }
+      :link => if row.url is some(scheme) { @link(scheme, number) } else { @gap("url", number) }
       :address => if row.late is some(is_late) {
         care_of: Text = if row.has_note { "c/o note {number}\n" } else { "" }
         "@\n{care_of}{if is_late { "LATE\n" } else { "" }};"
@@ -163,7 +185,7 @@ fn Model.pieces(edit self, pieces: [Piece]) -> Text {
 
 fn Model.missing(self) -> List<Text> {
   var names: List<Text> = if @lacks_table { ["t"] } else { [] }
-  for column in ["no", "amount", "late"] {
+  for column in ["no", "amount", "late", "url"] {
     numbers = @gaps.filter(gap => gap.0 == column).map(gap => gap.1)
     if numbers.min() is some(lowest) { names.push("t[{lowest}].{column}") }
   }
@@ -174,19 +196,29 @@ fn Model.missing(self) -> List<Text> {
 // ## The comparison
 
 fn compare(pieces: [Piece], customer: Customer) {
-  var model = Model { customer }
-  expected = model.pieces(pieces)
-  letter = write(pieces, customer) catch letters.Unfinished.missing(names) {
-    expect names.sorted() == model.missing()
-    return
+  for output in Output.all {
+    var model = Model { customer, output }
+    expected = model.pieces(pieces)
+    if not model.missing().is_empty() {
+      expect write(pieces, customer, output) fails letters.Unfinished.missing(names)
+        and names.sorted() == model.missing()
+    } else if model.scripts.first() is some(number) {
+      expect write(pieces, customer, output) fails letters.Unfinished.script_link(name)
+        and name == "t[{number}].url"
+    } else {
+      expect write(pieces, customer, output) == expected
+    }
   }
-
-  expect model.missing() == []
-  expect letter == expected
 }
 
 fn completed(row: Row) -> Row {
-  Row { ..row, has_no: true, amount: row.amount else 0, late: row.late else true }
+  Row {
+    ..row,
+    has_no: true,
+    amount: row.amount else 0,
+    late: row.late else true,
+    url: row.url else :web,
+  }
 }
 
 test "each letter and each rejection is the model's" (pieces: List<Piece>, customer: Customer) {
@@ -201,6 +233,10 @@ test "the lowest row is named, whichever tag finds it" (rows: List<Row>) {
   for ending in endings {
     compare([:rows([:if_late([:no, :amount])]), ending], Customer { balance: none, rows })
   }
+}
+
+test "each row links to its own address, if the letter has that link" (rows: List<Row>) {
+  compare([:rows([:if_late([:link])])], Customer { balance: none, rows: rows.map(completed) })
 }
 
 // ## This doesn't depend on the model.
