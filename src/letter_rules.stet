@@ -3,6 +3,7 @@
 part proofs/letter_rules
 
 import ./fields { Fields, Name }
+import ./links
 import ./lists { Conjunction }
 import ./money
 import ./records { Record, Value }
@@ -175,6 +176,27 @@ pub spec fn shows_value(parts: [Part], declared: Fields, record: Record, row: Si
         none => false
         some(true) => shows_value(passage.then, declared, record, row)
         some(false) => shows_value(passage.otherwise, declared, record, row)
+      }
+    }
+  }
+}
+
+// True if a browser would run one of the links, in the passages that are chosen and in any row.
+pub spec fn links_to_script(parts: [Part], declared: Fields, record: Record, row: Size) -> Bool {
+  any part in parts {
+    match part {
+      :wording(_) => false
+      :value(mention, _) => mention.reading is :link
+        and given(mention, record, row) is some(:text(address))
+        and links.is_script(address)
+      :repeat(repeat) => any index in 0..rows_of(repeat.mention, record).size {
+        links_to_script(repeat.parts, declared, record, index)
+      }
+      :address_line(line) => links_to_script(line.parts, declared, record, row)
+      :passage(passage) => match choice(passage, declared, record, row) {
+        none => false
+        some(true) => links_to_script(passage.then, declared, record, row)
+        some(false) => links_to_script(passage.otherwise, declared, record, row)
       }
     }
   }

@@ -2,8 +2,8 @@
 // so they can't act as tags.
 import ./fields { Fields, Name }
 import ./letter_rules {
-  all_values, can_print, choice, gives_blank, goes, is_blamed, is_complete, lacks, markup_in,
-  row_segments, segments, shows_value, text_of, values_in, without_values,
+  all_values, can_print, choice, gives_blank, goes, is_blamed, is_complete, lacks, links_to_script,
+  markup_in, row_segments, segments, shows_value, text_of, values_in, without_values,
 }
 import ./links
 import ./lists { Conjunction }
@@ -47,8 +47,13 @@ pub fn write(template: Template, record: Record) -> Text fails Unfinished {
   // **The whole letter.** Each value is escaped, and only the lines that go are left out.
   claim if succeeds { result == letter_rules.letter(template, record) }
 
-  // A complete record gets its letter, unless that would be over 4 MiB.
-  claim if is_complete(template.parts, template.declared, record, 0) {
+  // **Data isn't run.** No letter links to a script, nor is one said to when it doesn't.
+  spec has_script = links_to_script(template.parts, template.declared, record, 0)
+  claim if succeeds { not has_script }
+  claim if fails Unfinished.script_link(_) { has_script }
+
+  // Any other complete record gets its letter, unless that would be over 4 MiB.
+  claim if is_complete(template.parts, template.declared, record, 0) and not has_script {
     succeeds == (letter_rules.letter(template, record).size <= 4 * 1024 * 1024)
   }
 
@@ -95,6 +100,11 @@ fn Draft.add_parts(edit self, parts: [Part], template: Template, record: Record,
         == (is_noted(old @missing, name, last_row)
           or lacks(name, last_row, parts, template.declared, record, row))
     }
+  }
+
+  claim if succeeds {
+    (@script_link is none)
+      == (old @script_link is none and not links_to_script(parts, template.declared, record, row))
   }
 
   claim if succeeds and @missing.is_empty() {
@@ -165,6 +175,12 @@ fn Draft.add_rows(edit self, parts: [Part], template: Template, record: Record, 
     }
   }
 
+  claim if succeeds {
+    (@script_link is none)
+      == (old @script_link is none
+        and every row in 0..count { not links_to_script(parts, template.declared, record, row) })
+  }
+
   claim if succeeds and @missing.is_empty() { @text == old @text + added }
   claim if fails { fails Unfinished.too_large and @text.size > max_letter_size }
   claim if fails and old @missing.is_empty() and is_whole {
@@ -183,7 +199,7 @@ fn Draft.add_rows(edit self, parts: [Part], template: Template, record: Record, 
 }
 
 fn Draft.note_missing(edit self, mention: Mention, record: Record, row: Size) {
-  claim not @missing.is_empty() and @text == old @text
+  claim not @missing.is_empty() and @text == old @text and @script_link == old @script_link
   claim if not can_print(mention, record, row) or row_count(mention, record) == 0 {
     every name: Name, last_row: Size {
       is_noted(@missing, name, last_row)
@@ -237,6 +253,7 @@ fn is_closed_up(line: AddressLine, declared: Fields, record: Record, row: Size) 
   // **Closing up hides nothing,** neither a customer's value nor the lack of one.
   claim if result { not shows_value(line.parts, declared, record, row) }
   claim if result { is_complete(line.parts, declared, record, row) }
+  claim if result { not links_to_script(line.parts, declared, record, row) }
   claim if result {
     every name: Name, last_row: Size {
       not lacks(name, last_row, line.parts, declared, record, row)
@@ -254,6 +271,7 @@ fn tags_give_nothing(parts: [Part], declared: Fields, record: Record, row: Size)
 
   claim if result { not shows_value(parts, declared, record, row) }
   claim if result { is_complete(parts, declared, record, row) }
+  claim if result { not links_to_script(parts, declared, record, row) }
   claim if result {
     every name: Name, last_row: Size { not lacks(name, last_row, parts, declared, record, row) }
   }
