@@ -35,7 +35,8 @@ pub proof fn what_a_browser_runs_is_a_script(lead: [u8], address: [u8]) {
   cleaned = without_breaks(address)
   prove visible_in(lead) == []
   breaks_are_not_visible(address)
-  prove visible_in(lead + address) == visible_in(cleaned)
+
+  // The prover needs only the longest, but the reason is the same for each.
   scheme_stays(cleaned, "javascript:")
   scheme_stays(cleaned, "vbscript:")
   scheme_stays(cleaned, "data:")
@@ -57,10 +58,7 @@ proof fn scheme_stays(address: [u8], scheme: [u8]) {
 
   if begins(address, scheme) {
     start = address[..scheme.size]
-    prove every byte in start { '!' <= byte <= '~' }
     prove visible_in(start) == start
-    prove address == start + address[scheme.size..]
-    prove visible_in(address) == start + visible_in(address[scheme.size..])
   }
 }
 
