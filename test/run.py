@@ -155,6 +155,35 @@ def check_largest_tables():
     assert outcomes(ready + "record {}\n") == ["refused", "halted", "no_template"]
 
 
+def check_largest_links():
+    room = MAX_BODY - 60
+
+    def ready(body):
+        return start({"a": "text", "t": {"url": "text"}}, body, output="html")
+
+    # There are as many links as can be, or a link's tag is as long as it can be.
+    link = '<a href="{a}">'
+    records = request("record", {"a": "x"}) + request("record", {"a": "data:x"})
+    for body in (link * (room // len(link)), '<a href="{a}"' + " b" * (room // 2) + ">"):
+        replies = exchange(ready(body) + records)
+        assert replies[2]["text"] == body.replace("{a}", "x") and replies[3]["reason"] == "invalid"
+
+    assert outcomes(ready('<a href="{a}"' * (room // 13))) == ["refused", "halted"]
+
+    longest = "https://pay.example/".ljust(MAX_LINE - 50, "x")
+    padded = "java" + " " * (MAX_LINE - 50) + "script:pay()"
+    records = request("record", {"a": longest}) + request("record", {"a": padded})
+    replies = exchange(ready(link * 4) + records)
+    assert replies[2]["text"] == f'<a href="{longest}">' * 4 and replies[3]["reason"] == "invalid"
+
+    rows = [{"url": f"https://pay.example/{n}?".ljust(500, "x")} for n in range(2000)]
+    spoiled = rows[:-1] + [{"url": "javascript:pay()"}]
+    records = request("record", {"t": spoiled}) + request("record", {"t": rows})
+    replies = exchange(ready('{each t}<a href="{t.url}">{end}') + records)
+    assert replies[2]["message"].startswith("t[2000].url ")
+    assert replies[3]["text"] == "".join(f'<a href="{row["url"]}">' for row in rows)
+
+
 def check_slowest_letters():
     """Parts that give nothing never reach a letter's limit, so each is visited in every row."""
     room = MAX_BODY - 60
@@ -236,6 +265,7 @@ run_checks(
     check_largest_addresses,
     check_largest_nested_html,
     check_largest_tables,
+    check_largest_links,
     check_slowest_letters,
 )
 run_checks("1G", check_full_server, check_full_server_with_tables)
