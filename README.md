@@ -1,6 +1,6 @@
 # Mail Merge Stream
 
-A TCP server that turns a stream of customer records into finished letters. It chooses plurals and optional passages, joins lists, lists and totals the rows of tables, closes up empty address lines, and escapes values for plain text or HTML. It saves nothing.
+A TCP server that turns a stream of customer records into finished letters. It chooses plurals and optional passages, joins lists, lists and totals the rows of tables, closes up empty address lines, fills in links, and escapes values for plain text or HTML. It saves nothing.
 
     stet build
     tmp/main --listen 127.0.0.1:9000
@@ -69,7 +69,7 @@ A value that's left out, null or blank is missing, and that rejects the record i
 | `{address}` … `{end}` | The lines between, without those that come out blank. A line whose only tag is a missing optional value goes too, with its wording. HTML has [more rules](#addresses-in-html). These two tags need lines of their own. |
 | `\{`, `\}`, `\\` | A brace or a backslash. |
 
-A line that only opens or closes passages leaves no gap. An optional field may be printed or counted only inside an `{if}` on it, or printed as the only tag of an address line. An `html` body is written in HTML, and its tags in braces may stand only in ordinary text, so not in an attribute, a comment, a script or a style. A title or a text area is fine, as in `<title>Bill for {name}</title>`. HTML that a browser could read in a way that leaves one of the others open is refused too, and NOTES.md lists those cases.
+A line that only opens or closes passages leaves no gap. An optional field may be printed or counted only inside an `{if}` on it, or printed as the only tag of an address line. An `html` body is written in HTML, and its tags in braces may stand only in ordinary text, so not in an attribute, a comment, a script or a style. The one exception is a [link](#links). A title or a text area is fine, as in `<title>Bill for {name}</title>`. HTML that a browser could read in a way that leaves one of the others open is refused too, and NOTES.md lists those cases.
 
 ### Tables
     {count invoices} {plural invoices|invoice is|invoices are} open:
@@ -85,6 +85,15 @@ A line that only opens or closes passages leaves no gap. An optional field may b
 - An empty table is missing for `{each}` and for a printed total, so put those inside `{if invoices}` if there may be no rows. Otherwise it counts and sums to zero.
 - A rejection names a missing column once, with the lowest row that needs and lacks it, counted from 1: `invoices[2].amount`.
 - `unused` names a column as `invoices.no`, or the table alone if no tag names it.
+
+### Links
+    <p>Please <a class="btn" href="{pay_url}">pay now</a>.</p>
+    {each invoices}<a href="{invoices.url}">{invoices.no}</a> {end}
+
+- In an `html` body, a `text` field or column may be the whole of the `href` of an `<a>`, in double or single quotes. `a` and `href` match in either case.
+- The value is trimmed and escaped as any other is, so `&` becomes `&amp;`. It isn't percent-encoded. An optional one needs its `{if}`, around the whole `<a …>`, and a column needs its `{each}`.
+- A template is refused if a value is only part of an `href`, or has no quotes, or if the `<a …>` has any other tag in braces or a second `href`. A link can't stand between `{address}` and its `{end}`.
+- A record is rejected as `invalid` if its letter would link to a `javascript:`, `vbscript:` or `data:` address, which a browser could run. Nothing else about an address is checked, including where it leads.
 
 ### Addresses in HTML
 A line's own wording is what stands outside its tags in braces and its passages. In an `html` letter, an address line also goes when all three of these are so:
@@ -106,18 +115,19 @@ A client that doesn't read its replies can get 16 MiB ahead, so read as you send
 The server has room for about one connection for each 512 MiB of the machine's memory, or of `STET_MEMORY` if that's set, as in `STET_MEMORY=8G`. There's no sign-in or encryption, and anyone who can connect can take every place, so listen only where the billing team alone can connect.
 
 ## What's proved
-The proofs about letters begin with a template and a record that have been parsed. **Parsing a body into its wording, tags, passages and address lines is only tested. So is reading a record's JSON,** including which values are blank, how many cents an amount has, that a table keeps the rows that were sent, and that none has a line break or a control character. src/letter_rules.stet has the rules for letters, written apart from the code that follows them.
+The proofs about letters begin with a template and a record that have been parsed. **Parsing a body into its wording, tags, links, passages and address lines is only tested. So is reading a record's JSON,** including which values are blank, how many cents an amount has, that a table keeps the rows that were sent, and that none has a line break or a control character. src/letter_rules.stet has the rules for letters, written apart from the code that follows them.
 
 - A template is accepted only if each of its tags names a declared field or column of a suitable kind, its optional fields and its columns are used only as described above, and no `{each}` is inside another. A record that's read has only declared fields, with values of their kinds, and so does each of its rows. That a good template is accepted is only tested, and so are `unused`, the rules for a currency and that an address has no `{each}`.
-- A letter is made only if the record has every value that's printed in it or that chooses one of its passages, in every row. Such a record does get its letter, unless that would be over 4 MiB.
+- A letter is made only if the record has every value that's printed in it or that chooses one of its passages, in every row. Such a record does get its letter, unless that would be over 4 MiB or link to a script.
 - A letter's text is exactly the template's wording and the record's values, in order. Each `{if}` and plural chooses as the table above says, and counts, amounts and lists are punctuated as described.
 - An `{each}` gives every row once, in order, and a column's value there is that row's own.
 - A total is the exact sum, in cents, of every row of its table. If a row has no amount, no letter prints or tests that total.
-- Every value in an `html` letter is escaped, and each angle bracket and quote in the letter is the template's own. No record is given to the template parser. **That a value lands in ordinary text is only tested,** against a separate HTML tokenizer. That builds no tree, so the few cases that need one are examples that were worked out by hand.
+- Every value in an `html` letter is escaped, and each angle bracket and quote in the letter is the template's own. No record is given to the template parser. **That a value lands in ordinary text, or is the whole of a link's `href`, is only tested,** against a separate HTML tokenizer. That builds no tree, so the few cases that need one are examples that were worked out by hand.
+- A link names a `text`, and is filled with its own record's or row's value, escaped and otherwise unchanged. No letter has a link whose value a browser would read as `javascript:`, `vbscript:` or `data:`, and an `https:`, `http:` or `mailto:` address is never taken for one. Finding which tags are links, refusing one in an address, and which link a rejection names are only tested. So is that templates without links keep their letters.
 - A letter shows every value that it would show if no address line were closed up, and closing up never hides a missing one. A line goes in just two cases: its only tag is an optional value that's missing, or its tags and passages give nothing and its own wording was judged to be bare. Judging that wording, and choosing the HTML tags that stay in the line's place, are only tested.
 - Each record is answered with one letter or one rejection that has the next number, and the connection sends one reply for each line before it reads another. A rejection has the version in use, and the `reason` for the step that failed. If that's `missing`, it names each field and column that the letter needs and the record lacks, and no other, and a column has its lowest such row. That no name is repeated is only tested. Splitting the bytes into lines, passing each to the stream and writing its answer as JSON are only tested.
 - A letter is made from its own record and the template in use, whose version it carries. Only a marker changes that template. If it names the last one submitted, and that was accepted, it brings in just that one, and otherwise none. No version is accepted twice on a connection. That each connection has a stream of its own is only tested.
 
 A proof is about the calls that return, so it doesn't rule out a panic or running out of memory.
 
-The limits on a line, a body, a table's rows and nesting are only tested, and so are slow clients, shutdowns and a full server. Generated templates, addresses, tables and streams are compared with a plain model, and test/run.py puts 100,000 records, many clients and the largest requests through the built server.
+The limits on a line, a body, a table's rows and nesting are only tested, and so are slow clients, shutdowns and a full server. Generated templates, addresses, tables, links and streams are compared with a plain model, and test/run.py puts 100,000 records, many clients and the largest requests through the built server.
