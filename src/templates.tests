@@ -314,6 +314,8 @@ test "no other tag in braces may stand in an HTML tag" {
     `<a href="{if days}{pay_url}{end}">Pay</a>`,
     `<a href="{plural days|a|b}">Pay</a>`,
     `<a href="{either ways}">Pay</a>`,
+    `<a href="{count t}">Pay</a>`,
+    `<a href="{total t.amount}">Pay</a>`,
     `<a href="{pay_url}{pay_url}">Pay</a>`,
     `<a href="{pay_url}" href="{pay_url}">Pay</a>`,
     `<a href="{pay_url}" title="{pay_url}">Pay</a>`,
@@ -323,7 +325,7 @@ test "no other tag in braces may stand in an HTML tag" {
     `<!--[if mso]><a href="{pay_url}">Pay</a><![endif]-->`,
     `<noscript><a href="{pay_url}">Pay</a></noscript>`,
   )
-  found = mistakes("pay_url:text days:count ways:list", body, output: "html")
+  found = mistakes("pay_url:text days:count ways:list t:(amount:money)", body, output: "html")
   expect found.size == 1 and found[0].starts_with("1:1 the HTML that begins <")
 }
 
