@@ -2,6 +2,7 @@
 
 ## Open questions
 1. Which links should be rejected? The ticket rejects none, but a browser runs a `javascript:` or `vbscript:` link as code, and reads a `data:` link as a page of its own, against rule 3. So a record whose letter would have one of those links is `invalid`. Every other address goes through, including `tel:`, `file:`, one that opens another program and one with no scheme. The stricter alternative is to allow only `https:`, `http:` and `mailto:`.
+2. What should a tab or a line break inside a link's address do? It becomes a space, as in any text, so an address that was wrapped over two lines gives a link that probably won't work. If rule 11 is meant to cover that too, the record could be rejected as `invalid` instead.
 
 ## Rules that must always hold
 1. No record becomes a letter until its template has been checked against the fields that we said we'd supply.
