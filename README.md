@@ -115,18 +115,26 @@ A client that doesn't read its replies can get 16 MiB ahead, so read as you send
 The server has room for about one connection for each 512 MiB of the machine's memory, or of `STET_MEMORY` if that's set, as in `STET_MEMORY=8G`. There's no sign-in or encryption, and anyone who can connect can take every place, so listen only where the billing team alone can connect.
 
 ## What's proved
-The proofs about letters begin with a template and a record that have been parsed. **Parsing a body into its wording, tags, links, passages and address lines is only tested. So is reading a record's JSON,** including which values are blank, how many cents an amount has, that a table keeps the rows that were sent, and that none has a line break or a control character. src/letter_rules.stet has the rules for letters, written apart from the code that follows them.
+The proofs about letters begin once a template and a record have been read. **That reading is only tested,** which covers:
+- A template's fields, `output`, `serial_comma` and `currency`.
+- Finding the wording, tags, links, passages and address lines in its body.
+- Taking each value and row from a record's JSON, and working out which values are blank and how many cents an amount has.
+- Trimming a text, turning its tabs and line breaks into spaces, and rejecting control characters. Below, a "value" is what's left after that, even in a link.
 
-- A template is accepted only if each of its tags names a declared field or column of a suitable kind, its optional fields and its columns are used only as described above, and no `{each}` is inside another. A record that's read has only declared fields, with values of their kinds, and so does each of its rows. That a good template is accepted is only tested, and so are `unused`, the rules for a currency and that an address has no `{each}`.
+From there on, these are proved. src/letter_rules.stet has the rules for letters, written apart from the code that follows them.
+
+- A template is accepted only if each of its tags names a declared field or column of a suitable kind, its optional fields and its columns are used only as described above, and no `{each}` is inside another. That a good template is accepted is only tested, and so are `unused` and refusing an `{each}` or a link in an address.
+- A record that's been read has only declared fields, with values of their kinds, and so does each of its rows.
 - A letter is made only if the record has every value that's printed in it or that chooses one of its passages, in every row. Such a record does get its letter, unless that would be over 4 MiB or link to a script.
 - A letter's text is exactly the template's wording and the record's values, in order. Each `{if}` and plural chooses as the table above says, and counts, amounts and lists are punctuated as described.
 - An `{each}` gives every row once, in order, and a column's value there is that row's own.
 - A total is the exact sum, in cents, of every row of its table. If a row has no amount, no letter prints or tests that total.
-- Every value in an `html` letter is escaped, and each angle bracket and quote in the letter is the template's own. No record is given to the template parser. **That a value lands in ordinary text, or is the whole of a link's `href`, is only tested,** against a separate HTML tokenizer. That builds no tree, so the few cases that need one are examples that were worked out by hand.
-- A link names a `text`, and is filled with its own record's or row's value, escaped and otherwise unchanged. No letter has a link whose value a browser would read as `javascript:`, `vbscript:` or `data:`, and an `https:`, `http:` or `mailto:` address is never taken for one. Finding which tags are links, refusing one in an address, and which link a rejection names are only tested. So is that templates without links keep their letters.
-- A letter shows every value that it would show if no address line were closed up, and closing up never hides a missing one. A line goes in just two cases: its only tag is an optional value that's missing, or its tags and passages give nothing and its own wording was judged to be bare. Judging that wording, and choosing the HTML tags that stay in the line's place, are only tested.
-- Each record is answered with one letter or one rejection that has the next number, and the connection sends one reply for each line before it reads another. A rejection has the version in use, and the `reason` for the step that failed. If that's `missing`, it names each field and column that the letter needs and the record lacks, and no other, and a column has its lowest such row. That no name is repeated is only tested. Splitting the bytes into lines, passing each to the stream and writing its answer as JSON are only tested.
-- A letter is made from its own record and the template in use, whose version it carries. Only a marker changes that template. If it names the last one submitted, and that was accepted, it brings in just that one, and otherwise none. No version is accepted twice on a connection. That each connection has a stream of its own is only tested.
+- No record is read as a template. Every value in an `html` letter is escaped, and each angle bracket and quote in the letter is the template's own. **That a value lands in ordinary text, or is the whole of a link's `href`, is only tested,** against a separate HTML tokenizer and a few examples worked out by hand.
+- A link is filled with a `text` value from its own record or row, escaped. That value is never one that a browser would read as `javascript:`, `vbscript:` or `data:`, and an `https:`, `http:` or `mailto:` address is never taken for one. An address that's written in the template itself isn't checked. Which link a rejection names is only tested, and so is that templates without links give the letters that they used to.
+- Closing up an address never takes a value out of a letter, and never hides a missing one. A line goes in just two cases: its only tag is an optional value that's missing, or its tags and passages give nothing and its own wording has no words. Telling whether it has words, and choosing the HTML tags that stay in the line's place, are only tested.
+- Each record is answered with one letter or one rejection that has the next number, and the connection sends one reply for each line before it reads another. Splitting the bytes into lines, matching each line with its answer and writing that as JSON are only tested.
+- A rejection has the version in use. If its `reason` is `missing`, it names each field and column that the letter needs and the record lacks, and no other, with the lowest such row for a column. That no name is repeated is only tested, and so is that a record which lacks a value is called `missing` rather than `too_large`.
+- A letter is made from its own record and the template in use, whose version it carries. Only a marker changes that template. A marker that names the last template submitted brings it in, if it was accepted, and any other marker leaves none in use. No version is accepted twice on a connection. That connections are kept apart is only tested.
 
 A proof is about the calls that return, so it doesn't rule out a panic or running out of memory.
 
