@@ -31,3 +31,43 @@ All of it was against the built server.
 - The edges of amounts, counts and lists, repeated keys, bad UTF-8, CRLF, and a line of 1 MiB and a byte either side.
 - 256 KiB of links, attributes or nested passages, and 2,000 rows with long links and the largest amounts. Each took under a second.
 - Eight clients with 20,000 records each, a bad line in a batch that's read 40 s late, a line cut off, a full server, a shutdown in a batch and a restart.
+
+## 2027-01-07, a second look, away from links
+I found two small bugs: a page break that's silently dropped, and a refusal that gives a false reason. I found no wrong value, lost record or panic. The bug in the review above is still there.
+
+### Bug 1: a page break beside a passage's tag is left out of the letter
+    template {"version":1,"output":"text","fields":{"slip":"flag"},"body":"Your bill\n{if slip}\f{end}\nPayment slip"}
+    switch 1
+    record {"slip":true}
+
+- **Right answer:** `"Your bill\n\f\nPayment slip"`. README.md says that `{if}` gives its first passage for a true flag, and that a letter has exactly the template's wording. Only a line that does nothing but open or close passages leaves no gap. This line also prints a form feed, which is how plain text starts a new page.
+- **What it did:** it accepted the template and gave `"Your bill\nPayment slip"`, with no warning. Printed, the slip wouldn't get its own page.
+- `{each t}\n{t.a}\n\f{end}`, for a page to each row, loses every page break too, and so does `{if slip}\f\nPayment slip\n{end}`.
+- The form feed is kept if there's a word on its line, or if it has a line to itself outside an address.
+
+### Bug 2: an HTML tag that's wrapped over two lines of an address is refused as unclosed
+    template {"version":1,"output":"html","fields":{"name":"text"},"body":"{address}\n<img src=\"logo.png\"\n  alt=\"Acme\"><br>\n{name}<br>\n{end}"}
+
+- **Right answer:** `accepted`, or else a refusal that gives the real reason. `{name}` is in ordinary text, and README.md says that NOTES.md lists the other HTML that's refused. Neither says that a tag in an address has to be on one line.
+- **What it did:** it refused, saying that the `<img` "must be closed before the next tag in braces". It already is, so the message doesn't tell the author what to change. The same lines are accepted outside an address.
+- A comment over several lines of an address gets the same refusal, including Outlook's usual `<!--[if mso]>\n<table><tr><td>\n<![endif]-->`.
+- So do two closed elements anywhere in a body, which NOTES.md doesn't list either: `<style>…</style >`, and a `<script>` that holds `<!-- … -->`.
+- No wrong letter goes out. src/templates.tests expects the refusal of a wrapped tag, so it may be that only the message and the list are wrong.
+
+### For the owner to decide
+I saw each of these. An owner could have wanted them, so I don't count them as bugs.
+1. **An empty string isn't always "blank".** README.md says that a blank value is missing. `""` is missing for `text?` and `money?`, but makes the record `invalid` for `count?`, `flag?` and `list?`. An export that writes `""` for every empty cell would have those records rejected.
+2. **Closing up takes whatever shares the line.** With no unit, `{unit}<br><img src="barcode.png">` loses the image, and `<br>{unit}<br>1 Elm St` loses the street. Both follow README.md's rules, and neither gives a warning.
+3. **Sending the same template twice halts the stream.** The repeat is refused for its version, and then `switch 1` halts, although version 1 was accepted. Records are rejected until a higher version is sent and switched to.
+4. **One empty line ends the connection,** as `unknown_command`, and the records after it get no answer.
+5. **Slow letters hold up new clients for longer than one letter.** While one client sent letters that took 13 to 18 s each, three newcomers waited 36, 54 and 72 s for one small letter each. None was turned away. This adds to item 4 in the review above, and no real notice comes near it.
+
+### What I tried
+All of it was against the built server.
+- 30,000 drawn templates and 180,000 records, against a model of my own in Python that follows README.md. They mixed addresses, tables, totals, plurals, lists and currencies, in text and HTML, with LF and CRLF. Every template was accepted, and every letter and list of missing values agreed.
+- Every Unicode character as a whole value on an address line, and at the ends and in the middle of a value. Each was kept, trimmed, made a space, found blank or rejected as NOTES.md says.
+- JSON of the wrong shape for records, rows and settings, 200,000 nested arrays, escaped surrogates, versions up to 2^63, and odd spellings of a marker.
+- A refusal's line and column after emoji, escapes, CRLF and a byte order mark, and the HTML that mail templates usually have for Outlook.
+- 21 bodies of 256 KiB, each sent three times on a connection, and the largest templates with the largest records and a client that reads late. Every request was answered. The server's peak was 280 MiB.
+- A batch sent in pieces of 97 bytes for 90 s, and 4,500 letters read at ten a second, after `end`, after a half close and after neither. Nothing was lost.
+- 972,200 records in one stream, while other clients were answered within 9 ms, and 20,000 template versions on one connection, which used 4 MiB.
