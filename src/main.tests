@@ -86,6 +86,47 @@ test "a link that would run rejects just its own record" with scenarios {
   })
 }
 
+const pay = `<a href="{pay_url}">Pay</a>`
+
+// Returns the reply to a record that has this address for its link.
+fn reply_to_link(address: Str) -> Text {
+  source = submission("pay_url:text", pay, output: "html")
+  values = json.object().text("pay_url", address).finish()
+  send("a", ["template {source}", "switch 1", "record {values}"])[2]
+}
+
+fn expect_link_rejected(address: Str) {
+  reply = reply_to_link(address)
+  expect summarize([reply]) == ["rejected 1 1 invalid"]
+  expect reply.contains(`"message":"pay_url is a link`)
+}
+
+test "a link that isn't a web, mail or telephone address is rejected" with scenarios {
+  address = each(
+    "N/A",
+    "pay.example/7",
+    "//pay.example/7",
+    "\u{feff}https://pay.example/7",
+    "https://",
+    "file://evil/share",
+    "ms-msdt:x",
+    "javascript:x",
+  )
+  with_server(() => expect_link_rejected(address))
+}
+
+test "a web, mail or telephone address is linked to as it's given" with scenarios {
+  address = each(
+    "HTTPS://Pay.example/7",
+    "http://pay.example/7",
+    "mailto:billing@pay.example",
+    "tel:+15550100",
+  )
+  with_server(() => {
+    expect summarize([reply_to_link(address)]) == ["letter 1 1 <a href=\"{address}\">Pay</a>"]
+  })
+}
+
 test "a bad record doesn't disturb the next" with scenarios {
   bad = each(`record {"name":`, `record`, `record {"name": 1}`, `record {"name": "B", "x": 1}`)
   with_server(() => {
