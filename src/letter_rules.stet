@@ -181,22 +181,22 @@ pub spec fn shows_value(parts: [Part], declared: Fields, record: Record, row: Si
   }
 }
 
-// True if a browser would run one of the links, in the passages that are chosen and in any row.
-pub spec fn links_to_script(parts: [Part], declared: Fields, record: Record, row: Size) -> Bool {
+// True if one of the links isn't allowed, in the passages that are chosen and in any row.
+pub spec fn has_bad_link(parts: [Part], declared: Fields, record: Record, row: Size) -> Bool {
   any part in parts {
     match part {
       :wording(_) => false
       :value(mention, _) => mention.reading is :link
         and given(mention, record, row) is some(:text(address))
-        and links.is_script(address)
+        and not links.is_allowed(address)
       :repeat(repeat) => any index in 0..rows_of(repeat.mention, record).size {
-        links_to_script(repeat.parts, declared, record, index)
+        has_bad_link(repeat.parts, declared, record, index)
       }
-      :address_line(line) => links_to_script(line.parts, declared, record, row)
+      :address_line(line) => has_bad_link(line.parts, declared, record, row)
       :passage(passage) => match choice(passage, declared, record, row) {
         none => false
-        some(true) => links_to_script(passage.then, declared, record, row)
-        some(false) => links_to_script(passage.otherwise, declared, record, row)
+        some(true) => has_bad_link(passage.then, declared, record, row)
+        some(false) => has_bad_link(passage.otherwise, declared, record, row)
       }
     }
   }

@@ -2,7 +2,7 @@
 // so they can't act as tags.
 import ./fields { Fields, Name }
 import ./letter_rules {
-  all_values, can_print, choice, gives_blank, goes, is_blamed, is_complete, lacks, links_to_script,
+  all_values, can_print, choice, gives_blank, goes, is_blamed, is_complete, lacks, has_bad_link,
   markup_in, row_segments, segments, shows_value, text_of, values_in, without_values,
 }
 import ./links
@@ -47,13 +47,13 @@ pub fn write(template: Template, record: Record) -> Text fails Unfinished {
   // **The whole letter.** Each value is escaped, and only the lines that go are left out.
   claim if succeeds { result == letter_rules.letter(template, record) }
 
-  // **Data isn't run.** No letter links to a script, nor is one said to when it doesn't.
-  spec has_script = links_to_script(template.parts, template.declared, record, 0)
-  claim if succeeds { not has_script }
-  claim if fails Unfinished.script_link(_) { has_script }
+  // **No bad link.** Each is a web, mail or telephone address, and none that is gets rejected.
+  spec is_link_bad = has_bad_link(template.parts, template.declared, record, 0)
+  claim if succeeds { not is_link_bad }
+  claim if fails Unfinished.script_link(_) { is_link_bad }
 
   // Any other complete record gets its letter, unless that would be over 4 MiB.
-  claim if is_complete(template.parts, template.declared, record, 0) and not has_script {
+  claim if is_complete(template.parts, template.declared, record, 0) and not is_link_bad {
     succeeds == (letter_rules.letter(template, record).size <= 4 * 1024 * 1024)
   }
 
@@ -104,7 +104,7 @@ fn Draft.add_parts(edit self, parts: [Part], template: Template, record: Record,
 
   claim if succeeds {
     (@script_link is none)
-      == (old @script_link is none and not links_to_script(parts, template.declared, record, row))
+      == (old @script_link is none and not has_bad_link(parts, template.declared, record, row))
   }
 
   claim if succeeds and @missing.is_empty() {
@@ -178,7 +178,7 @@ fn Draft.add_rows(edit self, parts: [Part], template: Template, record: Record, 
   claim if succeeds {
     (@script_link is none)
       == (old @script_link is none
-        and every row in 0..count { not links_to_script(parts, template.declared, record, row) })
+        and every row in 0..count { not has_bad_link(parts, template.declared, record, row) })
   }
 
   claim if succeeds and @missing.is_empty() { @text == old @text + added }
@@ -253,7 +253,7 @@ fn is_closed_up(line: AddressLine, declared: Fields, record: Record, row: Size) 
   // **Closing up hides nothing,** neither a customer's value nor the lack of one.
   claim if result { not shows_value(line.parts, declared, record, row) }
   claim if result { is_complete(line.parts, declared, record, row) }
-  claim if result { not links_to_script(line.parts, declared, record, row) }
+  claim if result { not has_bad_link(line.parts, declared, record, row) }
   claim if result {
     every name: Name, last_row: Size {
       not lacks(name, last_row, line.parts, declared, record, row)
@@ -271,7 +271,7 @@ fn tags_give_nothing(parts: [Part], declared: Fields, record: Record, row: Size)
 
   claim if result { not shows_value(parts, declared, record, row) }
   claim if result { is_complete(parts, declared, record, row) }
-  claim if result { not links_to_script(parts, declared, record, row) }
+  claim if result { not has_bad_link(parts, declared, record, row) }
   claim if result {
     every name: Name, last_row: Size { not lacks(name, last_row, parts, declared, record, row) }
   }

@@ -1,6 +1,17 @@
 // Which addresses a letter mustn't link to. Escaping keeps an address inside its href, but a
 // browser still runs some as code, or reads them as a page of their own.
 
+pub spec fn is_allowed(address: [u8]) -> Bool {
+  goes_on_from(address, "https://")
+    or goes_on_from(address, "http://")
+    or goes_on_from(address, "mailto:")
+    or goes_on_from(address, "tel:")
+}
+
+spec fn goes_on_from(address: [u8], lower: [u8]) -> Bool {
+  begins(address, lower) and address.size > lower.size
+}
+
 pub spec fn is_script(address: [u8]) -> Bool { has_script_scheme(visible_in(address)) }
 
 spec fn visible_in(address: [u8]) -> [u8] { address.filter(byte => '!' <= byte <= '~') }
