@@ -1,8 +1,7 @@
 # Notes
 
 ## Open questions
-1. Which links should be rejected? The ticket rejects none, but a browser runs a `javascript:` or `vbscript:` link as code, and reads a `data:` link as a page of its own, against rule 3. So a record whose letter would have one of those links is `invalid`. Every other address goes through, including `tel:`, `file:`, one that opens another program and one with no scheme. The stricter alternative is to allow only `https:`, `http:` and `mailto:`.
-2. What should a tab or a line break inside a link's address do? It becomes a space, as in any text, so an address that was wrapped over two lines gives a link that probably won't work. If rule 11 is meant to cover that too, the record could be rejected as `invalid` instead.
+1. What should a tab or a line break inside a link's address do? It becomes a space, as in any text, so an address that was wrapped over two lines gives a link that probably won't work. If rule 11 is meant to cover that too, the record could be rejected as `invalid` instead.
 
 ## Rules that must always hold
 1. No record becomes a letter until its template has been checked against the fields that we said we'd supply.
@@ -15,7 +14,7 @@
 8. Closing up a line never hides a missing value that the letter needs.
 9. A total is the exact sum, to the cent, of every row of its table. It's never rounded, and never leaves a row out.
 10. An `{each}` gives every row once, in order, and no row shows a value from another. If any row lacks a value that the letter needs, the record is rejected whole.
-11. A link in a letter has exactly the address that its own record, or its own row, gave for it.
+11. Every link that a record puts in a letter is a web, mail or telephone address, exactly as its own record or row gave it, apart from trimming and escaping.
 12. Every template that was accepted before there were links still gives the same letters and rejections.
 
 ## Other rules
@@ -41,7 +40,6 @@
   - A `<noscript>` or one of Outlook's conditional comments whose content leaves something open when it's read as HTML, or a CDATA section that does so after its first `>`.
   - Anywhere after an `<svg>`, `<math>`, `<select>`, `<frameset>` or `<template>`, even one that has ended: a script, a style or the like whose content leaves something open when it's read as HTML, or a script or a style that holds `<` and then a letter.
 - A link's address is read as any text is, so a tab or a line break inside it becomes a space.
-- A link is taken for `javascript:`, `vbscript:` or `data:` in either case, and whatever spaces or characters outside ASCII stand before its colon. Only a link that's in the letter counts, so the same value may be printed as words, or left in a passage that isn't chosen. The rejection's message names the first such link. If the record is also `missing` something or `too_large`, that's the reason given.
 - A link is refused if its `<a>` has a second `href`, since only one could be followed, or any other tag in braces. So is a link in a comment, even one of Outlook's, or in a `<noscript>`, a script or the like.
 - In an HTML address line's own wording, `&nbsp;` and other character references count as words, so they keep a line whose passages are empty. So do a `<!DOCTYPE>`, a CDATA section and the content of a script, a style or the like. Only `<!-- … -->` is a comment.
 - When an address line goes, an end tag's partner is the nearest start tag of its name before it that has none yet. What only looks like a tag, inside a comment or a script, goes with the line. So does an end tag such as `</br>`, whose element never has one.

@@ -93,7 +93,8 @@ A line that only opens or closes passages leaves no gap. An optional field may b
 - In an `html` body, a `text` field or column may be the whole of the `href` of an `<a>`, in double or single quotes. `a` and `href` match in either case.
 - The value is trimmed and escaped as any other is, so `&` becomes `&amp;`. It isn't percent-encoded. An optional one needs its `{if}`, around the whole `<a …>`, and a column needs its `{each}`.
 - A template is refused if a value is only part of an `href`, or has no quotes, or if the `<a …>` has any other tag in braces or a second `href`. A link can't stand between `{address}` and its `{end}`.
-- A record is rejected as `invalid` if its letter would link to a `javascript:`, `vbscript:` or `data:` address, which a browser could run. Nothing else about an address is checked, including where it leads.
+- A link's trimmed address must begin with `https://`, `http://`, `mailto:` or `tel:`, in either case of ASCII letters, and have at least one character after that. Otherwise the record is rejected as `invalid`, and the message names the first bad link. **Where a link leads isn't checked.**
+- Only a link that's in the letter counts, so the same value may be printed as words, or left in a passage that isn't chosen. If the record is also `missing` something or `too_large`, that's the reason given.
 
 ### Addresses in HTML
 A line's own wording is what stands outside its tags in braces and its passages. In an `html` letter, an address line also goes when all three of these are so:
@@ -125,12 +126,12 @@ From there on, these are proved. src/letter_rules.stet has the rules for letters
 
 - A template is accepted only if each of its tags names a declared field or column of a suitable kind, its optional fields and its columns are used only as described above, and no `{each}` is inside another. That a good template is accepted is only tested, and so are `unused` and refusing an `{each}` or a link in an address.
 - A record that's been read has only declared fields, with values of their kinds, and so does each of its rows.
-- A letter is made only if the record has every value that's printed in it or that chooses one of its passages, in every row. Such a record does get its letter, unless that would be over 4 MiB or link to a script.
+- A letter is made only if the record has every value that's printed in it or that chooses one of its passages, in every row. Such a record does get its letter, unless that would be over 4 MiB or have a link that isn't allowed.
 - A letter's text is exactly the template's wording and the record's values, in order. Each `{if}` and plural chooses as the table above says, and counts, amounts and lists are punctuated as described.
 - An `{each}` gives every row once, in order, and a column's value there is that row's own.
 - A total is the exact sum, in cents, of every row of its table. If a row has no amount, no letter prints or tests that total.
 - No record is read as a template. Every value in an `html` letter is escaped, and each angle bracket and quote in the letter is the template's own. **That a value lands in ordinary text, or is the whole of a link's `href`, is only tested,** against a separate HTML tokenizer and a few examples worked out by hand.
-- A link is filled with a `text` value from its own record or row, escaped. That value is never one that a browser would read as `javascript:`, `vbscript:` or `data:`, and an `https:`, `http:` or `mailto:` address is never taken for one. An address that's written in the template itself isn't checked. Which link a rejection names is only tested, and so is that templates without links give the letters that they used to.
+- A link is filled with a `text` value from its own record or row, escaped. That value follows the rule for [links](#links), so a browser would never read it as `javascript:`, `vbscript:` or `data:`, and no link that follows the rule is rejected. An address that's written in the template itself isn't checked. Which link a rejection names is only tested, and so is that templates without links give the letters that they used to.
 - Closing up an address never takes a value out of a letter, and never hides a missing one. A line goes in just two cases: its only tag is an optional value that's missing, or its tags and passages give nothing and its own wording has no words. Telling whether it has words, and choosing the HTML tags that stay in the line's place, are only tested.
 - Each record is answered with one letter or one rejection that has the next number, and the connection sends one reply for each line before it reads another. Splitting the bytes into lines, matching each line with its answer and writing that as JSON are only tested.
 - A rejection has the version in use. If its `reason` is `missing`, it names each field and column that the letter needs and the record lacks, and no other, with the lowest such row for a column. That no name is repeated is only tested, and so is that a record which lacks a value is called `missing` rather than `too_large`.

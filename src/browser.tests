@@ -252,6 +252,8 @@ test "a value stays in ordinary text, whichever passages and lines come before i
 
 // ## Links
 
+const plain_address = "https://plain"
+
 // This tries to leave its quotes, its tag, and any comment or title around them.
 const address = `https://pay.example/?&amp;&lt="' x=></title>--><script>`
 
@@ -286,18 +288,18 @@ test "a gap in a tag is a link only if a browser would follow it" {
 // The address has to be read back whole, as an href or as text, and mustn't change what's around
 // it.
 fn expect_address_stays_put(body: Str, reading: fn(Str) -> Text) {
-  plain = read_linked(body, "PLAIN", reading) else panic("the body was accepted")
+  plain = read_linked(body, plain_address, reading) else panic("the body was accepted")
   hostile = read_linked(body, address, reading) else panic("the body was accepted")
   expect hostile.size == plain.size
 
   var found = 0
   for at, token in plain {
-    if has_link(token, "PLAIN") {
+    if has_link(token, plain_address) {
       expect has_link(hostile[at], address)
       found += 1
     } else if token is :text(words) {
-      expect hostile[at] == :text(words.replace("PLAIN", address))
-      found += words.count("PLAIN")
+      expect hostile[at] == :text(words.replace(plain_address, address))
+      found += words.count(plain_address)
     } else {
       expect hostile[at] == token
     }
@@ -321,7 +323,7 @@ test "a link has its record's address, whatever HTML comes before it" (seed: u64
     link = link_tags[rng.below(link_tags.size)]
     wording = draw_wording(edit rng, 2) + link + draw_wording(edit rng, 1)
     longer = "{body}{before}{wording}{after.replace(`{name}`, "")}"
-    if read_linked(longer, "x", as_written) is none { continue }
+    if read_linked(longer, plain_address, as_written) is none { continue }
 
     body = longer
     expect_address_stays_put(body, as_written)

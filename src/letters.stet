@@ -16,12 +16,12 @@ import ./templates { Output, Style, Template }
 // A short template can repeat a long value many times.
 pub const max_letter_size = 4 << 20
 
-pub type Unfinished = missing(fields: List<Text>) | too_large | script_link(field: Text)
+pub type Unfinished = missing(fields: List<Text>) | too_large | bad_link(field: Text)
 
 // The writing goes on after a missing value, so that a rejection can name them all. `missing` has
-// the index of the lowest row that lacks each column, and 0 for a field. `script_link` names the
-// first link that a browser would run.
-type Draft { text: Text = "", missing: Map<Name, Size> = Map(), script_link: Text? = none }
+// the index of the lowest row that lacks each column, and 0 for a field. `bad_link` names the
+// first link that isn't allowed.
+type Draft { text: Text = "", missing: Map<Name, Size> = Map(), bad_link: Text? = none }
 
 spec fn is_noted(missing: Map<Name, Size>, name: Name, last_row: Size) -> Bool {
   missing.get(name) is some(row) and row <= last_row
@@ -50,7 +50,7 @@ pub fn write(template: Template, record: Record) -> Text fails Unfinished {
   // **No bad link.** Each is a web, mail or telephone address, and none that is gets rejected.
   spec is_link_bad = has_bad_link(template.parts, template.declared, record, 0)
   claim if succeeds { not is_link_bad }
-  claim if fails Unfinished.script_link(_) { is_link_bad }
+  claim if fails Unfinished.bad_link(_) { is_link_bad }
 
   // Any other complete record gets its letter, unless that would be over 4 MiB.
   claim if is_complete(template.parts, template.declared, record, 0) and not is_link_bad {
@@ -75,7 +75,7 @@ pub fn write(template: Template, record: Record) -> Text fails Unfinished {
   var draft = Draft {}
   draft.add_parts(template.parts, template, record, 0)
   if not draft.missing.is_empty() { fail Unfinished.missing(draft.missing.map(label)) }
-  if draft.script_link is some(field) { fail Unfinished.script_link(field) }
+  if draft.bad_link is some(field) { fail Unfinished.bad_link(field) }
   draft.text
 }
 
@@ -103,8 +103,8 @@ fn Draft.add_parts(edit self, parts: [Part], template: Template, record: Record,
   }
 
   claim if succeeds {
-    (@script_link is none)
-      == (old @script_link is none and not has_bad_link(parts, template.declared, record, row))
+    (@bad_link is none)
+      == (old @bad_link is none and not has_bad_link(parts, template.declared, record, row))
   }
 
   claim if succeeds and @missing.is_empty() {
@@ -176,8 +176,8 @@ fn Draft.add_rows(edit self, parts: [Part], template: Template, record: Record, 
   }
 
   claim if succeeds {
-    (@script_link is none)
-      == (old @script_link is none
+    (@bad_link is none)
+      == (old @bad_link is none
         and every row in 0..count { not has_bad_link(parts, template.declared, record, row) })
   }
 
@@ -199,7 +199,7 @@ fn Draft.add_rows(edit self, parts: [Part], template: Template, record: Record, 
 }
 
 fn Draft.note_missing(edit self, mention: Mention, record: Record, row: Size) {
-  claim not @missing.is_empty() and @text == old @text and @script_link == old @script_link
+  claim not @missing.is_empty() and @text == old @text and @bad_link == old @bad_link
   claim if not can_print(mention, record, row) or row_count(mention, record) == 0 {
     every name: Name, last_row: Size {
       is_noted(@missing, name, last_row)
@@ -224,8 +224,8 @@ fn Draft.note_row(edit self, name: Name, row: Size) {
 }
 
 fn Draft.note_link(edit self, name: Name, row: Size, value: Value) {
-  if @script_link is none and value is :text(address) and links.runs_as_script(address) {
-    @script_link = label(name, row)
+  if @bad_link is none and value is :text(address) and not links.may_link_to(address) {
+    @bad_link = label(name, row)
   }
 }
 

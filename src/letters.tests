@@ -504,16 +504,28 @@ test "plain text has no links" {
 test "no letter has a link that a browser would run" {
   address = each("javascript:pay()", " VBScript:Pay", "java\tscript:pay()", "data:text/html,Pay")
   body = `<a href="{pay_url}">Pay</a>`
-  expect letter("pay_url:text", body, with_link(address), "html") fails Unfinished.script_link(
+  expect letter("pay_url:text", body, with_link(address), "html") fails Unfinished.bad_link(
     "pay_url"
   )
   expect linked_invoices(
     json.object().text("no", "A-2").text("url", address).finish()
-  ) fails Unfinished.script_link("invoices[2].url")
+  ) fails Unfinished.bad_link("invoices[2].url")
 }
 
 test "a missing value is named even if a link would run" {
   expect linked_invoices(`{"url":"javascript:pay()"}`) fails Unfinished.missing(["invoices[2].no"])
+}
+
+test "a letter that's too large is called so, even if a link is bad" {
+  body = `<a href="{pay_url}">` + `{pay_url}`.repeat(8)
+  values = with_link("x".repeat(max_letter_size / 8))
+  expect letter("pay_url:text", body, values, "html") fails Unfinished.too_large
+}
+
+test "the first bad link in the letter is named" {
+  body = `<a href="{c}"></a><a href="{b}"></a><a href="{a}"></a>`
+  values = `{"a":"N/A","b":"N/A","c":"tel:1"}`
+  expect letter("a:text b:text c:text", body, values, "html") fails Unfinished.bad_link("b")
 }
 
 test "such an address may still be printed as words" {

@@ -1,4 +1,4 @@
-test "a script is known by its scheme, however that's spelled" {
+test "a script isn't allowed, however its scheme is spelled" {
   address = each(
     "javascript:pay()",
     "javascript:",
@@ -9,22 +9,36 @@ test "a script is known by its scheme, however that's spelled" {
     "java script :pay()",
     "\u{feff}java\u{200b}script:pay()",
   )
-  expect runs_as_script(address)
+  expect not may_link_to(address)
 }
 
-test "no other address is taken for a script" {
+test "a web, mail or telephone address is allowed, whatever follows its beginning" {
   address = each(
     "https://pay.example/?next=javascript:pay()",
     "HTTP://pay.example/data:1",
     "mailto:data@pay.example",
     "tel:+15550100",
+    "Tel:é",
+  )
+  expect may_link_to(address)
+}
+
+test "no other address is allowed" {
+  address = each(
     "pay.example/7",
     "/data:7",
     "#javascript:",
     "javascript",
     "database:7",
     "javascript%3Apay()",
-    "&#106;avascript:pay()",  // Its & is escaped, so a browser doesn't decode it.
+    "&#106;avascript:pay()",
+    "https:pay.example",
+    "http:/pay.example",
+    "httpſ://pay.example",  // This is an s only by Unicode's rules for case.
+    "xtel:7",
+    "http://",
+    "mailto:",
+    "tel:",
   )
-  expect not runs_as_script(address)
+  expect not may_link_to(address)
 }

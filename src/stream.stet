@@ -1,5 +1,6 @@
 // The state of one connection's stream, and its rules. Nothing here waits.
 import ./letters
+import ./links
 import ./protocol { Letter, Refused, Rejected, Reply, Request, Switched }
 import ./records
 import ./syntax
@@ -43,7 +44,7 @@ spec fn is_explained(rejected: Rejected, template: Template, request: Request) -
     return match unfinished {
       :missing(names) => rejected.reason is :missing and rejected.missing == names
       :too_large => rejected.reason is :too_large
-      :script_link(_) => rejected.reason is :invalid
+      :bad_link(_) => rejected.reason is :invalid
     }
   }
 
@@ -200,11 +201,11 @@ fn merge_record(template: Template, number: Int, request: Request) -> Reply {
         reason: :too_large,
         message: "the letter would be over {letters.max_letter_size} bytes",
       }
-      :script_link(field) => Rejected {
+      :bad_link(field) => Rejected {
         record: number,
         version,
         reason: :invalid,
-        message: "{field} is a link, so it can't be a javascript:, vbscript: or data: address",
+        message: "{field} is a link, so it must {links.rule}",
       }
     })
   }

@@ -15,6 +15,9 @@ type Amount = Money where -999_999_999_999.99 <= it <= 999_999_999_999.99
 table Scheme | raw: Str                     | html: Str {
   web        | "https://pay.example/?a&no=" | "https://pay.example/?a&amp;no="
   mail       | "mailto:o'neil"              | "mailto:o&#39;neil"
+  phone      | "TEL:"                       | "TEL:"
+  relative   | "pay.example/"               | "pay.example/"
+  share      | "file://evil/"               | "file://evil/"
   script     | "JavaScript:pay"             | "JavaScript:pay"
 }
 
@@ -91,7 +94,7 @@ type Model {
   output: Output,
   gaps: List<(Text, Int)> = [],
   lacks_table: Bool = false,
-  scripts: List<Int> = [],  // the numbers of the rows that link to a script
+  bad_links: List<Int> = [],  // the numbers of the rows that have one
 }
 
 fn dollars(amount: Money) -> Text { "${amount.text().with_commas()}".replace("$-", "-$") }
@@ -138,7 +141,7 @@ fn Model.common(edit self, common: Common) -> Text {
 
 fn Model.link(edit self, scheme: Scheme, number: Int) -> Text {
   if @output is :text { return "<a href=\"{scheme.raw}{number}\">" }
-  if scheme is :script { @scripts.push(number) }
+  if scheme is not :web | :mail | :phone { @bad_links.push(number) }
   "<a href=\"{scheme.html}{number}\">"
 }
 
@@ -202,8 +205,8 @@ fn compare(pieces: [Piece], customer: Customer) {
     if not model.missing().is_empty() {
       expect write(pieces, customer, output) fails letters.Unfinished.missing(names)
         and names.sorted() == model.missing()
-    } else if model.scripts.first() is some(number) {
-      expect write(pieces, customer, output) fails letters.Unfinished.script_link(name)
+    } else if model.bad_links.first() is some(number) {
+      expect write(pieces, customer, output) fails letters.Unfinished.bad_link(name)
         and name == "t[{number}].url"
     } else {
       expect write(pieces, customer, output) == expected

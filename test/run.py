@@ -163,10 +163,11 @@ def check_largest_links():
 
     # There are as many links as can be, or a link's tag is as long as it can be.
     link = '<a href="{a}">'
-    records = request("record", {"a": "x"}) + request("record", {"a": "data:x"})
+    records = request("record", {"a": "tel:1"}) + request("record", {"a": "data:x"})
     for body in (link * (room // len(link)), '<a href="{a}"' + " b" * (room // 2) + ">"):
         replies = exchange(ready(body) + records)
-        assert replies[2]["text"] == body.replace("{a}", "x") and replies[3]["reason"] == "invalid"
+        assert replies[2]["text"] == body.replace("{a}", "tel:1")
+        assert replies[3]["reason"] == "invalid"
 
     assert outcomes(ready('<a href="{a}"' * (room // 13))) == ["refused", "halted"]
 
