@@ -127,6 +127,34 @@ test "a web, mail or telephone address is linked to as it's given" with scenario
   })
 }
 
+test "a link with a space, a tab or a line break inside it is rejected" with scenarios {
+  gap = each("\r\n", "\t", " ")
+  with_server(() => expect_link_rejected("https://pay.example/a{gap}b"))
+}
+
+test "those at a link's ends are trimmed" with scenarios {
+  with_server(() => {
+    expect summarize([reply_to_link(" https://pay.example/a%20b\r\n")])
+      == [`letter 1 1 <a href="https://pay.example/a%20b">Pay</a>`]
+  })
+}
+
+test "only a link that's in the letter counts, and a missing value comes first" with scenarios {
+  body = `{name}: {if online}<a href="{u}">Pay</a>{else}{u}{end}`
+  with_server(() => {
+    source = submission("u:text online:flag name:text", body, output: "html")
+    _ = send("a", ["template {source}", "switch 1"])
+    replies = send("a", [
+      `record {"name":"Ann","u":"by\npost","online":false}`,
+      `record {"name":"Ann","u":"by\npost","online":true}`,
+      `record {"u":"by\npost","online":true}`,
+    ])
+    expect summarize(replies)
+      == ["letter 1 1 Ann: by post", "rejected 2 1 invalid", "rejected 3 1 missing"]
+    expect replies[2].contains(`"missing":["name"]`)
+  })
+}
+
 test "a bad record doesn't disturb the next" with scenarios {
   bad = each(`record {"name":`, `record`, `record {"name": 1}`, `record {"name": "B", "x": 1}`)
   with_server(() => {
