@@ -3,6 +3,7 @@
 import html
 import json
 import random
+import unicode
 import ./helpers { submission }
 import ./letters
 import ./markup
@@ -330,4 +331,27 @@ test "a link has its record's address, whatever HTML comes before it" (seed: u64
     expect_address_stays_put(body, with_scripts_on)
     expect_address_stays_put(body, as_in_outlook)
   }
+}
+
+// Returns the address that a browser finds in the letter, or none if the record is rejected.
+fn followed(template: templates.Template, sent: Str) -> Text? {
+  values = json.object().text("url", sent).finish()
+  letter = letters.write(template, records.parse(values, template.declared)) catch _ { return none }
+  [:start(tag)] = html.tokens(letter) else panic("the letter is one tag")
+  tag.get("href") else panic("the tag is a link")
+}
+
+test "whatever character a record puts in a link, it goes out as given or not at all" {
+  template = templates.parse(submission("url:text", link_tags[0], output: "html"))
+  var kept = 0
+  for code in 0..0x3100 {  // Unicode has no space or control beyond these.
+    character = Char.of(u32(code)) else panic("the surrogates come later")
+    for sent in ["{character}tel:1", "tel:1{character}2", "tel:1{character}"] {
+      found = followed(template, sent) else continue
+      expect found == unicode.trim(sent)
+      kept += 1
+    }
+  }
+
+  expect kept > 24_000
 }

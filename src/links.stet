@@ -12,6 +12,15 @@ pub fn may_link_to(address: Str) -> Bool {
 }
 
 pub spec fn is_allowed(address: [u8]) -> Bool {
+  has_known_scheme(address) and every point in utf8_chars(address) { not is_white_space(point) }
+}
+
+// Unicode's White_Space, which has the tab and every line break.
+spec fn is_white_space(point: Int) -> Bool {
+  point is 9..=13 | 0x20 | 0x85 | 0xa0 | 0x1680 | 0x2000..=0x200a | 0x2028 | 0x2029 | 0x202f | 0x205f | 0x3000
+}
+
+spec fn has_known_scheme(address: [u8]) -> Bool {
   goes_on_from(address, "https://")
     or goes_on_from(address, "http://")
     or goes_on_from(address, "mailto:")
