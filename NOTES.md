@@ -1,7 +1,7 @@
 # Notes
 
 ## Open questions
-1. What should a tab or a line break inside a link's address do? It becomes a space, as in any text, so an address that was wrapped over two lines gives a link that probably won't work. If rule 11 is meant to cover that too, the record could be rejected as `invalid` instead.
+1. Is a no-break space inside a link a space? The ticket says only "a space". Any of Unicode's spaces makes the record `invalid`, since they're all trimmed from a link's ends, and a percent-encoded link has none. Invisible characters that aren't spaces, such as U+200B, go out as given.
 
 ## Rules that must always hold
 1. No record becomes a letter until its template has been checked against the fields that we said we'd supply.
@@ -39,7 +39,6 @@
   - `</title` inside a tag, a comment, a script or the like, while a title may be open, and the same for `textarea`. An end tag in a passage, an address line, a `<noscript>`, a conditional comment or a CDATA section doesn't count as closing one.
   - A `<noscript>` or one of Outlook's conditional comments whose content leaves something open when it's read as HTML, or a CDATA section that does so after its first `>`.
   - Anywhere after an `<svg>`, `<math>`, `<select>`, `<frameset>` or `<template>`, even one that has ended: a script, a style or the like whose content leaves something open when it's read as HTML, or a script or a style that holds `<` and then a letter.
-- A link's address is read as any text is, so a tab or a line break inside it becomes a space.
 - A link is refused if its `<a>` has a second `href`, since only one could be followed, or any other tag in braces. So is a link in a comment, even one of Outlook's, or in a `<noscript>`, a script or the like.
 - In an HTML address line's own wording, `&nbsp;` and other character references count as words, so they keep a line whose passages are empty. So do a `<!DOCTYPE>`, a CDATA section and the content of a script, a style or the like. Only `<!-- … -->` is a comment.
 - When an address line goes, an end tag's partner is the nearest start tag of its name before it that has none yet. What only looks like a tag, inside a comment or a script, goes with the line. So does an end tag such as `</br>`, whose element never has one.

@@ -93,7 +93,7 @@ A line that only opens or closes passages leaves no gap. An optional field may b
 - In an `html` body, a `text` field or column may be the whole of the `href` of an `<a>`, in double or single quotes. `a` and `href` match in either case.
 - The value is trimmed and escaped as any other is, so `&` becomes `&amp;`. It isn't percent-encoded. An optional one needs its `{if}`, around the whole `<a …>`, and a column needs its `{each}`.
 - A template is refused if a value is only part of an `href`, or has no quotes, or if the `<a …>` has any other tag in braces or a second `href`. A link can't stand between `{address}` and its `{end}`.
-- A link's trimmed address must begin with `https://`, `http://`, `mailto:` or `tel:`, in either case of ASCII letters, and have at least one character after that. Otherwise the record is rejected as `invalid`, and the message names the first bad link. **Where a link leads isn't checked.**
+- A link's trimmed address must begin with `https://`, `http://`, `mailto:` or `tel:`, in either case of ASCII letters, and have at least one character after that. It can't have a space, a tab or a line break inside it. Otherwise the record is rejected as `invalid`, and the message names the first bad link. **Where a link leads isn't checked.**
 - Only a link that's in the letter counts, so the same value may be printed as words, or left in a passage that isn't chosen. If the record is also `missing` something or `too_large`, that's the reason given.
 
 ### Addresses in HTML
@@ -120,7 +120,7 @@ The proofs about letters begin once a template and a record have been read. **Th
 - A template's fields, `output`, `serial_comma` and `currency`.
 - Finding the wording, tags, links, passages and address lines in its body.
 - Taking each value and row from a record's JSON, and working out which values are blank and how many cents an amount has.
-- Trimming a text, turning its tabs and line breaks into spaces, and rejecting control characters. Below, a "value" is what's left after that, even in a link.
+- Trimming a text, turning its tabs and line breaks into spaces, and rejecting control characters. Below, a "value" is what's left after that. So it's only tested that a link is exactly as its record gave it, apart from trimming and escaping.
 
 From there on, these are proved. src/letter_rules.stet has the rules for letters, written apart from the code that follows them.
 

@@ -256,7 +256,7 @@ test "a value stays in ordinary text, whichever passages and lines come before i
 const plain_address = "https://plain"
 
 // This tries to leave its quotes, its tag, and any comment or title around them.
-const address = `https://pay.example/?&amp;&lt="' x=></title>--><script>`
+const address = `https://pay.example/?&amp;&lt="'/x=></title>--><script>`
 
 // Returns the tokens of a letter in which the link has this address, or none if the body is
 // refused.

@@ -1,14 +1,33 @@
 // Which addresses a letter may link to. Escaping keeps any address inside its href, but others lead
 // nowhere, open another program or are run as code.
 
-pub const rule = "begin with https://, http://, mailto: or tel:, and have more after that"
+pub const rule = "begin with https://, http://, mailto: or tel:, have more after that, "
+  + "and have no space, tab or line break inside it"
 
 const beginnings: List<Text> = ["https://", "http://", "mailto:", "tel:"]
 
+// Reading a record turns each tab or line break into a space, so an address with no space in it is
+// still as the record gave it.
 pub fn may_link_to(address: Str) -> Bool {
   claim result == is_allowed(address)
 
+  begins_well(address) and not has_space(address)
+}
+
+fn begins_well(address: Str) -> Bool {
+  claim result == has_known_scheme(address)
+
   beginnings.any(it => address.size > it.size and address.bytes.starts_with_no_case_ascii(it))
+}
+
+fn has_space(address: Str) -> Bool {
+  claim result == any point in utf8_chars(address) { is_white_space(point) }
+
+  for c in address.chars {
+    if c.is_space() { return true }
+  }
+
+  false
 }
 
 pub spec fn is_allowed(address: [u8]) -> Bool {
@@ -17,7 +36,8 @@ pub spec fn is_allowed(address: [u8]) -> Bool {
 
 // Unicode's White_Space, which has the tab and every line break.
 spec fn is_white_space(point: Int) -> Bool {
-  point is 9..=13 | 0x20 | 0x85 | 0xa0 | 0x1680 | 0x2000..=0x200a | 0x2028 | 0x2029 | 0x202f | 0x205f | 0x3000
+  point is 9..=13 | 0x20 | 0x85 | 0xa0 | 0x1680 | 0x2000..=0x200a | 0x2028 | 0x2029 | 0x202f
+    | 0x205f | 0x3000
 }
 
 spec fn has_known_scheme(address: [u8]) -> Bool {

@@ -39,6 +39,8 @@ test "no other address is allowed" {
     "http://",
     "mailto:",
     "tel:",
+    "tel:+1 555 0100",
+    "tel:+1\u{a0}555",
   )
   expect not may_link_to(address)
 }

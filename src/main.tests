@@ -80,7 +80,7 @@ test "a link that would run rejects just its own record" with scenarios {
     _ = send("a", ["template {source}", "switch 1"])
     replies = send("a", [`record {"url":"javascript:pay()"}`, `record {"url":"https://b"}`])
     expect replies == [
-      `{"type":"rejected","record":1,"version":1,"reason":"invalid","message":"url is a link, so it must begin with https://, http://, mailto: or tel:, and have more after that"}`,
+      `{"type":"rejected","record":1,"version":1,"reason":"invalid","message":"url is a link, so it must begin with https://, http://, mailto: or tel:, have more after that, and have no space, tab or line break inside it"}`,
       `{"type":"letter","record":2,"version":1,"text":"<a href='https://b'>"}`,
     ]
   })

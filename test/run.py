@@ -173,9 +173,11 @@ def check_largest_links():
 
     longest = "https://pay.example/".ljust(MAX_LINE - 50, "x")
     padded = "java" + " " * (MAX_LINE - 50) + "script:pay()"
-    records = request("record", {"a": longest}) + request("record", {"a": padded})
+    broken = longest + "\nx"
+    records = "".join(request("record", {"a": address}) for address in (longest, padded, broken))
     replies = exchange(ready(link * 4) + records)
-    assert replies[2]["text"] == f'<a href="{longest}">' * 4 and replies[3]["reason"] == "invalid"
+    assert replies[2]["text"] == f'<a href="{longest}">' * 4
+    assert [reply["reason"] for reply in replies[3:]] == ["invalid", "invalid"]
 
     rows = [{"url": f"https://pay.example/{n}?".ljust(500, "x")} for n in range(2000)]
     spoiled = rows[:-1] + [{"url": "javascript:pay()"}]
