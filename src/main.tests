@@ -68,7 +68,7 @@ test "a table's replies name its columns and its rows" with scenarios {
     replies = send("a", requests)
     expect replies[0] == `{"type":"accepted","version":1,"unused":["t.no"]}`
     expect replies[2].contains(`"missing":["t[2].due"]`)
-    expect replies[3].contains("t[1].due")
+    expect replies[3].contains("t[2].due")
     expect summarize(replies[2..])
       == ["rejected 1 1 missing", "rejected 2 1 invalid", "letter 3 1 €1,000.00 -€0.50 = €999.50"]
   })

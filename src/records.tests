@@ -54,7 +54,7 @@ test "a long account number isn't taken for a count" {
 }
 
 expect complaint(`{"nmae": "Ann"}`) == `"nmae": isn't a declared field`
-expect complaint(`{"items": ["gas", " "]}`) == `"items[1]": is blank`
+expect complaint(`{"items": ["gas", " "]}`) == `"items[2]": is blank`
 
 // Plain text has no escapes, so this is all that keeps a value from adding lines to a letter. And a
 // line stays for any value, so a blank one would leave a gap.
@@ -176,4 +176,22 @@ test "a table is an array of up to 2,000 rows" {
   expect invoices_of("[{`{},`.repeat(1999)}\{}]").size == 2000
   expect invoices_of("[{`{},`.repeat(2000)}\{}]") fails json.Error { .. }
   expect invoices_of(each(`{}`, `""`, `0`)) fails json.Error { .. }
+}
+
+// Returns what a rejection's message names.
+fn blamed(source: Str) -> Text {
+  declaration = json.parse(`{"bills": "list", "invoices": {"amount": "money", "for": "list?"}}`)
+  _ = parse(source, fields.from_json(declaration.root())) catch e {
+    return e.public_message().trim_prefix(`"`).cut('"').0
+  }
+
+  "nothing"
+}
+
+test blamed {
+  `{"invoices":[{"amount":"5"},{"amount":"1,200"}]}` => "invoices[2].amount"
+  `{"invoices":[{"amount":"x"}]}`                    => "invoices[1].amount"
+  `{"invoices":[{"amount":"5"},7]}`                  => "invoices[2]"
+  `{"invoices":[{"amount":"5"},{"amount":"5","for":["gas","water",""]}]}` => "invoices[2].for[3]"
+  `{"bills":["gas"," "]}`                            => "bills[2]"
 }
