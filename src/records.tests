@@ -195,3 +195,37 @@ test blamed {
   `{"invoices":[{"amount":"5"},{"amount":"5","for":["gas","water",""]}]}` => "invoices[2].for[3]"
   `{"bills":["gas"," "]}`                            => "bills[2]"
 }
+
+// Each of these spoils a record. The ^ is where a list's earlier items go, and the # is the number
+// of the bad one. A name that isn't declared is given as it was sent, whatever it looks like.
+table Spoiled | row: Str               | path: Str {
+  number      | `7`                    | ""
+  null        | `null`                 | ""
+  array       | `[{}]`                 | ""
+  amount      | `{"amount":"1,200"}`   | ".amount"
+  unquoted    | `{"amount":5}`         | ".amount"
+  undeclared  | `{"for[0]":1}`         | ".for[0]"
+  not_a_list  | `{"for":{"0":"gas"}}`  | ".for"
+  blank_item  | `{"for":[^" ","gas"]}` | ".for[#]"
+  null_item   | `{"for":[^null]}`      | ".for[#]"
+  inner_list  | `{"for":[^["gas"]]}`   | ".for[#]"
+  control     | `{"for":[^"\u0000"]}`  | ".for[#]"
+}
+
+type Ordinal = Int where 1 <= it <= tables.max_rows
+
+test "the row and the item that are named are the ones at fault" (row: Ordinal, item: Ordinal) {
+  for spoiled in Spoiled.all {
+    bad = spoiled.row.replace("^", `"gas",`.repeat(item - 1))
+    path = spoiled.path.replace("#", "{item}")
+    rows = `{"for":["gas"]},`.repeat(row - 1) + bad
+    expect blamed("\{\"invoices\":[{rows}]}") == "invoices[{row}]{path}"
+    if path.starts_with(".for") {
+      expect blamed(bad.replace("for", "bills")) == path.replace(".for", "bills")
+    }
+  }
+}
+
+test "a table with too many rows is at fault itself" {
+  expect blamed("\{\"invoices\":[{`{},`.repeat(tables.max_rows)}\{}]}") == "invoices"
+}
