@@ -51,6 +51,8 @@ A template has a `version`, which is a whole number from 1 that's higher than an
 | `money` | A string with an optional minus, 1 to 12 digits, and optionally a point with one or two digits. `"1200.5"` is printed as 1,200.50, and zero has no minus. A JSON number is `invalid`. |
 | An object of columns, such as `{"no":"text","amount":"money"}` | A [table](#tables): an array of up to 2,000 objects, each read as a record is. More rows, or one bad row, make the record `invalid`. |
 
+Wherever a rejection names a table's row or a list's item, it counts from 1, as in `invoices[2].for[3]`.
+
 A value that's left out, null or blank is missing, and that rejects the record if its letter needs the value. A kind with a `?`, such as `text?`, is optional: when it's missing, its passage or address line is left out instead.
 
 ## Templates
@@ -134,7 +136,7 @@ From there on, these are proved. src/letter_rules.stet has the rules for letters
 - A link is filled with a `text` value from its own record or row, escaped. That value follows the rule for [links](#links), so a browser would never read it as `javascript:`, `vbscript:` or `data:`, and no link that follows the rule is rejected. An address that's written in the template itself isn't checked. Which link a rejection names is only tested, and so is that templates without links give the letters that they used to.
 - Closing up an address never takes a value out of a letter, and never hides a missing one. A line goes in just two cases: its only tag is an optional value that's missing, or its tags and passages give nothing and its own wording has no words. Telling whether it has words, and choosing the HTML tags that stay in the line's place, are only tested.
 - Each record is answered with one letter or one rejection that has the next number, and the connection sends one reply for each line before it reads another. Splitting the bytes into lines, matching each line with its answer and writing that as JSON are only tested.
-- A rejection has the version in use. If its `reason` is `missing`, it names each field and column that the letter needs and the record lacks, and no other, with the lowest such row for a column. That no name is repeated is only tested, and so is that a record which lacks a value is called `missing` rather than `too_large`.
+- A rejection has the version in use. If its `reason` is `missing`, it names each field and column that the letter needs and the record lacks, and no other, with the lowest such row for a column. Which row or item an `invalid` rejection names is only tested. So is that no name is repeated, and that a record which lacks a value is called `missing` rather than `too_large`.
 - A letter is made from its own record and the template in use, whose version it carries. Only a marker changes that template. A marker that names the last template submitted brings it in, if it was accepted, and any other marker leaves none in use. No version is accepted twice on a connection. That connections are kept apart is only tested.
 
 A proof is about the calls that return, so it doesn't rule out a panic or running out of memory.

@@ -74,15 +74,30 @@ fn read_value(node: json.Node, field: Field) -> Value? fails json.Error {
     :text => :text(try read_text(node))
     :count => :count(strict_json.int(node, min: 0))
     :flag => :flag(node.bool())
-    :list => :list(node.list(f: item => read_text(item) else fail item.error("is blank")))
+    :list => :list(read_items(node, f: item => read_text(item) else fail item.error("is blank")))
     :money => :money(
       money.parse(try read_text(node)) else fail node.error(
         "must have an optional minus, 1 to 12 digits, and optionally a point with one or two more"
       )
     )
-    :table => :table(
-      Table(node.list(max_items: tables.max_rows, f: row => read_record(row, field.columns)))
-    )
+    :table =>
+      :table(Table(read_items(node, tables.max_rows, row => read_record(row, field.columns))))
+  }
+}
+
+// Reads an array. An error's path counts its items from 1, where the library's counts from 0.
+fn read_items<T>(
+  node: json.Node,
+  max_items: Int = Int.max_value(),
+  f: fn(json.Node) -> T fails json.Error,
+) -> List<T> fails json.Error {
+  node.list(max_items: max_items, f: f) catch e {
+    // Only this array's index changes, since an undeclared name further on may look like one.
+    opening = node.error("").path + "["
+    inside = e.path.strip_prefix(opening) else fail e
+    (digits, rest) = inside.cut(']')
+    index = digits.to_int() else panic("an item's path has its index")
+    fail json.Error { ..e, path: "{opening}{index + 1}]{rest else ""}" }
   }
 }
 

@@ -143,6 +143,9 @@ def check_largest_tables():
     replies = exchange(ready + request("record", {"t": rows}) * 10)
     assert [reply["text"] for reply in replies[2:]] == [text] * 10
 
+    spoiled = request("record", {"t": rows[:-1] + [{"due": "1,200"}]})
+    assert exchange(ready + spoiled)[2]["message"].startswith('"t[2000].due": ')
+
     names = [f"c{n}" for n in range(17_000)]
     wide = {"t": dict.fromkeys(names, "money")}
     ready = start(wide, "".join(f"{{total t.{name}}}" for name in names[:15_000]))
