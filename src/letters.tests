@@ -537,3 +537,41 @@ test "such an address may still be printed as words" {
   expect letter("pay_url:text late:flag", body, `{"pay_url":"data:1","late":false}`, "html")
     == expected
 }
+
+// ## Page breaks
+
+test "a page break keeps a line that otherwise only opens and closes a passage" {
+  body = "Your bill\n\{if slip}\u{c}\{end}\nPayment slip"
+  expect letter("slip:flag", body, `{"slip":true}`) == "Your bill\n\u{c}\nPayment slip"
+  expect letter("slip:flag", body, `{"slip":false}`) == "Your bill\n\nPayment slip"
+  expect letter("slip:flag", "\{if slip}\u{c}\nPayment slip\n\{end}", `{"slip":true}`)
+    == "\u{c}\nPayment slip\n"
+}
+
+test "each row can have its own page" {
+  expect letter("t:(a:text)", "\{each t}\n\{t.a}\n\u{c}\{end}", `{"t":[{"a":"A"},{"a":"B"}]}`)
+    == "A\n\u{c}B\n\u{c}"
+}
+
+test "a page break keeps its address line, and can't share a line with the address's tag" {
+  expect letter("name:text", "\{address}\n\u{c}\n\{name}\n\{end}", `{"name":"Ann"}`)
+    == "\u{c}\nAnn\n"
+  expect letter(
+    "name:text",
+    "\u{c}\{address}\n\{name}\n\{end}",
+    `{"name":"Ann"}`,
+  ) fails templates.Refusal { .. }
+}
+
+test "in HTML, a form feed is white space" {
+  (body, expected) = each(
+    ("Your bill\n\{if slip}\u{c}\{end}\nPayment slip", "Your bill\nPayment slip"),
+    ("\u{c}\{address}\n\u{c}\n\{if slip}\u{c}\{end}<br>\n\{end}", ""),
+    ("\{\u{c}plural\u{c}n|\u{c}a\u{c}|b}\{if\u{c}slip}!\{end}", "a!"),
+  )
+  expect letter("slip:flag n:count", body, `{"slip":true,"n":1}`, "html") == expected
+}
+
+test "a form feed in a value is still a control character" {
+  expect letter("name:text", `{name}`, `{"name":"Ann\f"}`) fails json.Error { .. }
+}
