@@ -575,3 +575,37 @@ test "in HTML, a form feed is white space" {
 test "a form feed in a value is still a control character" {
   expect letter("name:text", `{name}`, `{"name":"Ann\f"}`) fails json.Error { .. }
 }
+
+// Returns the letter, or else the template's mistakes.
+fn outcome(body: Str) -> Text {
+  source = submission("name:text unit:text? yes:flag no:flag n:count t:(a:text)", body)
+  template = templates.parse(source) catch refusal {
+    return refusal.mistakes.map(it => "{it.line else 0}:{it.column else 0} {it.message}").join("\n")
+  }
+
+  values = `{"name":"Ann", "yes":true, "no":false, "n":1, "t":[{"a":"A"},{"a":"B"}]}`
+  write(template, records.parse(values, template.declared))
+}
+
+// A | stands for a line break, and a / for a plural's |.
+table Layout | source: Str {
+  words      | `Dear { name },|`
+  one_line   | `{if yes} {else} {end}|`
+  block      | ` {if no}|a|{else}|b|{end} |`
+  rows       | `{each t}|{t.a}|{end}|`
+  plural     | `{plural n/ a /b}{plural n//}|`
+  address    | `|{address}| |{name}|Unit {unit}|{if yes}|{unit}|{end}|{end}|`
+  bare_lines | `|{address}|{if yes}{if no}{else} {end}{end}|{if no}a{end}|{plural n//}|{end}|`
+}
+
+type Layouts = List<Layout> where it.size <= 3
+
+test "wherever a page break stands in plain text, it does what a word would" (layouts: Layouts) {
+  for last in Layout.all {
+    body = (layouts + [last]).map(it => it.source).join("").replace("|", "\n").replace("/", "|")
+    for at in 0..=body.size {
+      expect outcome(body[..at] + "\u{c}" + body[at..])
+        == outcome(body[..at] + "~" + body[at..]).replace("~", "\u{c}")
+    }
+  }
+}
