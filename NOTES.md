@@ -16,7 +16,8 @@
 10. An `{each}` gives every row once, in order, and no row shows a value from another. If any row lacks a value that the letter needs, the record is rejected whole.
 11. Every link that a record puts in a letter is a web, mail or telephone address, exactly as its own record or row gave it, apart from trimming and escaping.
 12. A row or an item that a rejection names is one that's at fault, counted from 1.
-13. Apart from rule 12, every template that was accepted before there were links still gives the same letters and rejections.
+13. A page break in a chosen passage of a plain text letter is kept wherever a word in its place would be.
+14. Apart from rules 12 and 13, every template that was accepted before there were links still gives the same letters and rejections.
 
 ## Other rules
 - A text value is trimmed, and each tab or line break in it becomes a space, so data can't add lines to a letter.

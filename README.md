@@ -73,6 +73,8 @@ A value that's left out, null or blank is missing, and that rejects the record i
 
 A line that only opens or closes passages leaves no gap. An optional field may be printed or counted only inside an `{if}` on it, or printed as the only tag of an address line. An `html` body is written in HTML, and its tags in braces may stand only in ordinary text, so not in an attribute, a comment, a script or a style. The one exception is a [link](#links). A title or a text area is fine, as in `<title>Bill for {name}</title>`. HTML that a browser could read in a way that leaves one of the others open is refused too, and NOTES.md lists those cases.
 
+In a `text` body, a form feed is a page break. Wherever it stands, it counts as a word would, and never as white space. So its line isn't one that only opens or closes passages, or a blank address line, or a line of its own for `{address}`. A plural's form keeps it, and anywhere else inside a tag's braces it's refused. In an `html` body it's white space, and in a record's value it's a control character, which makes the record `invalid`.
+
 ### Tables
     {count invoices} {plural invoices|invoice is|invoices are} open:
     {each invoices}
@@ -120,7 +122,7 @@ The server has room for about one connection for each 512 MiB of the machine's m
 ## What's proved
 The proofs about letters begin once a template and a record have been read. **That reading is only tested,** which covers:
 - A template's fields, `output`, `serial_comma` and `currency`.
-- Finding the wording, tags, links, passages and address lines in its body.
+- Finding the wording, page breaks, tags, links, passages and address lines in its body.
 - Taking each value and row from a record's JSON, and working out which values are blank and how many cents an amount has.
 - Trimming a text, turning its tabs and line breaks into spaces, and rejecting control characters. Below, a "value" is what's left after that. So it's only tested that a link is exactly as its record gave it, apart from trimming and escaping.
 
@@ -134,7 +136,7 @@ From there on, these are proved. src/letter_rules.stet has the rules for letters
 - A total is the exact sum, in cents, of every row of its table. If a row has no amount, no letter prints or tests that total.
 - No record is read as a template. Every value in an `html` letter is escaped, and each angle bracket and quote in the letter is the template's own. **That a value lands in ordinary text, or is the whole of a link's `href`, is only tested,** against a separate HTML tokenizer and a few examples worked out by hand.
 - A link is filled with a `text` value from its own record or row, escaped. That value follows the rule for [links](#links), so a browser would never read it as `javascript:`, `vbscript:` or `data:`, and no link that follows the rule is rejected. An address that's written in the template itself isn't checked. Which link a rejection names is only tested, and so is that templates without links give the letters that they used to.
-- Closing up an address never takes a value out of a letter, and never hides a missing one. A line goes in just two cases: its only tag is an optional value that's missing, or its tags and passages give nothing and its own wording has no words. Telling whether it has words, and choosing the HTML tags that stay in the line's place, are only tested.
+- Closing up an address never takes a value out of a letter, and never hides a missing one. A line goes in just two cases: its only tag is an optional value that's missing, or its tags and passages give nothing and its own wording has no words. A page break that one of its passages gives keeps the line. Telling whether its own wording has words, and choosing the HTML tags that stay in the line's place, are only tested.
 - Each record is answered with one letter or one rejection that has the next number, and the connection sends one reply for each line before it reads another. Splitting the bytes into lines, matching each line with its answer and writing that as JSON are only tested.
 - A rejection has the version in use. If its `reason` is `missing`, it names each field and column that the letter needs and the record lacks, and no other, with the lowest such row for a column. Which row or item an `invalid` rejection names is only tested. So is that no name is repeated, and that a record which lacks a value is called `missing` rather than `too_large`.
 - A letter is made from its own record and the template in use, whose version it carries. Only a marker changes that template. A marker that names the last template submitted brings it in, if it was accepted, and any other marker leaves none in use. No version is accepted twice on a connection. That connections are kept apart is only tested.

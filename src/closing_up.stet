@@ -3,6 +3,7 @@
 // no difference what a value looks like.
 import ./markup { Piece }
 import ./templates { Output }
+import ./white_space
 
 // These never have an end tag. The last five are obsolete, but browsers still read them so.
 const void_elements: List<Text> = [
@@ -13,7 +14,7 @@ const void_elements: List<Text> = [
 // True if the wording is no reason to keep its line. HTML on a line with no tag in braces, such as
 // a logo, is there for its own sake.
 pub fn is_bare(wording: Str, has_tag_in_braces: Bool, output: Output) -> Bool {
-  wording.is_blank()
+  white_space.is_blank(wording, output)
     or (output is :html and has_tag_in_braces and markup.split(wording).all(is_wordless))
 }
 

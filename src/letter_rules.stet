@@ -203,20 +203,22 @@ pub spec fn has_bad_link(parts: [Part], declared: Fields, record: Record, row: S
 }
 
 // True if an address line is left out. Its own wording has been judged already, in `is_bare`.
-pub spec fn goes(line: AddressLine, declared: Fields, record: Record, row: Size) -> Bool {
+pub spec fn goes(line: AddressLine, template: Template, record: Record, row: Size) -> Bool {
   line.is_bare and every part in line.parts {
-    part is :wording(_) or gives_blank(part, declared, record, row)
+    part is :wording(_) or gives_blank(part, template, record, row)
   }
 }
 
-pub spec fn gives_blank(part: Part, declared: Fields, record: Record, row: Size) -> Bool {
+// In plain text a form feed is a page break, which isn't blank.
+pub spec fn gives_blank(part: Part, template: Template, record: Record, row: Size) -> Bool {
   match part {
-    :wording(wording) => wording.text.is_blank()
+    :wording(wording) =>
+      wording.text.is_blank() and (template.style.output is :html or not wording.text.has('\u{c}'))
     :value(_, _) | :repeat(_) | :address_line(_) => false
-    :passage(passage) => match choice(passage, declared, record, row) {
+    :passage(passage) => match choice(passage, template.declared, record, row) {
       none => false
-      some(true) => every inner in passage.then { gives_blank(inner, declared, record, row) }
-      some(false) => every inner in passage.otherwise { gives_blank(inner, declared, record, row) }
+      some(true) => every inner in passage.then { gives_blank(inner, template, record, row) }
+      some(false) => every inner in passage.otherwise { gives_blank(inner, template, record, row) }
     }
   }
 }
@@ -238,7 +240,7 @@ pub spec fn segments(parts: [Part], template: Template, record: Record, row: Siz
     }
     :repeat(repeat) =>
       row_segments(repeat.parts, template, record, rows_of(repeat.mention, record).size)
-    :address_line(line) => if goes(line, template.declared, record, row) {
+    :address_line(line) => if goes(line, template, record, row) {
       [:wording(line.remains)]
     } else {
       segments(line.parts, template, record, row)

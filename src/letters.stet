@@ -12,6 +12,7 @@ import ./records { Record, Value }
 import ./syntax { AddressLine, Mention, Part, Passage }
 import ./tables { Table }
 import ./templates { Output, Style, Template }
+import ./white_space
 
 // A short template can repeat a long value many times.
 pub const max_letter_size = 4 << 20
@@ -142,7 +143,7 @@ fn Draft.add_parts(edit self, parts: [Part], template: Template, record: Record,
       } else {
         @note_missing(repeat.mention, record, row)
       }
-      :address_line(line) => if is_closed_up(line, template.declared, record, row) {
+      :address_line(line) => if is_closed_up(line, template, record, row) {
         @text.add(line.remains)
       } else {
         @add_parts(line.parts, template, record, row)
@@ -247,50 +248,54 @@ fn row_count(mention: Mention, record: Record) -> Size {
   if table_of(mention, record) is some(table) { table.rows.size } else { 0 }
 }
 
-fn is_closed_up(line: AddressLine, declared: Fields, record: Record, row: Size) -> Bool {
-  claim result == goes(line, declared, record, row)
+fn is_closed_up(line: AddressLine, template: Template, record: Record, row: Size) -> Bool {
+  claim result == goes(line, template, record, row)
 
   // **Closing up hides nothing,** neither a customer's value nor the lack of one.
-  claim if result { not shows_value(line.parts, declared, record, row) }
-  claim if result { is_complete(line.parts, declared, record, row) }
-  claim if result { not has_bad_link(line.parts, declared, record, row) }
+  claim if result { not shows_value(line.parts, template.declared, record, row) }
+  claim if result { is_complete(line.parts, template.declared, record, row) }
+  claim if result { not has_bad_link(line.parts, template.declared, record, row) }
   claim if result {
     every name: Name, last_row: Size {
-      not lacks(name, last_row, line.parts, declared, record, row)
+      not lacks(name, last_row, line.parts, template.declared, record, row)
     }
   }
 
-  line.is_bare and tags_give_nothing(line.parts, declared, record, row)
+  line.is_bare and tags_give_nothing(line.parts, template, record, row)
 }
 
 // A value is never blank. One that's missing keeps its line too, so that the writing finds it.
-fn tags_give_nothing(parts: [Part], declared: Fields, record: Record, row: Size) -> Bool {
+fn tags_give_nothing(parts: [Part], template: Template, record: Record, row: Size) -> Bool {
   claim result == every part in parts {
-    part is :wording(_) or gives_blank(part, declared, record, row)
+    part is :wording(_) or gives_blank(part, template, record, row)
   }
 
-  claim if result { not shows_value(parts, declared, record, row) }
-  claim if result { is_complete(parts, declared, record, row) }
-  claim if result { not has_bad_link(parts, declared, record, row) }
+  claim if result { not shows_value(parts, template.declared, record, row) }
+  claim if result { is_complete(parts, template.declared, record, row) }
+  claim if result { not has_bad_link(parts, template.declared, record, row) }
   claim if result {
-    every name: Name, last_row: Size { not lacks(name, last_row, parts, declared, record, row) }
+    every name: Name, last_row: Size {
+      not lacks(name, last_row, parts, template.declared, record, row)
+    }
   }
 
   parts.all(part => match part {
     :wording(_) => true
     :value(_, _) | :repeat(_) | :address_line(_) => false
-    :passage(passage) => match decide(passage, declared, record, row) {
+    :passage(passage) => match decide(passage, template.declared, record, row) {
       none => false
-      some(true) =>
-        has_blank_wording(passage.then) and tags_give_nothing(passage.then, declared, record, row)
-      some(false) => has_blank_wording(passage.otherwise)
-        and tags_give_nothing(passage.otherwise, declared, record, row)
+      some(true) => has_blank_wording(passage.then, template.style.output)
+        and tags_give_nothing(passage.then, template, record, row)
+      some(false) => has_blank_wording(passage.otherwise, template.style.output)
+        and tags_give_nothing(passage.otherwise, template, record, row)
     }
   })
 }
 
-fn has_blank_wording(parts: [Part]) -> Bool {
-  not parts.any(part => part is :wording(wording) and not wording.text.is_blank())
+fn has_blank_wording(parts: [Part], output: Output) -> Bool {
+  not parts.any(
+    part => part is :wording(wording) and not white_space.is_blank(wording.text, output)
+  )
 }
 
 // Returns none if the record lacks the value that would decide. Only an optional field's absence

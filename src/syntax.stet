@@ -80,7 +80,7 @@ type Parser { tokens: List<Token>, output: Output, position: Size = 0 }
 pub fn parse(body: Str, output: Output) -> List<Part> fails Problem {
   claim if succeeds { lines_depend_on_own_value(result) }
 
-  var parser = Parser { tokens: tokens.split(body), output }
+  var parser = Parser { tokens: tokens.split(body, output), output }
   parts = parser.read_parts(:prose, 0)
   if parser.peek() is some(token) {
     fail Problem { at: token.at, message: `this tag has no {if}, {each} or {address} to belong to` }

@@ -2,6 +2,8 @@
 import scan
 import ./fields { Name, parse_name }
 import ./lists { Conjunction }
+import ./templates { Output }
+import ./white_space
 
 // A mistake in a template, at a byte offset in its body.
 pub data Problem { at: Size, message: Text }
@@ -41,21 +43,22 @@ pub data Token { at: Size, item: Item, stands_alone: Bool = false }
 
 const special = ascii_set("\{}\\\n")
 
-pub fn split(body: Str) -> List<Token> fails Problem {
+pub fn split(body: Str, output: Output) -> List<Token> fails Problem {
   var input = scan.new(body), tokens = List<Token>()
-  while not input.is_at_end() { tokens.append(read_line(edit input)) }
+  while not input.is_at_end() { tokens.append(read_line(edit input, output)) }
 
   tokens
 }
 
 // A line that only opens or closes passages and addresses leaves no trace in the letter.
-fn read_line(edit input: scan.Scanner) -> List<Token> fails Problem {
+fn read_line(edit input: scan.Scanner, output: Output) -> List<Token> fails Problem {
   var line = List<Token>()
   while not input.is_at_end() and line.last()?.item is not some(:line_break) {
-    line.push(read_token(edit input))
+    line.push(read_token(edit input, output))
   }
 
-  if line.any(is_structure) and line.all(token => is_structure(token) or is_spacing(token)) {
+  if line.any(is_structure)
+      and line.all(token => is_structure(token) or is_spacing(token, output)) {
     line.retain(is_structure)
     for edit token in line { token.stands_alone = true }
   }
@@ -67,11 +70,11 @@ fn is_structure(token: Token) -> Bool {
   token.item is :open(_, _, _) | :repeat(_) | :address | :otherwise | :close
 }
 
-fn is_spacing(token: Token) -> Bool {
-  token.item is :line_break or (token.item is :wording(text) and text.is_blank())
+fn is_spacing(token: Token, output: Output) -> Bool {
+  token.item is :line_break or (token.item is :wording(text) and white_space.is_blank(text, output))
 }
 
-fn read_token(edit input: scan.Scanner) -> Token fails Problem {
+fn read_token(edit input: scan.Scanner, output: Output) -> Token fails Problem {
   at = input.offset()
   if input.eat("\n") { return Token { at, item: :line_break } }
   if input.eat("}") {
@@ -87,7 +90,7 @@ fn read_token(edit input: scan.Scanner) -> Token fails Problem {
     fail Problem { at, message: `this { isn't closed, so add } or write \{ to print it` }
   }
 
-  item = parse_tag(inside, at + 1)
+  item = parse_tag(inside, at + 1, white_space.in_tags(output))
     else fail Problem { at, message: "\{{inside.first_bytes(80)}} isn't a tag" }
   Token { at, item }
 }
@@ -104,24 +107,31 @@ fn read_wording(edit input: scan.Scanner) -> Text {
   plain + "\\"
 }
 
-fn trimmed_form(source: Str, at: Size) -> Form {
-  Form { text: source.trim(), at: at + source.size - source.trim_start().size }
+fn trimmed_form(source: Str, at: Size, spaces: AsciiSet) -> Form {
+  Form {
+    text: source.trim_chars(spaces),
+    at: at + source.size - source.trim_start_chars(spaces).size,
+  }
+}
+
+fn words(source: Str, spaces: AsciiSet) -> List<Str> {
+  source.split_in(spaces).filter(word => not word.is_empty())
 }
 
 // `at` is where `inside` begins in the body.
-fn parse_tag(inside: Str, at: Size) -> Item? {
+fn parse_tag(inside: Str, at: Size, spaces: AsciiSet) -> Item? {
   if inside.split('|').list() is [head, one, other] {
-    ["plural", word] = head.words().list() else return none
+    ["plural", word] = words(head, spaces) else return none
     one_at = at + head.size + 1
     return :plural(
       try parse_name(word),
-      trimmed_form(one, one_at),
-      trimmed_form(other, one_at + one.size + 1),
+      trimmed_form(one, one_at, spaces),
+      trimmed_form(other, one_at + one.size + 1, spaces),
     )
   }
 
   // A tag's last word is its name, so a field may be called `count` or `negative`.
-  match inside.words().list() {
+  match words(inside, spaces) {
     ["if", "one", word] => :open(:is_one, try parse_name(word), :value)
     ["if", "negative", word] => :open(:is_negative, try parse_name(word), :value)
     ["if", word] => :open(:is_set, try parse_name(word), :value)

@@ -43,7 +43,7 @@ pub proof fn no_value_is_left_out(parts: [Part], template: Template, record: Rec
       :wording(_) | :value(_, _) => {}
       :repeat(repeat) =>
         no_row_loses_a_value(repeat.parts, template, record, rows_of(repeat.mention, record).size)
-      :address_line(line) => if goes(line, template.declared, record, row) {
+      :address_line(line) => if goes(line, template, record, row) {
         blank_parts_have_no_value(line.parts, template, record, row)
       } else {
         no_value_is_left_out(line.parts, template, record, row)
@@ -80,7 +80,7 @@ proof fn no_row_loses_a_value(parts: [Part], template: Template, record: Record,
 proof fn blank_parts_have_no_value(parts: [Part], template: Template, record: Record, row: Size) {
   require syntax.lines_depend_on_own_value(parts)
   require every part in parts {
-    part is :wording(_) or gives_blank(part, template.declared, record, row)
+    part is :wording(_) or gives_blank(part, template, record, row)
   }
 
   claim all_values(parts, template, record, row) == []
