@@ -119,8 +119,9 @@ expect mistakes("a:text", `<img src={a}>`, output: "html")
 
 test "a mistake in the HTML is reported where it stands, far into the wording" {
   body = "<p>Hello</p>\n".repeat(30) + `<p><a href="/{a}">Pay</a></p>`
-  expect mistakes("a:text", body, output: "html")
-    == [`31:4 the HTML that begins <a href="/ must be closed before the next tag in braces`]
+  expect mistakes("a:text", body, output: "html") == [
+    `31:4 the HTML that begins <a href="/ breaks a rule: a value must be the whole href, in quotes`,
+  ]
 }
 
 // None of these is a mistake. Several are shorter or longer in a letter than in the body.
@@ -344,4 +345,36 @@ test "a link can't stand in an address" {
   expect mistakes("pay_url:text late:flag", body, output: "html")
     == ["{place} a link can't stand in an address"]
   expect mistakes("pay_url:text late:flag", body) == []
+}
+
+// ## Which rule a body's HTML broke
+
+// Returns the body's only mistake, without the HTML that it quotes. A | is a line break.
+fn broken_rule(body: Str) -> Text {
+  [mistake] = mistakes("name:text", body.replace("|", "\n"), output: "html")
+    else panic("there should be one mistake")
+  "{mistake.cut(' ').0} {mistake.cut_text(" breaks a rule: ").1 else mistake}"
+}
+
+test "HTML that's wrapped over lines of an address is told to be on one" {
+  (lines, what) = each(
+    (`<img src="logo.png"|  alt="Acme"><br>`, "an HTML tag"),
+    (`<!--[if mso]>|<table><tr><td>|<![endif]-->`, "a comment"),
+  )
+  expect broken_rule("\{address}|{lines}|\{name}<br>|\{end}")
+    == "2:1 {what} in an address must be on one line"
+  expect mistakes("name:text", "\{address}\n{lines.replace("|", "")}\n\{name}<br>\n\{end}", "html")
+    == []
+}
+
+test "a style, a script or a link is told the rule that it broke" {
+  (body, rule) = each(
+    (`<style></style >{name}`, "write </style> to end it, and no other </style"),
+    (`<script><!-- x --></script>{name}`, "a script can't hold <!--"),
+    (`<a href="mailto:{name}">x</a>`, "a value must be the whole href, in quotes"),
+    (`<a href={name}>x</a>`, "a value must be the whole href, in quotes"),
+    (`<a href="{name}" href="x">x</a>`, "a link can't have a second href"),
+    (`<a href="{name}" title="{name}">x</a>`, "a link's <a> can't have another tag in braces"),
+  )
+  expect broken_rule(body) == "1:1 {rule}"
 }
