@@ -216,6 +216,33 @@ test "no cover lets a value out of ordinary text" {
   expect (accepted == 0) == (cover is :plaintext)
 }
 
+// True if the HTML that begins on this line is said not to be closed.
+fn is_called_open(body: Str, line: Int) -> Bool {
+  _ = templates.parse(submission("name:text", body, output: "html")) catch refusal {
+    return refusal.mistakes.any(
+      it => it.line == line and it.column == 1 and it.message.contains("must be closed")
+    )
+  }
+
+  false
+}
+
+test "a cover is said not to be closed only if it isn't, whatever it holds" {
+  cover = each(Cover.all)
+  for exit in exits {
+    for trap in traps {
+      expect not is_called_open("{cover.start}{exit}{trap}{cover.end}\{name}", 1)
+
+      wrapped = "{cover.start}\n {exit}{trap}\n {cover.end}"
+      expect not is_called_open("\{address}\n{wrapped}\{name}\n\{end}", 2)
+    }
+  }
+
+  // Nothing can close a <plaintext>, and the attribute makes a link.
+  expect is_called_open("{cover.start}\{name}{cover.end}", 1)
+    == (cover is not :plaintext | :attribute)
+}
+
 fn draw_wording(edit rng: random.Rng, depth: Int) -> Text {
   var wording = ""
   for _ in 0..rng.below(4) {

@@ -378,3 +378,62 @@ test "a style, a script or a link is told the rule that it broke" {
   )
   expect broken_rule(body) == "1:1 {rule}"
 }
+
+type Side = before | after
+
+table Href     | source: Str {
+  whole        | `href="{a}"`
+  whole_single | `HREF = '{a}'`
+  ending       | `href="mailto:{a}"`
+  beginning    | `href='{a}#top'`
+  twice        | `href="{a}{a}"`
+  unquoted     | `href={a}`
+}
+
+table Extra | source: Str {
+  value     | `title="{a}"`
+  plural    | `title="{plural n|a|b}"`
+  passage   | `{if n}class="late"{end}`
+}
+
+data Link {
+  href: Href,
+  second_href: Side?,
+  extra: (Side, Extra)?,
+  is_wrapped: Bool,
+  is_in_address: Bool,
+}
+
+fn Link.body(self) -> Text {
+  var attributes: List<Str> = [@href.source]
+  if @second_href is some(side) {
+    attributes.insert(if side is :before { 0 } else { attributes.size }, `href="\{x\}"`)
+  }
+
+  if @extra is some((side, extra)) {
+    attributes.insert(if side is :before { 0 } else { attributes.size }, extra.source)
+  }
+
+  gap = if @is_wrapped { "\n  id=pay " } else { " " }
+  line = "<a{gap}{attributes.join(gap)}>Pay</a>"
+  if @is_in_address { "\n\{address}\n{line}\n\{end}" } else { line }
+}
+
+// Does what the message says, and nothing else.
+fn Link.mended(self, message: Str) -> Link {
+  if message.ends_with("in an address") { return Link { ..self, is_in_address: false } }
+  if message.ends_with("a second href") { return Link { ..self, second_href: none } }
+  if message.ends_with("another tag in braces") { return Link { ..self, extra: none } }
+  expect message.ends_with("the whole href, in quotes") and @href is not :whole | :whole_single
+  Link { ..self, href: :whole }
+}
+
+test "doing what each refusal says gets a link accepted" (lead: List<Filler>, drawn: Link) {
+  before = lead.map(filler => filler.source).join("")
+  var link = drawn
+  while mistakes("a:text unit:text? n:count", before + link.body(), "html") is [message, ..] {
+    mended = link.mended(message)
+    expect mended != link  // It did break that rule.
+    link = mended
+  }
+}
