@@ -17,7 +17,7 @@
 11. Every link that a record puts in a letter is a web, mail or telephone address, exactly as its own record or row gave it, apart from trimming and escaping.
 12. A row or an item that a rejection names is one that's at fault, counted from 1.
 13. A page break in a chosen passage of a plain text letter is kept wherever a word in its place would be.
-14. Apart from rules 12 and 13, every template that was accepted before there were links still gives the same letters and rejections.
+14. Apart from rule 12 and form feeds in a `text` body, every template that was accepted before there were links still gives the same letters and rejections.
 
 ## Other rules
 - A text value is trimmed, and each tab or line break in it becomes a space, so data can't add lines to a letter.
@@ -35,13 +35,17 @@
 - A field's or a column's name has ASCII letters, digits and `_`, and can't be `if`, `one`, `else`, `end`, `plural`, `either` or `address`.
 - An `{each}` has no `{else}`, and counts as a passage, both for nesting and for the rules of HTML. Its HTML is checked as following itself, too.
 - Plurals and conjunctions are English. A plural's two forms are plain wording, and are trimmed.
-- An `html` body is refused if it has one of these, even where no value follows:
+- An `html` body is refused if it has one of these, whether or not a value follows:
   - An `&`, alone or with letters or digits, just before a tag in braces or the body's end. So write `AT&amp;T`.
-  - A comment that holds `--!>`, or a `<plaintext>`.
+  - A comment that holds `--!>`, a script that holds `<!--`, or a `<plaintext>`.
+  - A script, a style or the like whose end tag has more than its name, as in `</style >`, or that holds the start of its end tag anywhere else.
+  - An HTML tag, a comment, a CDATA section, or a whole script, style or the like, that runs over more than one line of an address.
   - `</title` inside a tag, a comment, a script or the like, while a title may be open, and the same for `textarea`. An end tag in a passage, an address line, a `<noscript>`, a conditional comment or a CDATA section doesn't count as closing one.
   - A `<noscript>` or one of Outlook's conditional comments whose content leaves something open when it's read as HTML, or a CDATA section that does so after its first `>`.
   - Anywhere after an `<svg>`, `<math>`, `<select>`, `<frameset>` or `<template>`, even one that has ended: a script, a style or the like whose content leaves something open when it's read as HTML, or a script or a style that holds `<` and then a letter.
-- A link is refused if its `<a>` has a second `href`, since only one could be followed, or any other tag in braces. So is a link in a comment, even one of Outlook's, or in a `<noscript>`, a script or the like.
+  - A value that's only part of an `href` or has no quotes, or whose `<a>` has a second `href` or any other tag in braces.
+  - A link in a comment, even one of Outlook's, or in a `<noscript>`, a script or the like.
+- A refusal names one rule for each piece of HTML, so a piece that breaks several takes several tries.
 - In an HTML address line's own wording, `&nbsp;` and other character references count as words, so they keep a line whose passages are empty. So do a `<!DOCTYPE>`, a CDATA section and the content of a script, a style or the like. Only `<!-- … -->` is a comment.
 - When an address line goes, an end tag's partner is the nearest start tag of its name before it that has none yet. What only looks like a tag, inside a comment or a script, goes with the line. So does an end tag such as `</br>`, whose element never has one.
 - A line that's too long, or that the stream ends in the middle of, fails as its verb would: a record is rejected, a template is refused and a marker halts the stream.

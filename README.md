@@ -71,7 +71,7 @@ A value that's left out, null or blank is missing, and that rejects the record i
 | `{address}` … `{end}` | The lines between, without those that come out blank. A line whose only tag is a missing optional value goes too, with its wording. HTML has [more rules](#addresses-in-html). These two tags need lines of their own. |
 | `\{`, `\}`, `\\` | A brace or a backslash. |
 
-A line that only opens or closes passages leaves no gap. An optional field may be printed or counted only inside an `{if}` on it, or printed as the only tag of an address line. An `html` body is written in HTML, and its tags in braces may stand only in ordinary text, so not in an attribute, a comment, a script or a style. The one exception is a [link](#links). A title or a text area is fine, as in `<title>Bill for {name}</title>`. HTML that a browser could read in a way that leaves one of the others open is refused too, and NOTES.md lists those cases.
+A line that only opens or closes passages leaves no gap. An optional field may be printed or counted only inside an `{if}` on it, or printed as the only tag of an address line. An `html` body is written in HTML, and its tags in braces may stand only in ordinary text, so not in an attribute, a comment, a script or a style. The one exception is a [link](#links). A title or a text area is fine, as in `<title>Bill for {name}</title>`. HTML that a browser could read in a way that leaves one of the others open is refused too, as is an HTML tag or a comment that's wrapped over lines of an address. NOTES.md lists those cases.
 
 In a `text` body, a form feed is a page break. Wherever it stands, it counts as a word would, and never as white space. So its line isn't one that only opens or closes passages, or a blank address line, or a line of its own for `{address}`. A plural's form keeps it, and anywhere else inside a tag's braces it's refused. In an `html` body it's white space, and in a record's value it's a control character, which makes the record `invalid`.
 
@@ -128,7 +128,7 @@ The proofs about letters begin once a template and a record have been read. **Th
 
 From there on, these are proved. src/letter_rules.stet has the rules for letters, written apart from the code that follows them.
 
-- A template is accepted only if each of its tags names a declared field or column of a suitable kind, its optional fields and its columns are used only as described above, and no `{each}` is inside another. That a good template is accepted is only tested, and so are `unused` and refusing an `{each}` or a link in an address.
+- A template is accepted only if each of its tags names a declared field or column of a suitable kind, its optional fields and its columns are used only as described above, and no `{each}` is inside another. That a good template is accepted is only tested, and so are `unused`, a refusal's messages and refusing an `{each}` or a link in an address.
 - A record that's been read has only declared fields, with values of their kinds, and so does each of its rows.
 - A letter is made only if the record has every value that's printed in it or that chooses one of its passages, in every row. Such a record does get its letter, unless that would be over 4 MiB or have a link that isn't allowed.
 - A letter's text is exactly the template's wording and the record's values, in order. Each `{if}` and plural chooses as the table above says, and counts, amounts and lists are punctuated as described.

@@ -165,7 +165,7 @@ test "a comment or a declaration ends where a browser ends it, or else is refuse
     source = "{opening}{row} -->"
     first = copy markup.split(source)[0]
     ending = size_of_first_token(source)
-    if first.kind is :unclosed {
+    if first.kind is :forbidden(_) {
       expect source[..ending].ends_with("--!>")
     } else {
       expect first.source == source[..ending]
@@ -231,7 +231,7 @@ test "a cover is said not to be closed only if it isn't, whatever it holds" {
   cover = each(Cover.all)
   for exit in exits {
     for trap in traps {
-      expect not is_called_open("{cover.start}{exit}{trap}{cover.end}\{name}", 1)
+      expect not is_called_open("{cover.start} {exit}{trap}{cover.end}\{name}", 1)
 
       wrapped = "{cover.start}\n {exit}{trap}\n {cover.end}"
       expect not is_called_open("\{address}\n{wrapped}\{name}\n\{end}", 2)

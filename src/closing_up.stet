@@ -23,7 +23,7 @@ fn is_wordless(piece: Piece) -> Bool {
     :text => piece.source.is_blank()
     :comment | :start_tag(_) | :end_tag(_) => true
     :raw_element(_, content) => content.is_blank()
-    :cdata(_) | :declaration | :unclosed => false
+    :cdata(_) | :declaration | :forbidden(_) | :unclosed => false
   }
 }
 

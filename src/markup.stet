@@ -9,7 +9,8 @@ pub type Kind =
   | end_tag(name: Text)
   | raw_element(name: Text, content: Text)  // all of a script or the like, with its two tags
   | cdata(content: Text)
-  | declaration  // such as <!DOCTYPE html>, or whatever else only looks like a tag
+  | declaration            // such as <!DOCTYPE html>, or whatever else only looks like a tag
+  | forbidden(rule: Text)  // It isn't certain where a browser would end it.
   | unclosed
 
 // `source` is the piece as it's written, and `at` is its byte offset in the wording.
@@ -39,6 +40,13 @@ pub fn split(wording: Str) -> List<Piece> {
   pieces
 }
 
+// Returns the kind of the wording's first piece, without reading the others.
+pub fn first_kind(wording: Str) -> Kind {
+  lowered = wording.lower_ascii()
+  var input = scan.new(lowered)
+  read_piece(edit input) else :unclosed
+}
+
 // If what stands between two stretches of wording is the whole of an <a>'s only href, in quotes,
 // returns where that start tag ends in `after`. `before` has to begin in ordinary text.
 pub fn find_link_end(before: Str, after: Str) -> Size? {
@@ -46,19 +54,29 @@ pub fn find_link_end(before: Str, after: Str) -> Size? {
   if quote is not '"' | '\'' or before.bytes.last() != quote { return none }
 
   opening = (try split(before).last()).source
-  tag = (opening + after).lower_ascii()
-  var input = scan.new(tag), hrefs = List<Size?>()
-  if input.eat_until_one_of(name_end) != "<a" { return none }
-
-  is_closed = read_attributes(edit input, (name, value_at) => {
-    if name == "href" { hrefs.push(value_at) }
-  })
-
-  if is_closed and hrefs is [some(at)] and at == opening.size - 1 {
-    input.offset() - opening.size
+  tag = try read_anchor(opening + after)
+  if tag.hrefs is [href] and href.at == opening.size - 1 and not href.value.is_empty() {
+    tag.size - opening.size
   } else {
     none
   }
+}
+
+// An <a>'s start tag. A value has its quotes, or is empty if there's no =. `at` is its byte offset.
+pub data Anchor { size: Size, hrefs: List<Href> }
+pub data Href { value: Text, at: Size }
+
+// Returns none unless the wording begins with the whole of an <a>'s start tag.
+pub fn read_anchor(wording: Str) -> Anchor? {
+  lowered = wording.lower_ascii()
+  var input = scan.new(lowered), hrefs = List<Href>()
+  if input.eat_until_one_of(name_end) != "<a" { return none }
+
+  is_closed = read_attributes(edit input, (name, value, at) => {
+    if name == "href" { hrefs.push(Href { value, at }) }
+  })
+
+  if is_closed { Anchor { size: input.offset(), hrefs } } else { none }
 }
 
 // Returns none if the piece isn't closed.
@@ -96,8 +114,9 @@ fn read_cdata(edit input: scan.Scanner) -> Kind? {
 // A browser also ends a comment at "--!>", but not every mail program does.
 fn read_comment(edit input: scan.Scanner) -> Kind? {
   comment = input.eat_until_text("-->")
-  is_ambiguous = comment.trim_prefix("<!--").contains("--!>")
-  if input.eat("-->") and not is_ambiguous { :comment } else { none }
+  if not input.eat("-->") { return none }
+  if comment.trim_prefix("<!--").contains("--!>") { return :forbidden("a comment can't hold --!>") }
+  :comment
 }
 
 fn read_end_tag(edit input: scan.Scanner) -> Kind? {
@@ -114,12 +133,12 @@ fn skip_past(edit input: scan.Scanner, ending: Str) -> Bool {
 }
 
 fn skip_attributes(edit input: scan.Scanner) -> Bool {
-  read_attributes(edit input, (_, _) => {})
+  read_attributes(edit input, (_, _, _) => {})
 }
 
-// Reads to the end of a tag, and gives `visit` each attribute's name and where its value begins. A
-// quote is special only there.
-fn read_attributes(edit input: scan.Scanner, visit: fn(Str, Size?)) -> Bool {
+// Reads to the end of a tag, and gives `visit` each attribute's name, its value and where that
+// begins. A quote is special only there.
+fn read_attributes(edit input: scan.Scanner, visit: fn(Str, Str, Size)) -> Bool {
   while not input.is_at_end() {
     input.skip_while(spaces)
     if input.eat(">") { return true }
@@ -130,13 +149,11 @@ fn read_attributes(edit input: scan.Scanner, visit: fn(Str, Size?)) -> Bool {
     _ = input.eat_until_one_of(attribute_name_end)
     name = input.text_since(start)
     input.skip_while(spaces)
-    if input.eat("=") {
-      input.skip_while(spaces)
-      visit(name, input.offset())
-      skip_attribute_value(edit input)
-    } else {
-      visit(name, none)
-    }
+    has_value = input.eat("=")
+    input.skip_while(spaces)
+    value_at = input.offset()
+    if has_value { skip_attribute_value(edit input) }
+    visit(name, input.text_since(value_at), value_at)
   }
 
   false
@@ -155,11 +172,19 @@ fn skip_attribute_value(edit input: scan.Scanner) {
 fn read_raw_content(edit input: scan.Scanner, name: Str) -> Kind? {
   end_tag = "</{name}>"
   content = input.eat_until_text(end_tag)
+  is_closed = input.eat(end_tag)
+  if name == "plaintext" {
+    return :forbidden("a body can't have a <plaintext>, since nothing ends one")
+  }
 
-  // A browser may end the element at another spelling of its end tag, and in a script that holds
-  // "<!--" it may go on past this one. Nothing ends a <plaintext>.
-  is_ambiguous = content.contains("</{name}")
-    or (name == "script" and content.contains("<!--"))
-    or name == "plaintext"
-  if input.eat(end_tag) and not is_ambiguous { :raw_element(name, content) } else { none }
+  // A browser may end the element at another spelling of its end tag.
+  if content.contains("</{name}") {
+    return :forbidden("write {end_tag} to end it, and no other </{name}")
+  }
+
+  if not is_closed { return none }
+
+  // A browser may go on past the end tag of such a script.
+  if name == "script" and content.contains("<!--") { return :forbidden("a script can't hold <!--") }
+  :raw_element(name, content)
 }

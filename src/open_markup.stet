@@ -7,7 +7,6 @@
 // have to close what they open in each reading.
 import ./markup { Piece }
 import ./syntax { Part, Wording }
-import ./tokens { Problem }
 
 // Inside these, a browser may take the content of a style or the like for HTML. Only a whole tree
 // of elements could say where one ends, so each counts for the rest of the body.
@@ -20,40 +19,42 @@ const text_elements: List<Text> = ["title", "textarea"]
 // What the wording so far may have opened, in any choice of passages.
 type Context { has_unusual_parent: Bool = false, open_text_elements: List<Text> = [] }
 
-table Flaw  | complaint: Str {
-  unclosed  | "must be closed before the next tag in braces"
-  ambiguous | "can be read in more than one way"
-}
+pub type Flaw = unclosed | ambiguous | forbidden(rule: Text)
 
 // `at` is a byte offset in the wording.
 data Fault { at: Size, flaw: Flaw }
 
-pub fn report(parts: [Part], edit problems: List<Problem>) {
-  claim problems.size >= old problems.size
+// `at` is a byte offset in the body, and `opening` is the start of the HTML there.
+pub data Finding { at: Size, opening: Text, flaw: Flaw, is_in_address: Bool = false }
 
-  var context = Context {}
-  context.check_parts(parts, true, edit problems)
+// Returns the first fault in each stretch, in the body's order.
+pub fn check(parts: [Part]) -> List<Finding> {
+  var context = Context {}, findings = List<Finding>()
+  context.check_parts(parts, true, edit findings)
+  findings
 }
 
 // `is_certain` is true if every letter has this wording, and every browser reads it as HTML.
-fn Context.check_parts(edit self, parts: [Part], is_certain: Bool, edit problems: List<Problem>) {
-  claim problems.size >= old problems.size
-
+fn Context.check_parts(edit self, parts: [Part], is_certain: Bool, edit findings: List<Finding>) {
   for at, part in parts {
     match part {
       :wording(_) => if not syntax.is_link(parts, at - 1)
-          and @check_wording(stretch_from(parts, at), is_certain) is some(problem) {
-        problems.push(problem)
+          and @check_wording(stretch_from(parts, at), is_certain) is some(finding) {
+        findings.push(finding)
       }
       :value(_, _) => {}
-      :repeat(repeat) => problems.append(@check_repeated(repeat.parts))
-      :address_line(line) => @check_parts(line.parts, false, edit problems)
+      :repeat(repeat) => findings.append(@check_repeated(repeat.parts))
+      :address_line(line) => {
+        first = findings.size
+        @check_parts(line.parts, false, edit findings)
+        for edit finding in findings[first..] { finding.is_in_address = true }
+      }
       :passage(passage) => {
-        @check_parts(passage.then, false, edit problems)
+        @check_parts(passage.then, false, edit findings)
 
         // What remains of an address line is some of its tags, which have just been checked.
         if passage.test is not :is_supplied {
-          @check_parts(passage.otherwise, false, edit problems)
+          @check_parts(passage.otherwise, false, edit findings)
         }
       }
     }
@@ -73,21 +74,20 @@ fn stretch_from(parts: [Part], start: Size) -> Wording {
   stretch
 }
 
-fn Context.check_wording(edit self, wording: Wording, is_certain: Bool) -> Problem? {
+fn Context.check_wording(edit self, wording: Wording, is_certain: Bool) -> Finding? {
   fault = try @find_fault(wording.text, is_certain)
   opening = wording.text[fault.at..].first_bytes(40)
-  message = "the HTML that begins {opening} {fault.flaw.complaint}"
-  Problem { at: wording.offset_in_body(fault.at), message }
+  Finding { at: wording.offset_in_body(fault.at), opening, flaw: fault.flaw }
 }
 
 // A row's HTML follows the rows before it, so it's checked again until it opens nothing new. That
 // takes only a few rounds, since a passage can't close anything.
-fn Context.check_repeated(edit self, parts: [Part]) -> List<Problem> {
+fn Context.check_repeated(edit self, parts: [Part]) -> List<Finding> {
   loop {
     before = copy self
-    var problems = List<Problem>()
-    @check_parts(parts, false, edit problems)
-    if self == before { return problems }
+    var findings = List<Finding>()
+    @check_parts(parts, false, edit findings)
+    if self == before { return findings }
   }
 }
 
@@ -96,6 +96,7 @@ fn Context.check_repeated(edit self, parts: [Part]) -> List<Problem> {
 fn Context.find_fault(edit self, wording: Str, is_certain: Bool) -> Fault? {
   for piece in markup.split(wording) {
     if piece.kind is :unclosed { return Fault { at: piece.at, flaw: :unclosed } }
+    if piece.kind is :forbidden(rule) { return Fault { at: piece.at, flaw: :forbidden(rule) } }
     if @hides_end_tag(piece)
         or @may_keep_code_open(piece)
         or (@content_as_html(piece) is some(content) and @find_fault(content, false) is not none) {
@@ -130,7 +131,7 @@ fn Context.content_as_html(self, piece: Piece) -> Text? {
       none
     }
     :comment => conditional_content(piece.source.lower_ascii())
-    :text | :start_tag(_) | :end_tag(_) | :declaration | :unclosed => none
+    :text | :start_tag(_) | :end_tag(_) | :declaration | :forbidden(_) | :unclosed => none
   }
 }
 

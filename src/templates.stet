@@ -2,6 +2,7 @@
 import json { Json }
 import scan
 import ./agreement
+import ./broken_rules
 import ./fields { Fields }
 import ./open_markup
 import ./records
@@ -60,7 +61,10 @@ pub fn parse(source: [u8]) -> Template fails Refusal {
 
   findings = agreement.check(parts, declared)
   var problems = findings.problems
-  if style.output is :html { open_markup.report(parts, edit problems) }
+  if style.output is :html {
+    problems.append(broken_rules.explain(open_markup.check(parts).first_items(max_problems), body))
+  }
+
   if not problems.is_empty() { fail locate(problems.sorted_by(problem => problem.at), body) }
 
   unused = findings.unused(declared, max_unused_size)

@@ -437,3 +437,35 @@ test "doing what each refusal says gets a link accepted" (lead: List<Filler>, dr
     link = mended
   }
 }
+
+test "whatever else is closed but refused is told its rule" {
+  (body, mistake) = each(
+    (`<!-- a --!> b -->{name}`, "1:1 a comment can't hold --!>"),
+    (`<plaintext></plaintext>`, "1:1 a body can't have a <plaintext>, since nothing ends one"),
+    (`<script></SCRIPT ><!-- x -->`, "1:1 write </script> to end it, and no other </script"),
+    (
+      `{address}|\{<style>|p \{\}|</style>|{end}`,
+      "2:3 all from <style> to </style> in an address must be on one line",
+    ),
+    (
+      `{address}|<a href="x"|  class="b">{name}</a>|{end}`,
+      "2:1 an HTML tag in an address must be on one line",
+    ),
+  )
+  expect broken_rule(body) == mistake
+}
+
+test "HTML that really is open at a tag in braces is still told to be closed" {
+  body = each(
+    `<a title="{a}" href="x">`,
+    `<a href="{a}"`,
+    `<link href="/{a}">`,
+    `<!-- <a href="/{a}"> -->`,
+    `AT&T{if n}{end}`,
+    `{plural n|<a href="/|b}{a}">`,
+    "\{address}\n<b\n\{a}<br>\n\{end}",
+    "\{address}\n<b\n\{end}\n<p>",
+  )
+  expect mistakes("a:text n:count", body, output: "html") is [mistake]
+    and mistake.ends_with("must be closed before the next tag in braces")
+}

@@ -135,6 +135,15 @@ def check_largest_nested_html():
     assert outcome("<noscript>" * (room // 21) + "</noscript>" * (room // 21)) == "refused"
 
 
+def check_largest_refusals():
+    """Finding which rule each of these lines broke means reading on to the end of the body."""
+    for line, rule in (("<a b\n", "on one line"), ("<a href={a}\n", "in an address")):
+        body = "{address}\n" + line * ((MAX_BODY - 20) // len(line)) + ">\n{end}"
+        mistakes = exchange(start({"a": "text"}, body, output="html"))[0]["mistakes"]
+        assert [it["line"] for it in mistakes] == list(range(2, 102))
+        assert all(it["message"].endswith(rule) for it in mistakes)
+
+
 def check_largest_tables():
     fields = {"t": {"no": "text", "due": "money"}}
     rows = [{"no": str(n).ljust(480, "x"), "due": "999999999999.99"} for n in range(2000)]
@@ -270,6 +279,7 @@ run_checks(
     check_largest_templates,
     check_largest_addresses,
     check_largest_nested_html,
+    check_largest_refusals,
     check_largest_tables,
     check_largest_links,
     check_slowest_letters,
