@@ -2,6 +2,7 @@
 
 ## Open questions
 1. Is a no-break space inside a link a space? The ticket says only "a space". Any of Unicode's spaces makes the record `invalid`, since they're all trimmed from a link's ends, and a percent-encoded link has none. Invisible characters that aren't spaces, such as U+200B, go out as given.
+2. Should a comment that holds `--!>`, and a `<plaintext>`, keep their old refusal? The ticket lists neither, and says that every other answer stays. But both were told to be closed, which can't get them accepted, so their messages name the real rule too.
 
 ## Rules that must always hold
 1. No record becomes a letter until its template has been checked against the fields that we said we'd supply.
@@ -35,7 +36,7 @@
 - A field's or a column's name has ASCII letters, digits and `_`, and can't be `if`, `one`, `else`, `end`, `plural`, `either` or `address`.
 - An `{each}` has no `{else}`, and counts as a passage, both for nesting and for the rules of HTML. Its HTML is checked as following itself, too.
 - Plurals and conjunctions are English. A plural's two forms are plain wording, and are trimmed.
-- An `html` body is refused if it has one of these, whether or not a value follows:
+- An `html` body is refused if it has one of these, even where no value follows:
   - An `&`, alone or with letters or digits, just before a tag in braces or the body's end. So write `AT&amp;T`.
   - A comment that holds `--!>`, a script that holds `<!--`, or a `<plaintext>`.
   - A script, a style or the like whose end tag has more than its name, as in `</style >`, or that holds the start of its end tag anywhere else.

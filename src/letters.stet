@@ -2,7 +2,7 @@
 // so they can't act as tags.
 import ./fields { Fields, Name }
 import ./letter_rules {
-  all_values, can_print, choice, gives_blank, goes, is_blamed, is_complete, lacks, has_bad_link,
+  all_values, can_print, choice, gives_blank, goes, has_bad_link, is_blamed, is_complete, lacks,
   markup_in, row_segments, segments, shows_value, text_of, values_in, without_values,
 }
 import ./links
@@ -48,7 +48,7 @@ pub fn write(template: Template, record: Record) -> Text fails Unfinished {
   // **The whole letter.** Each value is escaped, and only the lines that go are left out.
   claim if succeeds { result == letter_rules.letter(template, record) }
 
-  // **No bad link.** Each is a web, mail or telephone address, and none that is gets rejected.
+  // **No bad link.** No letter has a link that isn't allowed, nor is one said to when it doesn't.
   spec is_link_bad = has_bad_link(template.parts, template.declared, record, 0)
   claim if succeeds { not is_link_bad }
   claim if fails Unfinished.bad_link(_) { is_link_bad }
