@@ -89,6 +89,7 @@ fn write(pieces: [Piece], customer: Customer, output: Output = :text) -> Text {
 // ## What should come back
 
 // `gaps` has every place where a value was needed and wasn't there, as a column and a row's number.
+// The text goes on without it, since what's left may still be too large.
 type Model {
   customer: Customer,
   output: Output,
@@ -109,13 +110,13 @@ fn Model.gap(edit self, column: Str, number: Int) -> Text {
   ""
 }
 
-fn Model.sum(edit self, rows: [Row]) -> Money {
+fn Model.sum(edit self, rows: [Row]) -> Money? {
   var sum: Money = 0
   for at, row in rows {
     if row.amount is some(amount) { sum += amount } else { _ = @gap("amount", at + 1) }
   }
 
-  sum
+  if rows.all(row => row.amount is not none) { sum } else { none }
 }
 
 fn Model.common(edit self, common: Common) -> Text {
@@ -128,10 +129,10 @@ fn Model.common(edit self, common: Common) -> Text {
     }
   }
 
-  rows = copy @customer.rows else return @no_table()
+  rows = copy @customer.rows else return @no_table() + if common is :count { " " } else { "" }
   if common is :count { return rows.size.with_noun("row", "rows") }
 
-  sum = @sum(rows)
+  sum = @sum(rows) else return ""
   if common is :total {
     return if rows.is_empty() { @no_table() } else { dollars(sum) }
   }
@@ -139,7 +140,8 @@ fn Model.common(edit self, common: Common) -> Text {
   if sum > 0 { "+" } else if sum < 0 { "-" } else { "0" }
 }
 
-fn Model.link(edit self, scheme: Scheme, number: Int) -> Text {
+fn Model.link(edit self, url: Scheme?, number: Int) -> Text {
+  scheme = url else return "<a href=\"{@gap("url", number)}\">"
   if @output is :text { return "<a href=\"{scheme.raw}{number}\">" }
   if scheme is not :web | :mail | :phone { @bad_links.push(number) }
   "<a href=\"{scheme.html}{number}\">"
@@ -150,15 +152,23 @@ fn Model.cells(edit self, cells: [Cell], row: Row, number: Int) -> Text {
   for cell in cells {
     text += match cell {
       :common(common) => "{@common(common)};"
-      :no => if row.has_no { "A-{number};" } else { @gap("no", number) }
-      :amount => if row.amount is some(it) { "{dollars(it)};" } else { @gap("amount", number) }
-      :note => if row.has_note { "note {number};" } else { ";" }
-      :link => if row.url is some(scheme) { @link(scheme, number) } else { @gap("url", number) }
-      :address => if row.late is some(is_late) {
-        care_of: Text = if row.has_note { "c/o note {number}\n" } else { "" }
-        "@\n{care_of}{if is_late { "LATE\n" } else { "" }};"
+      :no => if row.has_no { "A-{number};" } else { @gap("no", number) + ";" }
+      :amount => if row.amount is some(it) {
+        "{dollars(it)};"
       } else {
-        @gap("late", number)
+        @gap("amount", number) + ";"
+      }
+      :note => if row.has_note { "note {number};" } else { ";" }
+      :link => @link(row.url, number)
+      :address => {
+        care_of: Text = if row.has_note { "c/o note {number}\n" } else { "" }
+        warning: Text = match row.late {
+          none => @gap("late", number) + "\n"
+          some(true) => "LATE\n"
+          some(false) => ""
+        }
+
+        "@\n{care_of}{warning};"
       }
       :if_late(inner) => match row.late {
         none => @gap("late", number)
@@ -202,7 +212,9 @@ fn compare(pieces: [Piece], customer: Customer) {
   for output in Output.all {
     var model = Model { customer, output }
     expected = model.pieces(pieces)
-    if not model.missing().is_empty() {
+    if expected.size > 4 << 20 {
+      expect write(pieces, customer, output) fails letters.Unfinished.too_large
+    } else if not model.missing().is_empty() {
       expect write(pieces, customer, output) fails letters.Unfinished.missing(names)
         and names.sorted() == model.missing()
     } else if model.bad_links.first() is some(number) {
@@ -229,6 +241,15 @@ test "each letter and each rejection is the model's" (pieces: List<Piece>, custo
 
   // Generated rows often lack something, so they're tried whole too.
   compare(pieces, Customer { ..customer, rows: customer.rows?.map(completed) })
+}
+
+test "a letter of many links may be too large, whatever else is wrong with it" {
+  (has_no, url) = each((true, Scheme.web), (false, Scheme.web), (true, Scheme.share))
+  row = Row { has_no, amount: 0, has_note: false, late: true, url }
+  pieces: List<Piece> = [:rows([:no]), :rows(List.filled(486, Cell.link))]
+  customer = Customer { balance: none, rows: List.filled(400, row) }
+  expect write(pieces, customer, :html) fails letters.Unfinished.too_large
+  compare(pieces, customer)
 }
 
 test "the lowest row is named, whichever tag finds it" (rows: List<Row>) {
