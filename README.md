@@ -40,7 +40,9 @@ A request is one line of UTF-8, and gets one line of JSON in reply, in order. Yo
 
 Any other line gets `closed` too, with the `reason` `unknown_command`, and ends the connection. So do a minute's silence (`idle`), a shutdown (`shutting_down`) and a server with no room (`full`). If a connection ends early, send the records that got no answer on a new one.
 
-A template has a `version`, which is a whole number from 1 that's higher than any accepted before on the connection, an `output` of `text` or `html`, its `fields` and its `body`. For "a, b and c", add `"serial_comma":false`. It may also have a `currency`, such as `"$"`, of up to 8 characters with no control character. That's printed as given, after any minus, and is escaped like a value: `-$1,200.50`.
+A template has a `version`, which is a whole number from 1 that's higher than any accepted before on the connection, an `output` of `text` or `html`, its `fields` and its `body`. Only the last template submitted can be switched to. If you send an accepted template again, it's refused for its version, and its marker then halts the stream. So to go back to an earlier template, submit it with a higher version.
+
+For "a, b and c", add `"serial_comma":false` to the template. It may also have a `currency`, such as `"$"`, of up to 8 characters with no control character. That's printed as given, after any minus, and is escaped like a value: `-$1,200.50`.
 
 | A field's kind | Its value in a record |
 |-|-|
@@ -97,7 +99,7 @@ In a `text` body, a form feed is a page break. Wherever it stands, it counts as 
 - In an `html` body, a `text` field or column may be the whole of the `href` of an `<a>`, in double or single quotes. `a` and `href` match in either case.
 - The value is trimmed and escaped as any other is, so `&` becomes `&amp;`. It isn't percent-encoded. An optional one needs its `{if}`, around the whole `<a …>`, and a column needs its `{each}`.
 - A template is refused if a value is only part of an `href`, or has no quotes, or if the `<a …>` has any other tag in braces or a second `href`. A link can't stand between `{address}` and its `{end}`.
-- A link's trimmed address must begin with `https://`, `http://`, `mailto:` or `tel:`, in either case of ASCII letters, and have at least one character after that. It can't have a space, a tab or a line break inside it. Otherwise the record is rejected as `invalid`, and the message names the first bad link. **Where a link leads isn't checked.**
+- A link's trimmed address must begin with `https://`, `http://`, `mailto:` or `tel:`, in either case of ASCII letters, and have at least one character after that. It can't have a tab, a line break or any of Unicode's spaces inside it, such as a no-break space. Otherwise the record is rejected as `invalid`, and the message names the first bad link. An invisible character that isn't a space, such as U+200B, goes out as it was given. **Where a link leads isn't checked.**
 - Only a link that's in the letter counts, so the same value may be printed as words, or left in a passage that isn't chosen. If the record is also `missing` something or `too_large`, that's the reason given.
 
 ### Addresses in HTML
