@@ -29,6 +29,18 @@ test "a field that the letter doesn't use may be missing" {
   expect letter("a:text b:text", `{a}`, `{"a": "x"}`) == "x"
 }
 
+test "an empty string is missing for a text or an amount, and invalid for any other kind" {
+  declared = "n:count? f:flag? l:list? t:(a:text) s:text? m:money?"
+  for name in ["s", "m"] {
+    expect letter(declared, "Hello", "\{\"{name}\":\"\"}") == "Hello"
+  }
+
+  for name in ["n", "f", "l", "t"] {
+    expect letter(declared, "Hello", "\{\"{name}\":\"\"}") fails json.Error { path, .. }
+      and path == name
+  }
+}
+
 test "a value that looks like a tag is only printed" {
   name = each(`{secret}`, `{if secret}`, `{end}`, `\{`, `}`, `\`)
   values = json.object().text("name", name).text("secret", "1234").finish()
@@ -234,6 +246,26 @@ test "an address line that goes doesn't count toward the letter's size" {
   body = `{a}`.repeat(8) + "\n\{address}\n\{if b}\{b}\{end}<br>\n\{end}"
   values = json.object().text("a", "x".repeat(max_letter_size / 8 - 1)).finish()
   expect letter("a:text b:text?", "1234567" + body, values, output: "html").size == max_letter_size
+}
+
+test "an address line that lacks its only value doesn't count toward the size, unless that's []" {
+  body = `{a}`.repeat(8) + "\n\{address}\n" + "c/o ".repeat(10) + "\{b}\n\{end}"
+  values = json.object().text("a", "x".repeat(max_letter_size / 8 - 1)).finish()
+  expect letter("a:text b:list", body, values) fails Unfinished.missing(["b"])
+  expect letter("a:text b:list", body, values.replace("}", `,"b":[]}`)) fails Unfinished.too_large
+}
+
+test "an address line may depend on a list of alternatives" {
+  source = `{"version":1, "output":"html", "serial_comma":false, "fields":{"ways":"list?"}, "body":"{address}\n<p>Pay by {either ways}<br>\nUK</p>\n{end}"}`
+  optional = templates.parse(source)
+  expect write(optional, records.parse(`{"ways":["card, online","A&B","post"]}`, optional.declared))
+    == "<p>Pay by card, online; A&amp;B; or post<br>\nUK</p>\n"
+  expect write(optional, records.parse(`{"ways":[]}`, optional.declared)) == "<p>UK</p>\n"
+
+  required = templates.parse(source.replace("list?", "list"))
+  expect write(required, records.parse(`{"ways":[]}`, required.declared)) fails Unfinished.missing([
+    "ways",
+  ])
 }
 
 // Every sequence of up to five of these is tried, so most are malformed in some way.
@@ -528,6 +560,26 @@ test "the first bad link in the letter is named" {
   expect letter("a:text b:text c:text", body, values, "html") fails Unfinished.bad_link("b")
 }
 
+test "a link is trimmed of any of Unicode's spaces, and can't have one inside" {
+  body = `<a href="{u}">x</a>`
+  expect letter("u:text", body, `{"u":"\u00a0tel:12\u00a0"}`, "html") == `<a href="tel:12">x</a>`
+  expect letter("u:text", body, `{"u":"tel:1\u200b2"}`, "html")
+    == "<a href=\"tel:1\u{200b}2\">x</a>"
+
+  values = each(`{"u":"tel:1\u00a02"}`, `{"u":"https:// "}`)
+  expect letter("u:text", body, values, "html") fails Unfinished.bad_link("u")
+}
+
+test "the first row with a bad link is named, unless a later row lacks a value" {
+  declared = "t:(u:text,m:money)"
+  body = `{each t}<a href="{t.u}">x</a>{end}{total t.m}`
+  values = `{"t":[{"u":"tel:1","m":"1"},{"u":"N/A","m":"2"},{"u":"N/A","m":"3"}]}`
+  expect letter(declared, body, values, "html") fails Unfinished.bad_link("t[2].u")
+  expect letter(declared, body, values.replace(`,"m":"3"`, ""), "html") fails Unfinished.missing([
+    "t[3].m",
+  ])
+}
+
 test "such an address may still be printed as words" {
   (body, expected) = each(
     (`{if late}<a href="{pay_url}">Pay</a>{else}{pay_url}{end}`, "data:1"),
@@ -561,6 +613,12 @@ test "a page break keeps its address line, and can't share a line with the addre
     "\u{c}\{address}\n\{name}\n\{end}",
     `{"name":"Ann"}`,
   ) fails templates.Refusal { .. }
+}
+
+test "a page break goes with the address line of a missing optional value" {
+  body = "\{address}\n\u{c}\{unit}\nUK\n\{end}"
+  expect letter("unit:text?", body, `{"unit":"4B"}`) == "\u{c}4B\nUK\n"
+  expect letter("unit:text?", body, `{}`) == "UK\n"
 }
 
 test "in HTML, a form feed is white space" {

@@ -257,6 +257,18 @@ test "a silent client is told why it's dropped" with scenarios {
   })
 }
 
+test "a client that takes over a minute to send one line is dropped too" with scenarios {
+  with_server(() => {
+    for byte in `record {"name":"Annabelle Lee"}`.bytes[..12] {
+      expect write_bytes("a", [byte], 0s).bytes() == ""
+      wait(5s)
+    }
+
+    wait(1s)
+    expect send("a", []) == [`{"type":"closed","reason":"idle"}`]
+  })
+}
+
 test "a shutdown doesn't wait for an idle client" with scenarios {
   with_server(() => {
     _ = send("a", [`record {}`])

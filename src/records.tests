@@ -49,6 +49,11 @@ test "a value that doesn't fit its field is refused" {
   expect record_of(source) fails json.Error { .. }
 }
 
+test "a surrogate pair is one character, and half of one is refused" {
+  expect record_of(`{"name": "\ud83d\ude00"}`).get("name") == Value.text("\u{1f600}")
+  expect complaint(`{"name": "\ud800"}`) == "has half of a surrogate pair"
+}
+
 test "a long account number isn't taken for a count" {
   expect complaint(`{"days": "40001234567890123"}`) == `"days": must be a whole number, 0 or more`
 }

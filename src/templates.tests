@@ -48,6 +48,12 @@ test "a damaged submission is refused" {
   expect parse(source) fails Refusal { .. }
 }
 
+test "a template with half of a surrogate pair is refused" {
+  source = `{"version": 1, "output": "text", "fields": {}, "body": "\ud800"}`
+  expect parse(source) fails Refusal { mistakes: [mistake] }
+    and mistake == Mistake { message: "has half of a surrogate pair" }
+}
+
 test "an optional field may be printed only where a passage has found it" {
   expect mistakes("a:text? b:flag", `{if a}{if b}{a}{end}{end}`) == []
   expect mistakes("a:text?", `{if a}{if a}{a}{end}{end}`) == []
@@ -345,6 +351,24 @@ test "a link can't stand in an address" {
   expect mistakes("pay_url:text late:flag", body, output: "html")
     == ["{place} a link can't stand in an address"]
   expect mistakes("pay_url:text late:flag", body) == []
+}
+
+test "a whole link in an address is a syntax error, and a broken one is listed with the rest" {
+  expect mistakes("u:text", "\{address}\n<a href=\"\{u}\">x</a>\n\{end}\n\{nope}", "html")
+    == ["2:10 a link can't stand in an address"]
+  expect mistakes("u:text", "\{address}\n<a href=\{u}>x</a>\n\{end}\n\{nope}", "html") == [
+    "2:1 the HTML that begins <a href= breaks a rule: a link can't stand in an address",
+    "4:1 nope isn't a declared field",
+  ]
+}
+
+test "a passage that's left open on an address line is reported before a link there" {
+  expect mistakes("u:text", "\{address}\n<a href=\"\{u}\">\{if u}\n\{end}", "html")
+    == [`2:15 this needs an {end} on the same address line, after at most one {else}`]
+}
+
+test "an address with no lines doesn't interrupt a link's tag" {
+  expect mistakes("u:text", "<a\n\{address}\n\{end}\nhref=\"\{u}\">", "html") == []
 }
 
 // ## Which rule a body's HTML broke
