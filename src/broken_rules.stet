@@ -1,30 +1,21 @@
 // Tells an author which rule a body's HTML broke. HTML is checked a stretch at a time, so a tag
 // that goes on to an address's next line, or that's meant to be a link, only looks unclosed there.
 // Telling those apart takes the rest of the body. Nothing here decides what's refused.
+import ./anchors
 import ./markup
 import ./open_markup { Finding }
-import ./tokens { Problem, Token }
-
-// A body's HTML, with a mark for each tag in braces, and no other brace. `starts` has where each
-// token begins in `text`.
-type Outline { tokens: List<Token>, text: Text, starts: List<Size> }
-
-const value_mark = `{`
-const other_mark = ` } `  // The spaces keep it out of an element's or an attribute's name.
-const marks = ascii_set(`{}`)
-
-const no_other_tag = "a link's <a> can't have another tag in braces"
+import ./tokens { Gap, Problem }
 
 // Each finding may take a pass over the body.
 pub fn explain(findings: [Finding], body: Str) -> List<Problem> {
   if findings.is_empty() { return [] }
 
-  outline = Outline(body)
+  gaps = tokens.find_gaps(body, :html) catch _ { panic("the body has been parsed") }
   findings.map(finding => {
     complaint: Text = match finding.flaw {
       :ambiguous => "can be read in more than one way"
       :forbidden(rule) => "breaks a rule: {rule}"
-      :unclosed => match outline.rule_for(finding) {
+      :unclosed => match rule_for(finding, body, gaps) {
         some(rule) => "breaks a rule: {rule}"
         none => "must be closed before the next tag in braces"
       }
@@ -34,47 +25,19 @@ pub fn explain(findings: [Finding], body: Str) -> List<Problem> {
   })
 }
 
-fn Outline.new(body: Str) -> Outline {
-  all = tokens.split(body, :html) catch _ { panic("the body has been parsed") }
-  var text = "", starts = List<Size>()
-  for token in all {
-    starts.push(text.size)
-    match token.item {
-      :wording(wording) => text.add(wording.replace(`{`, "_").replace(`}`, "_"))
-      :line_break => text.add("\n")
-      :value(_, _, _) => text.add(value_mark)
-      else => text.add(other_mark)
-    }
-  }
-
-  Outline { tokens: all, text, starts }
-}
-
 // Returns none if the HTML only has to be closed.
-fn Outline.rule_for(self, finding: Finding) -> Text? {
-  index = @tokens.partition_point(token => token.at <= finding.at) - 1
-  token = @tokens[index]
-  if token.item is not :wording(_) { return none }  // It's in a plural's form, which ends there.
+fn rule_for(finding: Finding, body: Str, gaps: [Gap]) -> Text? {
+  next = gaps.partition_point(gap => gap.at <= finding.at)
+  html = body[finding.at..gaps.get(next)?.at else body.size]
 
-  rest = @text[@starts[index] + finding.at - token.at..]
-  link_rule(rest, finding.is_in_address) else one_line_rule(rest)
-}
-
-// This is for an <a> that has a value in its href.
-fn link_rule(html: Str, is_in_address: Bool) -> Text? {
-  anchor = try markup.read_anchor(html)
-  href = try anchor.hrefs.first_where(it => it.value.contains(value_mark))
-  tag = html[..anchor.size]
-  if is_in_address { return "a link can't stand in an address" }
-  if tag.contains(other_mark) { return no_other_tag }  // Its passages may each have an href.
-  if anchor.hrefs.size > 1 { return "a link can't have a second href" }
-  if href.value is not `"{"` | `'{'` { return "a value must be the whole href, in quotes" }
-  if tag.count(value_mark) > 1 { no_other_tag } else { none }
+  // A plural's form ends inside its own tag.
+  if gaps[..next].last() is some(gap) and html.size > gap.after.size { return none }
+  anchors.broken_rule(html, gaps[next..], finding.is_in_address) else one_line_rule(html)
 }
 
 // Only an address line's end can cut short HTML that's closed before the next tag in braces.
 fn one_line_rule(html: Str) -> Text? {
-  what: Text = match markup.first_kind(html[..html.find_in(marks) else html.size]) {
+  what: Text = match markup.first_kind(html) {
     :text | :unclosed => return none
     :forbidden(rule) => return rule
     :start_tag(_) | :end_tag(_) | :declaration => "an HTML tag"

@@ -4,6 +4,7 @@ import html
 import json
 import random
 import unicode
+import ./anchors
 import ./helpers { submission }
 import ./letters
 import ./markup
@@ -304,7 +305,7 @@ test "a gap in a tag is a link only if a browser would follow it" {
   for row in rows_of([" ", "/", "=", `"`, "'", "href", "href="]) {
     before = "<a {row}{quote}"
     after = "{quote}>"
-    is_link = markup.find_link_end(before, after) is not none
+    is_link = anchors.find_link_end(before, after) is not none
     is_followed = html.tokens("{before}x{after}").any(token => has_link(token, "x"))
     expect is_link == is_followed
     if is_link { links += 1 }

@@ -21,11 +21,8 @@ const raw_elements: List<Text> = [
   "script", "style", "xmp", "iframe", "noembed", "noframes", "noscript", "plaintext",
 ]
 
-const spaces = ascii_set(" \t\n\r\u{c}")
 const markup_start = ascii_set("<&")
-const name_end = ascii_set(" \t\n\r\u{c}/>")
-const attribute_name_end = ascii_set(" \t\n\r\u{c}/>=")
-const bare_value_end = ascii_set(" \t\n\r\u{c}>")
+pub const name_end = ascii_set(" \t\n\r\u{c}/>")
 const reference_bytes = ascii_set_where(c => c.is_letter() or c.is_digit() or c == '#')
 
 pub fn split(wording: Str) -> List<Piece> {
@@ -45,38 +42,6 @@ pub fn first_kind(wording: Str) -> Kind {
   lowered = wording.lower_ascii()
   var input = scan.new(lowered)
   read_piece(edit input) else :unclosed
-}
-
-// If what stands between two stretches of wording is the whole of an <a>'s only href, in quotes,
-// returns where that start tag ends in `after`. `before` has to begin in ordinary text.
-pub fn find_link_end(before: Str, after: Str) -> Size? {
-  quote = try after.get(0)
-  if quote is not '"' | '\'' or before.bytes.last() != quote { return none }
-
-  opening = (try split(before).last()).source
-  tag = try read_anchor(opening + after)
-  if tag.hrefs is [href] and href.at == opening.size - 1 and not href.value.is_empty() {
-    tag.size - opening.size
-  } else {
-    none
-  }
-}
-
-// An <a>'s start tag. A value has its quotes, or is empty if there's no =. `at` is its byte offset.
-pub data Anchor { size: Size, hrefs: List<Href> }
-pub data Href { value: Text, at: Size }
-
-// Returns none unless the wording begins with the whole of an <a>'s start tag.
-pub fn read_anchor(wording: Str) -> Anchor? {
-  lowered = wording.lower_ascii()
-  var input = scan.new(lowered), hrefs = List<Href>()
-  if input.eat_until_one_of(name_end) != "<a" { return none }
-
-  is_closed = read_attributes(edit input, (name, value, at) => {
-    if name == "href" { hrefs.push(Href { value, at }) }
-  })
-
-  if is_closed { Anchor { size: input.offset(), hrefs } } else { none }
 }
 
 // Returns none if the piece isn't closed.
@@ -132,41 +97,39 @@ fn skip_past(edit input: scan.Scanner, ending: Str) -> Bool {
   input.eat(ending)
 }
 
+// Where a browser is in a tag, once it has read the element's name.
+pub type Spot = between | name | after_name | before_value | quoted(Ascii) | bare | ended
+
+// A quote is special only at the start of a value, and an attribute's name may begin with =.
+pub fn Spot.after(self, c: Char) -> Spot {
+  if self is :quoted(quote) {
+    return if c == Char(quote) { :between } else { self }
+  }
+
+  is_space = c is ' ' | '\t' | '\n' | '\r' | '\u{c}'
+  match (self, c) {
+    (_, '>') => :ended
+    (:name, _) if is_space => :after_name
+    (:bare, _) if is_space => :between
+    (_, _) if is_space => self
+    (:before_value, '"') => :quoted('"')
+    (:before_value, '\'') => :quoted('\'')
+    (:before_value | :bare, _) => :bare
+    (_, '/') => :between
+    (:name | :after_name, '=') => :before_value
+    else => :name
+  }
+}
+
+// Reads to the end of a tag, and returns false if it has none.
 fn skip_attributes(edit input: scan.Scanner) -> Bool {
-  read_attributes(edit input, (_, _, _) => {})
-}
-
-// Reads to the end of a tag, and gives `visit` each attribute's name, its value and where that
-// begins. A quote is special only there.
-fn read_attributes(edit input: scan.Scanner, visit: fn(Str, Str, Size)) -> Bool {
-  while not input.is_at_end() {
-    input.skip_while(spaces)
-    if input.eat(">") { return true }
-    if input.eat("/") { continue }
-
-    start = input.offset()
-    _ = input.eat("=")  // A name may begin with one.
-    _ = input.eat_until_one_of(attribute_name_end)
-    name = input.text_since(start)
-    input.skip_while(spaces)
-    has_value = input.eat("=")
-    input.skip_while(spaces)
-    value_at = input.offset()
-    if has_value { skip_attribute_value(edit input) }
-    visit(name, input.text_since(value_at), value_at)
+  var spot: Spot = :between
+  while spot is not :ended {
+    if spot is :quoted(quote) { _ = input.eat_until(quote) }
+    spot = spot.after(input.next() else return false)
   }
 
-  false
-}
-
-fn skip_attribute_value(edit input: scan.Scanner) {
-  if input.eat(`"`) {
-    _ = skip_past(edit input, `"`)
-  } else if input.eat("'") {
-    _ = skip_past(edit input, "'")
-  } else {
-    _ = input.eat_until_one_of(bare_value_end)
-  }
+  true
 }
 
 fn read_raw_content(edit input: scan.Scanner, name: Str) -> Kind? {

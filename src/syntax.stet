@@ -1,8 +1,8 @@
 // A template's body as a tree of parts.
+import ./anchors
 import ./closing_up
 import ./fields { Name }
 import ./lists { Conjunction }
-import ./markup
 import ./templates { Output }
 import ./tokens { Problem, Reading, Test, Token, WrittenTest }
 
@@ -121,9 +121,9 @@ fn mark_links(edit parts: List<Part>, place: Place) fails Problem {
         and conjunction is :all
         and parts[at - 1] is :wording(before)
         and parts[at + 1] is :wording(after)
-        and markup.find_link_end(before.text[text_start..], after.text) is some(end) {
+        and anchors.find_link_end(before.text[text_start..], after.text) is some(end) {
       if place is not :prose {
-        fail Problem { at: mention.at, message: "a link can't stand in an address" }
+        fail Problem { at: mention.at, message: anchors.not_in_address }
       }
 
       link_end = end

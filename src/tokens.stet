@@ -50,6 +50,25 @@ pub fn split(body: Str, output: Output) -> List<Token> fails Problem {
   tokens
 }
 
+// A tag in braces, and what's written after it as far as the next one. `at` is the tag's byte
+// offset in the body.
+pub data Gap { at: Size = 0, is_value: Bool, after: Str }
+
+pub fn find_gaps(body: Str, output: Output) -> List<Gap> fails Problem {
+  var input = scan.new(body), gaps = List<Gap>(), last_end: Size = 0
+  while not input.is_at_end() {
+    token = read_token(edit input, output)
+    if token.item is not :wording(_) | :line_break {
+      gaps.push(Gap { at: token.at, is_value: token.item is :value(_, _, _), after: "" })
+      last_end = input.offset()
+    } else if not gaps.is_empty() {
+      gaps[gaps.size - 1].after = input.text_since(last_end)
+    }
+  }
+
+  gaps
+}
+
 // A line that only opens or closes passages and addresses leaves no trace in the letter.
 fn read_line(edit input: scan.Scanner, output: Output) -> List<Token> fails Problem {
   var line = List<Token>()
