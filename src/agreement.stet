@@ -4,7 +4,8 @@ import ./lists { Conjunction }
 import ./syntax { Mention, Part, Passage }
 import ./tokens { Problem, Reading, Test }
 
-pub data Findings { problems: List<Problem> = [], used: Set<Name> = Set() }
+// `used` has each field and column that a tag names.
+pub data Report { problems: List<Problem> = [], used: Set<Name> = Set() }
 
 // True if each tag names a declared field or column of a kind that suits it, and an optional one is
 // printed or counted only within a passage that depends on it. `present` has those passages' names,
@@ -68,17 +69,17 @@ spec fn may_ask(test: Test, field: Field, is_present: Bool) -> Bool {
   }
 }
 
-pub fn check(parts: [Part], declared: Fields) -> Findings {
+pub fn check(parts: [Part], declared: Fields) -> Report {
   claim result.problems.is_empty() == agrees(parts, declared, [], none)
 
-  var findings = Findings {}
-  findings.check_parts(parts, declared, [], none)
-  findings
+  var report = Report {}
+  report.check_parts(parts, declared, [], none)
+  report
 }
 
 // `present` has the names that the enclosing passages have found a value for, and `table` is the
 // one whose {each} the parts are in.
-fn Findings.check_parts(edit self, parts: [Part], declared: Fields, present: [Name], table: Str?) {
+fn Report.check_parts(edit self, parts: [Part], declared: Fields, present: [Name], table: Str?) {
   claim @problems.is_empty()
     == (old @problems.is_empty() and agrees(parts, declared, present, table))
 
@@ -109,7 +110,7 @@ fn Findings.check_parts(edit self, parts: [Part], declared: Fields, present: [Na
   }
 }
 
-fn Findings.note(
+fn Report.note(
   edit self,
   mention: Mention,
   declared: Fields,
@@ -137,7 +138,7 @@ fn Findings.note(
 // Returns the fields that no tag names. A table that one does name has its columns listed instead.
 // Each of those repeats the table's name, so this returns none if they come to over `max_size`
 // bytes.
-pub fn Findings.unused(self, declared: Fields, max_size: Size) -> List<Text>? {
+pub fn Report.unused(self, declared: Fields, max_size: Size) -> List<Text>? {
   var unused = List<Text>(), size = 0
   for field_name, field in declared {
     var name = Name { field: field_name }

@@ -3,36 +3,17 @@
 // Telling those apart takes the rest of the body. Nothing here decides what's refused.
 import ./anchors
 import ./markup
-import ./open_markup { Finding }
-import ./tokens { Gap, Problem }
+import ./tokens { Gap }
 
-// Each finding may take a pass over the body.
-pub fn explain(findings: [Finding], body: Str) -> List<Problem> {
-  if findings.is_empty() { return [] }
+// Returns the rule that's broken by the HTML that begins at `at`, or none if it only has to be
+// closed. `gaps` has the body's tags in braces.
+pub fn find(body: Str, gaps: [Gap], at: Size, is_in_address: Bool) -> Text? {
+  next = gaps.partition_point(gap => gap.at <= at)
+  html = body[at..gaps.get(next)?.at else body.size]
 
-  gaps = tokens.find_gaps(body, :html) catch _ { panic("the body has been parsed") }
-  findings.map(finding => {
-    complaint: Text = match finding.flaw {
-      :ambiguous => "can be read in more than one way"
-      :forbidden(rule) => "breaks a rule: {rule}"
-      :unclosed => match rule_for(finding, body, gaps) {
-        some(rule) => "breaks a rule: {rule}"
-        none => "must be closed before the next tag in braces"
-      }
-    }
-
-    Problem { at: finding.at, message: "the HTML that begins {finding.opening} {complaint}" }
-  })
-}
-
-// Returns none if the HTML only has to be closed.
-fn rule_for(finding: Finding, body: Str, gaps: [Gap]) -> Text? {
-  next = gaps.partition_point(gap => gap.at <= finding.at)
-  html = body[finding.at..gaps.get(next)?.at else body.size]
-
-  // A plural's form ends inside its own tag.
+  // HTML in a plural's form ends there, before the wording that follows its tag.
   if gaps[..next].last() is some(gap) and html.size > gap.after.size { return none }
-  anchors.broken_rule(html, gaps[next..], finding.is_in_address) else one_line_rule(html)
+  anchors.broken_rule(html, gaps[next..], is_in_address) else one_line_rule(html)
 }
 
 // Only an address line's end can cut short HTML that's closed before the next tag in braces.

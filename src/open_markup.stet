@@ -5,8 +5,10 @@
 //
 // How a browser reads some pieces depends on its settings, or on the elements around them. Those
 // have to close what they open in each reading.
+import ./broken_rules
 import ./markup { Piece }
 import ./syntax { Part, Wording }
+import ./tokens { Gap, Problem }
 
 // Inside these, a browser may take the content of a style or the like for HTML. Only a whole tree
 // of elements could say where one ends, so each counts for the rest of the body.
@@ -19,88 +21,98 @@ const text_elements: List<Text> = ["title", "textarea"]
 // What the wording so far may have opened, in any choice of passages.
 type Context { has_unusual_parent: Bool = false, open_text_elements: List<Text> = [] }
 
-pub type Flaw = unclosed | ambiguous | forbidden(rule: Text)
+// A piece of HTML that is or may be left open. `at` is its byte offset in the body, and `opening`
+// is how it begins.
+data Fault { at: Size, opening: Text, kind: markup.Kind, place: Place }
 
-// `at` is a byte offset in the wording.
-data Fault { at: Size, flaw: Flaw }
+// Wording is certain if every letter has it.
+type Place = certain | passage | address_line
 
-// `at` is a byte offset in the body, and `opening` is the start of the HTML there.
-pub data Finding { at: Size, opening: Text, flaw: Flaw, is_in_address: Bool = false }
+// Returns the first problem in each stretch, in the body's order, up to `max_count` of them.
+pub fn check(parts: [Part], body: Str, max_count: Size) -> List<Problem> {
+  var context = Context {}, faults = List<Fault>()
+  context.check_parts(parts, :certain, edit faults)
+  if faults.is_empty() { return [] }
 
-// Returns the first fault in each stretch, in the body's order.
-pub fn check(parts: [Part]) -> List<Finding> {
-  var context = Context {}, findings = List<Finding>()
-  context.check_parts(parts, true, edit findings)
-  findings
+  // Each of these may take a pass over the body, so it's only done for those that are reported.
+  gaps = tokens.find_gaps(body, :html) catch _ { panic("the body has been parsed") }
+  faults.first_items(max_count).map(fault => Problem {
+    at: fault.at,
+    message: "the HTML that begins {fault.opening} {fault.complaint(body, gaps)}",
+  })
 }
 
-// `is_certain` is true if every letter has this wording, and every browser reads it as HTML.
-fn Context.check_parts(edit self, parts: [Part], is_certain: Bool, edit findings: List<Finding>) {
-  for at, part in parts {
+fn Fault.complaint(self, body: Str, gaps: [Gap]) -> Text {
+  rule: Text = match @kind {
+    :forbidden(rule) => rule
+    :unclosed => broken_rules.find(body, gaps, @at, @place is :address_line)
+      else return "must be closed before the next tag in braces"
+    else => return "can be read in more than one way"
+  }
+
+  "breaks a rule: {rule}"
+}
+
+fn Context.check_parts(edit self, parts: [Part], place: Place, edit faults: List<Fault>) {
+  var stretch: Wording? = none  // as it would be if its links were empty
+  for part in parts {
+    if not is_in_stretch(part) { @check_stretch(stretch.take(), place, edit faults) }
     match part {
-      :wording(_) => if not syntax.is_link(parts, at - 1)
-          and @check_wording(stretch_from(parts, at), is_certain) is some(finding) {
-        findings.push(finding)
+      :wording(wording) => if edit stretch is some(earlier) {
+        earlier.append(wording)
+      } else {
+        stretch = wording
       }
       :value(_, _) => {}
-      :repeat(repeat) => findings.append(@check_repeated(repeat.parts))
-      :address_line(line) => {
-        first = findings.size
-        @check_parts(line.parts, false, edit findings)
-        for edit finding in findings[first..] { finding.is_in_address = true }
-      }
+      :repeat(repeat) => faults.append(@check_repeated(repeat.parts))
+      :address_line(line) => @check_parts(line.parts, :address_line, edit faults)
       :passage(passage) => {
-        @check_parts(passage.then, false, edit findings)
+        inside: Place = if place is :certain { :passage } else { place }
+        @check_parts(passage.then, inside, edit faults)
 
         // What remains of an address line is some of its tags, which have just been checked.
-        if passage.test is not :is_supplied {
-          @check_parts(passage.otherwise, false, edit findings)
-        }
+        if passage.test is not :is_supplied { @check_parts(passage.otherwise, inside, edit faults) }
       }
     }
   }
+
+  @check_stretch(stretch, place, edit faults)
 }
 
-// Returns the wording that begins at `start`, as it would be if its links' addresses were empty.
-fn stretch_from(parts: [Part], start: Size) -> Wording {
-  :wording(first) = parts[start] else panic("a stretch begins with wording")
-  var stretch = copy first, at = start
-  while syntax.is_link(parts, at + 1) {
-    at += 2
-    :wording(next) = parts[at] else panic("a link stands between quotes")
-    stretch.append(next)
+fn is_in_stretch(part: Part) -> Bool {
+  part is :wording(_) or (part is :value(mention, _) and mention.reading is :link)
+}
+
+fn Context.check_stretch(edit self, stretch: Wording?, place: Place, edit faults: List<Fault>) {
+  if stretch is some(wording) and @find_open(wording.text, place is :certain) is some(piece) {
+    opening = wording.text[piece.at..].first_bytes(40)
+    faults.push(Fault { at: wording.offset_in_body(piece.at), opening, kind: piece.kind, place })
   }
-
-  stretch
-}
-
-fn Context.check_wording(edit self, wording: Wording, is_certain: Bool) -> Finding? {
-  fault = try @find_fault(wording.text, is_certain)
-  opening = wording.text[fault.at..].first_bytes(40)
-  Finding { at: wording.offset_in_body(fault.at), opening, flaw: fault.flaw }
 }
 
 // A row's HTML follows the rows before it, so it's checked again until it opens nothing new. That
 // takes only a few rounds, since a passage can't close anything.
-fn Context.check_repeated(edit self, parts: [Part]) -> List<Finding> {
+fn Context.check_repeated(edit self, parts: [Part]) -> List<Fault> {
   loop {
     before = copy self
-    var findings = List<Finding>()
-    @check_parts(parts, false, edit findings)
-    if self == before { return findings }
+    var faults = List<Fault>()
+    @check_parts(parts, :passage, edit faults)
+    if self == before { return faults }
   }
 }
 
 // Finds the first tag, comment, element or character reference that is or may be left open.
+// `is_certain` is true if every letter has this wording, and every browser reads it as HTML.
 // allow(may-not-terminate): A piece's content can't hold a whole piece of the same kind and name.
-fn Context.find_fault(edit self, wording: Str, is_certain: Bool) -> Fault? {
+fn Context.find_open(edit self, wording: Str, is_certain: Bool) -> Piece? {
+  from wording
+
   for piece in markup.split(wording) {
-    if piece.kind is :unclosed { return Fault { at: piece.at, flaw: :unclosed } }
-    if piece.kind is :forbidden(rule) { return Fault { at: piece.at, flaw: :forbidden(rule) } }
-    if @hides_end_tag(piece)
+    if piece.kind is :unclosed | :forbidden(_)
+        or @hides_end_tag(piece)
         or @may_keep_code_open(piece)
-        or (@content_as_html(piece) is some(content) and @find_fault(content, false) is not none) {
-      return Fault { at: piece.at, flaw: :ambiguous }
+        or (@content_as_html(piece) is some(content) and @find_open(content, false) is not none) {
+      return piece
     }
 
     if piece.kind is :start_tag(name) {

@@ -1,6 +1,6 @@
 fn find(wording: Str) -> Size? {
   var context = Context {}
-  context.find_fault(wording, true)?.at
+  context.find_open(wording, true)?.at
 }
 
 test "wording that closes what it opens is accepted" {

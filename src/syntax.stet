@@ -113,27 +113,38 @@ fn Parser.read_parts(edit self, place: Place, depth: Int) -> List<Part> fails Pr
 fn mark_links(edit parts: List<Part>, place: Place) fails Problem {
   claim if lines_depend_on_own_value(old parts) { lines_depend_on_own_value(parts) }
 
-  var link_end: Size = 0  // where the last link's start tag ends, in the wording after it
-  for at in 1..parts.size - 1 {
-    :value(mention, conjunction) = parts[at] else continue
-    text_start = if is_link(parts, at - 2) { link_end } else { 0 }
-    if mention.reading is :value
-        and conjunction is :all
-        and parts[at - 1] is :wording(before)
-        and parts[at + 1] is :wording(after)
-        and anchors.find_link_end(before.text[text_start..], after.text) is some(end) {
-      if place is not :prose {
-        fail Problem { at: mention.at, message: anchors.not_in_address }
-      }
-
-      link_end = end
-      parts[at] = :value(Mention { ..mention, reading: :link }, :all)
+  for at in find_links(parts) {
+    :value(mention, _) = parts[at] else panic("a link is a value")
+    if place is not :prose {
+      fail Problem { at: mention.at, message: anchors.not_in_address }
     }
+
+    parts[at] = :value(Mention { ..mention, reading: :link }, :all)
   }
 }
 
-pub fn is_link(parts: [Part], at: Int) -> Bool {
-  parts.get(at) is some(:value(mention, _)) and mention.reading is :link
+// Returns the links' indexes.
+fn find_links(parts: [Part]) -> List<Size> {
+  var links = List<Size>()
+  var before: Str = ""        // the latest wording, without the end of a link's start tag
+  var value_at: Size? = none  // the value that has come since
+  for at, part in parts {
+    match part {
+      :wording(after) => {
+        if value_at.take() is some(link)
+            and anchors.find_link_end(before, after.text) is some(end) {
+          links.push(link)
+          before = after.text[end..]
+        } else {
+          before = after.text
+        }
+      }
+      :value(mention, :all) if mention.reading is :value and value_at is none => value_at = at
+      else => before = ""
+    }
+  }
+
+  links
 }
 
 fn ends_parts(token: Token, place: Place) -> Bool {

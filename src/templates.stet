@@ -2,7 +2,6 @@
 import json { Json }
 import scan
 import ./agreement
-import ./broken_rules
 import ./fields { Fields }
 import ./open_markup
 import ./records
@@ -59,15 +58,15 @@ pub fn parse(source: [u8]) -> Template fails Refusal {
 
   parts = syntax.parse(body, style.output) catch problem { fail locate([problem], body) }
 
-  findings = agreement.check(parts, declared)
-  var problems = findings.problems
+  report = agreement.check(parts, declared)
+  var problems = report.problems
   if style.output is :html {
-    problems.append(broken_rules.explain(open_markup.check(parts).first_items(max_problems), body))
+    problems.append(open_markup.check(parts, body, max_problems))
   }
 
   if not problems.is_empty() { fail locate(problems.sorted_by(problem => problem.at), body) }
 
-  unused = findings.unused(declared, max_unused_size)
+  unused = report.unused(declared, max_unused_size)
     else fail Refusal.saying("the names of the unused columns are over {max_unused_size} bytes")
   Template { version, declared, style, parts, unused }
 }
