@@ -99,7 +99,7 @@ In a `text` body, a form feed is a page break. Wherever it stands, it counts as 
 - In an `html` body, a `text` field or column may be the whole of the `href` of an `<a>`, in double or single quotes. `a` and `href` match in either case.
 - The value is trimmed and escaped as any other is, so `&` becomes `&amp;`. It isn't percent-encoded. An optional one needs its `{if}`, around the whole `<a …>`, and a column needs its `{each}`.
 - A template is refused if a value is only part of an `href`, or has no quotes, or if the `<a …>` has any other tag in braces or a second `href`. A link can't stand between `{address}` and its `{end}`.
-- A link's trimmed address must begin with `https://`, `http://`, `mailto:` or `tel:`, in either case of ASCII letters, and have at least one character after that. It can't have a tab, a line break or any of Unicode's spaces inside it, such as a no-break space. Otherwise the record is rejected as `invalid`, and the message names the first bad link. An invisible character that isn't a space, such as U+200B, goes out as it was given. **Where a link leads isn't checked.**
+- A link's trimmed URL must begin with `https://`, `http://`, `mailto:` or `tel:`, in either case of ASCII letters, and have at least one character after that. It can't have a tab, a line break or any of Unicode's spaces inside it, such as a no-break space. Otherwise the record is rejected as `invalid`, and the message names the first bad link. An invisible character that isn't a space, such as U+200B, goes out as it was given. **Where a link leads isn't checked.**
 - Only a link that's in the letter counts, so the same value may be printed as words, or left in a passage that isn't chosen. If the record is also `missing` something or `too_large`, that's the reason given.
 
 ### Addresses in HTML
@@ -137,7 +137,7 @@ From there on, these are proved. src/letter_rules.stet has the rules for letters
 - An `{each}` gives every row once, in order, and a column's value there is that row's own.
 - A total is the exact sum, in cents, of every row of its table. If a row has no amount, no letter prints or tests that total.
 - No record is read as a template. Every value in an `html` letter is escaped, and each angle bracket and quote in the letter is the template's own. **That a value lands in ordinary text, or is the whole of a link's `href`, is only tested,** against a separate HTML tokenizer and a few examples worked out by hand.
-- A link is filled with a `text` value from its own record or row, escaped. That value follows the rule for [links](#links), so a browser would never read it as `javascript:`, `vbscript:` or `data:`, and no link that follows the rule is rejected. An address that's written in the template itself isn't checked. Which link a rejection names is only tested, and so is that templates without links give the letters that they used to.
+- A link is filled with a `text` value from its own record or row, escaped. That value follows the rule for [links](#links), so a browser would never read it as `javascript:`, `vbscript:` or `data:`, and no link that follows the rule is rejected. A URL that's written in the template itself isn't checked. Which link a rejection names is only tested, and so is that templates without links give the letters that they used to.
 - Closing up an address never takes a value out of a letter, and never hides a missing one. A line goes in just two cases: its only tag is an optional value that's missing, or its tags and passages give nothing and its own wording has no words. A page break that one of its passages gives keeps the line. Telling whether its own wording has words, and choosing the HTML tags that stay in the line's place, are only tested.
 - Each record is answered with one letter or one rejection that has the next number, and the connection sends one reply for each line before it reads another. Splitting the bytes into lines, matching each line with its answer and writing that as JSON are only tested.
 - A rejection has the version in use. If its `reason` is `missing`, it names each field and column that the letter needs and the record lacks, and no other, with the lowest such row for a column. Which row or item an `invalid` rejection names is only tested. So is that no name is repeated, and that a record which lacks a value is called `missing` rather than `too_large`.

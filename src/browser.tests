@@ -281,12 +281,12 @@ test "a value stays in ordinary text, whichever passages and lines come before i
 
 // ## Links
 
-const plain_address = "https://plain"
+const plain_url = "https://plain"
 
 // This tries to leave its quotes, its tag, and any comment or title around them.
-const address = `https://pay.example/?&amp;&lt="'/x=></title>--><script>`
+const hostile_url = `https://pay.example/?&amp;&lt="'/x=></title>--><script>`
 
-// Returns the tokens of a letter in which the link has this address, or none if the body is
+// Returns the tokens of a letter in which the link has this URL, or none if the body is
 // refused.
 fn read_linked(body: Str, url: Str, reading: fn(Str) -> Text) -> List<html.Token>? {
   source = submission("url:text unit:text? yes:flag no:flag rows:(a:text)", body, output: "html")
@@ -314,21 +314,21 @@ test "a gap in a tag is a link only if a browser would follow it" {
   expect links > 100
 }
 
-// The address has to be read back whole, as an href or as text, and mustn't change what's around
+// The URL has to be read back whole, as an href or as text, and mustn't change what's around
 // it.
-fn expect_address_stays_put(body: Str, reading: fn(Str) -> Text) {
-  plain = read_linked(body, plain_address, reading) else panic("the body was accepted")
-  hostile = read_linked(body, address, reading) else panic("the body was accepted")
+fn expect_url_stays_put(body: Str, reading: fn(Str) -> Text) {
+  plain = read_linked(body, plain_url, reading) else panic("the body was accepted")
+  hostile = read_linked(body, hostile_url, reading) else panic("the body was accepted")
   expect hostile.size == plain.size
 
   var found = 0
   for at, token in plain {
-    if has_link(token, plain_address) {
-      expect has_link(hostile[at], address)
+    if has_link(token, plain_url) {
+      expect has_link(hostile[at], hostile_url)
       found += 1
     } else if token is :text(words) {
-      expect hostile[at] == :text(words.replace(plain_address, address))
-      found += words.count(plain_address)
+      expect hostile[at] == :text(words.replace(plain_url, hostile_url))
+      found += words.count(plain_url)
     } else {
       expect hostile[at] == token
     }
@@ -345,23 +345,23 @@ const link_tags: List<Text> = [
   `<a href="{url}" b="</title><script>">`,
 ]
 
-test "a link has its record's address, whatever HTML comes before it" (seed: u64) {
+test "a link has its record's URL, whatever HTML comes before it" (seed: u64) {
   var rng = random.new(seed), body = link_tags[0]
   for _ in 0..20 {
     (before, after) = frames[rng.below(frames.size)]
     link = link_tags[rng.below(link_tags.size)]
     wording = draw_wording(edit rng, 2) + link + draw_wording(edit rng, 1)
     longer = "{body}{before}{wording}{after.replace(`{name}`, "")}"
-    if read_linked(longer, plain_address, as_written) is none { continue }
+    if read_linked(longer, plain_url, as_written) is none { continue }
 
     body = longer
-    expect_address_stays_put(body, as_written)
-    expect_address_stays_put(body, with_scripts_on)
-    expect_address_stays_put(body, as_in_outlook)
+    expect_url_stays_put(body, as_written)
+    expect_url_stays_put(body, with_scripts_on)
+    expect_url_stays_put(body, as_in_outlook)
   }
 }
 
-// Returns the address that a browser finds in the letter, or none if the record is rejected.
+// Returns the URL that a browser finds in the letter, or none if the record is rejected.
 fn followed(template: templates.Template, sent: Str) -> Text? {
   values = json.object().text("url", sent).finish()
   letter = letters.write(template, records.parse(values, template.declared)) catch _ { return none }

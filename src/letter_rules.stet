@@ -187,8 +187,8 @@ pub spec fn has_bad_link(parts: [Part], declared: Fields, record: Record, row: S
     match part {
       :wording(_) => false
       :value(mention, _) => mention.reading is :link
-        and given(mention, record, row) is some(:text(address))
-        and not links.is_allowed(address)
+        and given(mention, record, row) is some(:text(url))
+        and not links.is_allowed(url)
       :repeat(repeat) => any index in 0..rows_of(repeat.mention, record).size {
         has_bad_link(repeat.parts, declared, record, index)
       }

@@ -225,7 +225,7 @@ fn Draft.note_row(edit self, name: Name, row: Size) {
 }
 
 fn Draft.note_link(edit self, name: Name, row: Size, value: Value) {
-  if @bad_link is none and value is :text(address) and not links.may_link_to(address) {
+  if @bad_link is none and value is :text(url) and not links.may_link_to(url) {
     @bad_link = label(name, row)
   }
 }

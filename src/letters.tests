@@ -491,7 +491,7 @@ test "a total among the rows is the whole table's, and may be another table's" {
 
 // ## Links
 
-fn with_link(address: Str) -> Text { json.object().text("pay_url", address).finish() }
+fn with_link(url: Str) -> Text { json.object().text("pay_url", url).finish() }
 
 test "a link is trimmed and escaped, and needs its value" {
   body = `<p>Please <a href="{pay_url}">pay now</a>.</p>`
@@ -528,19 +528,16 @@ test "each row has its own link" {
 }
 
 test "plain text has no links" {
-  address = each("https://pay.example/?a=1&b=2", "javascript:pay()")
-  expect letter("pay_url:text", `<a href="{pay_url}">`, with_link(address))
-    == "<a href=\"{address}\">"
+  url = each("https://pay.example/?a=1&b=2", "javascript:pay()")
+  expect letter("pay_url:text", `<a href="{pay_url}">`, with_link(url)) == "<a href=\"{url}\">"
 }
 
 test "no letter has a link that a browser would run" {
-  address = each("javascript:pay()", " VBScript:Pay", "java\tscript:pay()", "data:text/html,Pay")
+  url = each("javascript:pay()", " VBScript:Pay", "java\tscript:pay()", "data:text/html,Pay")
   body = `<a href="{pay_url}">Pay</a>`
-  expect letter("pay_url:text", body, with_link(address), "html") fails Unfinished.bad_link(
-    "pay_url"
-  )
+  expect letter("pay_url:text", body, with_link(url), "html") fails Unfinished.bad_link("pay_url")
   expect linked_invoices(
-    json.object().text("no", "A-2").text("url", address).finish()
+    json.object().text("no", "A-2").text("url", url).finish()
   ) fails Unfinished.bad_link("invoices[2].url")
 }
 
@@ -580,7 +577,7 @@ test "the first row with a bad link is named, unless a later row lacks a value" 
   ])
 }
 
-test "such an address may still be printed as words" {
+test "such a URL may still be printed as words" {
   (body, expected) = each(
     (`{if late}<a href="{pay_url}">Pay</a>{else}{pay_url}{end}`, "data:1"),
     (`<a href="x">href="{pay_url}"</a>`, `<a href="x">href="data:1"</a>`),

@@ -1,4 +1,4 @@
-// Which addresses a letter may link to. Escaping keeps any address inside its href, but others lead
+// Which URLs a letter may link to. Escaping keeps any URL inside its href, but others lead
 // nowhere, open another program or are run as code.
 
 pub const rule = "begin with https://, http://, mailto: or tel:, have more after that, "
@@ -6,32 +6,32 @@ pub const rule = "begin with https://, http://, mailto: or tel:, have more after
 
 const beginnings: List<Text> = ["https://", "http://", "mailto:", "tel:"]
 
-// Reading a record turns each tab or line break into a space, so an address with no space in it is
+// Reading a record turns each tab or line break into a space, so a URL with no space in it is
 // still as the record gave it.
-pub fn may_link_to(address: Str) -> Bool {
-  claim result == is_allowed(address)
+pub fn may_link_to(url: Str) -> Bool {
+  claim result == is_allowed(url)
 
-  begins_well(address) and not has_space(address)
+  begins_well(url) and not has_space(url)
 }
 
-fn begins_well(address: Str) -> Bool {
-  claim result == has_known_scheme(address)
+fn begins_well(url: Str) -> Bool {
+  claim result == has_known_scheme(url)
 
-  beginnings.any(it => address.size > it.size and address.bytes.starts_with_no_case_ascii(it))
+  beginnings.any(it => url.size > it.size and url.bytes.starts_with_no_case_ascii(it))
 }
 
-fn has_space(address: Str) -> Bool {
-  claim result == any point in utf8_chars(address) { is_white_space(point) }
+fn has_space(url: Str) -> Bool {
+  claim result == any point in utf8_chars(url) { is_white_space(point) }
 
-  for c in address.chars {
+  for c in url.chars {
     if c.is_space() { return true }
   }
 
   false
 }
 
-pub spec fn is_allowed(address: [u8]) -> Bool {
-  has_known_scheme(address) and every point in utf8_chars(address) { not is_white_space(point) }
+pub spec fn is_allowed(url: [u8]) -> Bool {
+  has_known_scheme(url) and every point in utf8_chars(url) { not is_white_space(point) }
 }
 
 // Unicode's White_Space, which has the tab and every line break.
@@ -40,35 +40,32 @@ spec fn is_white_space(point: Int) -> Bool {
     | 0x205f | 0x3000
 }
 
-spec fn has_known_scheme(address: [u8]) -> Bool {
-  goes_on_from(address, "https://")
-    or goes_on_from(address, "http://")
-    or goes_on_from(address, "mailto:")
-    or goes_on_from(address, "tel:")
+spec fn has_known_scheme(url: [u8]) -> Bool {
+  goes_on_from(url, "https://")
+    or goes_on_from(url, "http://")
+    or goes_on_from(url, "mailto:")
+    or goes_on_from(url, "tel:")
 }
 
-spec fn goes_on_from(address: [u8], lower: [u8]) -> Bool {
-  begins(address, lower) and address.size > lower.size
+spec fn goes_on_from(url: [u8], lower: [u8]) -> Bool {
+  begins(url, lower) and url.size > lower.size
 }
 
-// True if the address begins with these letters, in either case.
-spec fn begins(address: [u8], lower: [u8]) -> Bool {
-  address.size >= lower.size
-    and every at in 0..lower.size { address[at].lower_ascii() == lower[at] }
+// True if the URL begins with these letters, in either case.
+spec fn begins(url: [u8], lower: [u8]) -> Bool {
+  url.size >= lower.size and every at in 0..lower.size { url[at].lower_ascii() == lower[at] }
 }
 
-// **No script gets by.** The URL standard drops the spaces and controls before an address, and any
+// **No script gets by.** The URL standard drops the spaces and controls before a URL, and any
 // tab or line break in it, and then reads its scheme.
-pub proof fn what_a_browser_runs_is_not_allowed(lead: [u8], address: [u8]) {
+pub proof fn what_a_browser_runs_is_not_allowed(lead: [u8], url: [u8]) {
   require every byte in lead { byte <= ' ' }
-  require has_script_scheme(without_breaks(address))
-  claim not is_allowed(lead + address)
+  require has_script_scheme(without_breaks(url))
+  claim not is_allowed(lead + url)
 }
 
-spec fn has_script_scheme(address: [u8]) -> Bool {
-  begins(address, "javascript:") or begins(address, "vbscript:") or begins(address, "data:")
+spec fn has_script_scheme(url: [u8]) -> Bool {
+  begins(url, "javascript:") or begins(url, "vbscript:") or begins(url, "data:")
 }
 
-spec fn without_breaks(address: [u8]) -> [u8] {
-  address.filter(byte => byte is not '\t' | '\n' | '\r')
-}
+spec fn without_breaks(url: [u8]) -> [u8] { url.filter(byte => byte is not '\t' | '\n' | '\r') }

@@ -1,5 +1,5 @@
 test "a script isn't allowed, however its scheme is spelled" {
-  address = each(
+  url = each(
     "javascript:pay()",
     "javascript:",
     "JaVaScRiPt://pay.example/%0Apay()",
@@ -9,22 +9,22 @@ test "a script isn't allowed, however its scheme is spelled" {
     "java script :pay()",
     "\u{feff}java\u{200b}script:pay()",
   )
-  expect not may_link_to(address)
+  expect not may_link_to(url)
 }
 
-test "a web, mail or telephone address is allowed, whatever follows its beginning" {
-  address = each(
+test "a web, mail or telephone URL is allowed, whatever follows its beginning" {
+  url = each(
     "https://pay.example/?next=javascript:pay()",
     "HTTP://pay.example/data:1",
     "mailto:data@pay.example",
     "tel:+15550100",
     "Tel:é",
   )
-  expect may_link_to(address)
+  expect may_link_to(url)
 }
 
-test "no other address is allowed" {
-  address = each(
+test "no other URL is allowed" {
+  url = each(
     "pay.example/7",
     "/data:7",
     "#javascript:",
@@ -42,5 +42,5 @@ test "no other address is allowed" {
     "tel:+1 555 0100",
     "tel:+1\u{a0}555",
   )
-  expect not may_link_to(address)
+  expect not may_link_to(url)
 }

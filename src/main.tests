@@ -88,21 +88,21 @@ test "a link that would run rejects just its own record" with scenarios {
 
 const pay = `<a href="{pay_url}">Pay</a>`
 
-// Returns the reply to a record that has this address for its link.
-fn reply_to_link(address: Str) -> Text {
+// Returns the reply to a record that has this URL for its link.
+fn reply_to_link(url: Str) -> Text {
   source = submission("pay_url:text", pay, output: "html")
-  values = json.object().text("pay_url", address).finish()
+  values = json.object().text("pay_url", url).finish()
   send("a", ["template {source}", "switch 1", "record {values}"])[2]
 }
 
-fn expect_link_rejected(address: Str) {
-  reply = reply_to_link(address)
+fn expect_link_rejected(url: Str) {
+  reply = reply_to_link(url)
   expect summarize([reply]) == ["rejected 1 1 invalid"]
   expect reply.contains(`"message":"pay_url is a link`)
 }
 
-test "a link that isn't a web, mail or telephone address is rejected" with scenarios {
-  address = each(
+test "a link that isn't a web, mail or telephone URL is rejected" with scenarios {
+  url = each(
     "N/A",
     "pay.example/7",
     "//pay.example/7",
@@ -112,18 +112,18 @@ test "a link that isn't a web, mail or telephone address is rejected" with scena
     "ms-msdt:x",
     "javascript:x",
   )
-  with_server(() => expect_link_rejected(address))
+  with_server(() => expect_link_rejected(url))
 }
 
-test "a web, mail or telephone address is linked to as it's given" with scenarios {
-  address = each(
+test "a web, mail or telephone URL is linked to as it's given" with scenarios {
+  url = each(
     "HTTPS://Pay.example/7",
     "http://pay.example/7",
     "mailto:billing@pay.example",
     "tel:+15550100",
   )
   with_server(() => {
-    expect summarize([reply_to_link(address)]) == ["letter 1 1 <a href=\"{address}\">Pay</a>"]
+    expect summarize([reply_to_link(url)]) == ["letter 1 1 <a href=\"{url}\">Pay</a>"]
   })
 }
 

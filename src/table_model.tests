@@ -259,7 +259,7 @@ test "the lowest row is named, whichever tag finds it" (rows: List<Row>) {
   }
 }
 
-test "each row links to its own address, if the letter has that link" (rows: List<Row>) {
+test "each row links to its own URL, if the letter has that link" (rows: List<Row>) {
   compare([:rows([:if_late([:link])])], Customer { balance: none, rows: rows.map(completed) })
 }
 

@@ -186,7 +186,7 @@ def check_largest_links():
     longest = "https://pay.example/".ljust(MAX_LINE - 50, "x")
     padded = "java" + " " * (MAX_LINE - 50) + "script:pay()"
     broken = longest + "\nx"
-    records = "".join(request("record", {"a": address}) for address in (longest, padded, broken))
+    records = "".join(request("record", {"a": url}) for url in (longest, padded, broken))
     replies = exchange(ready(link * 4) + records)
     assert replies[2]["text"] == f'<a href="{longest}">' * 4
     assert [reply["reason"] for reply in replies[3:]] == ["invalid", "invalid"]
