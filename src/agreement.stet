@@ -8,18 +8,21 @@ import ./tokens { Problem, Reading, Test }
 pub data Report { problems: List<Problem> = [], used: Set<Name> = Set() }
 
 // True if each tag names a declared field or column of a kind that suits it, and an optional one is
-// printed or counted only within a passage that depends on it. `present` has those passages' names,
-// and `table` is the one whose {each} the parts are in.
+// printed or counted only within a passage that depends on it, or as an address line's only tag.
+// `present` has those names, and `table` is the one whose {each} the parts are in.
 pub spec fn agrees(parts: [Part], declared: Fields, present: [Name], table: Str?) -> Bool {
   every part in parts {
     match part {
       :wording(_) => true
       :value(mention, conjunction) => visible(mention, declared, table) is some(field)
         and may_print(mention.reading, conjunction, field, present.has(mention.name))
-      :address_line(line) => agrees(line.parts, declared, present, table)
-      :passage(Passage { test, mention, then, otherwise }) => (test is :is_supplied
-          or (visible(mention, declared, table) is some(field)
-            and may_ask(test, field, present.has(mention.name))))
+      :address_line(line) => match syntax.only_value_in(line.parts) {
+        some(mention) => agrees(line.parts, declared, present + [mention.name], table)
+        none => agrees(line.parts, declared, present, table)
+      }
+      :passage(Passage { test, mention, then, otherwise }) => visible(mention, declared, table)
+          is some(field)
+        and may_ask(test, field, present.has(mention.name))
         and agrees(then, declared, present + [mention.name], table)
         and agrees(otherwise, declared, present, table)
       :repeat(repeat) => table is none
@@ -65,7 +68,6 @@ spec fn may_ask(test: Test, field: Field, is_present: Bool) -> Bool {
     :is_set => field.is_optional or field.kind is not :text
     :is_one => field.kind is :count | :list | :table and (not field.is_optional or is_present)
     :is_negative => field.kind is :money
-    :is_supplied => true
   }
 }
 
@@ -88,9 +90,12 @@ fn Report.check_parts(edit self, parts: [Part], declared: Fields, present: [Name
       :wording(_) => {}
       :value(mention, conjunction) =>
         @note(mention, declared, use_of_value(mention.reading, conjunction), present, table)
-      :address_line(line) => @check_parts(line.parts, declared, present, table)
+      :address_line(line) => match line.only_value() {
+        some(mention) => @check_parts(line.parts, declared, present + [mention.name], table)
+        none => @check_parts(line.parts, declared, present, table)
+      }
       :passage(Passage { test, mention, then, otherwise }) => {
-        if use_of(test) is some(use) { @note(mention, declared, use, present, table) }
+        @note(mention, declared, use_of(test), present, table)
         @check_parts(then, declared, present + [mention.name], table)
         @check_parts(otherwise, declared, present, table)
       }
@@ -171,11 +176,10 @@ table use_of_value(reading: Reading, conjunction: Conjunction) -> Use {
   :link      | _       => :link
 }
 
-table use_of(test: Test) -> Use? {
+table use_of(test: Test) -> Use {
   :is_set      => :test
   :is_one      => :count
   :is_negative => :test_sign
-  :is_supplied => none  // The line's own tag is checked.
 }
 
 // Says why a field can't be used in this way, if it can't.

@@ -73,11 +73,14 @@ pub spec fn choice(passage: Passage, declared: Fields, record: Record, row: Size
     (:is_one, some(:list(items))) => items.size == 1
     (:is_one, some(:table(table))) => table.rows.size == 1
     (:is_one, some(_)) => false
-
-    // An address line whose only tag is this value
-    (:is_supplied, some(:list(items))) => items.size >= 1 or not is_optional
-    (:is_supplied, some(_)) => true
   }
+}
+
+// True if an address line's only tag is an optional value that's missing, which an empty list is.
+pub spec fn is_excused(line: AddressLine, declared: Fields, record: Record, row: Size) -> Bool {
+  syntax.only_value_in(line.parts) is some(mention)
+    and may_be_absent(mention.name, declared)
+    and given(mention, record, row) is none | some(:list([]))
 }
 
 // True if the record has every value that its letter needs: each one that's printed, and each one
@@ -91,7 +94,8 @@ pub spec fn is_complete(parts: [Part], declared: Fields, record: Record, row: Si
         and every index in 0..rows_of(repeat.mention, record).size {
           is_complete(repeat.parts, declared, record, index)
         }
-      :address_line(line) => is_complete(line.parts, declared, record, row)
+      :address_line(line) =>
+        is_excused(line, declared, record, row) or is_complete(line.parts, declared, record, row)
       :passage(passage) => match choice(passage, declared, record, row) {
         none => false
         some(true) => is_complete(passage.then, declared, record, row)
@@ -123,7 +127,8 @@ pub spec fn lacks(
           lacks(name, last_row, repeat.parts, declared, record, index)
         }
       }
-      :address_line(line) => lacks(name, last_row, line.parts, declared, record, row)
+      :address_line(line) => not is_excused(line, declared, record, row)
+        and lacks(name, last_row, line.parts, declared, record, row)
       :passage(passage) => match choice(passage, declared, record, row) {
         none => is_blamed(name, last_row, passage.mention, record, row)
         some(true) => lacks(name, last_row, passage.then, declared, record, row)
@@ -167,7 +172,7 @@ pub spec fn shows_value(parts: [Part], declared: Fields, record: Record, row: Si
   any part in parts {
     match part {
       :wording(_) => false
-      :value(_, _) => true
+      :value(mention, _) => given(mention, record, row) is not none | some(:list([]))
       :repeat(repeat) => any index in 0..rows_of(repeat.mention, record).size {
         shows_value(repeat.parts, declared, record, index)
       }
@@ -204,9 +209,10 @@ pub spec fn has_bad_link(parts: [Part], declared: Fields, record: Record, row: S
 
 // True if an address line is left out. Its own wording has been judged already, in `is_bare`.
 pub spec fn goes(line: AddressLine, template: Template, record: Record, row: Size) -> Bool {
-  line.is_bare and every part in line.parts {
-    part is :wording(_) or gives_blank(part, template, record, row)
-  }
+  is_excused(line, template.declared, record, row)
+    or (line.is_bare and every part in line.parts {
+      part is :wording(_) or gives_blank(part, template, record, row)
+    })
 }
 
 // In plain text a form feed is a page break, which isn't blank.
@@ -305,8 +311,7 @@ pub spec fn all_values(parts: [Part], template: Template, record: Record, row: S
     :repeat(repeat) =>
       row_values(repeat.parts, template, record, rows_of(repeat.mention, record).size)
     :address_line(line) => all_values(line.parts, template, record, row)
-    :passage(passage) => if passage.test is :is_supplied
-        or choice(passage, template.declared, record, row) == true {
+    :passage(passage) => if choice(passage, template.declared, record, row) == true {
       all_values(passage.then, template, record, row)
     } else {
       all_values(passage.otherwise, template, record, row)

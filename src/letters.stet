@@ -2,8 +2,9 @@
 // so they can't act as tags.
 import ./fields { Fields, Name }
 import ./letter_rules {
-  all_values, can_print, choice, gives_blank, goes, has_bad_link, is_blamed, is_complete, lacks,
-  markup_in, row_segments, segments, shows_value, text_of, values_in, without_values,
+  all_values, can_print, choice, gives_blank, goes, has_bad_link, is_blamed, is_complete,
+  is_excused, lacks, markup_in, row_segments, segments, shows_value, text_of, values_in,
+  without_values,
 }
 import ./links
 import ./lists { Conjunction }
@@ -143,10 +144,10 @@ fn Draft.add_parts(edit self, parts: [Part], template: Template, record: Record,
       } else {
         @note_missing(repeat.mention, record, row)
       }
-      :address_line(line) => if is_closed_up(line, template, record, row) {
-        @text.add(line.remains)
-      } else {
-        @add_parts(line.parts, template, record, row)
+      :address_line(line) => match fate_of(line, template, record, row) {
+        :stays => @add_parts(line.parts, template, record, row)
+        :goes => @text.add(line.remains)
+        :awaits(mention) => @note_missing(mention, record, row)
       }
       :passage(passage) => match decide(passage, template.declared, record, row) {
         some(true) => @add_parts(passage.then, template, record, row)
@@ -248,20 +249,38 @@ fn row_count(mention: Mention, record: Record) -> Size {
   if table_of(mention, record) is some(table) { table.rows.size } else { 0 }
 }
 
-fn is_closed_up(line: AddressLine, template: Template, record: Record, row: Size) -> Bool {
-  claim result == goes(line, template, record, row)
+// What becomes of an address line. If it awaits its only value, the record is rejected, and the
+// line's wording doesn't count toward the letter's size.
+type Fate = stays | goes | awaits(read Mention)
+
+fn fate_of(line: AddressLine, template: Template, record: Record, row: Size) -> Fate {
+  from line
+  spec declared = template.declared
+  claim (result is :goes) == goes(line, template, record, row)
+  claim if result is :awaits(mention) {
+    syntax.only_value_in(line.parts) == mention and letter_rules.given(mention, record, row) is none
+  }
 
   // **Closing up hides nothing,** neither a customer's value nor the lack of one.
-  claim if result { not shows_value(line.parts, template.declared, record, row) }
-  claim if result { is_complete(line.parts, template.declared, record, row) }
-  claim if result { not has_bad_link(line.parts, template.declared, record, row) }
-  claim if result {
-    every name: Name, last_row: Size {
-      not lacks(name, last_row, line.parts, template.declared, record, row)
+  claim if result is :goes { not shows_value(line.parts, declared, record, row) }
+  claim if result is :goes { not has_bad_link(line.parts, declared, record, row) }
+  claim if result is :goes and not is_excused(line, declared, record, row) {
+    is_complete(line.parts, declared, record, row) and every name: Name, last_row: Size {
+      not lacks(name, last_row, line.parts, declared, record, row)
     }
   }
 
-  line.is_bare and tags_give_nothing(line.parts, template, record, row)
+  if line.is_bare and tags_give_nothing(line.parts, template, record, row) { return :goes }
+
+  mention = line.only_value() else return :stays
+  value = look_up(mention, record, row)
+  if value is some(given) and is_printable(given) { return :stays }
+  if is_optional(mention.name, template.declared) { return :goes }
+  if value is none { :awaits(mention) } else { :stays }
+}
+
+fn is_optional(name: Name, declared: Fields) -> Bool {
+  fields.find(declared, name) is some(field) and field.is_optional
 }
 
 // A value is never blank. One that's missing keeps its line too, so that the writing finds it.
@@ -315,18 +334,12 @@ fn decide(passage: Passage, declared: Fields, record: Record, row: Size) -> Bool
   claim if passage.test is :is_one and given is some(:count(count)) { result == (count == 1) }
   claim if passage.test is :is_one and given is some(:list(items)) { result == (items.size == 1) }
 
-  // An address line that depends on its only value goes only if that's optional and empty.
-  claim if passage.test is :is_supplied and given is some(value) {
-    result == true or (may_be_absent and value is :list(items) and items.size == 0)
-  }
-
-  is_optional = fields.find(declared, passage.mention.name) is some(field) and field.is_optional
-  value = look_up(passage.mention, record, row) else return if is_optional { false } else { none }
+  value = look_up(passage.mention, record, row)
+    else return if is_optional(passage.mention.name, declared) { false } else { none }
   match passage.test {
     :is_set => is_set(value)
     :is_one => is_one(value)
     :is_negative => value is :money(cents) and cents < 0
-    :is_supplied => is_printable(value) or not is_optional
   }
 }
 

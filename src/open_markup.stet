@@ -65,13 +65,12 @@ fn Context.check_parts(edit self, parts: [Part], place: Place, edit faults: List
       }
       :value(_, _) => {}
       :repeat(repeat) => faults.append(@check_repeated(repeat.parts))
+      // What remains of a line that goes is some of the tags that are checked here.
       :address_line(line) => @check_parts(line.parts, :address_line, edit faults)
       :passage(passage) => {
         inside: Place = if place is :certain { :passage } else { place }
         @check_parts(passage.then, inside, edit faults)
-
-        // What remains of an address line is some of its tags, which have just been checked.
-        if passage.test is not :is_supplied { @check_parts(passage.otherwise, inside, edit faults) }
+        @check_parts(passage.otherwise, inside, edit faults)
       }
     }
   }

@@ -4,7 +4,7 @@ import ./closing_up
 import ./fields { Name }
 import ./lists { Conjunction }
 import ./templates { Output }
-import ./tokens { Problem, Reading, Test, Token, WrittenTest }
+import ./tokens { Problem, Reading, Test, Token }
 
 // A place where the template names a field or a column. `at` is a byte offset in the body. Every
 // part is as large as the largest, so the name is kept behind a pointer.
@@ -35,9 +35,23 @@ pub data Passage { test: Test, mention: Mention, then: List<Part>, otherwise: Li
 // The letter has `parts` once for each row of the table.
 pub data Repeat { mention: Mention, parts: List<Part> }
 
-// `parts` ends with the line break. If the line's own wording is bare and its tags give nothing,
-// the letter has `remains` in its place.
+// `parts` ends with the line break. The letter has `remains` in the line's place if its only tag is
+// an optional value that's missing, or if its own wording is bare and its tags give nothing.
 pub data AddressLine { parts: List<Part>, is_bare: Bool, remains: Text }
+
+// Returns the value that's the line's only tag, if it has one.
+pub fn AddressLine.only_value(self) -> read Mention? {
+  claim result == only_value_in(@parts)
+
+  at = try @parts.find_where(part => part is not :wording(_))
+  :value(mention, _) = @parts[at] else return none
+  if @parts[at + 1..].all(part => part is :wording(_)) { mention } else { none }
+}
+
+pub spec fn only_value_in(parts: [Part]) -> Mention? {
+  tags = parts.filter(part => part is not :wording(_))
+  if tags is [:value(mention, _)] { mention } else { none }
+}
 
 pub type Part =
   | wording(Wording)
@@ -45,30 +59,6 @@ pub type Part =
   | passage(Passage)
   | repeat(Repeat)
   | address_line(AddressLine)
-
-// True if each address line that depends on a value has no other tag, so none can go along with it.
-pub spec fn lines_depend_on_own_value(parts: [Part]) -> Bool {
-  every part in parts {
-    match part {
-      :wording(_) | :value(_, _) => true
-      :repeat(repeat) => lines_depend_on_own_value(repeat.parts)
-      :address_line(line) => lines_depend_on_own_value(line.parts)
-      :passage(passage) => if passage.test is :is_supplied {
-        is_line_with_one_value(passage)
-      } else {
-        lines_depend_on_own_value(passage.then) and lines_depend_on_own_value(passage.otherwise)
-      }
-    }
-  }
-}
-
-pub spec fn is_line_with_one_value(passage: Passage) -> Bool {
-  passage.then is [:address_line(line)]
-    and (every part in line.parts {
-      part is :wording(_) or (part is :value(mention, _) and mention == passage.mention)
-    })
-    and every part in passage.otherwise { part is :wording(_) }
-}
 
 const max_nesting = 64
 
@@ -78,8 +68,6 @@ type Place = prose | address | address_line
 type Parser { tokens: List<Token>, output: Output, position: Size = 0 }
 
 pub fn parse(body: Str, output: Output) -> List<Part> fails Problem {
-  claim if succeeds { lines_depend_on_own_value(result) }
-
   var parser = Parser { tokens: tokens.split(body, output), output }
   parts = parser.read_parts(:prose, 0)
   if parser.peek() is some(token) {
@@ -94,8 +82,6 @@ fn Parser.peek(self) -> read Token? { @tokens.get(@position) }
 // Stops before an {else} or an {end} that belongs to the caller, or at the end of an address line.
 // allow(may-not-terminate): Each round takes a token, and check_depth limits the depth.
 fn Parser.read_parts(edit self, place: Place, depth: Int) -> List<Part> fails Problem {
-  claim if succeeds { lines_depend_on_own_value(result) }
-
   var parts = List<Part>()
   while @peek() is some(token) and not ends_parts(token, place) {
     if place is :address and not token.stands_alone {
@@ -111,8 +97,6 @@ fn Parser.read_parts(edit self, place: Place, depth: Int) -> List<Part> fails Pr
 
 // Makes a link of each value that's the whole of an <a>'s href.
 fn mark_links(edit parts: List<Part>, place: Place) fails Problem {
-  claim if lines_depend_on_own_value(old parts) { lines_depend_on_own_value(parts) }
-
   for at in find_links(parts) {
     :value(mention, _) = parts[at] else panic("a link is a value")
     if place is not :prose {
@@ -157,8 +141,6 @@ fn ends_parts(token: Token, place: Place) -> Bool {
 }
 
 fn Parser.read_part(edit self, edit parts: List<Part>, place: Place, depth: Int) fails Problem {
-  claim if succeeds and lines_depend_on_own_value(old parts) { lines_depend_on_own_value(parts) }
-
   Token { at, item, stands_alone } = copy @tokens[@position]
   @position += 1
   match item {
@@ -187,15 +169,8 @@ fn Parser.read_part(edit self, edit parts: List<Part>, place: Place, depth: Int)
   }
 }
 
-fn Parser.read_passage(
-  edit self,
-  test: WrittenTest,
-  mention: Mention,
-  place: Place,
-  depth: Int,
-) -> Part fails Problem {
-  claim if succeeds { lines_depend_on_own_value([result]) }
-
+fn Parser.read_passage(edit self, test: Test, mention: Mention, place: Place, depth: Int) -> Part
+    fails Problem {
   check_depth(depth, mention.at)
   then = @read_parts(place, depth)
   otherwise: List<Part> = if @eat(:otherwise) { @read_parts(place, depth) } else { [] }
@@ -213,8 +188,6 @@ fn Parser.read_passage(
 }
 
 fn Parser.read_repeat(edit self, mention: Mention, place: Place, depth: Int) -> Part fails Problem {
-  claim if succeeds { lines_depend_on_own_value([result]) }
-
   at = mention.at
   if place is not :prose {
     fail Problem { at, message: `an {each} can't stand in an address` }
@@ -235,26 +208,20 @@ fn check_depth(depth: Int, at: Size) fails Problem {
   }
 }
 
-// A line whose only tag is a value depends on that value, along with any wording such as "c/o".
 fn Parser.read_address_line(edit self, at: Size, depth: Int) -> Part fails Problem {
-  claim if succeeds { lines_depend_on_own_value([result]) }
-
   var parts = @read_parts(:address_line, depth)
   if @peek()?.item is not some(:line_break) {
     fail Problem { at, message: `an address needs an {end} on a line of its own` }
   }
 
   @read_part(edit parts, :address_line, depth)
-  tags = parts.filter(part => part is not :wording(_))
+  has_tag = parts.any(part => part is not :wording(_))
   wording = own_wording(parts)
-  is_bare = closing_up.is_bare(wording, not tags.is_empty(), @output)
-  remains = closing_up.remains(wording, @output)
-  line: Part = :address_line(AddressLine { parts, is_bare, remains })
-  [:value(mention, _)] = tags else return line
-
-  var otherwise = List<Part>()
-  if not remains.is_empty() { add_wording(edit otherwise, remains, at) }
-  :passage(Passage { test: :is_supplied, mention, then: [line], otherwise })
+  :address_line(AddressLine {
+    parts,
+    is_bare: closing_up.is_bare(wording, has_tag, @output),
+    remains: closing_up.remains(wording, @output),
+  })
 }
 
 fn own_wording(parts: [Part]) -> Text {

@@ -38,7 +38,6 @@ pub type Template {
 }
   // **Checked first.** There's no template that disagrees with its fields.
   claim agreement.agrees(@parts, @declared, [], none)
-  claim syntax.lines_depend_on_own_value(@parts)
 
 // Why a template was refused. A mistake in the body has a line and a column, counted from 1.
 pub data Mistake { line: Int? = none, column: Int? = none, message: Text }

@@ -13,9 +13,6 @@ pub type Test =
   | is_set       // {if late}
   | is_one       // {if one days}
   | is_negative  // {if negative balance}
-  | is_supplied  // It has no tag. An address line asks this about its only value.
-
-pub type WrittenTest = Test where it is not :is_supplied
 
 // What a tag takes from the field or the column that it names.
 pub type Reading =
@@ -32,7 +29,7 @@ pub type Item =
   | line_break
   | value(name: Name, reading: Reading, conjunction: Conjunction)  // {name} or {either methods}
   | plural(name: Name, one: Form, other: Form)                     // {plural days|day|days}
-  | open(test: WrittenTest, name: Name, reading: Reading)
+  | open(test: Test, name: Name, reading: Reading)
   | repeat(name: Name)  // {each invoices}
   | address             // {address}
   | otherwise           // {else}

@@ -31,8 +31,7 @@ pub proof fn more_rows_are_no_shorter(
 }
 
 pub proof fn no_value_is_left_out(parts: [Part], template: Template, record: Record, row: Size) {
-  require syntax.lines_depend_on_own_value(parts),
-    is_complete(parts, template.declared, record, row)
+  require is_complete(parts, template.declared, record, row)
   claim values_in(segments(parts, template, record, row))
     == all_values(parts, template, record, row)
 
@@ -43,7 +42,9 @@ pub proof fn no_value_is_left_out(parts: [Part], template: Template, record: Rec
       :wording(_) | :value(_, _) => {}
       :repeat(repeat) =>
         no_row_loses_a_value(repeat.parts, template, record, rows_of(repeat.mention, record).size)
-      :address_line(line) => if goes(line, template, record, row) {
+      :address_line(line) => if is_excused(line, template.declared, record, row) {
+        excused_line_has_no_value(line, template, record, row)
+      } else if goes(line, template, record, row) {
         blank_parts_have_no_value(line.parts, template, record, row)
       } else {
         no_value_is_left_out(line.parts, template, record, row)
@@ -51,7 +52,6 @@ pub proof fn no_value_is_left_out(parts: [Part], template: Template, record: Rec
       :passage(passage) => if choice(passage, template.declared, record, row) == true {
         no_value_is_left_out(passage.then, template, record, row)
       } else {
-        if passage.test is :is_supplied { absent_value_is_alone(passage, template, record, row) }
         no_value_is_left_out(passage.otherwise, template, record, row)
       }
     }
@@ -66,7 +66,6 @@ pub proof fn no_value_is_left_out(parts: [Part], template: Template, record: Rec
 }
 
 proof fn no_row_loses_a_value(parts: [Part], template: Template, record: Record, count: Size) {
-  require syntax.lines_depend_on_own_value(parts)
   require every index in 0..count { is_complete(parts, template.declared, record, index) }
   claim values_in(row_segments(parts, template, record, count))
     == row_values(parts, template, record, count)
@@ -78,7 +77,6 @@ proof fn no_row_loses_a_value(parts: [Part], template: Template, record: Record,
 }
 
 proof fn blank_parts_have_no_value(parts: [Part], template: Template, record: Record, row: Size) {
-  require syntax.lines_depend_on_own_value(parts)
   require every part in parts {
     part is :wording(_) or gives_blank(part, template, record, row)
   }
@@ -91,8 +89,6 @@ proof fn blank_parts_have_no_value(parts: [Part], template: Template, record: Re
     if last is :passage(passage) {
       if choice(passage, template.declared, record, row) == true {
         blank_parts_have_no_value(passage.then, template, record, row)
-      } else if passage.test is :is_supplied {
-        absent_value_is_alone(passage, template, record, row)
       } else {
         blank_parts_have_no_value(passage.otherwise, template, record, row)
       }
@@ -100,9 +96,12 @@ proof fn blank_parts_have_no_value(parts: [Part], template: Template, record: Re
   }
 }
 
-proof fn absent_value_is_alone(passage: Passage, template: Template, record: Record, row: Size) {
-  require passage.test is :is_supplied, syntax.is_line_with_one_value(passage)
-  require choice(passage, template.declared, record, row) == false
-  claim all_values(passage.then, template, record, row) == []
-  claim all_values(passage.otherwise, template, record, row) == []
+proof fn excused_line_has_no_value(
+  line: AddressLine,
+  template: Template,
+  record: Record,
+  row: Size,
+) {
+  require is_excused(line, template.declared, record, row)
+  claim all_values(line.parts, template, record, row) == []
 }
