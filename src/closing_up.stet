@@ -2,7 +2,7 @@
 // line's own wording, which is what stands outside its tags in braces and its passages. So it makes
 // no difference what a value looks like.
 import ./markup { Piece }
-import ./templates { Output }
+import ./styles { Output }
 import ./white_space
 
 // These never have an end tag. The last five are obsolete, but browsers still read them so.

@@ -7,9 +7,10 @@ import ./links
 import ./lists { Conjunction }
 import ./money
 import ./records { Record, Value }
+import ./styles { Output, Style }
 import ./syntax { AddressLine, Mention, Part, Passage }
 import ./tables { has_amount }
-import ./templates { Output, Style, Template }
+import ./templates { Template }
 
 // Below, `row` is the index of the row that an {each} has come to. Outside an {each} it's 0, and
 // nothing there can name a row's value.

@@ -10,9 +10,10 @@ import ./links
 import ./lists { Conjunction }
 import ./money
 import ./records { Record, Value }
+import ./styles { Output, Style }
 import ./syntax { AddressLine, Mention, Part, Passage }
 import ./tables { Table }
-import ./templates { Output, Style, Template }
+import ./templates { Template }
 import ./white_space
 
 // A short template can repeat a long value many times.

@@ -3,7 +3,7 @@ import ./anchors
 import ./closing_up
 import ./fields { Name }
 import ./lists { Conjunction }
-import ./templates { Output }
+import ./styles { Output }
 import ./tokens { Problem, Reading, Test, Token }
 
 // A place where the template names a field or a column. `at` is a byte offset in the body. Every

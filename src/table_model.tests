@@ -5,7 +5,8 @@ import json { Json }
 import ./helpers { submission }
 import ./letters
 import ./records
-import ./templates { Output }
+import ./styles { Output }
+import ./templates
 
 const declared = "balance:money? t:(no:text,amount:money,note:text?,late:flag,url:text)"
 

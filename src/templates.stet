@@ -1,11 +1,12 @@
 // A template that has been checked against its fields. No other module can make or change one.
-import json { Json }
+import json
 import scan
 import ./agreement
 import ./fields { Fields }
 import ./open_markup
 import ./records
 import ./strict_json
+import ./styles { Output, Style }
 import ./syntax { Part }
 import ./tokens { Problem }
 
@@ -20,14 +21,6 @@ const max_unused_size = 4 << 20
 const max_currency_length = 8  // in characters
 
 pub type Version = Int where it >= 1
-
-// The body is written in this too. Only values are escaped.
-pub type Output = text | html
-
-Output is Json
-
-// The choices that apply to the whole of a letter.
-pub data Style { output: Output, has_serial_comma: Bool, currency: Text }
 
 pub type Template {
   pub readonly version: Version,

@@ -2,7 +2,7 @@
 import scan
 import ./fields { Name, parse_name }
 import ./lists { Conjunction }
-import ./templates { Output }
+import ./styles { Output }
 import ./white_space
 
 // A mistake in a template, at a byte offset in its body.

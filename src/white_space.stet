@@ -1,6 +1,6 @@
 // What counts as white space in a template's body. The library's always has the form feed, but in
 // plain text that starts a new page, so there it counts as a word would.
-import ./templates { Output }
+import ./styles { Output }
 
 const in_text = ascii_set(" \t\n\r")
 const in_html = ascii_set(" \t\n\r\u{c}")
