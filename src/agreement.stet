@@ -1,6 +1,5 @@
 // Checks that a template's parts agree with the declared fields.
 import ./fields { Field, Fields, Kind, Name }
-import ./lists { Conjunction }
 import ./syntax { Mention, Part, Passage }
 import ./tokens { Problem, Reading, Test }
 
@@ -14,17 +13,16 @@ pub spec fn agrees(parts: [Part], declared: Fields, present: [Name], table: Str?
   every part in parts {
     match part {
       :wording(_) => true
-      :value(mention, conjunction) => visible(mention, declared, table) is some(field)
-        and may_print(mention.reading, conjunction, field, present.has(mention.name))
+      :value(mention) => visible(mention, declared, table) is some(field)
+        and may_print(mention.reading, field, present.has(mention.name))
       :address_line(line) => match syntax.only_value_in(line.parts) {
         some(mention) => agrees(line.parts, declared, present + [mention.name], table)
         none => agrees(line.parts, declared, present, table)
       }
-      :passage(Passage { test, mention, then, otherwise }) => visible(mention, declared, table)
-          is some(field)
-        and may_ask(test, field, present.has(mention.name))
-        and agrees(then, declared, present + [mention.name], table)
-        and agrees(otherwise, declared, present, table)
+      :passage(passage) => visible(passage.mention, declared, table) is some(field)
+        and may_ask(passage.test, field, present.has(passage.mention.name))
+        and agrees(passage.then, declared, present + [passage.mention.name], table)
+        and agrees(passage.otherwise, declared, present, table)
       :repeat(repeat) => table is none
         and visible(repeat.mention, declared, table)?.kind == Kind.table
         and agrees(repeat.parts, declared, present, repeat.mention.name.field[..])
@@ -45,21 +43,14 @@ spec fn visible(mention: Mention, declared: Fields, table: Str?) -> Field? {
   if table == mention.name.field[..] { field.columns.get(column) } else { none }
 }
 
-spec fn may_print(
-  reading: Reading,
-  conjunction: Conjunction,
-  field: Field,
-  is_present: Bool,
-) -> Bool {
+spec fn may_print(reading: Reading, field: Field, is_present: Bool) -> Bool {
+  is_known = not field.is_optional or is_present
   match reading {
-    :row_count => field.kind is :table
+    :value => field.kind is not :flag | :table and is_known
+    :alternatives => field.kind is :list and is_known
+    :rows => field.kind is :table
     :total => true
-    :link => field.kind is :text and (not field.is_optional or is_present)
-    :value => (if conjunction is :either {
-      field.kind is :list
-    } else {
-      field.kind is not :flag | :table
-    }) and (not field.is_optional or is_present)
+    :link => field.kind is :text and is_known
   }
 }
 
@@ -88,20 +79,24 @@ fn Report.check_parts(edit self, parts: [Part], declared: Fields, present: [Name
   for part in parts {
     match part {
       :wording(_) => {}
-      :value(mention, conjunction) =>
-        @note(mention, declared, use_of_value(mention.reading, conjunction), present, table)
+      :value(mention) => @note(mention, declared, table, field => {
+        objection_to_reading(mention.reading, field, present.has(mention.name))
+      })
       :address_line(line) => match line.only_value() {
         some(mention) => @check_parts(line.parts, declared, present + [mention.name], table)
         none => @check_parts(line.parts, declared, present, table)
       }
       :passage(Passage { test, mention, then, otherwise }) => {
-        @note(mention, declared, use_of(test), present, table)
+        @note(mention, declared, table, field => {
+          objection_to_test(test, field, present.has(mention.name))
+        })
+
         @check_parts(then, declared, present + [mention.name], table)
         @check_parts(otherwise, declared, present, table)
       }
       :repeat(repeat) => {
         if table is none {
-          @note(repeat.mention, declared, :use_rows, present, table)
+          @note(repeat.mention, declared, table, field => objection_to_reading(:rows, field, false))
         } else {
           @problems.push(Problem {
             at: repeat.mention.at,
@@ -115,24 +110,24 @@ fn Report.check_parts(edit self, parts: [Part], declared: Fields, present: [Name
   }
 }
 
+// `objection` says why the tag can't use a field that it can see, if it can't.
 fn Report.note(
   edit self,
   mention: Mention,
   declared: Fields,
-  use: Use,
-  present: [Name],
   table: Str?,
+  objection: fn(Field) -> Text?,
 ) {
   name = mention.name
   @used.add(name)
   if name.column is not none { @used.add(Name { field: name.field }) }  // That names its table too.
-  complaint = match fields.find(declared, name) {
+  complaint: Text? = match fields.find(declared, name) {
     none => "isn't a declared field"
     some(field) if mention.reading is :total =>
-      objection_to_total(name, field) else objection(use, field, present.has(name))
+      objection_to_total(name, field) else objection(field)
     some(_) if name.column is not none and table != name.field[..] =>
       `is a column, so it needs its table's {each} around it`
-    some(field) => objection(use, field, present.has(name))
+    some(field) => objection(field)
   }
 
   if complaint is some(words) {
@@ -166,53 +161,43 @@ pub fn Report.unused(self, declared: Fields, max_size: Size) -> List<Text>? {
   unused
 }
 
-type Use = print | link | offer | test | count | test_sign | use_rows
+const needs_if = `is optional, so it needs an {if} around it`
 
-table use_of_value(reading: Reading, conjunction: Conjunction) -> Use {
-  :value     | :all    => :print
-  :value     | :either => :offer
-  :total     | _       => :print
-  :row_count | _       => :use_rows
-  :link      | _       => :link
+fn objection_to_reading(reading: Reading, field: Field, is_present: Bool) -> Text? {
+  if unreadable(reading, field.kind) is some(objection) { return objection }
+  if field.is_optional and not is_present and reading is not :rows { needs_if } else { none }
 }
 
-table use_of(test: Test) -> Use {
-  :is_set      => :test
-  :is_one      => :count
-  :is_negative => :test_sign
+table unreadable(reading: Reading, kind: Kind) -> Str? {
+  :value           | :flag  => "is a flag, so it can't be printed"
+  :value           | :table => "is a table, so it can't be printed"
+  :value or :total | _      => none
+  :alternatives    | :list  => none
+  :alternatives    | _      => "isn't a list, so it has no alternatives"
+  :rows            | :table => none
+  :rows            | _      => "isn't a table, so it has no rows"
+  :link            | :text  => none
+  :link            | _      => "isn't a text, so it can't be a link"
 }
 
-// Says why a field can't be used in this way, if it can't.
-fn objection(use: Use, field: Field, is_present: Bool) -> Str? {
-  wrong_kind(use, field.kind) else wrong_optionality(use, field.kind, field.is_optional, is_present)
+fn objection_to_test(test: Test, field: Field, is_present: Bool) -> Text? {
+  if untestable(test, field.kind, field.is_optional) is some(objection) { return objection }
+  if field.is_optional and not is_present and test is :is_one { needs_if } else { none }
 }
 
-fn objection_to_total(name: Name, field: Field) -> Str? {
+table untestable(test: Test, kind: Kind, is_optional: Bool) -> Str? {
+  :is_set      | :text                     | false => "isn't optional, so the test can't fail"
+  :is_set      | _                         | _     => none
+  :is_one      | :count or :list or :table | _     => none
+  :is_one      | _                         | _     => "isn't a count or a list, so it has no plural"
+  :is_negative | :money                    | _     => none
+  :is_negative | _                         | _     => "isn't an amount, so it can't be negative"
+}
+
+fn objection_to_total(name: Name, field: Field) -> Text? {
   if name.column is none or field.kind is not :money {
     return "isn't a column of amounts, so it has no total"
   }
 
   if field.is_optional { "is optional, so it has no total" } else { none }
-}
-
-table wrong_kind(use: Use, kind: Kind) -> Str? {
-  :print          | :flag                     => "is a flag, so it can't be printed"
-  :print          | :table                    => "is a table, so it can't be printed"
-  :print or :test | _                         => none
-  :link           | :text                     => none
-  :link           | _                         => "isn't a text, so it can't be a link"
-  :offer          | :list                     => none
-  :offer          | _                         => "isn't a list, so it has no alternatives"
-  :count          | :count or :list or :table => none
-  :count          | _                         => "isn't a count or a list, so it has no plural"
-  :test_sign      | :money                    => none
-  :test_sign      | _                         => "isn't an amount, so it can't be negative"
-  :use_rows       | :table                    => none
-  :use_rows       | _                         => "isn't a table, so it has no rows"
-}
-
-table wrong_optionality(use: Use, kind: Kind, is_optional: Bool, is_present: Bool) -> Str? {
-  :print or :link or :offer or :count | _     | true  | false => `is optional, so it needs an {if} around it`
-  :test                               | :text | false | _     => "isn't optional, so the test can't fail"
-  _                                   | _     | _     | _     => none
 }

@@ -4,13 +4,14 @@ part proofs/letter_rules
 
 import ./fields { Fields, Name }
 import ./links
-import ./lists { Conjunction }
+import ./lists
 import ./money
 import ./records { Record, Value }
 import ./styles { Output, Style }
 import ./syntax { AddressLine, Mention, Part, Passage }
 import ./tables { has_amount }
 import ./templates { Template }
+import ./tokens { Reading }
 
 // Below, `row` is the index of the row that an {each} has come to. Outside an {each} it's 0, and
 // nothing there can name a row's value.
@@ -90,7 +91,7 @@ pub spec fn is_complete(parts: [Part], declared: Fields, record: Record, row: Si
   every part in parts {
     match part {
       :wording(_) => true
-      :value(mention, _) => can_print(mention, record, row)
+      :value(mention) => can_print(mention, record, row)
       :repeat(repeat) => rows_of(repeat.mention, record).size > 0
         and every index in 0..rows_of(repeat.mention, record).size {
           is_complete(repeat.parts, declared, record, index)
@@ -119,7 +120,7 @@ pub spec fn lacks(
   any part in parts {
     match part {
       :wording(_) => false
-      :value(mention, _) =>
+      :value(mention) =>
         not can_print(mention, record, row) and is_blamed(name, last_row, mention, record, row)
       :repeat(repeat) => if rows_of(repeat.mention, record).size == 0 {
         is_blamed(name, last_row, repeat.mention, record, row)
@@ -173,7 +174,7 @@ pub spec fn shows_value(parts: [Part], declared: Fields, record: Record, row: Si
   any part in parts {
     match part {
       :wording(_) => false
-      :value(mention, _) => given(mention, record, row) is not none | some(:list([]))
+      :value(mention) => given(mention, record, row) is not none | some(:list([]))
       :repeat(repeat) => any index in 0..rows_of(repeat.mention, record).size {
         shows_value(repeat.parts, declared, record, index)
       }
@@ -192,7 +193,7 @@ pub spec fn has_bad_link(parts: [Part], declared: Fields, record: Record, row: S
   any part in parts {
     match part {
       :wording(_) => false
-      :value(mention, _) => mention.reading is :link
+      :value(mention) => mention.reading is :link
         and given(mention, record, row) is some(:text(url))
         and not links.is_allowed(url)
       :repeat(repeat) => any index in 0..rows_of(repeat.mention, record).size {
@@ -221,7 +222,7 @@ pub spec fn gives_blank(part: Part, template: Template, record: Record, row: Siz
   match part {
     :wording(wording) =>
       wording.text.is_blank() and (template.style.output is :html or not wording.text.has('\u{c}'))
-    :value(_, _) | :repeat(_) | :address_line(_) => false
+    :value(_) | :repeat(_) | :address_line(_) => false
     :passage(passage) => match choice(passage, template.declared, record, row) {
       none => false
       some(true) => every inner in passage.then { gives_blank(inner, template, record, row) }
@@ -241,9 +242,9 @@ pub spec fn letter(template: Template, record: Record) -> [u8] {
 pub spec fn segments(parts: [Part], template: Template, record: Record, row: Size) -> [Segment] {
   parts.flat_map(part => match part {
     :wording(wording) => [:wording(wording.text)]
-    :value(mention, conjunction) => match given(mention, record, row) {
+    :value(mention) => match given(mention, record, row) {
       none => []
-      some(value) => [:value(spelled(value, conjunction, template.style))]
+      some(value) => [:value(spelled(value, mention.reading, template.style))]
     }
     :repeat(repeat) =>
       row_segments(repeat.parts, template, record, rows_of(repeat.mention, record).size)
@@ -271,11 +272,12 @@ pub spec fn row_segments(
   row_segments(parts, template, record, count - 1) + segments(parts, template, record, count - 1)
 }
 
-pub spec fn spelled(value: Value, conjunction: Conjunction, style: Style) -> [u8] {
+pub spec fn spelled(value: Value, reading: Reading, style: Style) -> [u8] {
   match value {
     :text(text) => text
     :count(count) => decimal_with_commas(count)
-    :list(items) => lists.prose(items, conjunction, style.has_serial_comma)
+    :list(items) if reading is :alternatives => lists.prose(items, :either, style.has_serial_comma)
+    :list(items) => lists.prose(items, :all, style.has_serial_comma)
     :money(cents) => money.printed(cents, style.currency)
     :table(table) => decimal_with_commas(table.rows.size)  // {count invoices}
     :flag(_) => []
@@ -305,9 +307,9 @@ pub spec fn values_in(stretches: [Segment]) -> [Segment] {
 pub spec fn all_values(parts: [Part], template: Template, record: Record, row: Size) -> [Segment] {
   parts.flat_map(part => match part {
     :wording(_) => []
-    :value(mention, conjunction) => match given(mention, record, row) {
+    :value(mention) => match given(mention, record, row) {
       none | some(:list([])) => []
-      some(value) => [:value(spelled(value, conjunction, template.style))]
+      some(value) => [:value(spelled(value, mention.reading, template.style))]
     }
     :repeat(repeat) =>
       row_values(repeat.parts, template, record, rows_of(repeat.mention, record).size)

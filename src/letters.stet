@@ -14,6 +14,7 @@ import ./styles { Output, Style }
 import ./syntax { AddressLine, Mention, Part, Passage }
 import ./tables { Table }
 import ./templates { Template }
+import ./tokens { Reading }
 import ./white_space
 
 // A short template can repeat a long value many times.
@@ -132,11 +133,15 @@ fn Draft.add_parts(edit self, parts: [Part], template: Template, record: Record,
 
     match part {
       :wording(wording) => @text.add(wording.text)
-      :value(mention, conjunction) => if look_up(mention, record, row) is some(value)
+      :value(mention) => if look_up(mention, record, row) is some(value)
           and is_printable(value)
           and (mention.reading is not :total or row_count(mention, record) > 0) {
         if mention.reading is :link { @note_link(mention.name, row, value) }
-        add_escaped(edit @text, spell(value, conjunction, template.style), template.style.output)
+        add_escaped(
+          edit @text,
+          spell(value, mention.reading, template.style),
+          template.style.output,
+        )
       } else {
         @note_missing(mention, record, row)
       }
@@ -301,7 +306,7 @@ fn tags_give_nothing(parts: [Part], template: Template, record: Record, row: Siz
 
   parts.all(part => match part {
     :wording(_) => true
-    :value(_, _) | :repeat(_) | :address_line(_) => false
+    :value(_) | :repeat(_) | :address_line(_) => false
     :passage(passage) => match decide(passage, template.declared, record, row) {
       none => false
       some(true) => has_blank_wording(passage.then, template.style.output)
@@ -365,13 +370,16 @@ fn is_one(value: Value) -> Bool {
 // An empty list would leave a hole in its sentence, so it counts as missing.
 fn is_printable(value: Value) -> Bool { not (value is :list(items) and items.is_empty()) }
 
-fn spell(value: Value, conjunction: Conjunction, style: Style) -> Text {
-  claim result == letter_rules.spelled(value, conjunction, style)
+fn spell(value: Value, reading: Reading, style: Style) -> Text {
+  claim result == letter_rules.spelled(value, reading, style)
 
   match value {
     :text(text) => text
     :count(count) => count.with_commas()
-    :list(items) => lists.join(items, conjunction, style.has_serial_comma)
+    :list(items) => {
+      conjunction: Conjunction = if reading is :alternatives { :either } else { :all }
+      lists.join(items, conjunction, style.has_serial_comma)
+    }
     :money(cents) => money.spell(cents, style.currency)
     :table(table) => table.rows.size.with_commas()  // Only {count} may print one.
     :flag(_) => panic("a template that prints a flag is refused")

@@ -63,7 +63,7 @@ fn Context.check_parts(edit self, parts: [Part], place: Place, edit faults: List
       } else {
         stretch = wording
       }
-      :value(_, _) => {}
+      :value(_) => {}
       :repeat(repeat) => faults.append(@check_repeated(repeat.parts))
       // What remains of a line that goes is some of the tags that are checked here.
       :address_line(line) => @check_parts(line.parts, :address_line, edit faults)
@@ -79,7 +79,7 @@ fn Context.check_parts(edit self, parts: [Part], place: Place, edit faults: List
 }
 
 fn is_in_stretch(part: Part) -> Bool {
-  part is :wording(_) or (part is :value(mention, _) and mention.reading is :link)
+  part is :wording(_) or (part is :value(mention) and mention.reading is :link)
 }
 
 fn Context.check_stretch(edit self, stretch: Wording?, place: Place, edit faults: List<Fault>) {

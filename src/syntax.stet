@@ -2,7 +2,6 @@
 import ./anchors
 import ./closing_up
 import ./fields { Name }
-import ./lists { Conjunction }
 import ./styles { Output }
 import ./tokens { Problem, Reading, Test, Token }
 
@@ -44,18 +43,18 @@ pub fn AddressLine.only_value(self) -> read Mention? {
   claim result == only_value_in(@parts)
 
   at = try @parts.find_where(part => part is not :wording(_))
-  :value(mention, _) = @parts[at] else return none
+  :value(mention) = @parts[at] else return none
   if @parts[at + 1..].all(part => part is :wording(_)) { mention } else { none }
 }
 
 pub spec fn only_value_in(parts: [Part]) -> Mention? {
   tags = parts.filter(part => part is not :wording(_))
-  if tags is [:value(mention, _)] { mention } else { none }
+  if tags is [:value(mention)] { mention } else { none }
 }
 
 pub type Part =
   | wording(Wording)
-  | value(Mention, Conjunction)
+  | value(Mention)
   | passage(Passage)
   | repeat(Repeat)
   | address_line(AddressLine)
@@ -98,12 +97,12 @@ fn Parser.read_parts(edit self, place: Place, depth: Int) -> List<Part> fails Pr
 // Makes a link of each value that's the whole of an <a>'s href.
 fn mark_links(edit parts: List<Part>, place: Place) fails Problem {
   for at in find_links(parts) {
-    :value(mention, _) = parts[at] else panic("a link is a value")
+    :value(mention) = parts[at] else panic("a link is a value")
     if place is not :prose {
       fail Problem { at: mention.at, message: anchors.not_in_address }
     }
 
-    parts[at] = :value(Mention { ..mention, reading: :link }, :all)
+    parts[at] = :value(Mention { ..mention, reading: :link })
   }
 }
 
@@ -123,7 +122,7 @@ fn find_links(parts: [Part]) -> List<Size> {
           before = after.text
         }
       }
-      :value(mention, :all) if mention.reading is :value and value_at is none => value_at = at
+      :value(mention) if mention.reading is :value and value_at is none => value_at = at
       else => before = ""
     }
   }
@@ -146,8 +145,7 @@ fn Parser.read_part(edit self, edit parts: List<Part>, place: Place, depth: Int)
   match item {
     :wording(text) => add_wording(edit parts, text, at)
     :line_break => add_wording(edit parts, "\n", at)
-    :value(name, reading, conjunction) =>
-      parts.push(:value(Mention { name: Box.of(name), reading, at }, conjunction))
+    :value(name, reading) => parts.push(:value(Mention { name: Box.of(name), reading, at }))
     :plural(name, one, other) => parts.push(:passage(Passage {
       test: :is_one,
       mention: Mention { name: Box.of(name), at },
@@ -156,7 +154,8 @@ fn Parser.read_part(edit self, edit parts: List<Part>, place: Place, depth: Int)
     }))
     :open(test, name, reading) =>
       parts.push(@read_passage(test, Mention { name: Box.of(name), reading, at }, place, depth + 1))
-    :repeat(name) => parts.push(@read_repeat(Mention { name: Box.of(name), at }, place, depth + 1))
+    :repeat(name) =>
+      parts.push(@read_repeat(Mention { name: Box.of(name), reading: :rows, at }, place, depth + 1))
     :address => {
       if not stands_alone or place is not :prose {
         fail Problem { at, message: `{address} needs a line of its own, outside any other address` }

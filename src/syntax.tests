@@ -3,7 +3,7 @@ fn wording(text: Str, at: Size) -> Part { :wording(Wording { text, at }) }
 test "a body is split into wording and values" {
   expect parse("Dear \{ name },\r\nHello", :text) == [
     wording("Dear ", 0),
-    :value(Mention { name: Box.of(Name { field: "name" }), at: 5 }, :all),
+    :value(Mention { name: Box.of(Name { field: "name" }), at: 5 }),
     wording(",\r\nHello", 13),
   ]
 }

@@ -1,7 +1,6 @@
 // Splits a template's body into wording, line breaks and the tags that stand in braces.
 import scan
 import ./fields { Name, parse_name }
-import ./lists { Conjunction }
 import ./styles { Output }
 import ./white_space
 
@@ -16,10 +15,11 @@ pub type Test =
 
 // What a tag takes from the field or the column that it names.
 pub type Reading =
-  | value      // {name}
-  | row_count  // {count invoices}
-  | total      // {total invoices.amount}
-  | link       // <a href="{pay_url}">, which the parser tells from a value by the HTML around it
+  | value         // {name}
+  | alternatives  // {either ways}
+  | rows          // {count invoices} or {each invoices}
+  | total         // {total invoices.amount}
+  | link          // <a href="{pay_url}">, which the parser tells from a value by the HTML around it
 
 // One of a plural's two forms. `at` is a byte offset in the body.
 pub data Form { text: Text, at: Size }
@@ -27,8 +27,8 @@ pub data Form { text: Text, at: Size }
 pub type Item =
   | wording(Text)
   | line_break
-  | value(name: Name, reading: Reading, conjunction: Conjunction)  // {name} or {either methods}
-  | plural(name: Name, one: Form, other: Form)                     // {plural days|day|days}
+  | value(name: Name, reading: Reading)
+  | plural(name: Name, one: Form, other: Form)  // {plural days|day|days}
   | open(test: Test, name: Name, reading: Reading)
   | repeat(name: Name)  // {each invoices}
   | address             // {address}
@@ -56,7 +56,7 @@ pub fn find_gaps(body: Str, output: Output) -> List<Gap> fails Problem {
   while not input.is_at_end() {
     token = read_token(edit input, output)
     if token.item is not :wording(_) | :line_break {
-      gaps.push(Gap { at: token.at, is_value: token.item is :value(_, _, _), after: "" })
+      gaps.push(Gap { at: token.at, is_value: token.item is :value(_, _), after: "" })
       last_end = input.offset()
     } else if not gaps.is_empty() {
       gaps[gaps.size - 1].after = input.text_since(last_end)
@@ -157,10 +157,10 @@ fn parse_tag(inside: Str, at: Size, spaces: AsciiSet) -> Item? {
     ["address"] => :address
     ["else"] => :otherwise
     ["end"] => :close
-    [word] => :value(try parse_name(word), :value, :all)
-    ["either", word] => :value(try parse_name(word), :value, :either)
-    ["total", word] => :value(try parse_name(word), :total, :all)
-    ["count", word] => :value(try parse_name(word), :row_count, :all)
+    [word] => :value(try parse_name(word), :value)
+    ["either", word] => :value(try parse_name(word), :alternatives)
+    ["total", word] => :value(try parse_name(word), :total)
+    ["count", word] => :value(try parse_name(word), :rows)
     else => none
   }
 }

@@ -39,7 +39,7 @@ pub proof fn no_value_is_left_out(parts: [Part], template: Template, record: Rec
     earlier = parts[..parts.size - 1]
     no_value_is_left_out(earlier, template, record, row)
     match last {
-      :wording(_) | :value(_, _) => {}
+      :wording(_) | :value(_) => {}
       :repeat(repeat) =>
         no_row_loses_a_value(repeat.parts, template, record, rows_of(repeat.mention, record).size)
       :address_line(line) => if is_excused(line, template.declared, record, row) {
