@@ -44,11 +44,7 @@ pub fn parse(source: [u8], declared: Fields) -> Record fails json.Error {
   // The template was checked for these kinds, so the record mustn't have any other.
   claim if succeeds { fits(result, declared) }
 
-  document = json.parse(source)
-  if json.has_lone_surrogate(source) {
-    fail document.root().error("has half of a surrogate pair")  // It would be read as U+FFFD.
-  }
-
+  document = strict_json.parse(source)
   read_record(document.root(), declared)
 }
 

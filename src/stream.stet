@@ -1,7 +1,7 @@
 // The state of one connection's stream, and its rules. Nothing here waits.
 import ./letters
 import ./links
-import ./protocol { Letter, Refused, Rejected, Reply, Request, Switched }
+import ./protocol { Letter, Refused, Rejected, RejectionReason, Reply, Request, Switched }
 import ./records
 import ./syntax
 import ./templates { Refusal, Template }
@@ -159,56 +159,51 @@ fn Stream.switch(edit self, request: Request) -> Reply {
   })
 }
 
+// Why a record gets no letter.
+data Grounds { reason: RejectionReason, message: Text, missing: List<Text>? = none }
+
 fn Stream.merge(edit self, request: Request) -> Reply {
   @record_count += 1
-  template = @current else return :rejected(Rejected {
-    record: @record_count,
-    reason: :no_template,
-    message: "no template is in use",
-  })
-
-  merge_record(template, @record_count, request)
+  template =
+    @current else return @reject(Grounds { reason: :no_template, message: "no template is in use" })
+  text = merge_record(template, request) catch grounds { return @reject(grounds) }
+  :letter(Letter { record: @record_count, version: template.version, text })
 }
 
-fn merge_record(template: Template, number: Int, request: Request) -> Reply {
-  version = template.version
-  if request.damage is some(damage) {
-    return :rejected(Rejected {
-      record: number,
-      version,
-      reason: :invalid,
-      message: damage.message,
-    })
-  }
+fn Stream.reject(self, take grounds: Grounds) -> Reply {
+  Grounds { reason, message, missing } = take grounds
+  :rejected(Rejected {
+    record: @record_count,
+    version: @current?.version,
+    reason,
+    missing,
+    message,
+  })
+}
+
+fn merge_record(template: Template, request: Request) -> Text fails Grounds {
+  if request.damage is some(damage) { fail invalid(damage.message) }
 
   record = records.parse(request.argument, template.declared) catch e {
-    message = e.public_message()
-    return :rejected(Rejected { record: number, version, reason: :invalid, message })
+    fail invalid(e.public_message())
   }
 
-  text = letters.write(template, record) catch unfinished {
-    return :rejected(match unfinished {
-      :missing(missing) => Rejected {
-        record: number,
-        version,
-        reason: :missing,
-        missing,
-        message: "the letter needs values that the record lacks",
-      }
-      :too_large => Rejected {
-        record: number,
-        version,
-        reason: :too_large,
-        message: "the letter would be over {letters.max_letter_size} bytes",
-      }
-      :bad_link(field) => Rejected {
-        record: number,
-        version,
-        reason: :invalid,
-        message: "{field} is a link, so it must {links.rule}",
-      }
-    })
-  }
+  letters.write(template, record) catch unfinished { fail grounds_for(unfinished) }
+}
 
-  :letter(Letter { record: number, version, text })
+fn invalid(take message: Text) -> Grounds { Grounds { reason: :invalid, message } }
+
+fn grounds_for(take unfinished: letters.Unfinished) -> Grounds {
+  match take unfinished {
+    :missing(missing) => Grounds {
+      reason: :missing,
+      message: "the letter needs values that the record lacks",
+      missing,
+    }
+    :too_large => Grounds {
+      reason: :too_large,
+      message: "the letter would be over {letters.max_letter_size} bytes",
+    }
+    :bad_link(field) => invalid("{field} is a link, so it must {links.rule}")
+  }
 }

@@ -64,11 +64,7 @@ pub fn parse(source: [u8]) -> Template fails Refusal {
 }
 
 fn read_submission(source: [u8]) -> Submission fails json.Error {
-  document = json.parse(source)
-  if json.has_lone_surrogate(source) {
-    fail document.root().error("has half of a surrogate pair")  // It would be read as U+FFFD.
-  }
-
+  document = strict_json.parse(source)
   document.deny_unknown_names(["version", "fields", "output", "serial_comma", "currency", "body"])
   Submission {
     version: strict_json.int(document.at("version"), min: 1),
