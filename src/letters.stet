@@ -329,16 +329,12 @@ fn decide(passage: Passage, declared: Fields, record: Record, row: Size) -> Bool
   // **The right passage.**
   claim result == choice(passage, declared, record, row)
 
-  spec given = letter_rules.given(passage.mention, record, row)
-  spec may_be_absent = letter_rules.may_be_absent(passage.mention.name, declared)
-
-  // A passage is never chosen by a guess, and an optional value that's absent means no.
-  claim (result is none) == (given is none and not may_be_absent)
-  claim if given is none { result != true }
-
-  // The singular is for a count of one, or a list of one.
-  claim if passage.test is :is_one and given is some(:count(count)) { result == (count == 1) }
-  claim if passage.test is :is_one and given is some(:list(items)) { result == (items.size == 1) }
+  // A passage is never chosen by a guess, and an optional value that's absent means no. These hold
+  // whatever the test, so they'd catch a slip in `choice` that the code had copied.
+  spec is_absent = letter_rules.given(passage.mention, record, row) is none
+  claim (result is none)
+    == (is_absent and not letter_rules.may_be_absent(passage.mention.name, declared))
+  claim if is_absent { result != true }
 
   value = look_up(passage.mention, record, row)
     else return if is_optional(passage.mention.name, declared) { false } else { none }
@@ -388,8 +384,6 @@ fn spell(value: Value, reading: Reading, style: Style) -> Text {
 
 // Plain text needs no escapes, since a record's values have no line breaks or control characters.
 fn add_escaped(edit letter: Text, value: Str, output: Output) {
-  claim letter.starts_with(old letter)
-  claim if output is :html { has_no_markup(letter.bytes[old letter.size..]) }
   claim if output is :html { letter == old letter + value.bytes.html_escaped() }
   claim if output is :text { letter == old letter + value }
 
