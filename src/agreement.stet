@@ -15,7 +15,7 @@ pub spec fn agrees(parts: [Part], declared: Fields, present: [Name], table: Str?
       :wording(_) => true
       :value(mention) => visible(mention, declared, table) is some(field)
         and may_print(mention.reading, field, present.has(mention.name))
-      :address_line(line) => match syntax.only_value_in(line.parts) {
+      :address_line(line) => match line.only_value {
         some(mention) => agrees(line.parts, declared, present + [mention.name], table)
         none => agrees(line.parts, declared, present, table)
       }
@@ -82,7 +82,7 @@ fn Report.check_parts(edit self, parts: [Part], declared: Fields, present: [Name
       :value(mention) => @note(mention, declared, table, field => {
         objection_to_reading(mention.reading, field, present.has(mention.name))
       })
-      :address_line(line) => match line.only_value() {
+      :address_line(line) => match line.only_value {
         some(mention) => @check_parts(line.parts, declared, present + [mention.name], table)
         none => @check_parts(line.parts, declared, present, table)
       }

@@ -80,7 +80,7 @@ pub spec fn choice(passage: Passage, declared: Fields, record: Record, row: Size
 
 // True if an address line's only tag is an optional value that's missing, which an empty list is.
 pub spec fn is_excused(line: AddressLine, declared: Fields, record: Record, row: Size) -> Bool {
-  syntax.only_value_in(line.parts) is some(mention)
+  line.only_value is some(mention)
     and may_be_absent(mention.name, declared)
     and given(mention, record, row) is none | some(:list([]))
 }

@@ -131,6 +131,7 @@ fn Draft.add_parts(edit self, parts: [Part], template: Template, record: Record,
         == old @text + text_of(segments(parts[..at], template, record, row), template.style.output)
     }
 
+    proof letter_rules.later_parts_add_to_the_end(parts, template, record, row, at)
     match part {
       :wording(wording) => @text.add(wording.text)
       :value(mention) => if look_up(mention, record, row) is some(value)
@@ -263,22 +264,36 @@ fn fate_of(line: AddressLine, template: Template, record: Record, row: Size) -> 
   from line
   spec declared = template.declared
   claim (result is :goes) == goes(line, template, record, row)
+
+  // A line awaits a value only if that's all it lacks, and the letter does need it.
   claim if result is :awaits(mention) {
-    syntax.only_value_in(line.parts) == mention and letter_rules.given(mention, record, row) is none
+    not can_print(mention, record, row)
+      and not is_complete(line.parts, declared, record, row)
+      and every name: Name, last_row: Size {
+        lacks(name, last_row, line.parts, declared, record, row)
+          == is_blamed(name, last_row, mention, record, row)
+      }
   }
 
   // **Closing up hides nothing,** neither a customer's value nor the lack of one.
   claim if result is :goes { not shows_value(line.parts, declared, record, row) }
-  claim if result is :goes { not has_bad_link(line.parts, declared, record, row) }
+  claim if result is not :stays { not has_bad_link(line.parts, declared, record, row) }
   claim if result is :goes and not is_excused(line, declared, record, row) {
     is_complete(line.parts, declared, record, row) and every name: Name, last_row: Size {
       not lacks(name, last_row, line.parts, declared, record, row)
     }
   }
 
-  if line.is_bare and tags_give_nothing(line.parts, template, record, row) { return :goes }
+  // Whatever `is_excused` says, a line never goes for want of a value that isn't optional.
+  claim if result is :goes and line.only_value is some(mention) {
+    letter_rules.may_be_absent(mention.name, declared)
+  }
 
-  mention = line.only_value() else return :stays
+  mention = line.only_value else {
+    is_empty = line.is_bare and tags_give_nothing(line.parts, template, record, row)
+    return if is_empty { :goes } else { :stays }
+  }
+
   value = look_up(mention, record, row)
   if value is some(given) and is_printable(given) { return :stays }
   if is_optional(mention.name, template.declared) { return :goes }

@@ -36,18 +36,15 @@ pub data Repeat { mention: Mention, parts: List<Part> }
 
 // `parts` ends with the line break. The letter has `remains` in the line's place if its only tag is
 // an optional value that's missing, or if its own wording is bare and its tags give nothing.
-pub data AddressLine { parts: List<Part>, is_bare: Bool, remains: Text }
-
-// Returns the value that's the line's only tag, if it has one.
-pub fn AddressLine.only_value(self) -> read Mention? {
-  claim result == only_value_in(@parts)
-
-  at = try @parts.find_where(part => part is not :wording(_))
-  :value(mention) = @parts[at] else return none
-  if @parts[at + 1..].all(part => part is :wording(_)) { mention } else { none }
+pub type AddressLine {
+  pub readonly parts: List<Part>,
+  pub readonly only_value: Mention?,  // none unless a value is the line's only tag
+  pub readonly is_bare: Bool,
+  pub readonly remains: Text,
 }
+  claim @only_value == only_value_in(@parts)
 
-pub spec fn only_value_in(parts: [Part]) -> Mention? {
+spec fn only_value_in(parts: [Part]) -> Mention? {
   tags = parts.filter(part => part is not :wording(_))
   if tags is [:value(mention)] { mention } else { none }
 }
@@ -214,11 +211,12 @@ fn Parser.read_address_line(edit self, at: Size, depth: Int) -> Part fails Probl
   }
 
   @read_part(edit parts, :address_line, depth)
-  has_tag = parts.any(part => part is not :wording(_))
+  tags = parts.filter(part => part is not :wording(_))
   wording = own_wording(parts)
   :address_line(AddressLine {
     parts,
-    is_bare: closing_up.is_bare(wording, has_tag, @output),
+    only_value: if tags is [:value(mention)] { mention } else { none },
+    is_bare: closing_up.is_bare(wording, not tags.is_empty(), @output),
     remains: closing_up.remains(wording, @output),
   })
 }

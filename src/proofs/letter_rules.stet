@@ -14,6 +14,23 @@ pub proof fn values_add_no_markup(stretches: [Segment]) {
   }
 }
 
+pub proof fn later_parts_add_to_the_end(
+  parts: [Part],
+  template: Template,
+  record: Record,
+  row: Size,
+  at: Size,
+) {
+  require at < parts.size
+
+  spec output = template.style.output
+  claim text_of(segments(parts[..at], template, record, row), output).size
+      + text_of(segments([parts[at]], template, record, row), output).size
+    <= text_of(segments(parts, template, record, row), output).size
+
+  prove parts == parts[..at] + [parts[at]] + parts[at + 1..]
+}
+
 pub proof fn more_rows_are_no_shorter(
   parts: [Part],
   template: Template,
