@@ -1,10 +1,8 @@
 // Checks addresses that have HTML in their wording. These tests work on generated pieces, and only
 // the real code sees their text.
 import json { Json }
-import ./helpers { submission }
+import ./helpers { letter }
 import ./letters
-import ./records
-import ./templates
 
 // A unit looks like markup, which must make no difference.
 data Customer { has_name: Bool, has_unit: Bool, late: Bool? }
@@ -18,21 +16,15 @@ table Tag     | source: Str {
 
 data Sent is Json { name: Text?, unit: Text?, late: Bool? }
 
-fn write_address(lines: Str, customer: Customer, is_html: Bool) -> Text {
-  template = templates.parse(
-    submission(
-      "name:text unit:text? late:flag",
-      "\{address}\n{lines}\{end}",
-      output: if is_html { "html" } else { "text" },
-    )
-  )
+fn address_for(lines: Str, customer: Customer, is_html: Bool) -> Text {
   sent = Sent {
     name: if customer.has_name { "Ann" } else { none },
     unit: if customer.has_unit { "<br>" } else { none },
     late: customer.late,
   }
 
-  letters.write(template, records.parse(json.encode(sent), template.declared))
+  output = if is_html { "html" } else { "text" }
+  letter("name:text unit:text? late:flag", "\{address}\n{lines}\{end}", json.encode(sent), output)
 }
 
 // ## Closing up never breaks a letter's HTML, whatever the rules for it are.
@@ -65,10 +57,10 @@ fn spell_nodes(nodes: [Node], edit has_tag: Bool) -> Text {
 test "an address whose elements nest properly still does once it's closed up" (nodes: List<Node>) {
   var has_tag = false
   lines = spell_nodes(nodes, edit has_tag) + "\n"
-  letter = write_address(lines, Customer { has_name: true, has_unit: false, late: false }, true)
+  text = address_for(lines, Customer { has_name: true, has_unit: false, late: false }, true)
 
   var open = List<Text>()
-  for tag in letter.replace("<br>", "").replace("\n", "").replace("<", "").split('>') {
+  for tag in text.replace("<br>", "").replace("\n", "").replace("<", "").split('>') {
     if tag.strip_prefix("/") is some(name) {
       expect open.pop() == "{name}"
     } else if not tag.is_empty() {
@@ -104,8 +96,8 @@ test "an HTML address has the lines that it has in plain text" (
   }
 
   customer = Customer { has_name: true, has_unit, late }
-  expect write_address(html, customer, true).count("\n")
-    == write_address(plain, customer, false).count("\n")
+  expect address_for(html, customer, true).count("\n")
+    == address_for(plain, customer, false).count("\n")
 }
 
 // ## A slow, plain model of the rules in README.md
@@ -232,9 +224,9 @@ test "each address is the model's" (lines: List<Line>, customer: Customer, is_ht
     source = address.map(spell_line).join("")
     expected = address.filter_map(line => expected_line(line, customer, is_html))
     if expected.size == address.size {
-      expect write_address(source, customer, is_html) == expected.join("")
+      expect address_for(source, customer, is_html) == expected.join("")
     } else {
-      expect write_address(source, customer, is_html) fails letters.Unfinished.missing(_)
+      expect address_for(source, customer, is_html) fails letters.Unfinished.missing(_)
     }
   }
 }

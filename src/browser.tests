@@ -5,17 +5,15 @@ import json
 import random
 import unicode
 import ./anchors
-import ./helpers { submission }
-import ./letters
+import ./helpers { fill, letter, mistakes, parse_template }
 import ./markup
-import ./records
 import ./templates
 
 // Counts the places where the name is read back as text. A browser decodes its & only in ordinary
 // text, and in a script or a style that's part of an SVG picture.
-fn count_names(letter: Str) -> Int {
+fn count_names(source: Str) -> Int {
   var text = "", open_code = List<Text>()
-  for token in html.tokens(letter) {
+  for token in html.tokens(source) {
     match token {
       :start(tag) => if tag.name is "script" | "style" and not tag.is_self_closing {
         open_code.push(tag.name)
@@ -30,36 +28,37 @@ fn count_names(letter: Str) -> Int {
 }
 
 // The tokenizer has scripts turned off. With them on, a <noscript> is read as a <noembed> is.
-fn with_scripts_on(letter: Str) -> Text { letter.replace("noscript", "noembed") }
+fn with_scripts_on(source: Str) -> Text { source.replace("noscript", "noembed") }
 
 // Outlook reads what's inside a comment that's meant for it.
-fn as_in_outlook(letter: Str) -> Text {
-  var page = html.tokenizer(letter), start = page.position
+fn as_in_outlook(source: Str) -> Text {
+  var page = html.tokenizer(source), start = page.position
   while page.next() is some(token) {
     if token is :comment(_)
-        and letter[start..page.position].strip_prefix("<!--[if mso]>") is some(it) {
+        and source[start..page.position].strip_prefix("<!--[if mso]>") is some(it) {
       return as_in_outlook(
-        letter[..start] + it.trim_suffix("<![endif]-->") + letter[page.position..]
+        source[..start] + it.trim_suffix("<![endif]-->") + source[page.position..]
       )
     }
 
     start = page.position
   }
 
-  letter
+  source
+}
+
+// Returns the letter for a record with this one text in it, or none if the body is refused.
+fn letter_with(body: Str, field: Str, text: Str) -> Text? {
+  declared = "{field}:text unit:text? yes:flag no:flag rows:(a:text)"
+  values = `{"yes": true, "no": false, "rows": [{}, {}, {}], ` + "\"{field}\": {json.quote(text)}}"
+  letter(declared, body, values, "html") catch templates.Refusal(_) { return none }
 }
 
 // Returns false if the body is refused.
 fn check_body(body: Str) -> Bool {
-  source = submission("name:text unit:text? yes:flag no:flag rows:(a:text)", body, output: "html")
-  template = templates.parse(source) catch _ { return false }
-  record = records.parse(
-    `{"name": "Ann&Bo", "yes": true, "no": false, "rows": [{}, {}, {}]}`,
-    template.declared,
-  )
-  letter = letters.write(template, record)
-  for reading in [letter, with_scripts_on(letter), as_in_outlook(letter)] {
-    expect "{count_names(reading)} in {reading}" == "{letter.count("Ann&amp;Bo")} in {reading}"
+  source = letter_with(body, "name", "Ann&Bo") else return false
+  for reading in [source, with_scripts_on(source), as_in_outlook(source)] {
+    expect "{count_names(reading)} in {reading}" == "{source.count("Ann&amp;Bo")} in {reading}"
   }
 
   true
@@ -136,13 +135,13 @@ test "a value can't stand in an element whose content isn't HTML" {
 }
 
 // Returns every way to put five of the scraps in a row.
-fn rows_of(scraps: [Text]) -> List<Text> {
-  var rows: List<Text> = [""]
+fn sequences_of(scraps: [Text]) -> List<Text> {
+  var sequences: List<Text> = [""]
   for _ in 0..5 {
-    rows = rows.flat_map(row => scraps.map(scrap => row + scrap))
+    sequences = sequences.flat_map(sequence => scraps.map(scrap => sequence + scrap))
   }
 
-  rows
+  sequences
 }
 
 fn size_of_first_token(source: Str) -> Int {
@@ -154,16 +153,16 @@ fn size_of_first_token(source: Str) -> Int {
 test "a tag ends where a browser ends it" {
   space = each(" ", "\t", "\n", "\r", "\u{c}")
   opening = each("<a", "<a ", "</a ")
-  for row in rows_of([space, "/", "=", `"`, "'", "a", "a="]) {
-    source = opening + row + `>">'>`
+  for sequence in sequences_of([space, "/", "=", `"`, "'", "a", "a="]) {
+    source = opening + sequence + `>">'>`
     expect markup.split(source)[0].source == source[..size_of_first_token(source)]
   }
 }
 
 test "a comment or a declaration ends where a browser ends it, or else is refused" {
   opening = each("<!--", "<!", "<?", "</ ", "<!DOCTYPE ")
-  for row in rows_of(["-", "--", "!", ">", `a="`]) {
-    source = "{opening}{row} -->"
+  for sequence in sequences_of(["-", "--", "!", ">", `a="`]) {
+    source = "{opening}{sequence} -->"
     first = copy markup.split(source)[0]
     ending = size_of_first_token(source)
     if first.kind is :forbidden(_) {
@@ -219,13 +218,8 @@ test "no cover lets a value out of ordinary text" {
 
 // True if the HTML that begins on this line is said not to be closed.
 fn is_called_open(body: Str, line: Int) -> Bool {
-  _ = templates.parse(submission("name:text", body, output: "html")) catch refusal {
-    return refusal.mistakes.any(
-      it => it.line == line and it.column == 1 and it.message.contains("must be closed")
-    )
-  }
-
-  false
+  mistakes("name:text", body, "html")
+    .any(it => it.starts_with("{line}:1 ") and it.contains("must be closed"))
 }
 
 test "a cover is said not to be closed only if it isn't, whatever it holds" {
@@ -289,10 +283,7 @@ const hostile_url = `https://pay.example/?&amp;&lt="'/x=></title>--><script>`
 // Returns the tokens of a letter in which the link has this URL, or none if the body is
 // refused.
 fn read_linked(body: Str, url: Str, reading: fn(Str) -> Text) -> List<html.Token>? {
-  source = submission("url:text unit:text? yes:flag no:flag rows:(a:text)", body, output: "html")
-  template = templates.parse(source) catch _ { return none }
-  values = `{"yes": true, "no": false, "rows": [{}, {}, {}], "url": ` + json.quote(url) + "}"
-  html.tokens(reading(letters.write(template, records.parse(values, template.declared))))
+  html.tokens(reading(try letter_with(body, "url", url)))
 }
 
 fn has_link(token: html.Token, url: Str) -> Bool {
@@ -302,8 +293,8 @@ fn has_link(token: html.Token, url: Str) -> Bool {
 test "a gap in a tag is a link only if a browser would follow it" {
   quote = each(`"`, "'")
   var links = 0
-  for row in rows_of([" ", "/", "=", `"`, "'", "href", "href="]) {
-    before = "<a {row}{quote}"
+  for sequence in sequences_of([" ", "/", "=", `"`, "'", "href", "href="]) {
+    before = "<a {sequence}{quote}"
     after = "{quote}>"
     is_link = anchors.find_link_end(before, after) is not none
     is_followed = html.tokens("{before}x{after}").any(token => has_link(token, "x"))
@@ -337,7 +328,7 @@ fn expect_url_stays_put(body: Str, reading: fn(Str) -> Text) {
   expect found > 0
 }
 
-fn as_written(letter: Str) -> Text { letter }
+fn as_written(source: Str) -> Text { source }
 
 const link_tags: List<Text> = [
   `<a href="{url}">`,
@@ -364,13 +355,13 @@ test "a link has its record's URL, whatever HTML comes before it" (seed: u64) {
 // Returns the URL that a browser finds in the letter, or none if the record is rejected.
 fn followed(template: templates.Template, sent: Str) -> Text? {
   values = json.object().text("url", sent).finish()
-  letter = letters.write(template, records.parse(values, template.declared)) catch _ { return none }
-  [:start(tag)] = html.tokens(letter) else panic("the letter is one tag")
+  source = fill(template, values) catch _ { return none }
+  [:start(tag)] = html.tokens(source) else panic("the letter is one tag")
   tag.get("href") else panic("the tag is a link")
 }
 
 test "whatever character a record puts in a link, it goes out as given or not at all" {
-  template = templates.parse(submission("url:text", link_tags[0], output: "html"))
+  template = parse_template("url:text", link_tags[0], "html")
   var kept = 0
   for code in 0..0x3100 {  // Unicode has no space or control beyond these.
     character = Char.of(u32(code)) else panic("the surrogates come later")

@@ -1,4 +1,7 @@
 import json
+import ./letters
+import ./records
+import ./templates { Template }
 
 // Returns the argument of a `template` request. `declared` is spelled as in
 // "name:text unit:text? invoices:(no:text,amount:money)".
@@ -33,3 +36,39 @@ fn declaration(declared: Str) -> json.RawJson {
 
   (json.parse("\{{members.join(",")}}").root().raw()) catch _ { panic("this is JSON") }
 }
+
+pub fn parse_template(
+  declared: Str,
+  body: Str,
+  output: Str = "text",
+  currency: Str? = none,
+) -> Template {
+  templates.parse(submission(declared, body, output: output, currency: currency))
+}
+
+// `values` is the argument of a `record` request.
+pub fn fill(template: Template, values: Str) -> Text {
+  letters.write(template, records.parse(values, template.declared))
+}
+
+pub fn letter(
+  declared: Str,
+  body: Str,
+  values: Str,
+  output: Str = "text",
+  currency: Str? = "$",
+) -> Text {
+  fill(parse_template(declared, body, output, currency), values)
+}
+
+// Returns each mistake as "LINE:COLUMN MESSAGE", and nothing if the template is accepted.
+pub fn mistakes(declared: Str, body: Str, output: Str = "text") -> List<Text> {
+  _ = parse_template(declared, body, output) catch refusal {
+    return refusal.mistakes.map(it => "{it.line else 0}:{it.column else 0} {it.message}")
+  }
+
+  []
+}
+
+// Makes a line break of each |, so that a body of several lines can be a raw string.
+pub fn with_breaks(body: Str) -> Text { body.replace("|", "\n") }

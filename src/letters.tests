@@ -1,16 +1,5 @@
 import json
-import ./helpers { submission }
-
-fn letter(
-  declared: Str,
-  body: Str,
-  values: Str,
-  output: Str = "text",
-  currency: Str? = "$",
-) -> Text {
-  template = templates.parse(submission(declared, body, output: output, currency: currency))
-  write(template, records.parse(values, template.declared))
-}
+import ./helpers { fill, letter, mistakes, parse_template, with_breaks }
 
 test "values are filled in" {
   expect letter("name:text n:count", `{name} used {n} kWh, {name}.`, `{"name": "Ann", "n": 1200}`)
@@ -119,7 +108,7 @@ test "a template can turn the serial comma off" {
   template = templates.parse(
     `{"version":1, "fields":{"a":"list"}, "output":"text", "serial_comma":false, "body":"{a}"}`
   )
-  expect write(template, records.parse(`{"a": ["x", "y", "z"]}`, template.declared)) == "x, y and z"
+  expect fill(template, `{"a": ["x", "y", "z"]}`) == "x, y and z"
 }
 
 test "an empty list can't be printed" {
@@ -180,7 +169,7 @@ test "an empty address line takes its HTML with it" {
 fn to_ann(body: Str, more: Str = "", output: Str = "html") -> Text {
   declared = "name:text street:text co:text? unit:text? floor:text? late:flag"
   values = `{"name":"Ann Lee","street":"1 Elm St"` + more + "}"
-  letter(declared, body.replace("|", "\n"), values, output: output)
+  letter(declared, with_breaks(body), values, output: output)
 }
 
 test "an address line that goes leaves the end tag that the letter needs" {
@@ -258,14 +247,12 @@ test "an address line that lacks its only value doesn't count toward the size, u
 test "an address line may depend on a list of alternatives" {
   source = `{"version":1, "output":"html", "serial_comma":false, "fields":{"ways":"list?"}, "body":"{address}\n<p>Pay by {either ways}<br>\nUK</p>\n{end}"}`
   optional = templates.parse(source)
-  expect write(optional, records.parse(`{"ways":["card, online","A&B","post"]}`, optional.declared))
+  expect fill(optional, `{"ways":["card, online","A&B","post"]}`)
     == "<p>Pay by card, online; A&amp;B; or post<br>\nUK</p>\n"
-  expect write(optional, records.parse(`{"ways":[]}`, optional.declared)) == "<p>UK</p>\n"
+  expect fill(optional, `{"ways":[]}`) == "<p>UK</p>\n"
 
   required = templates.parse(source.replace("list?", "list"))
-  expect write(required, records.parse(`{"ways":[]}`, required.declared)) fails Unfinished.missing([
-    "ways",
-  ])
+  expect fill(required, `{"ways":[]}`) fails Unfinished.missing(["ways"])
 }
 
 // Every sequence of up to five of these is tried, so most are malformed in some way.
@@ -285,10 +272,8 @@ test "whatever template is accepted makes a letter for a record with no optional
   for _ in 0..5 {
     bodies = bodies.flat_map(body => scraps.map(scrap => body + scrap))
     for body in bodies {
-      source = submission("name:text unit:text? late:flag", body)
-      template = templates.parse(source) catch _ { continue }
-      text = write(template, records.parse(`{"name": "Ann", "late": true}`, template.declared))
-      expect text.replace("Ann", "").is_blank()
+      template = parse_template("name:text unit:text? late:flag", body) catch _ { continue }
+      expect fill(template, `{"name": "Ann", "late": true}`).replace("Ann", "").is_blank()
       accepted += 1
     }
   }
@@ -345,14 +330,14 @@ const billing = "name:text invoices:(no:text,amount:money,note:text?)"
 
 fn with_invoices(rows: Str) -> Text { `{"name":"Ann","invoices":` + rows + "}" }
 
-fn rows_of(row: Str, count: Size) -> Text { "[{List.filled(count, "{row}").join(",")}]" }
+fn copies_of(row: Str, count: Size) -> Text { "[{List.filled(count, "{row}").join(",")}]" }
 
 test "a table is counted and tested as a list is" {
   body =
     `{count invoices} {plural invoices|is|are}{if invoices} some{end}{if one invoices} one{end}`
   (count, expected) =
     each((0, "0 are"), (1, "1 is some one"), (2, "2 are some"), (2000, "2,000 are some"))
-  expect letter(billing, body, with_invoices(rows_of(`{}`, count))) == expected
+  expect letter(billing, body, with_invoices(copies_of(`{}`, count))) == expected
 }
 
 test "a table that's left out isn't taken for an empty one" {
@@ -366,8 +351,7 @@ test "rows are written in order, and escaped" {
   body =
     `<table>{each invoices}<tr><td>{invoices.no}</td><td>{invoices.amount}</td></tr>{end}</table>`
   rows = `[{"no":"<b>&","amount":"7"},{"no":"B","amount":"-1000"}]`
-  expect templates.parse(submission(billing, body, output: "html")).unused
-    == ["name", "invoices.note"]
+  expect parse_template(billing, body, "html").unused == ["name", "invoices.note"]
   expect letter(billing, body, with_invoices(rows), "html", none)
     == "<table><tr><td>&lt;b&gt;&amp;</td><td>7.00</td></tr><tr><td>B</td><td>-1,000.00</td></tr></table>"
 }
@@ -382,7 +366,7 @@ test "a column works in every tag, beside a field of the same name" {
 test "each row has an address of its own" {
   body = `{each sites}|{address}|Unit {sites.unit}|{sites.street}|{end}|--|{end}|Thanks`
   values = `{"sites": [{"unit":"4B","street":"1 Elm St"},{"street":"9 Oak Rd"}]}`
-  expect letter("sites:(unit:text?,street:text)", body.replace("|", "\n"), values)
+  expect letter("sites:(unit:text?,street:text)", with_breaks(body), values)
     == "Unit 4B\n1 Elm St\n--\n9 Oak Rd\n--\nThanks"
 }
 
@@ -408,8 +392,8 @@ test "an empty table can't be listed" {
 
 test "rows count toward the letter's size" {
   body = "\{each invoices}{"x".repeat(max_letter_size / 1024)}\{end}"
-  expect letter(billing, body, with_invoices(rows_of(`{}`, 1024))).size == max_letter_size
-  expect letter(billing, body, with_invoices(rows_of(`{}`, 1025))) fails Unfinished.too_large
+  expect letter(billing, body, with_invoices(copies_of(`{}`, 1024))).size == max_letter_size
+  expect letter(billing, body, with_invoices(copies_of(`{}`, 1025))) fails Unfinished.too_large
 }
 
 // ## Totals
@@ -444,7 +428,7 @@ test "a notice is rejected whole if a row lacks a value, or if there are no rows
 
 test "the largest total is exact" {
   sign = each("", "-")
-  rows = rows_of(`{"no":"A","amount":"SIGN999999999999.99"}`.replace("SIGN", sign), 2000)
+  rows = copies_of(`{"no":"A","amount":"SIGN999999999999.99"}`.replace("SIGN", sign), 2000)
   expect letter(billing, `{total invoices.amount}`, with_invoices(rows))
     == "{sign}$1,999,999,999,999,980.00"
   expect notice(rows)
@@ -633,13 +617,9 @@ test "a form feed in a value is still a control character" {
 
 // Returns the letter, or else the template's mistakes.
 fn outcome(body: Str) -> Text {
-  source = submission("name:text unit:text? yes:flag no:flag n:count t:(a:text)", body)
-  template = templates.parse(source) catch refusal {
-    return refusal.mistakes.map(it => "{it.line else 0}:{it.column else 0} {it.message}").join("\n")
-  }
-
+  declared = "name:text unit:text? yes:flag no:flag n:count t:(a:text)"
   values = `{"name":"Ann", "yes":true, "no":false, "n":1, "t":[{"a":"A"},{"a":"B"}]}`
-  write(template, records.parse(values, template.declared))
+  letter(declared, body, values) catch templates.Refusal(_) { mistakes(declared, body).join("\n") }
 }
 
 // A | stands for a line break, and a / for a plural's |.
@@ -657,7 +637,7 @@ type Layouts = List<Layout> where it.size <= 3
 
 test "wherever a page break stands in plain text, it does what a word would" (layouts: Layouts) {
   for last in Layout.all {
-    body = (layouts + [last]).map(it => it.source).join("").replace("|", "\n").replace("/", "|")
+    body = with_breaks((layouts + [last]).map(it => it.source).join("")).replace("/", "|")
     for at in 0..=body.size {
       expect outcome(body[..at] + "\u{c}" + body[at..])
         == outcome(body[..at] + "~" + body[at..]).replace("~", "\u{c}")

@@ -1,3 +1,5 @@
+import ./helpers { with_breaks }
+
 fn wording(text: Str, at: Size) -> Part { :wording(Wording { text, at }) }
 
 test "a body is split into wording and values" {
@@ -67,5 +69,5 @@ test "an address has to be laid out in whole lines" {
     `{address}|{address}|{end}|{end}`,
     `{address}|{if a}x|y{end}|{end}`,
   )
-  expect parse(lines.replace("|", "\n"), :text) fails Problem { .. }
+  expect parse(with_breaks(lines), :text) fails Problem { .. }
 }

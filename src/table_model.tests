@@ -2,11 +2,9 @@
 // description. The model works on generated trees and the library's decimals, and only the real
 // code sees their text.
 import json { Json }
-import ./helpers { submission }
+import ./helpers { letter }
 import ./letters
-import ./records
 import ./styles { Output }
-import ./templates
 
 const declared = "balance:money? t:(no:text,amount:money,note:text?,late:flag,url:text)"
 
@@ -76,15 +74,13 @@ fn Row.sent(self, number: Int) -> SentRow {
   }
 }
 
-fn write(pieces: [Piece], customer: Customer, output: Output = :text) -> Text {
-  source = submission(declared, spell_pieces(pieces), output: output.name, currency: "$")
-  template = templates.parse(source)
+fn letter_for(pieces: [Piece], customer: Customer, output: Output = :text) -> Text {
   sent = Sent {
     balance: customer.balance.map(it => it.text()),
     t: customer.rows.map(rows => List.filled_by(rows.size, at => rows[at].sent(at + 1))),
   }
 
-  letters.write(template, records.parse(json.encode(sent), template.declared))
+  letter(declared, spell_pieces(pieces), json.encode(sent), output.name)
 }
 
 // ## What should come back
@@ -214,15 +210,15 @@ fn compare(pieces: [Piece], customer: Customer) {
     var model = Model { customer, output }
     expected = model.pieces(pieces)
     if expected.size > 4 << 20 {
-      expect write(pieces, customer, output) fails letters.Unfinished.too_large
+      expect letter_for(pieces, customer, output) fails letters.Unfinished.too_large
     } else if not model.missing().is_empty() {
-      expect write(pieces, customer, output) fails letters.Unfinished.missing(names)
+      expect letter_for(pieces, customer, output) fails letters.Unfinished.missing(names)
         and names.sorted() == model.missing()
     } else if model.bad_links.first() is some(number) {
-      expect write(pieces, customer, output) fails letters.Unfinished.bad_link(name)
+      expect letter_for(pieces, customer, output) fails letters.Unfinished.bad_link(name)
         and name == "t[{number}].url"
     } else {
-      expect write(pieces, customer, output) == expected
+      expect letter_for(pieces, customer, output) == expected
     }
   }
 }
@@ -249,7 +245,7 @@ test "a letter of many links may be too large, whatever else is wrong with it" {
   row = Row { has_no, amount: 0, has_note: false, late: true, url }
   pieces: List<Piece> = [:rows([:no]), :rows(List.filled(486, Cell.link))]
   customer = Customer { balance: none, rows: List.filled(400, row) }
-  expect write(pieces, customer, :html) fails letters.Unfinished.too_large
+  expect letter_for(pieces, customer, :html) fails letters.Unfinished.too_large
   compare(pieces, customer)
 }
 
@@ -275,8 +271,8 @@ test "a row reads the same beside any other rows" (
   if spell_cells(cells).contains("total") or spell_cells(cells).contains("count") { return }
 
   pieces: List<Piece> = [:rows(cells)]
-  alone = write(pieces, Customer { balance: 1, rows: [completed(first)] })
-  together = write(pieces, Customer { balance: 1, rows: ([first] + others).map(completed) })
+  alone = letter_for(pieces, Customer { balance: 1, rows: [completed(first)] })
+  together = letter_for(pieces, Customer { balance: 1, rows: ([first] + others).map(completed) })
   expect together.starts_with(alone)
   expect together.count("[") == others.size + 1
 }

@@ -1,13 +1,4 @@
-import ./helpers { submission }
-
-// Returns each mistake as "LINE:COLUMN MESSAGE", and nothing if the template is accepted.
-fn mistakes(declared: Str, body: Str, output: Str = "text") -> List<Text> {
-  _ = parse(submission(declared, body, output: output)) catch refusal {
-    return refusal.mistakes.map(it => "{it.line else 0}:{it.column else 0} {it.message}")
-  }
-
-  []
-}
+import ./helpers { mistakes, parse_template, submission, with_breaks }
 
 test "a template that agrees with its fields is accepted, and unused fields are listed" {
   template = parse(submission("name:text days:count spare:text", `{name}: {days}`, version: 7))
@@ -191,7 +182,7 @@ test "either test of an optional amount lets it be printed" {
 
 test "a currency has up to eight characters" {
   currency = each("", " ", "€€€€€€€€", "US$ ")
-  expect parse(submission("", "", currency: currency)).style.currency == currency
+  expect parse_template("", "", currency: currency).style.currency == currency
 }
 
 test "a currency that's longer, has a control character or isn't a string is refused" {
@@ -222,7 +213,7 @@ test "a column can be used only among its own table's rows" {
 }
 
 test "an unused table is listed alone, and any other by its unused columns" {
-  expect parse(submission("t:(a:text,b:text) c:text u:(a:text)", `{count t}`)).unused
+  expect parse_template("t:(a:text,b:text) c:text u:(a:text)", `{count t}`).unused
     == ["t.a", "t.b", "c", "u"]
 }
 
@@ -236,8 +227,7 @@ test "rows are listed only for a table, and never among other rows or in an addr
     (`{address}|{if t}|{each t}|{end}|{end}|{end}`, `3:1 an {each} can't stand in an address`),
     (`{each t}x{else}y{end}`, `1:1 this needs an {end}, with no {else}`),
   )
-  expect mistakes("name:text t:(no:text,note:text?) u:(no:text)", body.replace("|", "\n"))
-    == [mistake]
+  expect mistakes("name:text t:(no:text,note:text?) u:(no:text)", with_breaks(body)) == [mistake]
 }
 
 test "rows count toward the limit on nesting" {
@@ -273,7 +263,7 @@ test "only a column of amounts that isn't optional has a total" {
 
 test "a total names its column and its table, but doesn't bring a row with it" {
   declared = "t:(no:text,amount:money)"
-  expect parse(submission(declared, `{total t.amount}`)).unused == ["t.no"]
+  expect parse_template(declared, `{total t.amount}`).unused == ["t.no"]
   expect mistakes(declared, `{if total t.amount}{t.amount}{end}`)
     == [`1:20 t.amount is a column, so it needs its table's {each} around it`]
 }
@@ -296,7 +286,7 @@ test "the names of unused columns may be as large as the limit, and no larger" {
 
 test "a link counts as a use, and needs what any printed value does" {
   link = `<a href="{pay_url}">Pay</a>`
-  expect parse(submission("pay_url:text", link, output: "html")).unused == []
+  expect parse_template("pay_url:text", link, "html").unused == []
   expect mistakes("pay_url:text?", link, output: "html")
     == [`1:10 pay_url is optional, so it needs an {if} around it`]
   expect mistakes("t:(url:text)", `<a href="{t.url}">`, output: "html")
@@ -347,7 +337,7 @@ test "a link can't stand in an address" {
     (`{if late}<a href="{pay_url}">Pay</a>{end}`, "2:19"),
     (`{if late}|<a href="{pay_url}">Pay</a>|{end}`, "3:10"),
   )
-  body = "\{address}|{lines}|\{end}".replace("|", "\n")
+  body = with_breaks("\{address}|{lines}|\{end}")
   expect mistakes("pay_url:text late:flag", body, output: "html")
     == ["{place} a link can't stand in an address"]
   expect mistakes("pay_url:text late:flag", body) == []
@@ -375,7 +365,7 @@ test "an address with no lines doesn't interrupt a link's tag" {
 
 // Returns the body's only mistake, without the HTML that it quotes. A | is a line break.
 fn broken_rule(body: Str) -> Text {
-  [mistake] = mistakes("name:text", body.replace("|", "\n"), output: "html")
+  [mistake] = mistakes("name:text", with_breaks(body), output: "html")
     else panic("there should be one mistake")
   "{mistake.cut(' ').0} {mistake.cut_text(" breaks a rule: ").1 else mistake}"
 }
