@@ -72,3 +72,19 @@ pub fn mistakes(declared: Str, body: Str, output: Str = "text") -> List<Text> {
 
 // Makes a line break of each |, so that a body of several lines can be a raw string.
 pub fn with_breaks(body: Str) -> Text { body.replace("|", "\n") }
+
+// Pieces of an HTML body with the fields "a:text unit:text? n:count". None of these is a mistake.
+// Several are shorter or longer in a letter than in the body.
+pub table Filler | source: Str {
+  words          | "Chère cliente, "
+  line_break     | "\n"
+  crlf           | "\r\n"
+  element        | "<p>a</p>"
+  escapes        | `\{\}\\ \ `
+  value          | `{a}`
+  link           | `<a href="{a}" title="\{é\}">`
+  plural         | `{plural n| é | ées }`
+  passage        | "\n  \{if n} \nb\n\{end}\n"
+  address        | "\n\{address}\n<p>\{unit}\n\{end}\n"
+  empty_address  | "\n\{address}\n\{end}\n"
+}

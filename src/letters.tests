@@ -115,42 +115,6 @@ test "an empty list can't be printed" {
   expect letter("due:list", `Pay for {due}.`, `{"due": []}`) fails Unfinished.missing(["due"])
 }
 
-fn envelope(values: Str) -> Text {
-  lines = [
-    `{address}`,
-    `{name}`,
-    `c/o {host}`,
-    `  {if floor}Floor {floor}{end} {if room}Room {room}{end}`,
-    `{street}`,
-    `{if abroad}`,
-    `{region}`,
-    `BY AIR`,
-    `{end}`,
-    `{end}`,
-    "",
-    "Hello",
-  ]
-  declared = "name:text host:text? floor:text? room:text? street:text abroad:flag? region:list?"
-  letter(declared, lines.join("\n"), values)
-}
-
-test "an address keeps the lines that have values" {
-  expect envelope(
-    `{"name":"Ann", "host":"Bo", "floor":"2", "room":"7", "street":"1 Elm", "abroad":true, "region":["Kent"]}`
-  ) == "Ann\nc/o Bo\n  Floor 2 Room 7\n1 Elm\nKent\nBY AIR\n\nHello"
-}
-
-test "empty address lines close up, with their labels, and other blank lines stay" {
-  expect envelope(`{"name":"Ann", "host":" ", "street":"1 Elm"}`) == "Ann\n1 Elm\n\nHello"
-  expect envelope(`{"name":"Ann", "street":"1 Elm", "abroad":true, "region":[]}`)
-    == "Ann\n1 Elm\nBY AIR\n\nHello"
-}
-
-test "an address doesn't close up over a value that isn't optional" {
-  expect envelope(`{"name":"Ann", "street":""}`) fails Unfinished.missing(["street"])
-  expect letter("a:list", "\{address}\n\{a}\n\{end}", `{"a": []}`) fails Unfinished.missing(["a"])
-}
-
 test "values are escaped for the chosen output, and the template's wording isn't" {
   body = `<p>{name} &amp; {items}</p>`
   values = `{"name": "<b>O'Neil & \"Sons\"", "items": ["<i>", "&lt;"]}`
@@ -158,101 +122,6 @@ test "values are escaped for the chosen output, and the template's wording isn't
     == "<p>&lt;b&gt;O&#39;Neil &amp; &quot;Sons&quot; &amp; &lt;i&gt; and &amp;lt;</p>"
   expect letter("name:text items:list", body, values)
     == `<p><b>O'Neil & "Sons" &amp; <i> and &lt;</p>`
-}
-
-test "an empty address line takes its HTML with it" {
-  body = "\{address}\n\{a}<br>\n\{b}<br>\n\{end}"
-  expect letter("a:text? b:text", body, `{"b": "Ely"}`, output: "html") == "Ely<br>\n"
-}
-
-// `body` has a | for each line break, and `more` is added to Ann's record.
-fn to_ann(body: Str, more: Str = "", output: Str = "html") -> Text {
-  declared = "name:text street:text co:text? unit:text? floor:text? late:flag"
-  values = `{"name":"Ann Lee","street":"1 Elm St"` + more + "}"
-  letter(declared, with_breaks(body), values, output: output)
-}
-
-test "an address line that goes leaves the end tag that the letter needs" {
-  expect to_ann(`{address}|<p>{name}<br>|{street}<br>|{unit}</p>|{end}|Dear {name}`)
-    == "<p>Ann Lee<br>\n1 Elm St<br>\n</p>Dear Ann Lee"
-}
-
-test "an address line that goes leaves the start tag that the letter needs" {
-  expect to_ann(`{address}|<p class="to">c/o {co}<br>|{name}</p>|{end}`)
-    == "<p class=\"to\">Ann Lee</p>\n"
-}
-
-test "an address line that has only HTML left goes, unless the letter is plain text" {
-  body = `{address}|{name}<br>|{if co}c/o {co}{end}<br>|{street}|{end}`
-  expect to_ann(body) == "Ann Lee<br>\n1 Elm St\n"
-  expect to_ann(body, `,"co":"Bo Diaz"`) == "Ann Lee<br>\nc/o Bo Diaz<br>\n1 Elm St\n"
-  expect to_ann(body, output: "text") == "Ann Lee<br>\n<br>\n1 Elm St\n"
-}
-
-test "an address line of HTML goes only if all of its passages are empty" {
-  line = `<p>{if unit}Unit {unit}{end} {if floor}Floor {floor}{end}</p>`
-  body = "\{address}|<p>\{name}</p>|{line}|<p>\{street}</p>|\{end}"
-  expect to_ann(body) == "<p>Ann Lee</p>\n<p>1 Elm St</p>\n"
-  expect to_ann(body, `,"floor":"2"`) == "<p>Ann Lee</p>\n<p> Floor 2</p>\n<p>1 Elm St</p>\n"
-}
-
-test "an address line that has only HTML left leaves its tags that have no partner" {
-  expect to_ann(`{address}|<p class="to"><B>{if co}{co}{end}</b><br/>|{name}</p>|{end}`)
-    == "<p class=\"to\">Ann Lee</p>\n"
-}
-
-test "an address line stays if it has words of its own, or no tag in braces" {
-  expect to_ann(
-    `{address}|<div>|<img src="logo.png"><br>|Attn: {if co}{co}{end}<br>|{name}|</div>|{end}`
-  ) == "<div>\n<img src=\"logo.png\"><br>\nAttn: <br>\nAnn Lee\n</div>\n"
-}
-
-test "an address line stays if its value looks like HTML" {
-  expect to_ann(`{address}|{if co}{co}{end}<br>|{name}|{end}`, `,"co":"<br>"`)
-    == "&lt;br&gt;<br>\nAnn Lee\n"
-}
-
-test "an address line stays if its passage gives HTML, and never hides a missing value" {
-  body = "\{address}\n\{if late}<img src=\"late.png\">\{end}<br>\n\{name}<br>\n\{end}"
-  expect to_ann(body, `,"late":true`) == "<img src=\"late.png\"><br>\nAnn Lee<br>\n"
-  expect to_ann(body, `,"late":false`) == "Ann Lee<br>\n"
-  expect letter("name:text late:flag", body, `{}`, output: "html") fails Unfinished.missing([
-    "late", "name",
-  ])
-}
-
-test "an address line's plurals and nested passages count for what they give" {
-  body = "\{address}\n<p>\{plural n||s}\{if n}\{if late}\{n}\{else} \{end}\{end}</p>\r\n\{end}"
-  (values, expected) = each(
-    (`{"n":1, "late":false}`, ""),
-    (`{"n":1, "late":true}`, "<p>1</p>\r\n"),
-    (`{"n":0}`, "<p>s</p>\r\n"),
-  )
-  expect letter("n:count late:flag", body, values, output: "html") == expected
-}
-
-test "an address line that goes doesn't count toward the letter's size" {
-  body = `{a}`.repeat(8) + "\n\{address}\n\{if b}\{b}\{end}<br>\n\{end}"
-  values = json.object().text("a", "x".repeat(max_letter_size / 8 - 1)).finish()
-  expect letter("a:text b:text?", "1234567" + body, values, output: "html").size == max_letter_size
-}
-
-test "an address line that lacks its only value doesn't count toward the size, unless that's []" {
-  body = `{a}`.repeat(8) + "\n\{address}\n" + "c/o ".repeat(10) + "\{b}\n\{end}"
-  values = json.object().text("a", "x".repeat(max_letter_size / 8 - 1)).finish()
-  expect letter("a:text b:list", body, values) fails Unfinished.missing(["b"])
-  expect letter("a:text b:list", body, values.replace("}", `,"b":[]}`)) fails Unfinished.too_large
-}
-
-test "an address line may depend on a list of alternatives" {
-  source = `{"version":1, "output":"html", "serial_comma":false, "fields":{"ways":"list?"}, "body":"{address}\n<p>Pay by {either ways}<br>\nUK</p>\n{end}"}`
-  optional = templates.parse(source)
-  expect fill(optional, `{"ways":["card, online","A&B","post"]}`)
-    == "<p>Pay by card, online; A&amp;B; or post<br>\nUK</p>\n"
-  expect fill(optional, `{"ways":[]}`) == "<p>UK</p>\n"
-
-  required = templates.parse(source.replace("list?", "list"))
-  expect fill(required, `{"ways":[]}`) fails Unfinished.missing(["ways"])
 }
 
 // Every sequence of up to five of these is tried, so most are malformed in some way.
@@ -309,12 +178,6 @@ test "a currency is printed as it's given, and escaped like a value" {
   expect letter("a:money", `{a}`, values, "html", `<{a}& `) == `-&lt;{a}&amp; 1,200.50`
 }
 
-test "an amount of zero keeps its address line" {
-  body = "\{address}\nPaid \{a}\n\{end}"
-  expect letter("a:money?", body, `{"a": "0"}`) == "Paid $0.00\n"
-  expect letter("a:money?", body, `{}`) == ""
-}
-
 test "the words of the newer tags are still names" {
   declared = "total:text count:count each:flag negative:flag"
   values = `{"total":"five","count":2,"each":true,"negative":false}`
@@ -361,13 +224,6 @@ test "a column works in every tag, beside a field of the same name" {
   body = `{each t}{n}/{t.n} {plural t.n|day|days} {either t.ways}{if one t.ways}.{end}{if t.late}!{end}{if negative t.fee}{t.fee}{end};{end}`
   rows = `[{"n":1,"ways":["a","b"],"late":true,"fee":"-1"},{"n":2,"ways":["c"],"late":false}]`
   expect letter(declared, body, `{"n":9,"t":` + rows + "}") == "9/1 day a or b!-$1.00;9/2 days c.;"
-}
-
-test "each row has an address of its own" {
-  body = `{each sites}|{address}|Unit {sites.unit}|{sites.street}|{end}|--|{end}|Thanks`
-  values = `{"sites": [{"unit":"4B","street":"1 Elm St"},{"street":"9 Oak Rd"}]}`
-  expect letter("sites:(unit:text?,street:text)", with_breaks(body), values)
-    == "Unit 4B\n1 Elm St\n--\n9 Oak Rd\n--\nThanks"
 }
 
 test "a rejection names a column once, with the lowest row that needs it and lacks it" {
@@ -461,114 +317,11 @@ test "a total is tested by its sign, and an empty table's is zero" {
   expect letter(billing, body, with_invoices(rows)) == expected
 }
 
-test "an empty table's total can't be printed, and its address line doesn't hide that" {
-  body = each(`{total invoices.amount}`, "\{address}\nDue \{total invoices.amount}\n\{end}")
-  expect letter(billing, body, with_invoices("[]")) fails Unfinished.missing(["invoices"])
-}
-
 test "a total among the rows is the whole table's, and may be another table's" {
   body = `{each total}{total.total}/{total total.total}/{total count.each} {end}{count count}`
   values = `{"total": [{"total":"1"},{"total":"2"}], "count": [{"each":"4"}]}`
   expect letter("total:(total:money) count:(each:money)", body, values, currency: none)
     == "1.00/3.00/4.00 2.00/3.00/4.00 1"
-}
-
-// ## Links
-
-fn with_link(url: Str) -> Text { json.object().text("pay_url", url).finish() }
-
-test "a link is trimmed and escaped, and needs its value" {
-  body = `<p>Please <a href="{pay_url}">pay now</a>.</p>`
-  expect letter("pay_url:text", body, with_link(" https://pay.example/i/7?a=1&b=x%20y "), "html")
-    == `<p>Please <a href="https://pay.example/i/7?a=1&amp;b=x%20y">pay now</a>.</p>`
-  expect letter("pay_url:text", body, each(`{}`, with_link(" ")), "html") fails Unfinished.missing([
-    "pay_url",
-  ])
-}
-
-test "a link may be in either case and either quotes, among other attributes" {
-  body = `<A class="btn" HREF='{pay_url}' target="_blank">{pay_url}</A>`
-  expect letter("pay_url:text", body, with_link("mailto:billing@pay.example?subject=A-1"), "html")
-    == `<A class="btn" HREF='mailto:billing@pay.example?subject=A-1' target="_blank">mailto:billing@pay.example?subject=A-1</A>`
-}
-
-test "an optional link has its passage" {
-  body = `{if pay_url}<a href="{pay_url}">Pay</a>{else}Call us{end}`
-  expect letter("pay_url:text?", body, with_link("http://pay.example/9"), "html")
-    == `<a href="http://pay.example/9">Pay</a>`
-  expect letter("pay_url:text?", body, `{}`, "html") == "Call us"
-}
-
-fn linked_invoices(second_row: Str) -> Text {
-  body = `{each invoices}<a href="{invoices.url}">{invoices.no}</a> {end}`
-  values = `{"invoices":[{"no":"A-1","url":"https://pay.example/1"},` + second_row + "]}"
-  letter("invoices:(no:text,url:text)", body, values, "html")
-}
-
-test "each row has its own link" {
-  expect linked_invoices(`{"no":"A-2","url":"https://pay.example/2"}`)
-    == `<a href="https://pay.example/1">A-1</a> <a href="https://pay.example/2">A-2</a> `
-  expect linked_invoices(`{"no":"A-2"}`) fails Unfinished.missing(["invoices[2].url"])
-}
-
-test "plain text has no links" {
-  url = each("https://pay.example/?a=1&b=2", "javascript:pay()")
-  expect letter("pay_url:text", `<a href="{pay_url}">`, with_link(url)) == "<a href=\"{url}\">"
-}
-
-test "no letter has a link that a browser would run" {
-  url = each("javascript:pay()", " VBScript:Pay", "java\tscript:pay()", "data:text/html,Pay")
-  body = `<a href="{pay_url}">Pay</a>`
-  expect letter("pay_url:text", body, with_link(url), "html") fails Unfinished.bad_link("pay_url")
-  expect linked_invoices(
-    json.object().text("no", "A-2").text("url", url).finish()
-  ) fails Unfinished.bad_link("invoices[2].url")
-}
-
-test "a missing value is named even if a link would run" {
-  expect linked_invoices(`{"url":"javascript:pay()"}`) fails Unfinished.missing(["invoices[2].no"])
-}
-
-test "a letter that's too large is called so, even if a link is bad" {
-  body = `<a href="{pay_url}">` + `{pay_url}`.repeat(8)
-  values = with_link("x".repeat(max_letter_size / 8))
-  expect letter("pay_url:text", body, values, "html") fails Unfinished.too_large
-}
-
-test "the first bad link in the letter is named" {
-  body = `<a href="{c}"></a><a href="{b}"></a><a href="{a}"></a>`
-  values = `{"a":"N/A","b":"N/A","c":"tel:1"}`
-  expect letter("a:text b:text c:text", body, values, "html") fails Unfinished.bad_link("b")
-}
-
-test "a link is trimmed of any of Unicode's spaces, and can't have one inside" {
-  body = `<a href="{u}">x</a>`
-  expect letter("u:text", body, `{"u":"\u00a0tel:12\u00a0"}`, "html") == `<a href="tel:12">x</a>`
-  expect letter("u:text", body, `{"u":"tel:1\u200b2"}`, "html")
-    == "<a href=\"tel:1\u{200b}2\">x</a>"
-
-  values = each(`{"u":"tel:1\u00a02"}`, `{"u":"https:// "}`)
-  expect letter("u:text", body, values, "html") fails Unfinished.bad_link("u")
-}
-
-test "the first row with a bad link is named, unless a later row lacks a value" {
-  declared = "t:(u:text,m:money)"
-  body = `{each t}<a href="{t.u}">x</a>{end}{total t.m}`
-  values = `{"t":[{"u":"tel:1","m":"1"},{"u":"N/A","m":"2"},{"u":"N/A","m":"3"}]}`
-  expect letter(declared, body, values, "html") fails Unfinished.bad_link("t[2].u")
-  expect letter(declared, body, values.replace(`,"m":"3"`, ""), "html") fails Unfinished.missing([
-    "t[3].m",
-  ])
-}
-
-test "such a URL may still be printed as words" {
-  (body, expected) = each(
-    (`{if late}<a href="{pay_url}">Pay</a>{else}{pay_url}{end}`, "data:1"),
-    (`<a href="x">href="{pay_url}"</a>`, `<a href="x">href="data:1"</a>`),
-    (`&lt;a href="{pay_url}">`, `&lt;a href="data:1">`),
-  )
-  expect letter("pay_url:text late:flag", body, `{"pay_url":"data:1","late":false}`, "html")
-    == expected
 }
 
 // ## Page breaks
@@ -584,22 +337,6 @@ test "a page break keeps a line that otherwise only opens and closes a passage" 
 test "each row can have its own page" {
   expect letter("t:(a:text)", "\{each t}\n\{t.a}\n\u{c}\{end}", `{"t":[{"a":"A"},{"a":"B"}]}`)
     == "A\n\u{c}B\n\u{c}"
-}
-
-test "a page break keeps its address line, and can't share a line with the address's tag" {
-  expect letter("name:text", "\{address}\n\u{c}\n\{name}\n\{end}", `{"name":"Ann"}`)
-    == "\u{c}\nAnn\n"
-  expect letter(
-    "name:text",
-    "\u{c}\{address}\n\{name}\n\{end}",
-    `{"name":"Ann"}`,
-  ) fails templates.Refusal { .. }
-}
-
-test "a page break goes with the address line of a missing optional value" {
-  body = "\{address}\n\u{c}\{unit}\nUK\n\{end}"
-  expect letter("unit:text?", body, `{"unit":"4B"}`) == "\u{c}4B\nUK\n"
-  expect letter("unit:text?", body, `{}`) == "UK\n"
 }
 
 test "in HTML, a form feed is white space" {

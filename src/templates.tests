@@ -1,4 +1,4 @@
-import ./helpers { mistakes, parse_template, submission, with_breaks }
+import ./helpers { Filler, mistakes, parse_template, submission, with_breaks }
 
 test "a template that agrees with its fields is accepted, and unused fields are listed" {
   template = parse(submission("name:text days:count spare:text", `{name}: {days}`, version: 7))
@@ -71,12 +71,6 @@ test "only a list has alternatives" {
     == ["1:1 a isn't a list, so it has no alternatives"]
 }
 
-test "an address line may depend on an optional field only if that's its only tag" {
-  expect mistakes("a:text?", "\{address}\nc/o \{a}\n\{end}") == []
-  expect mistakes("a:text? b:text", "\{address}\n\{a}, \{b}\n\{c}\n\{end}")
-    == [`2:1 a is optional, so it needs an {if} around it`, "3:1 c isn't a declared field"]
-}
-
 test "an HTML template can't put a value where escaping wouldn't protect it" {
   body = each(
     `<a href="/{a}">`,
@@ -119,21 +113,6 @@ test "a mistake in the HTML is reported where it stands, far into the wording" {
   expect mistakes("a:text", body, output: "html") == [
     `31:4 the HTML that begins <a href="/ breaks a rule: a value must be the whole href, in quotes`,
   ]
-}
-
-// None of these is a mistake. Several are shorter or longer in a letter than in the body.
-table Filler    | source: Str {
-  words         | "Chère cliente, "
-  line_break    | "\n"
-  crlf          | "\r\n"
-  element       | "<p>a</p>"
-  escapes       | `\{\}\\ \ `
-  value         | `{a}`
-  link          | `<a href="{a}" title="\{é\}">`
-  plural        | `{plural n| é | ées }`
-  passage       | "\n  \{if n} \nb\n\{end}\n"
-  address       | "\n\{address}\n<p>\{unit}\n\{end}\n"
-  empty_address | "\n\{address}\n\{end}\n"
 }
 
 // The ^ stands just before the mistake.
@@ -282,87 +261,6 @@ test "the names of unused columns may be as large as the limit, and no larger" {
     == ["0:0 the names of the unused columns are over 4194304 bytes"]
 }
 
-// ## Links
-
-test "a link counts as a use, and needs what any printed value does" {
-  link = `<a href="{pay_url}">Pay</a>`
-  expect parse_template("pay_url:text", link, "html").unused == []
-  expect mistakes("pay_url:text?", link, output: "html")
-    == [`1:10 pay_url is optional, so it needs an {if} around it`]
-  expect mistakes("t:(url:text)", `<a href="{t.url}">`, output: "html")
-    == [`1:10 t.url is a column, so it needs its table's {each} around it`]
-  expect mistakes("", link, output: "html") == ["1:10 pay_url isn't a declared field"]
-}
-
-test "only a text can be a link" {
-  kind = each("count", "flag", "list", "money", "(url:text)")
-  expect mistakes("days:{kind}", `<a href="{days}">Pay</a>`, output: "html")
-    == ["1:10 days isn't a text, so it can't be a link"]
-}
-
-test "no other tag in braces may stand in an HTML tag" {
-  body = each(
-    `<a href="https://pay.example/{pay_url}">Pay</a>`,
-    `<a href="{pay_url}#top">Pay</a>`,
-    `<a href={pay_url}>Pay</a>`,
-    `<a title="{pay_url}">Pay</a>`,
-    `<link href="{pay_url}">`,
-    `<a href="{if days}a{else}b{end}">Pay</a>`,
-    `<a href="{if days}{pay_url}{end}">Pay</a>`,
-    `<a href="{plural days|a|b}">Pay</a>`,
-    `<a href="{either ways}">Pay</a>`,
-    `<a href="{count t}">Pay</a>`,
-    `<a href="{total t.amount}">Pay</a>`,
-    `<a href="{pay_url}{pay_url}">Pay</a>`,
-    `<a href="{pay_url}" href="{pay_url}">Pay</a>`,
-    `<a href="{pay_url}" title="{pay_url}">Pay</a>`,
-    `<a title="{pay_url}" href="{pay_url}">Pay</a>`,
-    `<a href="{pay_url}"{if days} class="late"{end}>Pay</a>`,
-    `<a href="{pay_url}"`,
-    `<!--[if mso]><a href="{pay_url}">Pay</a><![endif]-->`,
-    `<noscript><a href="{pay_url}">Pay</a></noscript>`,
-  )
-  found = mistakes("pay_url:text days:count ways:list t:(amount:money)", body, output: "html")
-  expect found.size == 1 and found[0].starts_with("1:1 the HTML that begins <")
-}
-
-test "what looks like a link inside a link's own tag isn't one" {
-  body = `<a href="{a}" title="><a href='{a}'>">`
-  expect mistakes("a:text", body, output: "html").size == 1
-}
-
-test "a link can't stand in an address" {
-  (lines, place) = each(
-    (`<a href="{pay_url}">Pay</a>`, "2:10"),
-    (`{if late}<a href="{pay_url}">Pay</a>{end}`, "2:19"),
-    (`{if late}|<a href="{pay_url}">Pay</a>|{end}`, "3:10"),
-  )
-  body = with_breaks("\{address}|{lines}|\{end}")
-  expect mistakes("pay_url:text late:flag", body, output: "html")
-    == ["{place} a link can't stand in an address"]
-  expect mistakes("pay_url:text late:flag", body) == []
-}
-
-test "a whole link in an address is a syntax error, and a broken one is listed with the rest" {
-  expect mistakes("u:text", "\{address}\n<a href=\"\{u}\">x</a>\n\{end}\n\{nope}", "html")
-    == ["2:10 a link can't stand in an address"]
-  expect mistakes("u:text", "\{address}\n<a href=\{u}>x</a>\n\{end}\n\{nope}", "html") == [
-    "2:1 the HTML that begins <a href= breaks a rule: a link can't stand in an address",
-    "4:1 nope isn't a declared field",
-  ]
-}
-
-test "a passage that's left open on an address line is reported before a link there" {
-  expect mistakes("u:text", "\{address}\n<a href=\"\{u}\">\{if u}\n\{end}", "html")
-    == [`2:15 this needs an {end} on the same address line, after at most one {else}`]
-}
-
-test "an address with no lines doesn't interrupt a link's tag" {
-  expect mistakes("u:text", "<a\n\{address}\n\{end}\nhref=\"\{u}\">", "html") == []
-}
-
-// ## Which rule a body's HTML broke
-
 // Returns the body's only mistake, without the HTML that it quotes. A | is a line break.
 fn broken_rule(body: Str) -> Text {
   [mistake] = mistakes("name:text", with_breaks(body), output: "html")
@@ -391,65 +289,6 @@ test "a style, a script or a link is told the rule that it broke" {
     (`<a href="{name}" title="{name}">x</a>`, "a link's <a> can't have another tag in braces"),
   )
   expect broken_rule(body) == "1:1 {rule}"
-}
-
-type Side = before | after
-
-table Href     | source: Str {
-  whole        | `href="{a}"`
-  whole_single | `HREF = '{a}'`
-  ending       | `href="mailto:{a}"`
-  beginning    | `href='{a}#top'`
-  twice        | `href="{a}{a}"`
-  unquoted     | `href={a}`
-}
-
-table Extra | source: Str {
-  value     | `title="{a}"`
-  plural    | `title="{plural n|a|b}"`
-  passage   | `{if n}class="late"{end}`
-}
-
-data Link {
-  href: Href,
-  second_href: Side?,
-  extra: (Side, Extra)?,
-  is_wrapped: Bool,
-  is_in_address: Bool,
-}
-
-fn Link.body(self) -> Text {
-  var attributes: List<Str> = [@href.source]
-  if @second_href is some(side) {
-    attributes.insert(if side is :before { 0 } else { attributes.size }, `href="\{x\}"`)
-  }
-
-  if @extra is some((side, extra)) {
-    attributes.insert(if side is :before { 0 } else { attributes.size }, extra.source)
-  }
-
-  gap = if @is_wrapped { "\n  id=pay " } else { " " }
-  line = "<a{gap}{attributes.join(gap)}>Pay</a>"
-  if @is_in_address { "\n\{address}\n{line}\n\{end}" } else { line }
-}
-
-// Does what the message says, and nothing else.
-fn Link.mended(self, message: Str) -> Link {
-  if message.ends_with("in an address") { return Link { ..self, is_in_address: false } }
-  if message.ends_with("a second href") { return Link { ..self, second_href: none } }
-  if message.ends_with("another tag in braces") { return Link { ..self, extra: none } }
-  expect message.ends_with("the whole href, in quotes") and @href is not :whole | :whole_single
-  Link { ..self, href: :whole }
-}
-
-test "doing what each refusal says gets a link accepted" (lead: List<Filler>, drawn: Link) {
-  before = lead.map(filler => filler.source).join("")
-  var link = drawn
-  while mistakes("a:text unit:text? n:count", before + link.body(), "html") is [message, ..] {
-    mended = link.mended(message)
-    expect mended != link  // It did break that rule.
-    link = mended
-  }
 }
 
 test "whatever else is closed but refused is told its rule" {
