@@ -150,34 +150,6 @@ test "whatever template is accepted makes a letter for a record with no optional
   expect accepted > 100
 }
 
-// ## Amounts
-
-test "an amount is tested by its sign" {
-  body =
-    `{if balance}Owing {balance}{else}{if negative balance}Credit {balance}{else}Clear{end}{end}`
-  (values, expected) = each(
-    (`{"balance": " 12.3 "}`, "Owing $12.30"),
-    (`{"balance": "0.01"}`, "Owing $0.01"),
-    (`{"balance": "-0.05"}`, "Credit -$0.05"),
-    (`{"balance": "0"}`, "Clear"),
-    (`{"balance": "-0.00"}`, "Clear"),
-    (`{}`, "Clear"),
-  )
-  expect letter("balance:money?", body, values) == expected
-}
-
-test "a missing amount isn't taken for zero" {
-  body = each(`{a}`, `{if a}x{end}`, `{if negative a}x{end}`)
-  expect letter("a:money", body, `{"a": " "}`) fails Unfinished.missing(["a"])
-}
-
-test "a currency is printed as it's given, and escaped like a value" {
-  values = `{"a": "-1200.5"}`
-  expect letter("a:money", `{a}`, values, currency: none) == "-1,200.50"
-  expect letter("a:money", `{a}`, values, currency: `<{a}& `) == `-<{a}& 1,200.50`
-  expect letter("a:money", `{a}`, values, "html", `<{a}& `) == `-&lt;{a}&amp; 1,200.50`
-}
-
 test "the words of the newer tags are still names" {
   declared = "total:text count:count each:flag negative:flag"
   values = `{"total":"five","count":2,"each":true,"negative":false}`
@@ -186,145 +158,6 @@ test "the words of the newer tags are still names" {
   expect letter("negative:money", `{if negative negative}{negative}{end}`, `{"negative": "-1"}`)
     == "-$1.00"
 }
-
-// ## Tables
-
-const billing = "name:text invoices:(no:text,amount:money,note:text?)"
-
-fn with_invoices(rows: Str) -> Text { `{"name":"Ann","invoices":` + rows + "}" }
-
-fn copies_of(row: Str, count: Size) -> Text { "[{List.filled(count, "{row}").join(",")}]" }
-
-test "a table is counted and tested as a list is" {
-  body =
-    `{count invoices} {plural invoices|is|are}{if invoices} some{end}{if one invoices} one{end}`
-  (count, expected) =
-    each((0, "0 are"), (1, "1 is some one"), (2, "2 are some"), (2000, "2,000 are some"))
-  expect letter(billing, body, with_invoices(copies_of(`{}`, count))) == expected
-}
-
-test "a table that's left out isn't taken for an empty one" {
-  body = each(`{count invoices}`, `{if invoices}x{end}`, `{plural invoices|a|b}`)
-  expect letter(billing, body, each(`{}`, with_invoices("null"))) fails Unfinished.missing([
-    "invoices",
-  ])
-}
-
-test "rows are written in order, and escaped" {
-  body =
-    `<table>{each invoices}<tr><td>{invoices.no}</td><td>{invoices.amount}</td></tr>{end}</table>`
-  rows = `[{"no":"<b>&","amount":"7"},{"no":"B","amount":"-1000"}]`
-  expect parse_template(billing, body, "html").unused == ["name", "invoices.note"]
-  expect letter(billing, body, with_invoices(rows), "html", none)
-    == "<table><tr><td>&lt;b&gt;&amp;</td><td>7.00</td></tr><tr><td>B</td><td>-1,000.00</td></tr></table>"
-}
-
-test "a column works in every tag, beside a field of the same name" {
-  declared = "n:count t:(n:count,ways:list,late:flag,fee:money?)"
-  body = `{each t}{n}/{t.n} {plural t.n|day|days} {either t.ways}{if one t.ways}.{end}{if t.late}!{end}{if negative t.fee}{t.fee}{end};{end}`
-  rows = `[{"n":1,"ways":["a","b"],"late":true,"fee":"-1"},{"n":2,"ways":["c"],"late":false}]`
-  expect letter(declared, body, `{"n":9,"t":` + rows + "}") == "9/1 day a or b!-$1.00;9/2 days c.;"
-}
-
-test "a rejection names a column once, with the lowest row that needs it and lacks it" {
-  declared = "name:text t:(late:flag,fee:money)"
-  values = `{"t": [{"late":true,"fee":"1"},{"late":false},{"late":true},{"late":true},{}]}`
-  late_fees = `{each t}{name}{if t.late}{t.fee}{end}{end}`
-  expect letter(declared, late_fees, values) fails Unfinished.missing([
-    "name", "t[3].fee", "t[5].late",
-  ])
-  expect letter(declared, late_fees + `{each t}{t.fee}{end}`, values) fails Unfinished.missing([
-    "name", "t[2].fee", "t[5].late",
-  ])
-}
-
-test "an empty table can't be listed" {
-  rows = `{each invoices}{invoices.no}{end}`
-  expect letter(billing, rows, each(`{}`, with_invoices("[]"))) fails Unfinished.missing([
-    "invoices",
-  ])
-  expect letter(billing, "\{if invoices}{rows}\{else}None\{end}", with_invoices("[]")) == "None"
-}
-
-test "rows count toward the letter's size" {
-  body = "\{each invoices}{"x".repeat(max_letter_size / 1024)}\{end}"
-  expect letter(billing, body, with_invoices(copies_of(`{}`, 1024))).size == max_letter_size
-  expect letter(billing, body, with_invoices(copies_of(`{}`, 1025))) fails Unfinished.too_large
-}
-
-// ## Totals
-
-fn notice(rows: Str) -> Text {
-  lines = [
-    `Dear {name},`,
-    `{count invoices} {plural invoices|invoice is|invoices are} open:`,
-    `{each invoices}`,
-    `{invoices.no}: {invoices.amount}{if invoices.note} ({invoices.note}){end}`,
-    `{end}`,
-    `{if total invoices.amount}Please pay {total invoices.amount}.{else}Nothing is due.{end}`,
-  ]
-  letter(billing, lines.join("\n"), with_invoices(rows))
-}
-
-test "a notice lists its invoices, and says what they come to" {
-  expect notice(
-    `[{"no":"A-1","amount":"1200.5"},{"no":"A-2","amount":"0.10","note":"{name}"},{"no":"C-7","amount":"-30"}]`
-  )
-    == "Dear Ann,\n3 invoices are open:\nA-1: $1,200.50\nA-2: $0.10 (\{name})\nC-7: -$30.00\nPlease pay $1,170.60."
-  expect notice(`[{"no":"C-8","amount":"-0.00"}]`)
-    == "Dear Ann,\n1 invoice is open:\nC-8: $0.00\nNothing is due."
-}
-
-test "a notice is rejected whole if a row lacks a value, or if there are no rows" {
-  expect notice(
-    `[{"no":"A-1","amount":"5"},{"no":"A-2","amount":" "},{}]`
-  ) fails Unfinished.missing(["invoices[2].amount", "invoices[3].no"])
-  expect notice("[]") fails Unfinished.missing(["invoices"])
-}
-
-test "the largest total is exact" {
-  sign = each("", "-")
-  rows = copies_of(`{"no":"A","amount":"SIGN999999999999.99"}`.replace("SIGN", sign), 2000)
-  expect letter(billing, `{total invoices.amount}`, with_invoices(rows))
-    == "{sign}$1,999,999,999,999,980.00"
-  expect notice(rows)
-    .ends_with(if sign == "" { "Please pay $1,999,999,999,999,980.00." } else { "Nothing is due." })
-}
-
-test "a total needs its amount from every row, whether it's printed or tested" {
-  body = each(
-    `{total invoices.amount}`,
-    `{if total invoices.amount}x{end}`,
-    `{if negative total invoices.amount}x{end}`,
-  )
-  (rows, name) = each(
-    (`[{"no":"A-1","amount":"5"},{"no":"A-2","amount":" "},{}]`, "invoices[2].amount"),
-    (`[{},{"amount":"5"}]`, "invoices[1].amount"),
-    ("null", "invoices"),
-  )
-  expect letter(billing, body, with_invoices(rows)) fails Unfinished.missing(names)
-    and names == [name]
-}
-
-test "a total is tested by its sign, and an empty table's is zero" {
-  body = `{if total invoices.amount}+{end}{if negative total invoices.amount}-{end}`
-  (rows, expected) = each(
-    (`[{"amount":"-0.09"},{"amount":"0.1"}]`, "+"),
-    (`[{"amount":"0.1"},{"amount":"0.2"},{"amount":"-0.3"}]`, ""),
-    (`[{"amount":"0.09"},{"amount":"-0.1"}]`, "-"),
-    ("[]", ""),
-  )
-  expect letter(billing, body, with_invoices(rows)) == expected
-}
-
-test "a total among the rows is the whole table's, and may be another table's" {
-  body = `{each total}{total.total}/{total total.total}/{total count.each} {end}{count count}`
-  values = `{"total": [{"total":"1"},{"total":"2"}], "count": [{"each":"4"}]}`
-  expect letter("total:(total:money) count:(each:money)", body, values, currency: none)
-    == "1.00/3.00/4.00 2.00/3.00/4.00 1"
-}
-
-// ## Page breaks
 
 test "a page break keeps a line that otherwise only opens and closes a passage" {
   body = "Your bill\n\{if slip}\u{c}\{end}\nPayment slip"

@@ -1,3 +1,6 @@
+import ./helpers { letter, mistakes }
+import ./letters { Unfinished }
+
 test "an amount is read to the cent, and printed with commas and two decimals" {
   (text, cents, expected) = each(
     ("1200.5", 120_050, "$1,200.50"),
@@ -47,4 +50,50 @@ test "an amount is printed as the library prints it, and reads back" (number: In
     expect parse(text) == cents
     expect parse(text.without_trailing_zeros()) == cents
   }
+}
+
+// ## Amounts in letters
+
+test "an amount is tested by its sign" {
+  body =
+    `{if balance}Owing {balance}{else}{if negative balance}Credit {balance}{else}Clear{end}{end}`
+  (values, expected) = each(
+    (`{"balance": " 12.3 "}`, "Owing $12.30"),
+    (`{"balance": "0.01"}`, "Owing $0.01"),
+    (`{"balance": "-0.05"}`, "Credit -$0.05"),
+    (`{"balance": "0"}`, "Clear"),
+    (`{"balance": "-0.00"}`, "Clear"),
+    (`{}`, "Clear"),
+  )
+  expect letter("balance:money?", body, values) == expected
+}
+
+test "a missing amount isn't taken for zero" {
+  body = each(`{a}`, `{if a}x{end}`, `{if negative a}x{end}`)
+  expect letter("a:money", body, `{"a": " "}`) fails Unfinished.missing(["a"])
+}
+
+test "a currency is printed as it's given, and escaped like a value" {
+  values = `{"a": "-1200.5"}`
+  expect letter("a:money", `{a}`, values, currency: none) == "-1,200.50"
+  expect letter("a:money", `{a}`, values, currency: `<{a}& `) == `-<{a}& 1,200.50`
+  expect letter("a:money", `{a}`, values, "html", `<{a}& `) == `-&lt;{a}&amp; 1,200.50`
+}
+
+// ## What's refused
+
+test "an amount has a sign, but no plural and no alternatives" {
+  expect mistakes("a:money n:count", `{plural a|x|y}{if one a}{end}{either a}{if negative n}{end}`)
+    == [
+      "1:1 a isn't a count or a list, so it has no plural",
+      "1:15 a isn't a count or a list, so it has no plural",
+      "1:30 a isn't a list, so it has no alternatives",
+      "1:40 n isn't an amount, so it can't be negative",
+    ]
+}
+
+test "either test of an optional amount lets it be printed" {
+  expect mistakes("a:money?", `{if a}{a}{end}{if negative a}{a}{end}`) == []
+  expect mistakes("a:money?", `{if negative a}{else}{a}{end}`)
+    == [`1:22 a is optional, so it needs an {if} around it`]
 }

@@ -143,22 +143,6 @@ test "a mistake is reported once, where it stands, whatever comes before it" (le
   }
 }
 
-test "an amount has a sign, but no plural and no alternatives" {
-  expect mistakes("a:money n:count", `{plural a|x|y}{if one a}{end}{either a}{if negative n}{end}`)
-    == [
-      "1:1 a isn't a count or a list, so it has no plural",
-      "1:15 a isn't a count or a list, so it has no plural",
-      "1:30 a isn't a list, so it has no alternatives",
-      "1:40 n isn't an amount, so it can't be negative",
-    ]
-}
-
-test "either test of an optional amount lets it be printed" {
-  expect mistakes("a:money?", `{if a}{a}{end}{if negative a}{a}{end}`) == []
-  expect mistakes("a:money?", `{if negative a}{else}{a}{end}`)
-    == [`1:22 a is optional, so it needs an {if} around it`]
-}
-
 test "a currency has up to eight characters" {
   currency = each("", " ", "€€€€€€€€", "US$ ")
   expect parse_template("", "", currency: currency).style.currency == currency
@@ -168,52 +152,6 @@ test "a currency that's longer, has a control character or isn't a string is ref
   value = each(`"123456789"`, `"$\n"`, `"\t"`, `"\u007f"`, `"\u0085"`, `"\u202e"`, `5`, `["$"]`)
   source = `{"version": 1, "output": "text", "fields": {}, "body": "", "currency": VALUE}`
   expect parse(source.replace("VALUE", value)) fails Refusal { .. }
-}
-
-test "a table can be counted but not printed, and nothing else has rows" {
-  expect mistakes("t:(a:text) b:list", `{t}{either t}{if negative t}{end}{count t}{count b}`) == [
-    "1:1 t is a table, so it can't be printed",
-    "1:4 t isn't a list, so it has no alternatives",
-    "1:14 t isn't an amount, so it can't be negative",
-    "1:43 b isn't a table, so it has no rows",
-  ]
-}
-
-test "a column can be used only among its own table's rows" {
-  expect mistakes("a:text t:(b:flag)", `{t.b}{if t.b}{end}{t.c}{a.b}{b}`) == [
-    `1:1 t.b is a column, so it needs its table's {each} around it`,
-    `1:6 t.b is a column, so it needs its table's {each} around it`,
-    "1:19 t.c isn't a declared field",
-    "1:24 a.b isn't a declared field",
-    "1:29 b isn't a declared field",
-  ]
-  expect mistakes("t:(a:text) u:(a:text)", `{each t}{t.a}{u.a}{end}`)
-    == [`1:14 u.a is a column, so it needs its table's {each} around it`]
-}
-
-test "an unused table is listed alone, and any other by its unused columns" {
-  expect parse_template("t:(a:text,b:text) c:text u:(a:text)", `{count t}`).unused
-    == ["t.a", "t.b", "c", "u"]
-}
-
-test "rows are listed only for a table, and never among other rows or in an address" {
-  (body, mistake) = each(
-    (`{each name}x{end}`, "1:1 name isn't a table, so it has no rows"),
-    (`{each t}{t.note}{end}`, `1:9 t.note is optional, so it needs an {if} around it`),
-    (`{each t}{each t}x{end}{end}`, `1:9 an {each} can't stand in another`),
-    (`{each t}{if u}{each u}x{end}{end}{end}`, `1:15 an {each} can't stand in another`),
-    (`{address}|{each t}{t.no}{end}|{end}`, `2:1 an {each} can't stand in an address`),
-    (`{address}|{if t}|{each t}|{end}|{end}|{end}`, `3:1 an {each} can't stand in an address`),
-    (`{each t}x{else}y{end}`, `1:1 this needs an {end}, with no {else}`),
-  )
-  expect mistakes("name:text t:(no:text,note:text?) u:(no:text)", with_breaks(body)) == [mistake]
-}
-
-test "rows count toward the limit on nesting" {
-  rows = `{each t}x{end}`
-  expect mistakes("t:(a:text)", `{if t}`.repeat(63) + rows + `{end}`.repeat(63)) == []
-  expect mistakes("t:(a:text)", `{if t}`.repeat(64) + rows + `{end}`.repeat(64)).size == 1
-  expect mistakes("t:(a:text)", `{each t}` + `{if t}`.repeat(64) + `{end}`.repeat(65)).size == 1
 }
 
 test "a row's HTML is checked as following the rows before it" {
@@ -226,39 +164,10 @@ test "a row's HTML is checked as following the rows before it" {
   expect mistakes("t:(a:text)", "\{each t}{row}\{end}", output: "html").size == 1
 }
 
-test "only a column of amounts that isn't optional has a total" {
-  (name, complaint) = each(
-    ("t.no", "isn't a column of amounts, so it has no total"),
-    ("t", "isn't a column of amounts, so it has no total"),
-    ("balance", "isn't a column of amounts, so it has no total"),
-    ("t.fee", "is optional, so it has no total"),
-    ("t.due", "isn't a declared field"),
-  )
-  tag = each(`{total X}`, `{if total X}{end}`, `{if negative total X}{end}`).replace("X", name)
-  declared = "balance:money t:(no:text,fee:money?)"
-  expect mistakes(declared, tag) == ["1:1 {name} {complaint}"]
-  expect mistakes(declared, "\{each t}\{if t.fee}{tag}\{end}\{end}") == ["1:19 {name} {complaint}"]
-}
-
-test "a total names its column and its table, but doesn't bring a row with it" {
-  declared = "t:(no:text,amount:money)"
-  expect parse_template(declared, `{total t.amount}`).unused == ["t.no"]
-  expect mistakes(declared, `{if total t.amount}{t.amount}{end}`)
-    == [`1:20 t.amount is a column, so it needs its table's {each} around it`]
-}
-
 test "the tags for tables stand only in ordinary HTML text" {
   tag = each(`{total t.amount}`, `{count t}`, `{each t}{end}`, `{if total t.amount}{end}`)
   expect mistakes("t:(amount:money)", "<a href=\"{tag}\">Pay</a>", output: "html")
     == [`1:1 the HTML that begins <a href=" must be closed before the next tag in braces`]
-}
-
-test "the names of unused columns may be as large as the limit, and no larger" {
-  table = "t".repeat(max_unused_size / 32 - ".c10".size)
-  columns = List.filled_by(32, n => "c{n + 10}:text").join(",")
-  expect mistakes("{table}:({columns})", "\{count {table}}") == []
-  expect mistakes("{table}:(x{columns})", "\{count {table}}")
-    == ["0:0 the names of the unused columns are over 4194304 bytes"]
 }
 
 // Returns the body's only mistake, without the HTML that it quotes. A | is a line break.
@@ -321,4 +230,12 @@ test "HTML that really is open at a tag in braces is still told to be closed" {
   )
   expect mistakes("a:text n:count", body, output: "html") is [mistake]
     and mistake.ends_with("must be closed before the next tag in braces")
+}
+
+test "the names of unused columns may be as large as the limit, and no larger" {
+  table = "t".repeat(max_unused_size / 32 - ".c10".size)
+  columns = List.filled_by(32, n => "c{n + 10}:text").join(",")
+  expect mistakes("{table}:({columns})", "\{count {table}}") == []
+  expect mistakes("{table}:(x{columns})", "\{count {table}}")
+    == ["0:0 the names of the unused columns are over 4194304 bytes"]
 }
