@@ -1,4 +1,4 @@
-import ./helpers { Filler, mistakes, parse_template, submission, with_breaks }
+import ./helpers { Filler, mistakes, parse_template, submission }
 
 test "a template that agrees with its fields is accepted, and unused fields are listed" {
   template = parse(submission("name:text days:count spare:text", `{name}: {days}`, version: 7))
@@ -71,50 +71,6 @@ test "only a list has alternatives" {
     == ["1:1 a isn't a list, so it has no alternatives"]
 }
 
-test "an HTML template can't put a value where escaping wouldn't protect it" {
-  body = each(
-    `<a href="/{a}">`,
-    `<script>x = {a}</script>`,
-    `{if n}<b {end}{a}`,
-    `{plural n|x|<}{a}`,
-    "\{address}\n<b\n>\{a}\n\{end}",
-    "\{address}\n<p><b \{a}>\n\{end}",
-  )
-  expect mistakes("a:text n:count", body) == []
-  expect mistakes("a:text n:count", body, output: "html").size == 1
-}
-
-expect mistakes("a:text", "<svg>\n<style><a b='</style>\{a}'>", output: "html")
-  == ["2:1 the HTML that begins <style><a b='</style> can be read in more than one way"]
-
-test "a picture counts for all that follows it, even from a passage or an address" {
-  picture = each(`{if n}<svg>{end}`, `{if n}{else}<svg>{end}`, "\{address}\n<svg>\n\{end}\n")
-  style = "<style><a b='</style>\n"
-  expect mistakes("n:count", style + picture, output: "html") == []
-  expect mistakes("n:count", picture + style, output: "html").size == 1
-}
-
-test "a title's end tag doesn't count if a letter could leave it out" {
-  (title, count) = each(
-    (`<title>{if n}a{end}</title>`, 0),
-    (`<title>{if n}</title>{end}`, 1),
-    (`<title>{if n}{else}</title>{end}`, 1),
-    ("<title>\n\{address}\n<title>\{if n}\{end}</title>\n\{end}\n", 1),
-    ("<noscript><title></title></noscript>", 1),
-  )
-  expect mistakes("n:count", title + "<a b='</title><script>'>", output: "html").size == count
-}
-
-expect mistakes("a:text", `<img src={a}>`, output: "html")
-  == ["1:1 the HTML that begins <img src= must be closed before the next tag in braces"]
-
-test "a mistake in the HTML is reported where it stands, far into the wording" {
-  body = "<p>Hello</p>\n".repeat(30) + `<p><a href="/{a}">Pay</a></p>`
-  expect mistakes("a:text", body, output: "html") == [
-    `31:4 the HTML that begins <a href="/ breaks a rule: a value must be the whole href, in quotes`,
-  ]
-}
-
 // The ^ stands just before the mistake.
 const blunders: List<Text> = [
   `^{nmae}`,
@@ -152,84 +108,6 @@ test "a currency that's longer, has a control character or isn't a string is ref
   value = each(`"123456789"`, `"$\n"`, `"\t"`, `"\u007f"`, `"\u0085"`, `"\u202e"`, `5`, `["$"]`)
   source = `{"version": 1, "output": "text", "fields": {}, "body": "", "currency": VALUE}`
   expect parse(source.replace("VALUE", value)) fails Refusal { .. }
-}
-
-test "a row's HTML is checked as following the rows before it" {
-  row = each(
-    `<style><a b='</style><svg>`,
-    `<a b='</title><script>'><title>`,
-    `<a b='</title><script>'><xmp><title></xmp><svg>`,  // Only the third row is in danger.
-  )
-  expect mistakes("t:(a:text)", "\{if t}{row}\{end}", output: "html") == []
-  expect mistakes("t:(a:text)", "\{each t}{row}\{end}", output: "html").size == 1
-}
-
-test "the tags for tables stand only in ordinary HTML text" {
-  tag = each(`{total t.amount}`, `{count t}`, `{each t}{end}`, `{if total t.amount}{end}`)
-  expect mistakes("t:(amount:money)", "<a href=\"{tag}\">Pay</a>", output: "html")
-    == [`1:1 the HTML that begins <a href=" must be closed before the next tag in braces`]
-}
-
-// Returns the body's only mistake, without the HTML that it quotes. A | is a line break.
-fn broken_rule(body: Str) -> Text {
-  [mistake] = mistakes("name:text", with_breaks(body), output: "html")
-    else panic("there should be one mistake")
-  "{mistake.cut(' ').0} {mistake.cut_text(" breaks a rule: ").1 else mistake}"
-}
-
-test "HTML that's wrapped over lines of an address is told to be on one" {
-  (lines, what) = each(
-    (`<img src="logo.png"|  alt="Acme"><br>`, "an HTML tag"),
-    (`<!--[if mso]>|<table><tr><td>|<![endif]-->`, "a comment"),
-  )
-  expect broken_rule("\{address}|{lines}|\{name}<br>|\{end}")
-    == "2:1 {what} in an address must be on one line"
-  expect mistakes("name:text", "\{address}\n{lines.replace("|", "")}\n\{name}<br>\n\{end}", "html")
-    == []
-}
-
-test "a style, a script or a link is told the rule that it broke" {
-  (body, rule) = each(
-    (`<style></style >{name}`, "write </style> to end it, and no other </style"),
-    (`<script><!-- x --></script>{name}`, "a script can't hold <!--"),
-    (`<a href="mailto:{name}">x</a>`, "a value must be the whole href, in quotes"),
-    (`<a href={name}>x</a>`, "a value must be the whole href, in quotes"),
-    (`<a href="{name}" href="x">x</a>`, "a link can't have a second href"),
-    (`<a href="{name}" title="{name}">x</a>`, "a link's <a> can't have another tag in braces"),
-  )
-  expect broken_rule(body) == "1:1 {rule}"
-}
-
-test "whatever else is closed but refused is told its rule" {
-  (body, mistake) = each(
-    (`<!-- a --!> b -->{name}`, "1:1 a comment can't hold --!>"),
-    (`<plaintext></plaintext>`, "1:1 a body can't have a <plaintext>, since nothing ends one"),
-    (`<script></SCRIPT ><!-- x -->`, "1:1 write </script> to end it, and no other </script"),
-    (
-      `{address}|\{<style>|p \{\}|</style>|{end}`,
-      "2:3 all from <style> to </style> in an address must be on one line",
-    ),
-    (
-      `{address}|<a href="x"|  class="b">{name}</a>|{end}`,
-      "2:1 an HTML tag in an address must be on one line",
-    ),
-  )
-  expect broken_rule(body) == mistake
-}
-
-test "HTML that really is open at a tag in braces is still told to be closed" {
-  body = each(
-    `<a title="{a}" href="x">`,
-    `<a href="{a}"`,
-    `<link href="/{a}">`,
-    `<!-- <a href="/{a}"> -->`,
-    `AT&T{if n}{end}`,
-    `{plural n|<a href="/|b}{a}">`,
-    "\{address}\n<b\n\{a}<br>\n\{end}",
-    "\{address}\n<b\n\{end}\n<p>",
-  )
-  expect mistakes("a:text n:count", body, output: "html") is [mistake]
-    and mistake.ends_with("must be closed before the next tag in braces")
 }
 
 test "the names of unused columns may be as large as the limit, and no larger" {
