@@ -88,3 +88,52 @@ pub table Filler | source: Str {
   address        | "\n\{address}\n<p>\{unit}\n\{end}\n"
   empty_address  | "\n\{address}\n\{end}\n"
 }
+
+// A record may have any of these as a text, but no letter may link to one.
+pub const bad_urls: List<Text> = [
+  // A browser would run these, or they're spelled to look like one that it would.
+  "javascript:pay()",
+  "javascript:x",
+  "javascript:",
+  "JaVaScRiPt://pay.example/%0Apay()",
+  "VBScript:Pay",
+  " VBScript:Pay",
+  "data:text/html,Pay",
+  "data:text/html;base64,PGI+",
+  "java\tscript:pay()",
+  "java script :pay()",
+  "\u{feff}java\u{200b}script:pay()",
+
+  // These would open another program, or lead nowhere.
+  "file://evil/share",
+  "ms-msdt:x",
+  "database:7",
+  "N/A",
+  "pay.example/7",
+  "//pay.example/7",
+  "/data:7",
+  "#javascript:",
+  "javascript",
+  "javascript%3Apay()",
+  "&#106;avascript:pay()",
+
+  // These nearly begin well. The ſ is an s only by Unicode's rules for case.
+  "https:pay.example",
+  "http:/pay.example",
+  "httpſ://pay.example",
+  "xtel:7",
+  "\u{feff}https://pay.example/7",
+
+  // These have nothing after their beginning.
+  "https://",
+  "http://",
+  "mailto:",
+  "tel:",
+
+  // These have white space inside.
+  "tel:+1 555 0100",
+  "tel:+1\u{a0}555",
+  "https://pay.example/a b",
+  "https://pay.example/a\tb",
+  "https://pay.example/a\r\nb",
+]

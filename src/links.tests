@@ -1,22 +1,8 @@
 import json
-import ./helpers { letter, mistakes, parse_template }
+import ./helpers { bad_urls, letter, mistakes, parse_template }
 import ./letters { Unfinished, max_letter_size }
 
 // ## Which URLs are allowed
-
-test "a script isn't allowed, however its scheme is spelled" {
-  url = each(
-    "javascript:pay()",
-    "javascript:",
-    "JaVaScRiPt://pay.example/%0Apay()",
-    "VBScript:Pay",
-    "data:text/html;base64,PGI+",
-    "\u{1} java\tscr\nipt:pay()",
-    "java script :pay()",
-    "\u{feff}java\u{200b}script:pay()",
-  )
-  expect not may_link_to(url)
-}
 
 test "a web, mail or telephone URL is allowed, whatever follows its beginning" {
   url = each(
@@ -29,27 +15,10 @@ test "a web, mail or telephone URL is allowed, whatever follows its beginning" {
   expect may_link_to(url)
 }
 
-test "no other URL is allowed" {
-  url = each(
-    "pay.example/7",
-    "/data:7",
-    "#javascript:",
-    "javascript",
-    "database:7",
-    "javascript%3Apay()",
-    "&#106;avascript:pay()",
-    "https:pay.example",
-    "http:/pay.example",
-    "httpſ://pay.example",  // This is an s only by Unicode's rules for case.
-    "xtel:7",
-    "http://",
-    "mailto:",
-    "tel:",
-    "tel:+1 555 0100",
-    "tel:+1\u{a0}555",
-  )
-  expect not may_link_to(url)
-}
+test "a URL that's dead or dangerous isn't allowed" { expect not may_link_to(each(bad_urls)) }
+
+// No record can have this control character.
+expect not may_link_to("\u{1} java\tscr\nipt:pay()")
 
 // ## Links in letters
 
@@ -94,8 +63,8 @@ test "plain text has no links" {
   expect letter("pay_url:text", `<a href="{pay_url}">`, with_link(url)) == "<a href=\"{url}\">"
 }
 
-test "no letter has a link that a browser would run" {
-  url = each("javascript:pay()", " VBScript:Pay", "java\tscript:pay()", "data:text/html,Pay")
+test "no letter has a bad link, from a field or from a row" {
+  url = each(bad_urls)
   body = `<a href="{pay_url}">Pay</a>`
   expect letter("pay_url:text", body, with_link(url), "html") fails Unfinished.bad_link("pay_url")
   expect linked_invoices(
@@ -103,7 +72,7 @@ test "no letter has a link that a browser would run" {
   ) fails Unfinished.bad_link("invoices[2].url")
 }
 
-test "a missing value is named even if a link would run" {
+test "a missing value is named even if a link is bad" {
   expect linked_invoices(`{"url":"javascript:pay()"}`) fails Unfinished.missing(["invoices[2].no"])
 }
 
@@ -139,7 +108,7 @@ test "the first row with a bad link is named, unless a later row lacks a value" 
   ])
 }
 
-test "such a URL may still be printed as words" {
+test "a URL that can't be a link may still be printed as words" {
   (body, expected) = each(
     (`{if late}<a href="{pay_url}">Pay</a>{else}{pay_url}{end}`, "data:1"),
     (`<a href="x">href="{pay_url}"</a>`, `<a href="x">href="data:1"</a>`),

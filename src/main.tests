@@ -3,7 +3,7 @@ import json
 import net
 import tasks
 import server/scenarios { checkpoint, send_sigterm, wait, write_bytes }
-import ./helpers { submission }
+import ./helpers { bad_urls, submission }
 import ./protocol
 
 fn with_server(scenario: fn()) {
@@ -74,7 +74,7 @@ test "a table's replies name its columns and its rows" with scenarios {
   })
 }
 
-test "a link that would run rejects just its own record" with scenarios {
+test "a bad link rejects just its own record" with scenarios {
   with_server(() => {
     source = submission("url:text", `<a href='{url}'>`, output: "html")
     _ = send("a", ["template {source}", "switch 1"])
@@ -95,24 +95,13 @@ fn reply_to_link(url: Str) -> Text {
   send("a", ["template {source}", "switch 1", "record {values}"])[2]
 }
 
-fn expect_link_rejected(url: Str) {
-  reply = reply_to_link(url)
-  expect summarize([reply]) == ["rejected 1 1 invalid"]
-  expect reply.contains(`"message":"pay_url is a link`)
-}
-
-test "a link that isn't a web, mail or telephone URL is rejected" with scenarios {
-  url = each(
-    "N/A",
-    "pay.example/7",
-    "//pay.example/7",
-    "\u{feff}https://pay.example/7",
-    "https://",
-    "file://evil/share",
-    "ms-msdt:x",
-    "javascript:x",
-  )
-  with_server(() => expect_link_rejected(url))
+test "a record with a bad link is invalid, and the message names the link" with scenarios {
+  url = each(bad_urls)
+  with_server(() => {
+    reply = reply_to_link(url)
+    expect summarize([reply]) == ["rejected 1 1 invalid"]
+    expect reply.contains(`"message":"pay_url is a link`)
+  })
 }
 
 test "a web, mail or telephone URL is linked to as it's given" with scenarios {
@@ -127,12 +116,7 @@ test "a web, mail or telephone URL is linked to as it's given" with scenarios {
   })
 }
 
-test "a link with a space, a tab or a line break inside it is rejected" with scenarios {
-  gap = each("\r\n", "\t", " ")
-  with_server(() => expect_link_rejected("https://pay.example/a{gap}b"))
-}
-
-test "those at a link's ends are trimmed" with scenarios {
+test "spaces and line breaks at a link's ends are trimmed" with scenarios {
   with_server(() => {
     expect summarize([reply_to_link(" https://pay.example/a%20b\r\n")])
       == [`letter 1 1 <a href="https://pay.example/a%20b">Pay</a>`]
