@@ -18,7 +18,7 @@ test "a gap is a link if it's the whole of an a's href, in quotes" {
   expect after_link("{tag}Pay</a>") == "Pay</a>"
 }
 
-test "no other gap is a link" {
+test "a gap isn't a link unless it's all of an a's only href, in quotes" {
   wording = each(
     `href="^"`,
     `<a href="x">"^"</a>`,
@@ -50,7 +50,7 @@ test "no other gap is a link" {
 
 // ## Which templates are refused
 
-test "no other tag in braces may stand in an HTML tag" {
+test "a link is the only tag in braces that may stand in an HTML tag" {
   body = each(
     `<a href="https://pay.example/{pay_url}">Pay</a>`,
     `<a href="{pay_url}#top">Pay</a>`,

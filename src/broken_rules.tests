@@ -30,7 +30,7 @@ test "a style, a script or a link is told the rule that it broke" {
   expect broken_rule(body) == "1:1 {rule}"
 }
 
-test "whatever else is closed but refused is told its rule" {
+test "HTML that's closed but refused is told its rule" {
   (body, mistake) = each(
     (`<!-- a --!> b -->{name}`, "1:1 a comment can't hold --!>"),
     (`<plaintext></plaintext>`, "1:1 a body can't have a <plaintext>, since nothing ends one"),
@@ -47,7 +47,7 @@ test "whatever else is closed but refused is told its rule" {
   expect broken_rule(body) == mistake
 }
 
-test "HTML that really is open at a tag in braces is still told to be closed" {
+test "HTML that really is open at a tag in braces is told to be closed" {
   body = each(
     `<a title="{a}" href="x">`,
     `<a href="{a}"`,

@@ -38,7 +38,7 @@ test "tags, comments and white space are bare, on an HTML line that has a tag in
   expect not is_bare(wording, true, :text)
 }
 
-test "anything else isn't bare" {
+test "text, a character reference, a style or a declaration isn't bare" {
   wording = each(",", "&nbsp;", "< >", "<style>p \{}</style>", "<![CDATA[a]]>", "<!DOCTYPE html>")
   expect not is_bare("<p>{wording}</p>\n", true, :html)
 }

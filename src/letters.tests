@@ -150,7 +150,7 @@ test "whatever template is accepted makes a letter for a record with no optional
   expect accepted > 100
 }
 
-test "the words of the newer tags are still names" {
+test "a field may be called total, count, each or negative" {
   declared = "total:text count:count each:flag negative:flag"
   values = `{"total":"five","count":2,"each":true,"negative":false}`
   expect letter(declared, `{if each}{count} for {total}{end}{if negative}!{end}`, values)

@@ -241,7 +241,7 @@ test "a silent client is told why it's dropped" with scenarios {
   })
 }
 
-test "a client that takes over a minute to send one line is dropped too" with scenarios {
+test "a client that takes over a minute to send one line is closed as idle" with scenarios {
   with_server(() => {
     for byte in `record {"name":"Annabelle Lee"}`.bytes[..12] {
       expect write_bytes("a", [byte], 0s).bytes() == ""

@@ -16,7 +16,7 @@ test "an amount is read to the cent, and printed with commas and two decimals" {
   expect spell(cents, "$") == expected
 }
 
-test "nothing else is an amount" {
+test "an amount has only a minus, up to 12 digits and up to two decimals" {
   text = each(
     "1.005",
     "1,200",

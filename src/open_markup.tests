@@ -22,8 +22,8 @@ test "wording that closes what it opens is accepted" {
   expect find(wording) is none
 }
 
-test "whatever is left open is found" {
-  open = each(
+test "HTML is found if it's left open, or if it isn't certain where a browser would end it" {
+  html = each(
     "<",
     "</",
     "<p",
@@ -45,7 +45,7 @@ test "whatever is left open is found" {
     "&",
     "&#x3",
   )
-  expect find("<p>a {open}") == 5
+  expect find("<p>a {html}") == 5
 }
 
 test "any wording can be scanned" (wording: Text) {

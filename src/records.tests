@@ -139,7 +139,7 @@ test "an amount is a string, which is trimmed" {
   expect record_of(`{"due": VALUE}`.replace("VALUE", each(`null`, `""`, `" \u200b"`))).is_empty()
 }
 
-test "anything else in an amount's place is refused" {
+test "a value that isn't a well-formed string is refused as an amount" {
   value = each(`5`, `5.5`, `40001234567890123`, `true`, `["5"]`, `"1.005"`, `"1\n2"`, `"5\u200b"`)
   expect record_of(`{"due": VALUE}`.replace("VALUE", value)) fails json.Error { .. }
 }

@@ -25,7 +25,7 @@ test "in HTML, a form feed is white space" {
   expect letter("slip:flag n:count", body, `{"slip":true,"n":1}`, "html") == expected
 }
 
-test "a form feed in a value is still a control character" {
+test "a form feed in a value is a control character" {
   expect letter("name:text", `{name}`, `{"name":"Ann\f"}`) fails json.Error { .. }
 }
 
