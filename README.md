@@ -1,11 +1,16 @@
 # Mail Merge Stream
 
-A TCP server that turns a stream of customer records into finished letters. It chooses plurals and optional passages, joins lists, lists and totals the rows of tables, closes up empty address lines, fills in links, and escapes values for plain text or HTML. It saves nothing.
+Mail Merge Stream is a TCP server for a billing team that sends thousands of notices which differ in small ways. Your program sends it a template and then a stream of customer records, and each record comes back as a finished letter, in plain text or HTML. A record that lacks something is rejected whole, so no half-filled letter goes out.
+
+The server chooses plurals and optional passages, joins lists, lists and totals the rows of tables, closes up empty address lines, fills in links and escapes values. It saves nothing.
+
+## Making your first letters
+Build the server and start it:
 
     stet build
     tmp/main --listen 127.0.0.1:9000
 
-Then, from another bash shell:
+Then run this in another bash shell. It submits a template, switches to it and sends three records.
 
 ```bash
 exec 3<>/dev/tcp/127.0.0.1/9000
@@ -19,6 +24,9 @@ end
 END
 cat <&3
 ```
+
+Each line gets one reply. The third customer is late but has no `days`, so that record is rejected.
+
 ```json
 {"type":"accepted","version":1,"unused":[]}
 {"type":"switched","version":1,"from_record":1}
@@ -38,11 +46,16 @@ A request is one line of UTF-8, and gets one line of JSON in reply, in order. Yo
 | `record {…}` | `letter`, or `rejected` with the `reason` `missing`, `invalid`, `too_large` or `no_template`. Records are numbered from 1 on each connection. |
 | `end` | `closed`. |
 
-Any other line gets `closed` too, with the `reason` `unknown_command`, and ends the connection. So do a minute's silence (`idle`), a shutdown (`shutting_down`) and a server with no room (`full`). If a connection ends early, send the records that got no answer on a new one.
+Any other line gets `closed` too, with the `reason` `unknown_command`, and ends the connection. The server also closes a connection for these reasons:
+- It's `idle` after a minute's silence, or after a minute without a whole line, even if bytes are still arriving.
+- The server is `full`. It turns a new connection away, or it may make room by closing one that has sent nothing.
+- The server is `shutting_down`. A letter that takes many seconds is cut off with a reset instead.
 
-A template has a `version`, which is a whole number from 1 that's higher than any accepted before on the connection, an `output` of `text` or `html`, its `fields` and its `body`. Only the last template submitted can be switched to. If you send an accepted template again, it's refused for its version, and its marker then halts the stream. So to go back to an earlier template, submit it with a higher version.
+If a connection ends early, send the records that got no answer on a new one.
 
-For "a, b and c", add `"serial_comma":false` to the template. It may also have a `currency`, such as `"$"`, of up to 8 characters with no control character. That's printed as given, after any minus, and is escaped like a value: `-$1,200.50`.
+A template has a `version`, which is a whole number from 1 that's higher than any accepted before on the connection, an `output` of `text` or `html`, its `fields` and its `body`. For "a, b and c", add `"serial_comma":false` to the template. It may also have a `currency`, such as `"$"`, of up to 8 characters with no control character. That's printed as given, after any minus, and is escaped like a value: `-$1,200.50`.
+
+Only the last template submitted can be switched to. If you send an accepted template again, it's refused for its version, and its marker then halts the stream. So to go back to an earlier template, submit it with a higher version.
 
 | A field's kind | Its value in a record |
 |-|-|
@@ -55,7 +68,7 @@ For "a, b and c", add `"serial_comma":false` to the template. It may also have a
 
 Wherever a rejection names a table's row or a list's item, it counts from 1, as in `invoices[2].for[3]`.
 
-A value that's left out, null or blank is missing, and that rejects the record if its letter needs the value. A kind with a `?`, such as `text?`, is optional: when it's missing, its passage or address line is left out instead.
+A value that's left out or null is missing, and that rejects the record if its letter needs the value. An empty or blank string is missing only for a `text` or a `money` field. For any other kind, it makes the record `invalid`. A kind with a `?`, such as `text?`, is optional: when it's missing, its passage or address line is left out instead.
 
 ## Templates
 | Tag | Gives |
@@ -99,7 +112,7 @@ In a `text` body, a form feed is a page break. Wherever it stands, it counts as 
 - In an `html` body, a `text` field or column may be the whole of the `href` of an `<a>`, in double or single quotes. `a` and `href` match in either case.
 - The value is trimmed and escaped as any other is, so `&` becomes `&amp;`. It isn't percent-encoded. An optional one needs its `{if}`, around the whole `<a …>`, and a column needs its `{each}`.
 - A template is refused if a value is only part of an `href`, or has no quotes, or if the `<a …>` has any other tag in braces or a second `href`. A link can't stand between `{address}` and its `{end}`.
-- A link's trimmed URL must begin with `https://`, `http://`, `mailto:` or `tel:`, in either case of ASCII letters, and have at least one character after that. It can't have a tab, a line break or any of Unicode's spaces inside it, such as a no-break space. Otherwise the record is rejected as `invalid`, and the message names the first bad link. An invisible character that isn't a space, such as U+200B, goes out as it was given. **Where a link leads isn't checked.**
+- A link's trimmed URL must begin with `https://`, `http://`, `mailto:` or `tel:`, in either case of ASCII letters, and have at least one character after that. It can't have a tab, a line break or any of Unicode's spaces inside it, such as a no-break space. Otherwise the record is rejected as `invalid`, and the message names the first bad link. An invisible character that isn't a space, such as U+200B, goes out as it was given. **Where a link leads isn't checked,** and nor is a URL that's written in the template itself.
 - Only a link that's in the letter counts, so the same value may be printed as words, or left in a passage that isn't chosen. If the record is also `missing` something or `too_large`, that's the reason given.
 
 ### Addresses in HTML
@@ -122,27 +135,33 @@ A client that doesn't read its replies can get 16 MiB ahead, so read as you send
 The server has room for about one connection for each 512 MiB of the machine's memory, or of `STET_MEMORY` if that's set, as in `STET_MEMORY=8G`. There's no sign-in or encryption, and anyone who can connect can take every place, so listen only where the billing team alone can connect.
 
 ## What's proved
-The proofs about letters begin once a template and a record have been read. **That reading is only tested,** which covers:
-- A template's fields, `output`, `serial_comma` and `currency`.
-- Finding the wording, page breaks, tags, links, passages and address lines in its body.
-- Taking each value and row from a record's JSON, and working out which values are blank and how many cents an amount has.
-- Trimming a text, turning its tabs and line breaks into spaces, and rejecting control characters. Below, a "value" is what's left after that. So it's only tested that a link is exactly as its record gave it, apart from trimming and escaping.
+These hold for every template and record, from the point where the server has read them. src/letter_rules.stet has the rules for letters, written apart from the code that follows them. Here, a "value" is what's left of a text once it has been trimmed and put on one line.
 
-From there on, these are proved. src/letter_rules.stet has the rules for letters, written apart from the code that follows them.
-
-- A template is accepted only if each of its tags names a declared field or column of a suitable kind, its optional fields and its columns are used only as described above, and no `{each}` is inside another. That a good template is accepted is only tested, and so are `unused`, a refusal's messages and refusing an `{each}` or a link in an address.
+- A template is accepted only if each of its tags names a declared field or column of a suitable kind, its optional fields and its columns are used only as described above, and no `{each}` is inside another.
 - A record that's been read has only declared fields, with values of their kinds, and so does each of its rows.
 - A letter is made only if the record has every value that's printed in it or that chooses one of its passages, in every row. Such a record does get its letter, unless that would be over 4 MiB or have a link that isn't allowed.
 - A letter's text is exactly the template's wording and the record's values, in order. Each `{if}` and plural chooses as the table above says, and counts, amounts and lists are punctuated as described.
 - An `{each}` gives every row once, in order, and a column's value there is that row's own.
 - A total is the exact sum, in cents, of every row of its table. If a row has no amount, no letter prints or tests that total.
-- No record is read as a template. Every value in an `html` letter is escaped, and each angle bracket and quote in the letter is the template's own. **That a value lands in ordinary text, or is the whole of a link's `href`, is only tested,** against a separate HTML tokenizer and a few examples worked out by hand.
-- A link is filled with a `text` value from its own record or row, escaped. That value follows the rule for [links](#links), so a browser would never read it as `javascript:`, `vbscript:` or `data:`, and no link that follows the rule is rejected. A URL that's written in the template itself isn't checked. Which link a rejection names is only tested, and so is that templates without links give the letters that they used to.
-- Closing up an address never takes a value out of a letter, and never hides a missing one. A line goes in just two cases: its only tag is an optional value that's missing, or its tags and passages give nothing and its own wording has no words. A page break that one of its passages gives keeps the line. Telling whether its own wording has words, and choosing the HTML tags that stay in the line's place, are only tested.
-- Each record is answered with one letter or one rejection that has the next number, and the connection sends one reply for each line before it reads another. Splitting the bytes into lines, matching each line with its answer and writing that as JSON are only tested.
-- A rejection has the version in use. If its `reason` is `missing`, it names each field and column that the letter needs and the record lacks, and no other, with the lowest such row for a column. Which row or item an `invalid` rejection names is only tested. So is that no name is repeated, and that a record which lacks a value is called `missing` rather than `too_large`.
-- A letter is made from its own record and the template in use, whose version it carries. Only a marker changes that template. A marker that names the last template submitted brings it in, if it was accepted, and any other marker leaves none in use. No version is accepted twice on a connection. That connections are kept apart is only tested.
+- No record is read as a template. Every value in an `html` letter is escaped, and each angle bracket and quote in the letter is the template's own.
+- A link is filled with a `text` value from its own record or row, escaped. That value follows the rule for [links](#links), so a browser would never read it as `javascript:`, `vbscript:` or `data:`, and no link that follows the rule is rejected.
+- Closing up an address never takes a value out of a letter, and never hides a missing one that the letter needs. A line goes in just two cases: its only tag is an optional value that's missing, or its tags and passages give nothing and its own wording was found to have no words. A page break that one of its passages gives keeps the line.
+- Each record is answered with one letter or one rejection that has the next number, and the connection sends one reply for each line before it reads another.
+- A rejection has the version in use. If its `reason` is `missing`, it names each field and column that the letter needs and the record lacks, and no other, with the lowest such row for a column.
+- A letter is made from its own record and the template in use, whose version it carries. Only a marker changes that template. A marker that names the last template submitted brings it in, if it was accepted, and any other marker leaves none in use. No version is accepted twice on a connection.
 
 A proof is about the calls that return, so it doesn't rule out a panic or running out of memory.
 
-The limits on a line, a body, a table's rows and nesting are only tested, and so are slow clients, shutdowns and a full server. Generated templates, addresses, tables, links and streams are compared with a plain model, and test/run.py puts 100,000 records, many clients and the largest requests through the built server.
+## What's only tested
+- **Reading a template** is only tested. That covers its fields, `output`, `serial_comma` and `currency`, and finding the wording, page breaks, tags, links, passages and address lines in its body.
+- **Reading a record** is only tested. That covers taking each value and row from its JSON, finding which values are blank and how many cents an amount has, trimming a text, turning its tabs and line breaks into spaces, and rejecting control characters. So it's only tested that a link is exactly as its record gave it, apart from trimming and escaping.
+- **That a value lands in ordinary HTML text, or is the whole of a link's `href`,** is tested against a separate HTML tokenizer and a few examples worked out by hand.
+- Tests check that a good template is accepted, that an `{each}` or a link in an address is refused, and what `unused` and a refusal's messages say.
+- Tests check whether an address line's own wording has words, and which HTML tags stay in the place of a line that goes.
+- Tests check which link, row or item an `invalid` rejection names, that a `missing` one repeats no name, and that a record which lacks a value is called `missing` rather than `too_large`.
+- Tests check that the bytes are split into lines, that each line is matched with its answer and written as JSON, and that connections are kept apart.
+- Tests check the limits on a line, a body, a table's rows and nesting, and what happens to slow clients, in a shutdown and on a full server.
+
+Generated templates, addresses, tables, links and streams are compared with a plain model, and test/run.py puts 100,000 records, many clients and the largest requests through the built server.
+
+To check all of this yourself, run `stet prove --thorough` and then `stet test --thorough --scripts`.
