@@ -11,7 +11,8 @@ const no_other_tag = "a link's <a> can't have another tag in braces"
 // What an <a>'s start tag has, as far as it's been read.
 type Anchor {
   spot: Spot = :between,
-  attribute: Text = "",  // the latest one's name, in lower case
+  name: Text = "",        // the latest attribute's, in lower case
+  is_href: Bool = false,  // whether that name, once it ended, was href
   href_count: Size = 0,
   quoted_href_size: Size = 0,  // A value counts as one byte.
   has_value_in_href: Bool = false,
@@ -72,7 +73,7 @@ fn read_anchor(opening: Str, gaps: [Gap]) -> Anchor? {
 fn Anchor.read_value(edit self) {
   @read("_")
   @value_count += 1
-  if @spot is :quoted(_) | :bare and @attribute == "href" { @has_value_in_href = true }
+  if @spot is :quoted(_) | :bare and @is_href { @has_value_in_href = true }
 }
 
 // Any other tag in braces is read as a word of its own, so it's never part of a name.
@@ -81,21 +82,22 @@ fn Anchor.read_other_tag(edit self) {
   @has_other_tag = true
 }
 
-fn Anchor.read(edit self, wording: Str) {
+inline fn Anchor.read(edit self, wording: Str) {
   var input = scan.new(wording)
   while @spot is not :ended {
     if @spot is :quoted(quote) {
       inside = input.eat_until(quote)
-      if @attribute == "href" { @quoted_href_size += inside.size }
+      if @is_href { @quoted_href_size += inside.size }
     }
 
     c = input.next() else break
     next = @spot.after(c)
     if next is :name {
-      if @spot is not :name { @attribute.clear() }
-      @attribute.push_char(c.lower_ascii())
-    } else if @spot is :name and @attribute == "href" {
-      @href_count += 1
+      if @spot is not :name { @name.clear() }
+      @name.push_char(c.lower_ascii())
+    } else if @spot is :name {
+      @is_href = @name == "href"
+      if @is_href { @href_count += 1 }
     }
 
     @spot = next

@@ -101,7 +101,7 @@ fn skip_past(edit input: scan.Scanner, ending: Str) -> Bool {
 pub type Spot = between | name | after_name | before_value | quoted(Ascii) | bare | ended
 
 // A quote is special only at the start of a value, and an attribute's name may begin with =.
-pub fn Spot.after(self, c: Char) -> Spot {
+pub inline fn Spot.after(self, c: Char) -> Spot {
   if self is :quoted(quote) {
     return if c == Char(quote) { :between } else { self }
   }
